@@ -1,0 +1,66 @@
+// The packets that wait to go one way over one customer's link.
+//
+// On the air they are a stream of bytes, which a bundle may cut anywhere. So a bundle can hold many
+// small packets, and a large packet on a slow link spreads over several bundles.
+import ./radio { Kbps }
+
+// What the radio adds to each packet.
+pub const packet_overhead = 40
+
+// The relay gives up after this many bundles in a row have failed.
+pub const max_attempts = 8
+
+// A backlog is full at a tenth of a second of airtime, so that a slow link isn't also a laggy one.
+const max_queued_ms = 100
+const max_queued_bytes = 256 * 1024
+
+pub type Packet = List<u8>
+
+pub type Backlog {
+  packets: Deque<Packet> = Deque(),
+  pub readonly unsent: Size = 0,  // in bytes on the air
+  sent_of_first: Size = 0,
+  failures: Size = 0,
+}
+
+pub fn Backlog.new() -> Backlog { Backlog {} }
+
+fn size_on_air(packet: [u8]) -> Size { packet.size + packet_overhead }
+
+pub fn Backlog.is_empty(self) -> Bool { @unsent == 0 }
+
+// Returns false if the backlog is full. An empty one has room for a packet of any size.
+pub fn Backlog.add(edit self, packet: [u8], kbps: Kbps) -> Bool {
+  if @unsent >= min(kbps * max_queued_ms / 8, max_queued_bytes) { return false }
+  @unsent += size_on_air(packet)
+  @packets.push_back(packet)
+  true
+}
+
+// Records that the next `bytes` got through, and returns the packets that they complete.
+pub fn Backlog.succeed(edit self, bytes: Size) -> List<Packet> {
+  require bytes <= @unsent
+
+  @failures = 0
+  @unsent -= bytes
+  @sent_of_first += bytes
+  var complete = List<Packet>()
+  while @packets.first() is some(first) and size_on_air(first) <= @sent_of_first {
+    @sent_of_first -= size_on_air(first)
+    complete.push(@packets.remove(0))
+  }
+
+  complete
+}
+
+// Records that the next `bytes` didn't get through. They stay at the front for a retry, until the
+// last attempt drops every packet that had a part in it. Returns how many were dropped.
+pub fn Backlog.miss(edit self, bytes: Size) -> Size {
+  require bytes <= @unsent
+
+  @failures += 1
+  if @failures < max_attempts { return 0 }
+  dropped = @succeed(bytes).size
+  if @sent_of_first == 0 { return dropped }
+  dropped + @succeed(size_on_air(@packets[0]) - @sent_of_first).size
+}
