@@ -23,8 +23,82 @@ pub type Rota {
   pub readonly holder: Size = 0,    // whose turn that was
   pub readonly turn_left: Int = 0,  // which is 0 between turns
 }
+  // Only a busy customer holds a turn, and what's left of it has room for a bundle.
+  claim @turn_left == 0 or shortest_slot <= @turn_left <= longest_bundle
+  claim if @turn_left > 0 { @holder < @seats.size and @seats[@holder].is_busy }
+  claim if @turn_left > 0 { @seats[@holder].due == @clock + @seats[@holder].stride }
+
+  // Each busy customer is due after the latest turn, and nobody more than a stride after it.
+  claim every index, seat in @seats {
+    if seat.is_busy { goes_before(@clock, @holder, seat.due, index) }
+  }
+
+  claim every index, seat in @seats {
+    not goes_before(@clock + seat.stride, @holder, seat.due, index)
+  }
+
+  claim every method { is_fair_step(old self, self) }
+
+spec fn goes_before(tick: Int, seat: Int, other_tick: Int, other_seat: Int) -> Bool {
+  tick < other_tick or (tick == other_tick and seat < other_seat)
+}
+
+spec fn Rota.are_busy_equals(self, a: Int, b: Int) -> Bool {
+  0 <= a < b < @seats.size
+    and @seats[a].is_busy
+    and @seats[b].is_busy
+    and @seats[a].stride == @seats[b].stride
+}
+
+// How much more airtime a has had than b.
+spec fn Rota.gap(self, a: Int, b: Int) -> Int {
+  if 0 <= a < b < @seats.size { @seats[a].airtime - @seats[b].airtime } else { 0 }
+}
+
+// Two busy equals alternate, so a's lead over b rises by one turn and then falls back to 0.
+spec fn Rota.lead(self, a: Int, b: Int) -> Int {
+  if not @are_busy_equals(a, b) { return 0 }
+  if @holder == a and @turn_left > 0 { return longest_bundle - @turn_left }
+  if @holder == b and @turn_left > 0 { return @turn_left }
+  if goes_before(@seats[a].due, a, @seats[b].due, b) { 0 } else { longest_bundle }
+}
+
+// The gap between two customers who stay busy moves only as their lead does.
+spec fn is_fair_step(was: Rota, now: Rota) -> Bool {
+  every a: Int, b: Int {
+    if was.are_busy_equals(a, b) and now.are_busy_equals(a, b) {
+      now.gap(a, b) - was.gap(a, b) == now.lead(a, b) - was.lead(a, b)
+    }
+  }
+}
+
+// Over any stretch of a rota's history in which two customers with equal shares stay busy, the
+// airtime that they get differs by at most one bundle.
+pub proof fn busy_equals_stay_within_a_bundle(history: [Rota], a: Int, b: Int) {
+  require history.size > 0
+  require every step in 1..history.size { is_fair_step(history[step - 1], history[step]) }
+  require every rota in history { rota.are_busy_equals(a, b) }
+  claim (history[history.size - 1].gap(a, b) - history[0].gap(a, b)).abs() <= longest_bundle
+
+  gap_follows_lead(history, history.size - 1, a, b)
+}
+
+proof fn gap_follows_lead(history: [Rota], end: Int, a: Int, b: Int) {
+  require 0 <= end < history.size
+  require every step in 1..history.size { is_fair_step(history[step - 1], history[step]) }
+  require every rota in history { rota.are_busy_equals(a, b) }
+  claim history[end].gap(a, b) - history[0].gap(a, b)
+    == history[end].lead(a, b) - history[0].lead(a, b)
+
+  if end > 0 { gap_follows_lead(history, end - 1, a, b) }
+}
 
 pub fn Rota.new(shares: [Shares]) -> Rota {
+  claim result.seats.size == shares.size and result.turn_left == 0
+  claim every index, seat in result.seats {
+    seat.stride == ticks_per_round / shares[index] and seat.airtime == 0 and not seat.is_busy
+  }
+
   Rota { seats: shares.map(count => Seat { stride: ticks_per_round / count }) }
 }
 
@@ -48,6 +122,8 @@ pub fn Rota.mark_idle(edit self, seat: Size) {
 // Gives a turn to the busy customer who is due first. Returns false if nobody is busy.
 pub fn Rota.start_turn(edit self) -> Bool {
   require @turn_left == 0
+  claim result == @seats.any(seat => seat.is_busy)
+  claim @turn_left == if result { longest_bundle } else { 0 }
 
   @holder = first_due(@seats) else return false
   @clock = @seats[@holder].due
@@ -58,6 +134,16 @@ pub fn Rota.start_turn(edit self) -> Bool {
 
 // A tie goes to the lower seat.
 fn first_due(seats: [Seat]) -> Size? {
+  claim if result is none {
+    every seat in seats { not seat.is_busy }
+  }
+
+  claim if result is some(chosen) {
+    chosen < seats.size and seats[chosen].is_busy and every index, seat in seats {
+      if seat.is_busy { not goes_before(seat.due, index, seats[chosen].due, chosen) }
+    }
+  }
+
   var first: Size? = none
   for index, seat in seats {
     if seat.is_busy and (first is none or first is some(best) and seat.due < seats[best].due) {
@@ -73,6 +159,7 @@ fn first_due(seats: [Seat]) -> Size? {
 // the turns of busy customers exactly equal.
 pub fn Rota.charge(edit self, needed: Int) -> Int {
   require 0 < needed <= @turn_left
+  claim needed <= result < needed + shortest_slot and @turn_left == old @turn_left - result
 
   duration = if @turn_left - needed < shortest_slot { @turn_left } else { needed }
   @seats[@holder].airtime += duration
