@@ -1,27 +1,58 @@
 // These tests run the real main on a simulated network and clock.
-import server/scenarios { checkpoint, send_sigterm, udp_connect_to, write_bytes }
+import server/scenarios { checkpoint, run_command, send_sigterm, udp_connect_to, write_bytes }
 
 with scenarios
 
 const server_port: net.Port = 8090
+const arguments = "--listen 127.0.0.1:8090 --tower tower.json --tokens tokens"
+const tower_json = """
+  \{"antennas": [
+    \{"name": "north", "interferes_with": ["east"], "customers": [
+      \{"name": "ann", "aligned_kbps": 50000},
+      \{"name": "bob", "aligned_kbps": 40000}]},
+    \{"name": "east", "customers": [\{"name": "cy", "aligned_kbps": 5000, "shares": 2}]}]}
+  """
 const callers: List<Text> = ["ann/home", "ann/network"]
 
 fn token_of(caller: Str) -> Text { "the-secret-of-{caller}" }
 
+fn tokens_for(names: [Text]) -> Text { names.map(name => "{name} 0 {token_of(name)}\n").join("") }
+
 fn with_server(scenario: fn()) {
-  tokens = callers.map(caller => "{caller} 0 {token_of(caller)}\n").join("")
   scenarios.run(
     main,
-    settings: ["--listen", "127.0.0.1:8090", "--tokens", "tokens"],
-    files: [("tokens", tokens)],
+    settings: arguments.words().list(),
+    files: [("tower.json", tower_json), ("tokens", tokens_for(callers))],
     scenario,
   )
+}
+
+fn expect_refusal_to_start(tower: Str, tokens: Str, reason: Str) {
+  scenarios.run(main, autostart: false, files: [("tower.json", tower), ("tokens", tokens)], () => {
+    result = run_command(arguments)
+    expect result.exit_code == 2
+    expect result.stderr.contains(reason)
+  })
 }
 
 // Sends a datagram from the named socket, and returns the next one that arrives there, if any.
 fn send(socket: Str, datagram: Str) -> Text {
   udp_connect_to(socket, server_port)
   write_bytes(socket, datagram, 100ms).bytes().utf8_lossy()
+}
+
+test "a mistake in the tower's file stops the start" {
+  (right, wrong, reason) = each(
+    (`"bob"`, `"cy"`, "two customers are named cy"),
+    (`"name": "east"`, `"name": "north"`, "two antennas are named north"),
+    (`["east"]`, `["west"]`, "isn't another antenna"),
+    (`["east"]`, `["north"]`, "isn't another antenna"),
+    (`"bob"`, `"bob/home"`, "must be 1 to 32 letters"),
+    ("40000", "99", "aligned_kbps"),
+    (`"shares": 2`, `"shares": 0`, "shares"),
+    ("interferes_with", "interferes", "interferes"),
+  )
+  expect_refusal_to_start(tower_json.replace(right, wrong), tokens_for(callers), reason)
 }
 
 test "a token gets a ticket" {
