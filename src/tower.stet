@@ -1,0 +1,129 @@
+// The tower: which antennas are on the air, as its clock runs. Times are in microseconds.
+//
+// Time is divided into frames, and no bundle crosses the end of one. A frame goes to the antennas
+// that have gone longest without one, as many as can send together. Others may fill any silence
+// that they leave.
+import random
+import ./antenna { Antenna, Delivery, least_room }
+import ./customer { Side }
+import ./plan { AntennaPlan, Plan }
+import ./radio { Link, longest_bundle }
+
+const frame_length = 2 * longest_bundle
+
+// Where a customer is on the tower.
+pub data Place { antenna: Size, seat: Size }
+
+pub type Tower {
+  pub readonly antennas: List<Antenna>,
+  interferes: List<List<Bool>>,  // for each pair of antennas
+  last_frames: List<Int>,        // for each antenna, the end of the last frame that it was given
+  places: Map<Text, Place>,
+  pub readonly now: Int = 0,
+  frame_end: Int = 0,
+  luck: random.Rng,  // decides which bundles are lost
+}
+
+pub fn Tower.new(plan: Plan, seed: Int) -> Tower {
+  Tower {
+    antennas: plan.antennas.map(each => Antenna(each)),
+    interferes: plan.antennas.map(a => plan.antennas.map(b => are_rivals(a, b))),
+    last_frames: List.filled(plan.antennas.size, 0),
+    places: places_in(plan),
+    luck: random.new(seed),
+  }
+}
+
+fn are_rivals(a: AntennaPlan, b: AntennaPlan) -> Bool {
+  a.interferes_with.has(b.name) or b.interferes_with.has(a.name)
+}
+
+fn places_in(plan: Plan) -> Map<Text, Place> {
+  var places = Map<Text, Place>()
+  for index, each in plan.antennas {
+    for seat, customer in each.customers { places[customer.name] = Place { antenna: index, seat } }
+  }
+
+  places
+}
+
+pub fn Tower.place_of(self, customer: Str) -> Place? { @places.get(customer) }
+
+// Queues a packet, which goes on the air at once if it can.
+pub fn Tower.accept(edit self, place: Place, to: Side, packet: [u8]) {
+  @antennas[place.antenna].accept(place.seat, to, packet)
+  @fill_air()
+}
+
+pub fn Tower.set_link(edit self, place: Place, link: Link) {
+  @antennas[place.antenna].set_link(place.seat, link)
+}
+
+// When the next bundle ends, or none if the tower is silent.
+pub fn Tower.next_event(self) -> Int? {
+  var earliest: Int? = none
+  for each in @antennas {
+    if each.on_air is some(bundle) { earliest = min(earliest else bundle.ends, bundle.ends) }
+  }
+
+  earliest
+}
+
+// Runs the clock forward, and returns the packets that arrive. Each bundle starts and ends at its
+// exact time, so no airtime is lost if the caller is late.
+pub fn Tower.advance_to(edit self, time: Int) -> List<Delivery> {
+  require time >= @now
+
+  var deliveries = List<Delivery>()
+  while @next_event() is some(event) and event <= time {
+    @now = event
+    for index in 0..@antennas.size { deliveries.append(@finish_if_due(index)) }
+
+    @fill_air()
+  }
+
+  @now = time
+  deliveries
+}
+
+fn Tower.finish_if_due(edit self, index: Size) -> List<Delivery> {
+  bundle = @antennas[index].on_air else return []
+  if bundle.ends > @now { return [] }
+  is_lost = @luck.below(100) < bundle.load.link.loss
+  @antennas[index].finish_bundle(is_lost)
+}
+
+// Starts every bundle that can start now.
+fn Tower.fill_air(edit self) {
+  is_new_frame = not @frame_has_room() and @antennas.all(each => each.on_air is none)
+  if is_new_frame { @frame_end = @now + frame_length }
+  while @frame_has_room() and @next_to_send() is some(index) {
+    if is_new_frame { @last_frames[index] = @frame_end }
+    @antennas[index].start_bundle(@now, @frame_end - @now)
+  }
+}
+
+fn Tower.frame_has_room(self) -> Bool { @frame_end - @now >= least_room }
+
+fn Tower.next_to_send(self) -> Size? {
+  var best: Size? = none
+  for index, each in @antennas {
+    if not each.is_waiting() or @is_jammed(index) { continue }
+    if best is none or (best is some(other) and @rank(index) < @rank(other)) { best = index }
+  }
+
+  best
+}
+
+// Lowest goes first: the antennas that hold this frame, and then those longest without one.
+fn Tower.rank(self, index: Size) -> Int {
+  if @last_frames[index] == @frame_end { -1 } else { @last_frames[index] }
+}
+
+fn Tower.is_jammed(self, index: Size) -> Bool {
+  for other, is_rival in @interferes[index] {
+    if is_rival and @antennas[other].on_air is not none { return true }
+  }
+
+  false
+}

@@ -1,0 +1,117 @@
+import ./antenna { Bundle }
+import ./plan { CustomerPlan }
+import ./radio { Kbps }
+
+const second = 1_000_000
+const kilobyte: Text = "x".repeat(960)
+
+// Antenna N has the customers N.0, N.1 and so on, one for each speed.
+fn tower_of(antennas: Size, rivals: [(Int, Int)], speeds: [Kbps]) -> Tower {
+  plans = List.filled_by(antennas, index => AntennaPlan {
+    name: "{index}",
+    interferes_with: rivals.filter(pair => pair.0 == index).map(pair => "{pair.1}"),
+    customers: List.filled_by(speeds.size, seat => CustomerPlan {
+      name: "{index}.{seat}",
+      aligned_kbps: speeds[seat],
+    }),
+  })
+
+  Tower(Plan { antennas: plans }, 1)
+}
+
+fn at(antenna: Size, seat: Size = 0) -> Place { Place { antenna, seat } }
+
+// Offers each of these customers 40 Mbit/s for a second, and returns the packets that arrive.
+fn Tower.flood(edit self, places: [Place]) -> List<Delivery> {
+  var arrived = List<Delivery>()
+  for _ in 0..1_000 {
+    for place in places {
+      for _ in 0..5 { @accept(place, :home, kilobyte) }
+    }
+
+    arrived.append(@advance_to(@now + second / 1_000))
+  }
+
+  arrived
+}
+
+fn Tower.airtime(self, place: Place) -> Int {
+  @antennas[place.antenna].rota.seats[place.seat].airtime
+}
+
+fn Tower.percents_on_air(self) -> List<Int> {
+  @antennas.map(each => (each.rota.seats.sum(seat => seat.airtime) + 5_000) / 10_000)
+}
+
+test "a packet arrives when its bundle ends, and no sooner" {
+  var tower = tower_of(1, [], [8_000])
+  expect tower.advance_to(500).is_empty()
+  tower.accept(at(0), :network, kilobyte)
+  expect tower.advance_to(1_599).is_empty()
+  expect tower.advance_to(1_600)
+    == [Delivery { customer: "0.0", to: :network, packet: copy kilobyte.bytes }]
+  expect tower.next_event() is none
+}
+
+test "a customer ten times slower takes half the time, and not ten elevenths" {
+  var tower = tower_of(1, [], [40_000, 4_000])
+  arrived = tower.flood([at(0, 0), at(0, 1)])
+  expect (tower.airtime(at(0, 0)) - tower.airtime(at(0, 1))).abs() <= 4_000
+
+  // Each has about 125 bundles, with 3,900 microseconds of data in each.
+  expect 2_400 <= arrived.count(delivery => delivery.customer == "0.0") <= 2_440
+  expect 240 <= arrived.count(delivery => delivery.customer == "0.1") <= 244
+}
+
+test "retries cost only the customer who needs them" {
+  (loss, fewest, most) = each((0, 480, 490), (50, 200, 290), (100, 0, 0))
+  var tower = tower_of(1, [], [8_000, 8_000])
+  tower.set_link(at(0, 1), Link { kbps: 8_000, loss })
+  arrived = tower.flood([at(0, 0), at(0, 1)])
+  expect 480 <= arrived.count(delivery => delivery.customer == "0.0") <= 490
+  expect fewest <= arrived.count(delivery => delivery.customer == "0.1") <= most
+}
+
+test "rivals split the time, and compatible antennas send together" {
+  (rivals, percents): (List<(Int, Int)>, List<Int>) = each(
+    ([], [100, 100, 100, 100]),
+    ([(0, 1)], [50, 50, 100, 100]),
+    ([(1, 0), (1, 2), (3, 2)], [50, 50, 50, 50]),
+    ([(0, 1), (1, 2), (2, 0)], [34, 34, 33, 100]),
+  )
+  var tower = tower_of(4, rivals, [8_000])
+  _ = tower.flood([at(0), at(1), at(2), at(3)])
+  for index, percent in tower.percents_on_air() { expect (percent - percents[index]).abs() <= 1 }
+}
+
+test "an antenna between two busy rivals is heard within a frame" {
+  var tower = tower_of(3, [(0, 1), (1, 2)], [8_000])
+  _ = tower.flood([at(0), at(2)])
+  _ = tower.advance_to(tower.now + each(0, 1, 3_999, 7_700))
+  tower.accept(at(1), :home, kilobyte)
+  expect tower.advance_to(tower.now + 8_000 + 1_100).any(delivery => delivery.customer == "1.0")
+}
+
+test "an antenna uses the time that its rival leaves" {
+  var tower = tower_of(2, [(0, 1)], [8_000])
+  for _ in 0..100 {
+    tower.accept(at(0), :home, kilobyte)
+    for _ in 0..20 { tower.accept(at(1), :home, kilobyte) }
+
+    _ = tower.advance_to(tower.now + second / 100)
+  }
+
+  expect tower.percents_on_air() == [11, 89]
+}
+
+test "a late caller loses no airtime" {
+  var prompt = tower_of(2, [(0, 1)], [8_000, 1_000])
+  for _ in 0..10 {
+    for place in [at(0, 0), at(0, 1), at(1, 0)] { prompt.accept(place, :home, kilobyte) }
+  }
+
+  var late = copy prompt, arrived = List<Delivery>()
+  while prompt.next_event() is some(event) { arrived.append(prompt.advance_to(event)) }
+
+  expect late.advance_to(prompt.now) == arrived and arrived.size == 30
+}
