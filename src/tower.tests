@@ -1,4 +1,3 @@
-import ./antenna { Bundle }
 import ./plan { CustomerPlan }
 import ./radio { Kbps }
 

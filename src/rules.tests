@@ -1,0 +1,140 @@
+// Random towers under random traffic, watched from outside. The watcher sees only what's on the
+// air and who has packets, and keeps its own stopwatch for each customer.
+import random { Rng }
+import ./customer { Side }
+import ./plan { AntennaPlan, CustomerPlan, Plan }
+import ./radio { Kbps, Link }
+import ./tower { Place, Tower }
+
+const antennas = 4
+const seats = 4
+const one_bundle = 4_000
+const one_frame = 8_000
+const speeds: List<Kbps> = [100, 777, 8_000, 54_000, 10_000_000]
+
+type Watcher {
+  plan: Plan,
+  tower: Tower,
+  on_air_for: Map<Text, Int> = Map(),
+  gaps: Map<(Text, Text), (Int, Int)> = Map(),  // the least and the most, while both have been busy
+  waiting_since: Map<Int, Int> = Map(),
+  sent: List<(Text, Side, List<u8>)> = [],  // a packet starts with its index here
+  last_arrived: Map<(Text, Side), Int> = Map(),
+}
+
+fn random_plan(edit rng: Rng) -> Plan {
+  var plans = List<AntennaPlan>()
+  for index in 0..antennas {
+    var plan = AntennaPlan { name: "{index}", customers: [] }
+    for other in 0..antennas {
+      if other != index and rng.chance(0.3) { plan.interferes_with.push("{other}") }
+    }
+
+    for seat in 0..seats {
+      shares = rng.between(1, 2)
+      plan.customers.push(CustomerPlan { name: "{index}.{seat}", aligned_kbps: 8_000, shares })
+    }
+
+    plans.push(plan)
+  }
+
+  Plan { antennas: plans }
+}
+
+fn Watcher.send(edit self, place: Place, to: Side, filler: [u8]) {
+  packet = concat([u32(@sent.size).be_bytes(), filler])
+  @sent.push(("{place.antenna}.{place.seat}", to, packet))
+  @tower.accept(place, to, packet)
+  @look()
+}
+
+fn Watcher.wait(edit self, time: Int) {
+  until = @tower.now + time
+  while @tower.now < until {
+    next = min(@tower.next_event() else until, until)
+    for index, each in @tower.antennas {
+      bundle = each.on_air else continue
+      expect bundle.starts <= @tower.now and next <= bundle.ends <= bundle.starts + one_bundle
+      @on_air_for.get_or_insert("{index}.{bundle.seat}", 0) += next - @tower.now
+    }
+
+    for delivery in @tower.advance_to(next) {
+      number = Int(delivery.packet.be32(0) else panic("a packet starts with its number"))
+      expect @sent[number] == (delivery.customer, delivery.to, delivery.packet)
+      expect number > (@last_arrived.get((delivery.customer, delivery.to)) else -1)
+      @last_arrived[(delivery.customer, delivery.to)] = number
+    }
+
+    @look()
+  }
+}
+
+fn Watcher.look(edit self) {
+  for index in 0..antennas {
+    @check_rivals(index)
+    @check_wait(index)
+    for a in 0..seats {
+      for b in 0..a { @check_gap(index, a, b) }
+    }
+  }
+}
+
+fn Watcher.check_rivals(self, index: Size) {
+  if @tower.antennas[index].on_air is none { return }
+  rivals = @plan.antennas[index].interferes_with
+  expect @tower.antennas.all(other => other.on_air is none or not rivals.has(other.name))
+}
+
+// An antenna waits out the current frame, and at most one more for each other antenna.
+fn Watcher.check_wait(edit self, index: Size) {
+  each = @tower.antennas[index]
+  if each.on_air is none and each.customers.any(customer => customer.has_packets()) {
+    expect @tower.now - @waiting_since.get_or_insert(index, @tower.now) <= antennas * one_frame
+    expect @tower.antennas.any(other => other.on_air is not none)
+  } else {
+    @waiting_since.swap_remove(index)
+  }
+}
+
+fn Watcher.check_gap(edit self, index: Size, a: Size, b: Size) {
+  plans = @plan.antennas[index].customers
+  customers = @tower.antennas[index].customers
+  pair = (plans[a].name, plans[b].name)
+  if plans[a].shares != plans[b].shares { return }
+  if not customers[a].has_packets() or not customers[b].has_packets() {
+    @gaps.swap_remove(pair)
+    return
+  }
+
+  gap = (@on_air_for.get(pair.0) else 0) - (@on_air_for.get(pair.1) else 0)
+  (least, most) = @gaps.get(pair) else (gap, gap)
+  expect max(most, gap) - min(least, gap) <= one_bundle
+  @gaps[pair] = (min(least, gap), max(most, gap))
+}
+
+test "the rules hold on any tower, under any traffic" (seed: u32) {
+  var rng = random.new(seed)
+  plan = random_plan(edit rng)
+  var watcher = Watcher { plan, tower: Tower(plan, seed) }
+  longest_pause = 1 << rng.between(6, 14)
+  for _ in 0..150 {
+    place = Place { antenna: rng.below(antennas), seat: rng.below(seats) }
+    if rng.chance(0.1) {
+      kbps = speeds[rng.below(speeds.size)]
+      watcher.tower.set_link(place, Link { kbps, loss: rng.between(0, 4) * 25 })
+    }
+
+    size = rng.below(1 << rng.between(0, 13))
+    watcher.send(place, Side.all[rng.below(2)], rng.bytes(size))
+    watcher.wait(rng.below(longest_pause))
+  }
+
+  // Once the tower falls silent, nothing is left, and each bill matches the stopwatch.
+  while watcher.tower.next_event() is some(event) { watcher.wait(event - watcher.tower.now) }
+  for each in watcher.tower.antennas {
+    for seat, customer in each.customers {
+      expect not customer.has_packets()
+      expect each.rota.seats[seat].airtime == (watcher.on_air_for.get(customer.name) else 0)
+    }
+  }
+}
