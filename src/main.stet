@@ -10,11 +10,23 @@ import tasks
 import server/config
 import ./plan { Plan }
 import ./relay { Relay }
+import ./sessions { Caller }
+import ./tower { Tower }
 
 data Options is cli.Cli {
   listen: net.Address,  // where callers send their datagrams
   tower: cli.File,      // the antennas and their customers, in JSON
   tokens: cli.File,     // who may call
+}
+
+fn check_token_names(tokens: config.Tokens, tower: Tower) {
+  for name in tokens.names() {
+    caller = Caller.from_name(name)
+      else fail settings.invalid("--tokens", "{name} must end in /home, /network or /operator")
+    if caller.role is :end(_) and tower.place_of(caller.name) is none {
+      fail settings.invalid("--tokens", "{name} names no customer of the tower")
+    }
+  }
 }
 
 // The exit code is 2 for a bad option or file, and 1 for any other failure.
@@ -23,6 +35,8 @@ fn main() -> u8 {
   plan = settings.json_file<Plan>(options.tower.path())
   if plan.problem() is some(problem) { fail settings.invalid("--tower", problem) }
   tokens = config.tokens_from_file(options.tokens.path())
+  tower = Tower(plan, seed: Random.below(1 << 62))
+  check_token_names(tokens, tower)
 
   _serving = serving.begin()
   var relay = Relay(net.listen_udp(options.listen.host, options.listen.port), tokens)

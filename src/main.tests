@@ -1,5 +1,5 @@
 // These tests run the real main on a simulated network and clock.
-import server/scenarios { checkpoint, run_command, send_sigterm, udp_connect_to, write_bytes }
+import server/scenarios { checkpoint, run_command, send_sigterm, udp_connect_to, wait, write_bytes }
 
 with scenarios
 
@@ -41,6 +41,22 @@ fn send(socket: Str, datagram: Str) -> Text {
   write_bytes(socket, datagram, 100ms).bytes().utf8_lossy()
 }
 
+fn get_ticket(socket: Str, caller: Str) -> Text {
+  reply = send(socket, "join {token_of(caller)}\n")
+  (reply.strip_prefix("ticket ") else panic("no ticket in {reply}")).trim()
+}
+
+// A caller who has joined, and whose socket has their name.
+data Client { name: Text, ticket: Text }
+
+fn Client.say(self, command: Str) -> Text { send(@name, "{@ticket} {command}") }
+
+fn join(name: Str) -> Client {
+  client = Client { name, ticket: get_ticket(name, name) }
+  expect client.say("hello\n") == "ok\n"
+  client
+}
+
 test "a mistake in the tower's file stops the start" {
   (right, wrong, reason) = each(
     (`"bob"`, `"cy"`, "two customers are named cy"),
@@ -55,10 +71,50 @@ test "a mistake in the tower's file stops the start" {
   expect_refusal_to_start(tower_json.replace(right, wrong), tokens_for(callers), reason)
 }
 
+test "a token for nobody stops the start" {
+  (name, reason) =
+    each(("eve/home", "names no customer"), ("ann", "must end in"), ("ann/roof", "must end in"))
+  expect_refusal_to_start(tower_json, tokens_for([name]), reason)
+}
+
 test "a token gets a ticket" {
   with_server(() => {
-    expect send("a", "join {token_of("ann/home")}\n").starts_with("ticket ")
-    expect send("b", "join {token_of("eve/home")}\n") == "error bad-token\n"
+    expect join("ann/home").say("dance") == "error bad-command\n"
+    expect send("eve", "join {token_of("eve/home")}\n") == "error bad-token\n"
+  })
+}
+
+test "a ticket is good only from the address that it was sent to" {
+  with_server(() => {
+    ann = join("ann/home")
+    expect send("eve", "{ann.ticket} leave") == "error bad-ticket\n"
+    expect send(ann.name, "{"0".repeat(32)} leave") == "error bad-ticket\n"
+    expect ann.say("hello") == "ok\n"
+  })
+}
+
+test "a repeated join gets the same ticket, and one from elsewhere replaces it" {
+  with_server(() => {
+    first = get_ticket("a", "ann/home")
+    expect get_ticket("a", "ann/home") == first
+    expect get_ticket("b", "ann/home") != first
+    expect send("a", "{first} hello") == "error bad-ticket\n"
+  })
+}
+
+test "a session ends when its caller leaves, moves or is silent for five minutes" {
+  with_server(() => {
+    ann = join("ann/home")
+    wait(299s)
+    expect ann.say("hello") == "ok\n"
+    match each("leaves", "moves", "is silent") {
+      "leaves" => expect ann.say("leave") == "ok\n"
+      "moves" => expect send("b", "{get_ticket("b", ann.name)} hello") == "ok\n"
+      else => wait(300s)
+    }
+
+    expect ann.say("hello") == "error bad-ticket\n"
+    _ = join("ann/home")
   })
 }
 

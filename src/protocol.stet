@@ -3,16 +3,31 @@
 // A ticket is this many random bytes, written in hex.
 pub const ticket_bytes = 16
 
-pub type Request = join(token: Str)
+pub type Request = join(token: Str) | with_ticket(ticket: Str, command: [u8])
+
+pub type Command = hello | leave
 
 pub table Refusal | code: Str {
   bad_token       | "bad-token"
   try_later       | "try-later"
+  bad_ticket      | "bad-ticket"
+  bad_command     | "bad-command"
 }
 
 // Returns none for a datagram that isn't of this protocol, as none of the relay's own are.
 pub fn parse(datagram: [u8]) -> Request? {
-  :join((try (try datagram.strip_prefix("join ")).utf8()).trim())
+  (first, rest) = datagram.cut(' ')
+  if first == "join" { return :join((try (try rest).utf8()).trim()) }
+  if first.size != 2 * ticket_bytes { return none }
+  :with_ticket(try first.utf8(), try rest)
+}
+
+pub fn parse_command(command: [u8]) -> Command? {
+  match (try command.utf8()).words().list() {
+    ["hello"] => :hello
+    ["leave"] => :leave
+    else => none
+  }
 }
 
 pub fn Refusal.reply(self) -> Text { "error {@code}\n" }
