@@ -39,7 +39,7 @@ fn main() -> u8 {
   check_token_names(tokens, tower)
 
   _serving = serving.begin()
-  var relay = Relay(net.listen_udp(options.listen.host, options.listen.port), tokens)
+  var relay = Relay(net.listen_udp(options.listen.host, options.listen.port), tokens, tower)
   Console.line("listening on {options.listen}")
   was_told_to_stop = tasks.cancel_when(() => relay.serve(), () => { _ = Signal.wait_for_term() })
   if was_told_to_stop { 0 } else { io.report(1, "airtime: the socket failed") }

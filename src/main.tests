@@ -1,4 +1,5 @@
 // These tests run the real main on a simulated network and clock.
+import tasks
 import server/scenarios { checkpoint, run_command, send_sigterm, udp_connect_to, wait, write_bytes }
 
 with scenarios
@@ -12,7 +13,10 @@ const tower_json = """
       \{"name": "bob", "aligned_kbps": 40000}]},
     \{"name": "east", "customers": [\{"name": "cy", "aligned_kbps": 5000, "shares": 2}]}]}
   """
-const callers: List<Text> = ["ann/home", "ann/network"]
+
+const callers: List<Text> = [
+  "ann/home", "ann/network", "bob/home", "bob/network", "cy/home", "cy/network", "pat/operator",
+]
 
 fn token_of(caller: Str) -> Text { "the-secret-of-{caller}" }
 
@@ -50,6 +54,10 @@ fn get_ticket(socket: Str, caller: Str) -> Text {
 data Client { name: Text, ticket: Text }
 
 fn Client.say(self, command: Str) -> Text { send(@name, "{@ticket} {command}") }
+
+fn Client.receive(self, limit: Duration = 100ms) -> Text {
+  write_bytes(@name, "", limit).bytes().utf8_lossy()
+}
 
 fn join(name: Str) -> Client {
   client = Client { name, ticket: get_ticket(name, name) }
@@ -115,6 +123,78 @@ test "a session ends when its caller leaves, moves or is silent for five minutes
 
     expect ann.say("hello") == "error bad-ticket\n"
     _ = join("ann/home")
+  })
+}
+
+test "a packet reaches its sender's partner, byte for byte, and nobody else" {
+  with_server(() => {
+    (from, to) = each(("ann/home", "ann/network"), ("ann/network", "ann/home"))
+    packet: List<u8> = each([], [0, 255, ' ', '\n'], List.filled(65_469, u8(200)))
+    clients = callers.map(name => join(name))
+    sender = clients.first_where(client => client.name == from) else panic("everyone has joined")
+    expect write_bytes(from, concat([sender.ticket, " send ", packet]), 100ms).bytes().is_empty()
+    expect write_bytes(to, "", 100ms).bytes() == concat(["packet ", packet])
+    for client in clients { expect client.receive() == "" }
+  })
+}
+
+test "customers who send at once each reach their own partner" {
+  with_server(() => {
+    clients = callers[..6].map(name => join(name))
+    heard = simulate(only: [], () => tasks.map(clients, client => client.say("send {client.name}")))
+    for index, text in heard { expect text == "packet {callers[index ^ 1]}" }
+  })
+}
+
+test "a packet takes as long as the link's speed says" {
+  with_server(() => {
+    home = join("ann/home")
+    network = join("ann/network")
+    expect join("pat/operator").say("link ann 100 0\n") == "ok\n"
+
+    asked = Clock.monotonic()
+    expect home.say("hello") == "ok\n"
+    network_delay = Clock.monotonic() - asked
+
+    // A bundle holds 48 bytes at this speed, so these take 250 whole turns, which is a second.
+    packet = "x".repeat(11_960)
+    since = Clock.monotonic()
+    expect network.say("send {packet}") == ""
+    expect home.receive(2s) == "packet {packet}"
+    expect Clock.monotonic() - since - network_delay == 1s
+  })
+}
+
+test "a packet for a partner who isn't here is refused" {
+  with_server(() => {
+    match each("never came", "never used the ticket", "left", "went silent") {
+      "never came" => {}
+      "never used the ticket" => _ = get_ticket("ann/home", "ann/home")
+      "left" => expect join("ann/home").say("leave") == "ok\n"
+      else => {
+        _ = join("ann/home")
+        wait(5m)
+      }
+    }
+
+    expect join("ann/network").say("send hi") == "error no-partner\n"
+    expect send("ann/home", "") == ""
+  })
+}
+
+test "each command is checked against its caller's role, and its numbers against their ranges" {
+  with_server(() => {
+    (caller, command, refusal) = each(
+      ("ann/home", "link ann 100000 0", "not-allowed"),
+      ("ann/network", "link bob 100 100", "not-allowed"),
+      ("pat/operator", "send hi", "not-allowed"),
+      ("pat/operator", "link eve 1000 0", "no-such-customer"),
+      ("pat/operator", "link ann 99 0", "bad-command"),
+      ("pat/operator", "link ann 10000001 0", "bad-command"),
+      ("pat/operator", "link ann 99999999999999999999 0", "bad-command"),
+      ("pat/operator", "link ann 1000 101", "bad-command"),
+    )
+    expect join(caller).say(command) == "error {refusal}\n"
   })
 }
 

@@ -1,17 +1,21 @@
 // What callers and the relay say to each other. Each datagram is one message.
+import ./radio { Kbps, Link, Percent }
 
 // A ticket is this many random bytes, written in hex.
 pub const ticket_bytes = 16
 
 pub type Request = join(token: Str) | with_ticket(ticket: Str, command: [u8])
 
-pub type Command = hello | leave
+pub type Command = hello | leave | send(packet: [u8]) | link(customer: Str, Link)
 
-pub table Refusal | code: Str {
-  bad_token       | "bad-token"
-  try_later       | "try-later"
-  bad_ticket      | "bad-ticket"
-  bad_command     | "bad-command"
+pub table Refusal  | code: Str {
+  bad_token        | "bad-token"
+  try_later        | "try-later"
+  bad_ticket       | "bad-ticket"
+  bad_command      | "bad-command"
+  not_allowed      | "not-allowed"
+  no_partner       | "no-partner"
+  no_such_customer | "no-such-customer"
 }
 
 // Returns none for a datagram that isn't of this protocol, as none of the relay's own are.
@@ -23,12 +27,19 @@ pub fn parse(datagram: [u8]) -> Request? {
 }
 
 pub fn parse_command(command: [u8]) -> Command? {
+  if command.strip_prefix("send ") is some(packet) { return :send(packet) }
   match (try command.utf8()).words().list() {
     ["hello"] => :hello
     ["leave"] => :leave
+    ["link", customer, kbps, loss] => :link(customer, Link {
+      kbps: try Kbps.of(try kbps.parse_digits(10)),
+      loss: try Percent.of(try loss.parse_digits(10)),
+    })
     else => none
   }
 }
+
+pub fn packet_message(packet: [u8]) -> List<u8> { concat(["packet ", packet]) }
 
 pub fn Refusal.reply(self) -> Text { "error {@code}\n" }
 

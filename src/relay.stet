@@ -1,41 +1,85 @@
-// Answers each datagram. The relay's state has one owner, so nothing here is shared.
+// Answers each datagram, and keeps the tower's clock in step with the real one. One task does all
+// of that, so nothing here is shared.
 import codec
 import net
 import sockets { Datagrams }
+import tasks
 import server/auth_throttle
 import server/config
+import ./customer { Side }
 import ./protocol { Command, Refusal }
 import ./sessions { Caller, Sessions }
+import ./tower { Place, Tower }
 
 const max_datagram_size = 65_536
 
-pub type Relay { socket: net.Socket, tokens: config.Tokens, sessions: Sessions = Sessions() }
+// This many datagrams are read between waits, so that a flood can't hold off a shutdown.
+const batch_size = 64
 
-pub fn Relay.new(take socket: net.Socket, take tokens: config.Tokens) -> Relay {
-  Relay { socket, tokens }
+pub type Relay {
+  socket: net.Socket,
+  tokens: config.Tokens,
+  tower: Tower,
+  sessions: Sessions = Sessions(),
+  started: MonotonicTime,  // when the tower's clock read 0
+  now: MonotonicTime,
+}
+
+pub fn Relay.new(take socket: net.Socket, take tokens: config.Tokens, take tower: Tower) -> Relay {
+  now = Clock.monotonic()
+  Relay { socket, tokens, tower, started: now, now }
 }
 
 // Returns true if it was canceled, and false if the socket failed.
 pub fn Relay.serve(edit self) -> Bool {
   var datagram = List<u8>()
-  loop {
+  datagram.reserve(max_datagram_size + 1)
+  while not tasks.is_canceled() {
+    @catch_up()
     datagram.clear()
-    match Udp.receive(@socket, edit datagram, max_datagram_size) {
+    received = tasks.limit_waits(
+      @time_to_next_event(),
+      () => Udp.receive(@socket, edit datagram, max_datagram_size),
+    )
+    match received {
       :ok(_, sender) => @handle(sender, datagram)
-      :refused | :timed_out => {}
-      :canceled => return true
+      :refused | :timed_out | :canceled => continue
       :closed | :malformed => return false
     }
+
+    for _ in 1..batch_size {
+      datagram.clear()
+      :ok(_, sender) = Udp.receive_now(@socket, edit datagram, max_datagram_size) else break
+      @handle(sender, datagram)
+    }
+  }
+
+  true
+}
+
+fn Relay.time_to_next_event(self) -> Duration {
+  event = @tower.next_event() else return forever
+  1us * (event - @tower.now)
+}
+
+// Brings the tower up to the present, and passes on the packets that have crossed the air.
+fn Relay.catch_up(edit self) {
+  @now = Clock.monotonic()
+  for delivery in @tower.advance_to((@now - @started).micros()) {
+    receiver = Caller { name: delivery.customer, role: :end(delivery.to) }
+    address = @sessions.address_of(receiver, @now) else continue
+    _ = Udp.reply(@socket, address, protocol.packet_message(delivery.packet))
   }
 }
 
 fn Relay.handle(edit self, sender: net.Peer, datagram: [u8]) {
+  @catch_up()
   request = protocol.parse(datagram) else return
   reply = {
     match request {
       :join(token) => @join(sender, token)
       :with_ticket(ticket, command) => {
-        caller = @sessions.admit(ticket, sender, Clock.monotonic()) else fail Refusal.bad_ticket
+        caller = @sessions.admit(ticket, sender, @now) else fail Refusal.bad_ticket
         @run(caller, protocol.parse_command(command) else fail Refusal.bad_command)
       }
     }
@@ -45,7 +89,7 @@ fn Relay.handle(edit self, sender: net.Peer, datagram: [u8]) {
     refusal.reply()
   }
 
-  _ = Udp.reply(@socket, sender, reply)
+  if not reply.is_empty() { _ = Udp.reply(@socket, sender, reply) }
 }
 
 fn Relay.join(edit self, sender: net.Peer, token: Str) -> Text fails Refusal {
@@ -58,14 +102,32 @@ fn Relay.join(edit self, sender: net.Peer, token: Str) -> Text fails Refusal {
 
   caller = Caller.from_name(name) else panic("main has checked each token's name")
   fresh = codec.hex(Random.bytes(protocol.ticket_bytes))
-  "ticket {@sessions.offer(caller, sender, fresh, Clock.monotonic())}\n"
+  "ticket {@sessions.offer(caller, sender, fresh, @now)}\n"
 }
 
-fn Relay.run(edit self, caller: Caller, command: Command) -> Text {
-  match command {
-    :hello => {}
-    :leave => @sessions.end(caller)
+// Returns the reply, which is empty for a packet.
+fn Relay.run(edit self, caller: Caller, command: Command) -> Text fails Refusal {
+  match (caller.role, command) {
+    (_, :hello) => {}
+    (_, :leave) => @sessions.end(caller)
+    (:end(side), :send(packet)) => {
+      @forward(caller.name, side.other(), packet)
+      return ""
+    }
+    (:operator, :link(customer, link)) => @tower.set_link(@place_of(customer), link)
+    (:operator, :send(_)) | (:end(_), :link(_, _)) => fail :not_allowed
   }
 
   "ok\n"
+}
+
+// No airtime is spent on a packet that nobody is there to receive.
+fn Relay.forward(edit self, customer: Str, to: Side, packet: [u8]) fails Refusal {
+  partner = Caller { name: customer, role: :end(to) }
+  if @sessions.address_of(partner, @now) is none { fail :no_partner }
+  @tower.accept(@place_of(customer), to, packet)
+}
+
+fn Relay.place_of(self, customer: Str) -> Place fails Refusal {
+  @tower.place_of(customer) else fail :no_such_customer
 }
