@@ -49,6 +49,12 @@ pub fn Antenna.set_link(edit self, seat: Size, link: Link) {
   @customers[seat].link = link
 }
 
+pub fn Antenna.note_realigned(edit self, seat: Size) {
+  require seat < @customers.size
+
+  @customers[seat].note_realigned()
+}
+
 // Puts the next bundle on the air, for no longer than `room`, and charges its customer for it.
 pub fn Antenna.start_bundle(edit self, now: Int, room: Int) {
   require room >= least_room
@@ -70,8 +76,14 @@ fn slot_within(room: Int, turn_left: Slot) -> Slot {
 
 // Takes the bundle off the air. If it was lost, its bytes wait for a retry, which is charged too.
 pub fn Antenna.finish_bundle(edit self, is_lost: Bool) -> List<Delivery> {
-  Bundle { seat, load, .. } = @on_air.take() else panic("no bundle is on the air")
-  packets = @customers[seat].unload(load, is_lost)
+  Bundle { seat, load, starts, ends } = @on_air.take() else panic("no bundle is on the air")
+  var packets = List<Packet>()
+  if is_lost {
+    @customers[seat].lose(load, ends - starts, ends)
+  } else {
+    packets = @customers[seat].unload(load, ends)
+  }
+
   if not @customers[seat].has_packets() { @rota.mark_idle(seat) }
 
   var deliveries = List<Delivery>()

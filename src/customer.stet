@@ -1,7 +1,9 @@
-// One customer: their radio link, and the packets that wait to cross it in each direction.
+// One customer: their radio link, the packets that wait to cross it in each direction, and how it
+// has been doing.
 import ./backlog { Backlog, Packet }
 import ./plan { CustomerPlan }
 import ./radio { Kbps, Link, Slot }
+import ./recent { RecentTotal }
 
 // A customer's two callers. One is behind their dish, and the other is behind the tower.
 pub type Side = home | network
@@ -20,6 +22,10 @@ pub type Customer {
   to_home: Backlog = Backlog(),
   to_network: Backlog = Backlog(),
   served_first: Side = :home,
+  pub readonly delivered_bytes: Int = 0,
+  pub readonly dropped_packets: Int = 0,
+  pub readonly failed_airtime: Int = 0,
+  pub readonly saving: RecentTotal = RecentTotal(),  // the airtime that a good aim would have saved
 }
 
 pub fn Customer.new(plan: CustomerPlan) -> Customer {
@@ -40,7 +46,7 @@ pub fn Customer.has_packets(self) -> Bool { not @to_home.is_empty() or not @to_n
 // Drops the packet if its backlog is full.
 pub fn Customer.accept(edit self, to: Side, packet: [u8]) {
   kbps = @link.kbps
-  _ = @backlog(to).add(packet, kbps)
+  if not @backlog(to).add(packet, kbps) { @dropped_packets += 1 }
 }
 
 // The two directions go first in alternate turns, so that a download can't stall an upload.
@@ -52,9 +58,21 @@ pub fn Customer.next_load(self, slot: Slot) -> Load {
   Load { to, bytes: min(@backlog(to).unsent, radio.capacity(slot, @link.kbps)), link: @link }
 }
 
-// Returns the packets that have now arrived.
-pub fn Customer.unload(edit self, load: Load, is_lost: Bool) -> List<Packet> {
-  if not is_lost { return @backlog(load.to).succeed(load.bytes) }
-  _ = @backlog(load.to).miss(load.bytes)
-  []
+// Records that a bundle got through, and returns the packets that have now arrived.
+pub fn Customer.unload(edit self, load: Load, now: Int) -> List<Packet> {
+  packets = @backlog(load.to).succeed(load.bytes)
+  @delivered_bytes += packets.sum(packet => packet.size)
+  excess = radio.time_for(load.bytes, load.link.kbps) - radio.time_for(load.bytes, @aligned_kbps)
+  if excess > 0 { @saving.add(excess, now) }
+  packets
 }
+
+// Records that a bundle was lost, which is put down to the dish's aim.
+pub fn Customer.lose(edit self, load: Load, duration: Int, now: Int) {
+  dropped = @backlog(load.to).miss(load.bytes)
+  @dropped_packets += dropped
+  @failed_airtime += duration
+  @saving.add(duration, now)
+}
+
+pub fn Customer.note_realigned(edit self) { @saving = RecentTotal() }

@@ -59,6 +59,10 @@ pub fn Tower.set_link(edit self, place: Place, link: Link) {
   @antennas[place.antenna].set_link(place.seat, link)
 }
 
+pub fn Tower.note_realigned(edit self, place: Place) {
+  @antennas[place.antenna].note_realigned(place.seat)
+}
+
 // When the next bundle ends, or none if the tower is silent.
 pub fn Tower.next_event(self) -> Int? {
   var earliest: Int? = none

@@ -1,0 +1,81 @@
+import ./plan { AntennaPlan, CustomerPlan, Plan }
+import ./radio { Kbps, Link }
+import ./tower { Place }
+
+fn tower_with(customers: [(Str, Kbps)]) -> Tower {
+  plans = customers.map(((name, aligned_kbps)) => CustomerPlan { name, aligned_kbps })
+  Tower(Plan { antennas: [AntennaPlan { name: "north", customers: plans }] }, 1)
+}
+
+// Sends packets of 1,000 bytes on the air, each in its own bundle.
+fn use(edit tower: Tower, seat: Size, link: Link, packets: Size) {
+  tower.set_link(Place { antenna: 0, seat }, link)
+  for _ in 0..packets {
+    tower.accept(Place { antenna: 0, seat }, :home, "x".repeat(960))
+    _ = tower.advance_to(tower.now + 100_000)
+  }
+}
+
+fn headline(tower: Tower, number: Int = 1) -> Text? { (try page(tower, number)).cut('\n').0 }
+
+test "the first dish is the one that would save the most, and not the slowest or the busiest" {
+  var tower = tower_with([
+    ("far", 2_500),
+    ("tilted", 80_000),
+    ("quiet", 80_000),
+    ("noisy", 8_000),
+    ("lucky", 8_000),
+  ])
+  use(edit tower, 0, Link { kbps: 2_500 }, 100)
+  use(edit tower, 1, Link { kbps: 8_000 }, 20)
+  use(edit tower, 2, Link { kbps: 4_000 }, 1)
+  use(edit tower, 3, Link { kbps: 8_000, loss: 100 }, 1)  // Its 8 tries fill two turns.
+  use(edit tower, 4, Link { kbps: 16_000 }, 1)
+  expect page(tower, 1) == """
+    report page 1 of 1: realign tilted first
+    customer  antenna  saving_s  airtime_s  failed_s   kbps  aligned  loss  bytes  dropped
+    tilted    north    0.018000   0.022000  0.000000   8000    80000    0%  19200        0
+    noisy     north    0.008000   0.008000  0.008000   8000     8000  100%      0        1
+    quiet     north    0.001900   0.002100  0.000000   4000    80000    0%    960        0
+    far       north    0.000000   0.330000  0.000000   2500     2500    0%  96000        0
+    lucky     north    0.000000   0.000600  0.000000  16000     8000    0%    960        0
+
+    """
+}
+
+test "a dish leaves the top once it's realigned, or after a quiet day, but its bill stays" {
+  var tower = tower_with([("tilted", 80_000)])
+  use(edit tower, 0, Link { kbps: 8_000 }, 1)
+  expect headline(tower) == "report page 1 of 1: realign tilted first"
+  if each(true, false) {
+    tower.note_realigned(Place { antenna: 0, seat: 0 })
+  } else {
+    _ = tower.advance_to(24h.micros())
+  }
+
+  expect headline(tower) == "report page 1 of 1: no dish needs realigning"
+  expect ranked_rows(tower)[0].airtime == 1_100
+}
+
+test "a packet that finds its backlog full counts as dropped" {
+  var tower = tower_with([("slow", 100)])
+  for _ in 0..5 {
+    tower.accept(Place { antenna: 0, seat: 0 }, :home, "x".repeat(960))
+  }
+
+  expect ranked_rows(tower)[0].customer.dropped_packets == 3
+}
+
+test "each customer is on one page" {
+  (count, pages) = each((0, 1), (10, 1), (11, 2), (25, 3))
+  names = List.filled_by(count, number => "c{number.zero_pad(2)}")
+  tower = tower_with(names.map(name => (name[..], 8_000)))
+  var listed = List<Text>()
+  for number in 1..=pages {
+    text = page(tower, number) else panic("page {number} is missing")
+    for line in text.lines()[2..] { listed.push(line.cut(' ').0) }
+  }
+
+  expect listed == names
+  expect page(tower, each(0, pages + 1, Int.max_value())) is none
+}
