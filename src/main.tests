@@ -187,6 +187,10 @@ test "each command is checked against its caller's role, and its numbers against
     (caller, command, refusal) = each(
       ("ann/home", "link ann 100000 0", "not-allowed"),
       ("ann/network", "link bob 100 100", "not-allowed"),
+      ("ann/home", "report", "not-allowed"),
+      ("ann/home", "realigned ann", "not-allowed"),
+      ("pat/operator", "realigned eve", "no-such-customer"),
+      ("pat/operator", "report 2", "no-such-page"),
       ("pat/operator", "send hi", "not-allowed"),
       ("pat/operator", "link eve 1000 0", "no-such-customer"),
       ("pat/operator", "link ann 99 0", "bad-command"),
@@ -195,6 +199,25 @@ test "each command is checked against its caller's role, and its numbers against
       ("pat/operator", "link ann 1000 101", "bad-command"),
     )
     expect join(caller).say(command) == "error {refusal}\n"
+  })
+}
+
+test "the report names a dish until it has been realigned" {
+  with_server(() => {
+    pat = join("pat/operator")
+    _ = join("bob/home")
+    expect pat.say("link bob 4000 0") == "ok\n"
+    expect join("bob/network").say("send {"x".repeat(960)}") == ""
+    expect pat.say("report\n") == """
+      report page 1 of 1: realign bob first
+      customer  antenna  saving_s  airtime_s  failed_s   kbps  aligned  loss  bytes  dropped
+      bob       north    0.001800   0.002100  0.000000   4000    40000    0%    960        0
+      ann       north    0.000000   0.000000  0.000000  50000    50000    0%      0        0
+      cy        east     0.000000   0.000000  0.000000   5000     5000    0%      0        0
+
+      """
+    expect pat.say("realigned bob") == "ok\n"
+    expect pat.say("report 1").starts_with("report page 1 of 1: no dish needs realigning\n")
   })
 }
 

@@ -6,7 +6,10 @@ pub const ticket_bytes = 16
 
 pub type Request = join(token: Str) | with_ticket(ticket: Str, command: [u8])
 
-pub type Command = hello | leave | send(packet: [u8]) | link(customer: Str, Link)
+pub type Command = hello | leave | send(packet: [u8]) | operate(Operation)
+
+// What only an operator may ask for.
+pub type Operation = link(customer: Str, Link) | realigned(customer: Str) | report(page: Int)
 
 pub table Refusal  | code: Str {
   bad_token        | "bad-token"
@@ -16,6 +19,7 @@ pub table Refusal  | code: Str {
   not_allowed      | "not-allowed"
   no_partner       | "no-partner"
   no_such_customer | "no-such-customer"
+  no_such_page     | "no-such-page"
 }
 
 // Returns none for a datagram that isn't of this protocol, as none of the relay's own are.
@@ -31,12 +35,16 @@ pub fn parse_command(command: [u8]) -> Command? {
   match (try command.utf8()).words().list() {
     ["hello"] => :hello
     ["leave"] => :leave
-    ["link", customer, kbps, loss] => :link(customer, Link {
-      kbps: try Kbps.of(try kbps.parse_digits(10)),
-      loss: try Percent.of(try loss.parse_digits(10)),
-    })
+    ["link", customer, kbps, loss] => :operate(:link(customer, try parse_link(kbps, loss)))
+    ["realigned", customer] => :operate(:realigned(customer))
+    ["report"] => :operate(:report(1))
+    ["report", page] => :operate(:report(try page.to_int()))
     else => none
   }
+}
+
+fn parse_link(kbps: Str, loss: Str) -> Link? {
+  Link { kbps: try Kbps.of(try kbps.to_int()), loss: try Percent.of(try loss.to_int()) }
 }
 
 pub fn packet_message(packet: [u8]) -> List<u8> { concat(["packet ", packet]) }

@@ -7,7 +7,8 @@ import tasks
 import server/auth_throttle
 import server/config
 import ./customer { Side }
-import ./protocol { Command, Refusal }
+import ./protocol { Command, Operation, Refusal }
+import ./report
 import ./sessions { Caller, Sessions }
 import ./tower { Place, Tower }
 
@@ -114,8 +115,18 @@ fn Relay.run(edit self, caller: Caller, command: Command) -> Text fails Refusal 
       @forward(caller.name, side.other(), packet)
       return ""
     }
-    (:operator, :link(customer, link)) => @tower.set_link(@place_of(customer), link)
-    (:operator, :send(_)) | (:end(_), :link(_, _)) => fail :not_allowed
+    (:operator, :operate(operation)) => return @operate(operation)
+    (:operator, :send(_)) | (:end(_), :operate(_)) => fail :not_allowed
+  }
+
+  "ok\n"
+}
+
+fn Relay.operate(edit self, operation: Operation) -> Text fails Refusal {
+  match operation {
+    :link(customer, link) => @tower.set_link(@place_of(customer), link)
+    :realigned(customer) => @tower.note_realigned(@place_of(customer))
+    :report(page) => return report.page(@tower, page) else fail :no_such_page
   }
 
   "ok\n"
