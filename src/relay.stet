@@ -38,9 +38,12 @@ pub fn Relay.serve(edit self) -> Bool {
   while not tasks.is_canceled() {
     @catch_up()
     datagram.clear()
-    received = tasks.limit_waits(
-      @time_to_next_event(),
+
+    // A time limit would be rounded up to a millisecond, which is longer than many bundles.
+    pause = @time_to_next_event()
+    (received, _) = tasks.race(
       () => Udp.receive(@socket, edit datagram, max_datagram_size),
+      () => Timer.sleep(pause),
     )
     match received {
       :ok(_, sender) => @handle(sender, datagram)
