@@ -2,8 +2,8 @@
 import ./backlog { Packet }
 import ./customer { Customer, Load, Side }
 import ./plan { AntennaPlan }
-import ./radio { Link, Slot, shortest_slot }
-import ./rota { Rota }
+import ./radio { Link, Slot, longest_bundle, shortest_slot }
+import ./rota { Rota, is_fair_step }
 
 // With this much time, a bundle can either finish a turn or leave enough of it for another bundle.
 pub const least_room = 2 * shortest_slot
@@ -21,8 +21,44 @@ pub type Antenna {
   pub readonly rota: Rota,
   pub readonly on_air: Bundle? = none,
 }
+  // To the rota, a customer is busy exactly while they have packets.
+  claim @rota.seats.size == @customers.size
+  claim every seat, customer in @customers { @rota.seats[seat].is_busy == customer.has_packets() }
+
+  claim if @on_air is some(bundle) {
+    bundle.seat < @customers.size and 0 < bundle.ends - bundle.starts <= longest_bundle
+  }
+
+  claim every method { is_fair_step(old @rota, @rota) }
+  claim every method { charges_what_it_sends(old self, self) }
+
+// A bill changes only as a bundle of that customer's goes on the air, and by just its length. A
+// bundle doesn't change once it's there.
+spec fn charges_what_it_sends(was: Antenna, now: Antenna) -> Bool {
+  if was.on_air is not none and now.on_air is not none and now.on_air != was.on_air { return false }
+  now.rota.seats.size == was.rota.seats.size and every index, seat in now.rota.seats {
+    charge = seat.airtime - was.rota.seats[index].airtime
+    if was.on_air is none and now.on_air is some(bundle) and bundle.seat == index {
+      charge == bundle.ends - bundle.starts
+    } else {
+      charge == 0
+    }
+  }
+}
 
 pub fn Antenna.new(plan: AntennaPlan) -> Antenna {
+  claim result.on_air is none and result.customers.size == plan.customers.size
+  claim every seat in result.rota.seats { seat.airtime == 0 }
+
+  // The rota sees customers with equal shares as equals.
+  claim every a, first in plan.customers {
+    every b, second in plan.customers {
+      if first.shares == second.shares {
+        result.rota.seats[a].stride == result.rota.seats[b].stride
+      }
+    }
+  }
+
   Antenna {
     name: plan.name,
     customers: plan.customers.map(customer => Customer(customer)),
@@ -32,6 +68,8 @@ pub fn Antenna.new(plan: AntennaPlan) -> Antenna {
 
 // Whether it's silent, and has something to send.
 pub fn Antenna.is_waiting(self) -> Bool {
+  claim result == (@on_air is none and @customers.any(customer => customer.has_packets()))
+
   @on_air is none and @rota.seats.any(seat => seat.is_busy)
 }
 
@@ -59,6 +97,16 @@ pub fn Antenna.note_realigned(edit self, seat: Size) {
 pub fn Antenna.start_bundle(edit self, now: Int, room: Int) {
   require room >= least_room
   proved require @is_waiting()
+  claim @on_air is some(bundle) and bundle.starts == now and bundle.ends <= now + room
+
+  // It carries something of that customer's, and lasts as long as that takes, or is padded a
+  // little.
+  claim @on_air is some(bundle)
+    and bundle.load.link == @customers[bundle.seat].link
+    and bundle.load.bytes > 0
+    and 0
+      <= bundle.ends - now - radio.time_for(bundle.load.bytes, bundle.load.link.kbps)
+      < shortest_slot
 
   if @rota.turn_left == 0 and @rota.start_turn() { @customers[@rota.holder].start_turn() }
   seat = @rota.holder
@@ -76,6 +124,8 @@ fn slot_within(room: Int, turn_left: Slot) -> Slot {
 
 // Takes the bundle off the air. If it was lost, its bytes wait for a retry, which is charged too.
 pub fn Antenna.finish_bundle(edit self, is_lost: Bool) -> List<Delivery> {
+  claim @on_air is none
+
   Bundle { seat, load, starts, ends } = @on_air.take() else panic("no bundle is on the air")
   var packets = List<Packet>()
   if is_lost {

@@ -39,6 +39,12 @@ pub type Rota {
 
   claim every method { is_fair_step(old self, self) }
 
+  // Nobody's entitlement changes.
+  claim every method {
+    @seats.size == (old @seats).size
+      and every index, seat in @seats { seat.stride == (old @seats)[index].stride }
+  }
+
 spec fn goes_before(tick: Int, seat: Int, other_tick: Int, other_seat: Int) -> Bool {
   tick < other_tick or (tick == other_tick and seat < other_seat)
 }
@@ -64,7 +70,7 @@ spec fn Rota.lead(self, a: Int, b: Int) -> Int {
 }
 
 // The gap between two customers who stay busy moves only as their lead does.
-spec fn is_fair_step(was: Rota, now: Rota) -> Bool {
+pub spec fn is_fair_step(was: Rota, now: Rota) -> Bool {
   every a: Int, b: Int {
     if was.are_busy_equals(a, b) and now.are_busy_equals(a, b) {
       now.gap(a, b) - was.gap(a, b) == now.lead(a, b) - was.lead(a, b)
