@@ -48,7 +48,7 @@ spec fn charges_what_it_sends(was: Antenna, now: Antenna) -> Bool {
 
 pub fn Antenna.new(plan: AntennaPlan) -> Antenna {
   claim result.on_air is none and result.customers.size == plan.customers.size
-  claim every seat in result.rota.seats { seat.airtime == 0 }
+  claim every seat in result.rota.seats { seat.airtime == 0 and not seat.is_busy }
 
   // The rota sees customers with equal shares as equals.
   claim every a, first in plan.customers {

@@ -23,8 +23,65 @@ pub type Tower {
   frame_end: Int = 0,
   luck: random.Rng,  // decides which bundles are lost
 }
+  claim @interferes.size == @antennas.size
+    and every row in @interferes { row.size == @antennas.size }
+  claim every a in 0..@antennas.size {
+    every b in 0..@antennas.size { @interferes[a][b] == @interferes[b][a] }
+  }
+
+  claim every method { @interferes == old @interferes }
+
+  // Antennas that interfere are never on the air together.
+  claim every a, first in @antennas {
+    every b, second in @antennas {
+      if a != b and @interferes[a][b] { first.on_air is none or second.on_air is none }
+    }
+  }
+
+  // And a bundle counts as on the air for all of its time.
+  claim every each in @antennas {
+    if each.on_air is some(bundle) { bundle.starts <= @now <= bundle.ends }
+  }
+
+  claim every method { keeps_bundles_whole(old self, self) }
+
+  claim every method except [finish_if_due] {
+    if (old self).wastes_no_air() { @wastes_no_air() }
+  }
+
+// Time doesn't go back, no bundle is cut short, and none starts in the past.
+spec fn keeps_bundles_whole(before: Tower, after: Tower) -> Bool {
+  before.now <= after.now
+    and before.antennas.size == after.antennas.size
+    and every index, each in after.antennas {
+      was_on_air = before.antennas[index].on_air
+      each.on_air == was_on_air
+        or ((if was_on_air is some(ended) { ended.ends <= after.now })
+          and (if each.on_air is some(started) { started.starts >= before.now }))
+    }
+}
+
+// An antenna with packets is silent only while a rival sends, or in a frame's last moments while
+// some other antenna does.
+spec fn Tower.wastes_no_air(self) -> Bool {
+  every index, each in @antennas {
+    if each.is_waiting() {
+      any other, sender in @antennas {
+        sender.on_air is not none and (@interferes[index][other] or @frame_end - @now < least_room)
+      }
+    }
+  }
+}
 
 pub fn Tower.new(plan: Plan, seed: Int) -> Tower {
+  claim result.antennas.size == plan.antennas.size and result.wastes_no_air()
+  claim every a, first in plan.antennas {
+    every b, second in plan.antennas {
+      result.interferes[a][b]
+        == (first.interferes_with.has(second.name) or second.interferes_with.has(first.name))
+    }
+  }
+
   Tower {
     antennas: plan.antennas.map(each => Antenna(each)),
     interferes: plan.antennas.map(a => plan.antennas.map(b => are_rivals(a, b))),
@@ -65,6 +122,12 @@ pub fn Tower.note_realigned(edit self, place: Place) {
 
 // When the next bundle ends, or none if the tower is silent.
 pub fn Tower.next_event(self) -> Int? {
+  claim every each in @antennas {
+    if each.on_air is some(bundle) { result is some(event) and event <= bundle.ends }
+  }
+
+  claim if result is some(event) { event >= @now }
+
   var earliest: Int? = none
   for each in @antennas {
     if each.on_air is some(bundle) { earliest = min(earliest else bundle.ends, bundle.ends) }
@@ -99,6 +162,8 @@ fn Tower.finish_if_due(edit self, index: Size) -> List<Delivery> {
 
 // Starts every bundle that can start now.
 fn Tower.fill_air(edit self) {
+  claim @wastes_no_air() and @now == old @now
+
   is_new_frame = not @frame_has_room() and @antennas.all(each => each.on_air is none)
   if is_new_frame { @frame_end = @now + frame_length }
   while @frame_has_room() and @next_to_send() is some(index) {
@@ -110,9 +175,14 @@ fn Tower.fill_air(edit self) {
 fn Tower.frame_has_room(self) -> Bool { @frame_end - @now >= least_room }
 
 fn Tower.next_to_send(self) -> Size? {
+  claim if result is some(chosen) { chosen < @antennas.size and @may_send(chosen) }
+  claim if result is none {
+    every index in 0..@antennas.size { not @may_send(index) }
+  }
+
   var best: Size? = none
-  for index, each in @antennas {
-    if not each.is_waiting() or @is_jammed(index) { continue }
+  for index in 0..@antennas.size {
+    if not @may_send(index) { continue }
     if best is none or (best is some(other) and @rank(index) < @rank(other)) { best = index }
   }
 
@@ -124,10 +194,17 @@ fn Tower.rank(self, index: Size) -> Int {
   if @last_frames[index] == @frame_end { -1 } else { @last_frames[index] }
 }
 
-fn Tower.is_jammed(self, index: Size) -> Bool {
+fn Tower.may_send(self, index: Size) -> Bool {
+  require index < @antennas.size
+  claim result
+    == (@antennas[index].is_waiting() and every other, each in @antennas {
+      if @interferes[index][other] { each.on_air is none }
+    })
+
+  if not @antennas[index].is_waiting() { return false }
   for other, is_rival in @interferes[index] {
-    if is_rival and @antennas[other].on_air is not none { return true }
+    if is_rival and @antennas[other].on_air is not none { return false }
   }
 
-  false
+  true
 }
