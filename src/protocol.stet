@@ -24,6 +24,8 @@ pub table Refusal  | code: Str {
 
 // Returns none for a datagram that isn't of this protocol, as none of the relay's own are.
 pub fn parse(datagram: [u8]) -> Request? {
+  claim never panics
+
   (first, rest) = datagram.cut(' ')
   if first == "join" { return :join((try (try rest).utf8()).trim()) }
   if first.size != 2 * ticket_bytes { return none }
@@ -31,6 +33,8 @@ pub fn parse(datagram: [u8]) -> Request? {
 }
 
 pub fn parse_command(command: [u8]) -> Command? {
+  claim never panics
+
   if command.strip_prefix("send ") is some(packet) { return :send(packet) }
   match (try command.utf8()).words().list() {
     ["hello"] => :hello

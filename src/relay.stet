@@ -111,6 +111,10 @@ fn Relay.join(edit self, sender: net.Peer, token: Str) -> Text fails Refusal {
 
 // Returns the reply, which is empty for a packet.
 fn Relay.run(edit self, caller: Caller, command: Command) -> Text fails Refusal {
+  claim if caller.role is not :operator {
+    Tower.set_link never called and Tower.note_realigned never called and report.page never called
+  }
+
   match (caller.role, command) {
     (_, :hello) => {}
     (_, :leave) => @sessions.end(caller)
