@@ -1,0 +1,135 @@
+// Tries the built relay on real sockets and the real clock, with a large tower and the largest
+// packet. It runs in an empty folder, with the program's path in PROGRAM and a free port in PORT.
+import exec
+import io
+import net
+import settings
+import tasks
+
+const antennas = 24
+const seats = 50
+
+// With its ticket and "send", this fills a datagram.
+const largest_packet = 65_469
+
+// Every caller here shares one socket, and has a ticket of their own.
+type Callers { socket: net.Socket, tickets: Map<Text, Text> = Map() }
+
+fn check(holds: Bool, what: Str) {
+  if not holds { panic("expected that {what}") }
+}
+
+fn Callers.receive(self) -> Text {
+  var bytes = List<u8>()
+  received = tasks.limit_waits(20s, () => Udp.receive(@socket, edit bytes, 65_536))
+  check(received is :ok(_, _), "a datagram arrives")
+  bytes.utf8_lossy()
+}
+
+fn Callers.write(self, datagram: Str) {
+  check(Udp.write(@socket, datagram) is :sent, "a datagram is sent")
+}
+
+fn Callers.say(self, name: Str, command: Str) {
+  @write("{@tickets.get(name) else panic("{name} hasn't joined")} {command}")
+}
+
+fn Callers.expect_ok(self, name: Str, command: Str) {
+  @say(name, command)
+  check(@receive() == "ok\n", "{name} may say {command}")
+}
+
+fn Callers.join(edit self, name: Str) {
+  @write("join the-secret-of-{name}")
+  @tickets[name] = @receive().trim().trim_prefix("ticket ")
+  @expect_ok(name, "hello")
+}
+
+fn customers_on(antenna: Int) -> List<Text> { List.filled_by(seats, seat => "c{antenna}.{seat}") }
+
+// A ring, in which each antenna interferes with the next.
+fn tower_json() -> Text {
+  entries = List.filled_by(antennas, antenna => {
+    customers = customers_on(antenna).map(name => "\{\"name\": \"{name}\", \"aligned_kbps\": 4000}")
+    rival = (antenna + 1) % antennas
+    "\{\"name\": \"a{antenna}\", \"interferes_with\": [\"a{rival}\"], "
+      + "\"customers\": [{customers.join(", ")}]}"
+  })
+
+  "\{\"antennas\": [{entries.join(", ")}]}"
+}
+
+fn every_customer_gets_through(callers: Callers) {
+  for seat in 0..seats {
+    names = List.filled_by(antennas, antenna => "c{antenna}.{seat}")
+    for name in names { callers.say("{name}/home", "send {name}") }
+
+    arrived = names.map(_ => callers.receive())
+    check(arrived.sorted() == names.map(name => "packet {name}").sorted(), "each packet arrives")
+  }
+}
+
+// The slow packet needs 2.7 s of air, and the fast one 0.13 s.
+fn a_slow_neighbor_is_overtaken(callers: Callers) {
+  slow = "s".repeat(largest_packet)
+  fast = "f".repeat(largest_packet)
+  callers.expect_ok("pat/operator", "link c0.0 200 0")
+  started = Clock.monotonic()
+  callers.say("c0.0/network", "send {slow}")
+  callers.say("c0.1/network", "send {fast}")
+  check(callers.receive() == "packet {fast}", "the fast packet comes first")
+  check(Clock.monotonic() - started >= 260ms, "the fast packet had only half of the air")
+  check(callers.receive() == "packet {slow}", "the slow packet comes too")
+  check(Clock.monotonic() - started >= 2.8s, "the slow packet took its time")
+}
+
+fn the_report_lists_everyone(callers: Callers) {
+  pages = antennas * seats / 10
+  var listed = Set<Text>()
+  for page in 1..=pages {
+    callers.say("pat/operator", "report {page}")
+    text = callers.receive()
+    check(text.starts_with("report page {page} of {pages}: realign c0.0 first\n"), "c0.0 is named")
+    for line in text.lines()[2..] { listed.add(line.cut(' ').0) }
+  }
+
+  check(listed.size == antennas * seats, "the report has every customer")
+}
+
+fn main() {
+  program = Env.get("PROGRAM") else panic("PROGRAM isn't set")
+  port = settings.port("PORT") else panic("PORT isn't set")
+  var names: List<Text> = ["pat/operator"]
+  for antenna in 0..antennas {
+    for customer in customers_on(antenna) { names += ["{customer}/home", "{customer}/network"] }
+  }
+
+  io.save("tower.json", tower_json())
+  io.save("tokens", names.map(name => "{name} 0 the-secret-of-{name}\n").join(""))
+  command = exec.any_program(program, [
+    "--listen",
+    "127.0.0.1:{port}",
+    "--tower",
+    "tower.json",
+    "--tokens",
+    "tokens",
+  ])
+  :started(server) = exec.start(command, exec.Start { output: :pipe, error: :inherit })
+    else panic("the relay didn't start")
+  check(Exec.stream(server, :output)?.next() is not none, "the relay listens")
+
+  :ok(socket) = Udp.connect("127.0.0.1", port) else panic("there's no socket")
+  var callers = Callers { socket }
+  for name in names { callers.join(name) }
+
+  every_customer_gets_through(callers)
+  a_slow_neighbor_is_overtaken(callers)
+  the_report_lists_everyone(callers)
+
+  // It stops cleanly with a flood of packets still waiting.
+  for _ in 0..20 {
+    for name in names[1..] { callers.say(name, "send {"x".repeat(1_400)}") }
+  }
+
+  check(exec.stop(server, :term, 10s) is :exited(0), "the relay stops cleanly")
+}
