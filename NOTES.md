@@ -17,3 +17,22 @@
 5. My packets reach only my partner: whole, in order, at most once, and no sooner than the air
    could carry them.
 6. Nobody else can spend my airtime, and only an operator can change a speed or read the report.
+
+## Other rules that a user would notice
+- Nothing is saved. After a restart, bills are 0, each link is at its aligned speed with no loss,
+  and callers have to join again. The two files are read only at the start.
+- A backlog, one for each direction, is full at 100 ms of that customer's airtime or at 256 KiB. A
+  packet that finds it full is dropped with no reply. An empty one takes a packet of any size.
+- After eight failed bundles in a row in one direction, the packets in the last one are dropped.
+- A bundle that would leave under 200 µs of a turn is padded to the turn's end, and the customer is
+  charged for that. A bundle is charged in full as it starts.
+- A customer who runs out of packets gives up the rest of their turn, and banks nothing while idle.
+- The two directions go first in alternate turns.
+- A new speed or loss applies from the next bundle.
+- The antennas that send together are a set to which no other could be added, which isn't always
+  the largest such set. A ring of six can settle into three pairs, and not two triples.
+- A packet whose receiver leaves while it's waiting is still sent and charged, and then discarded.
+- A token has one session. A ticket's first use ends the session of the one before it.
+- A datagram that isn't of the protocol gets no reply, and nor does one that's shorter than its
+  refusal would be.
+- Report pages are ranked afresh at each request, and ties go by name.

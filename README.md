@@ -1,3 +1,99 @@
 # Fair Shares of Airtime
 
-A UDP relay that shares a wireless tower by transmission time. SPEC.md has the brief.
+A UDP relay that shares a wireless tower by transmission time, so that one customer with a weak
+signal can't slow the whole village. Each customer has two callers, `home` and `network`. What one
+sends, the other receives, once it has had its time on the air. An operator feeds in radio speeds as
+they change, and reads a report of whose dish is most worth realigning.
+
+## Try it
+Build it with `stet build`, and then, in bash:
+
+```bash
+mkdir -p tmp
+for name in bob/home bob/network pat/operator; do
+  echo "$name 0 $(od -An -N16 -tx1 /dev/urandom | tr -d ' ')"
+done > tmp/tokens
+tmp/main --listen 127.0.0.1:9000 --tower tower.example.json --tokens tmp/tokens &
+sleep 1
+
+exec 3<>/dev/udp/127.0.0.1/9000
+hear() { dd bs=64k count=1 status=none <&3; }
+ask() { echo "$*" >&3; hear; }
+ticket() { ask join "$(grep "^$1 " tmp/tokens | cut -d' ' -f3)" | cut -d' ' -f2; }
+home=$(ticket bob/home) network=$(ticket bob/network) pat=$(ticket pat/operator)
+
+ask $home hello                   # ok
+ask $pat link bob 200 0           # ok: the wind has turned Bob's dish
+ask $network send good morning    # packet good morning
+ask $pat report
+kill %1
+```
+```
+report page 1 of 1: realign bob first
+customer   antenna  saving_s  airtime_s  failed_s   kbps  aligned  loss  bytes  dropped
+bob        north    0.002109   0.002220  0.000000    200    40000    0%     13        0
+ann        north    0.000000   0.000000  0.000000  50000    50000    0%      0        0
+hill-farm  south    0.000000   0.000000  0.000000   5000     5000    0%      0        0
+school     east     0.000000   0.000000  0.000000  50000    50000    0%      0        0
+```
+`saving_s`, which ranks the rows, is the airtime that a well-aimed dish would have saved in the last
+24 hours: failed bundles, and time lost to running below the `aligned` speed. `kbps` and `loss` are
+the link as it is now. The rest are totals since the relay started: the airtime charged, the part of
+it that went on failed bundles, the bytes that crossed the air and the packets dropped.
+
+## The two files
+- **`--tower`** lists the antennas, which others each `interferes_with`, and their customers, as in
+  [tower.example.json](tower.example.json). `aligned_kbps` is the speed that a customer's link would
+  have with a well-aimed dish. `shares` (1 to 100, or 1 if left out) is their entitlement.
+- **`--tokens`** has a line `NAME 0 TOKEN` for each caller. NAME is `CUSTOMER/home`,
+  `CUSTOMER/network` or `ANYTHING/operator`. Make each token from 16 random bytes.
+
+A mistake in either stops the start, with exit code 2.
+
+## The protocol
+Each datagram is one message.
+
+| Who | Sends | And gets |
+|-|-|-|
+| anyone | `join TOKEN` | `ticket TICKET`, which is good only from the same address and port |
+| any caller | `TICKET hello` | `ok`. Packets start to come once a ticket has been used, and stop after five silent minutes |
+| any caller | `TICKET leave` | `ok` |
+| home, network | `TICKET send BYTES` | nothing, and the partner gets `packet BYTES` |
+| operator | `TICKET link CUSTOMER KBPS LOSS` | `ok`. KBPS is 100 to 10000000, and LOSS is the percentage of bundles that fail |
+| operator | `TICKET report [PAGE]` | a page of ten customers |
+| operator | `TICKET realigned CUSTOMER` | `ok`, and their `saving_s` starts again from 0 |
+
+A refusal is `error` and one of `bad-token`, `try-later`, `bad-ticket` (join again), `bad-command`,
+`not-allowed`, `no-partner`, `no-such-customer` and `no-such-page`. Nothing is encrypted, so run the
+relay on a network where callers can't read each other's datagrams.
+
+## How the air is shared
+- **Bundles** (src/radio.stet, src/backlog.stet, src/customer.stet). A bundle costs 100 µs, plus its
+  bytes at the customer's speed, with 40 more for each packet. It holds as much as is waiting, up to
+  4 ms, and cuts a packet in two if it must. A failed bundle's bytes are sent, and charged, again.
+- **Turns** (src/rota.stet, src/antenna.stet). An antenna's busy customers take turns of exactly
+  4 ms, which cover both directions. Someone with three shares has three times as many turns.
+- **Frames** (src/tower.stet). Every 8 ms, the air goes to the antennas that have waited longest,
+  and to each other one that interferes with none already chosen. Others fill any silence.
+
+## What's proved
+- Over any stretch in which two customers on one antenna have equal shares and both have packets
+  waiting, the airtime that they're charged differs by at most 4 ms, the longest bundle.
+- Two antennas that the tower's file says interfere are never on the air together, and no bundle
+  leaves the air before its time is up.
+- An antenna charges each bundle, whether or not it gets through, to the one customer that it's for,
+  by exactly its length. Nothing else changes a bill.
+- An antenna that has packets is silent only while a rival sends, or in the last 0.4 ms of a frame
+  that another antenna is still using.
+- A caller who isn't an operator can't change a link, mark a dish realigned or get the report.
+  Working out who the caller is, from tokens and tickets, is only tested.
+- Parsing a datagram never panics.
+
+Times there are on the tower's own clock. **Only tested:** that this clock follows the real one;
+that packets reach only their partner, whole, in order and no sooner than the air allows; that
+unequal shares get airtime in proportion; that no antenna is kept waiting for long; and the report's
+figures. The other indexes and sums are checked at run time, where a failure would stop the relay.
+
+On one core it handled about 250,000 packets a second for 1,200 customers. Beyond that, the system
+drops datagrams before the relay can tell whose they are. A customer whose backlogs are both full
+holds about 0.6 MB.
