@@ -29,8 +29,8 @@
 - A customer who runs out of packets gives up the rest of their turn, and banks nothing while idle.
 - The two directions go first in alternate turns.
 - A new speed or loss applies from the next bundle.
-- The antennas that send together are a set to which no other could be added, which isn't always
-  the largest such set. A ring of six can settle into three pairs, and not two triples.
+- The antennas that send together are a set to which no other could be added. It's packed
+  greedily, so on an irregular tower it isn't always the largest such set.
 - A packet whose receiver leaves while it's waiting is still sent and charged, and then discarded.
 - A token has one session. A ticket's first use ends the session of the one before it.
 - A datagram that isn't of the protocol gets no reply, and nor does one that's shorter than its

@@ -73,7 +73,7 @@ relay on a network where callers can't read each other's datagrams.
   4 ms, and cuts a packet in two if it must. A failed bundle's bytes are sent, and charged, again.
 - **Turns** (src/rota.stet, src/antenna.stet). An antenna's busy customers take turns of exactly
   4 ms, which cover both directions. Someone with three shares has three times as many turns.
-- **Frames** (src/tower.stet). Every 8 ms, the air goes to the antennas that have waited longest,
+- **Frames** (src/tower.stet). Every 8 ms, the air goes to the antenna that has waited longest,
   and to each other one that interferes with none already chosen. Others fill any silence.
 
 ## What's proved

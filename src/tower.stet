@@ -1,8 +1,8 @@
 // The tower: which antennas are on the air, as its clock runs. Times are in microseconds.
 //
-// Time is divided into frames, and no bundle crosses the end of one. A frame goes to the antennas
-// that have gone longest without one, as many as can send together. Others may fill any silence
-// that they leave.
+// Time is divided into frames, and no bundle crosses the end of one. A frame goes to the antenna
+// that has gone longest without one, and to all the others that can then send too. The rest may
+// fill any silence that those leave.
 import random
 import ./antenna { Antenna, Delivery, least_room }
 import ./customer { Side }
@@ -189,22 +189,36 @@ fn Tower.next_to_send(self) -> Size? {
   best
 }
 
-// Lowest goes first: the antennas that hold this frame, and then those longest without one.
-fn Tower.rank(self, index: Size) -> Int {
-  if @last_frames[index] == @frame_end { -1 } else { @last_frames[index] }
+// Lowest goes first: the antennas that hold this frame, then those that fit snugly beside the ones
+// on the air, and then those longest without a frame. Going by age alone, a ring of six could
+// settle into three pairs, where two triples fit.
+fn Tower.rank(self, index: Size) -> (Bool, Bool, Int) {
+  (@last_frames[index] != @frame_end, not @fits_snugly(index), @last_frames[index])
+}
+
+// Whether one of the antennas that this one would silence is silenced already.
+fn Tower.fits_snugly(self, index: Size) -> Bool {
+  for other, is_rival in @interferes[index] {
+    if is_rival and @has_rival_on_air(other) { return true }
+  }
+
+  false
 }
 
 fn Tower.may_send(self, index: Size) -> Bool {
   require index < @antennas.size
-  claim result
-    == (@antennas[index].is_waiting() and every other, each in @antennas {
-      if @interferes[index][other] { each.on_air is none }
-    })
 
-  if not @antennas[index].is_waiting() { return false }
+  @antennas[index].is_waiting() and not @has_rival_on_air(index)
+}
+
+fn Tower.has_rival_on_air(self, index: Size) -> Bool {
+  require index < @antennas.size
+  claim result
+    == any other, each in @antennas { @interferes[index][other] and each.on_air is not none }
+
   for other, is_rival in @interferes[index] {
-    if is_rival and @antennas[other].on_air is not none { return false }
+    if is_rival and @antennas[other].on_air is not none { return true }
   }
 
-  true
+  false
 }

@@ -83,6 +83,15 @@ test "rivals split the time, and compatible antennas send together" {
   for index, percent in tower.percents_on_air() { expect (percent - percents[index]).abs() <= 1 }
 }
 
+test "a ring of six settles into two triples, whichever antennas start" {
+  var tower = tower_of(6, List.filled_by(6, index => (index, (index + 1) % 6)), [8_000])
+  _ = tower.flood([at(0), at(3)])
+  _ = tower.flood([at(0), at(3), at(1), at(4)])
+  before = tower.percents_on_air()
+  _ = tower.flood(List.filled_by(6, index => at(index)))
+  for index, percent in tower.percents_on_air() { expect (percent - before[index] - 50).abs() <= 1 }
+}
+
 test "an antenna between two busy rivals is heard within a frame" {
   var tower = tower_of(3, [(0, 1), (1, 2)], [8_000])
   _ = tower.flood([at(0), at(2)])
