@@ -94,6 +94,6 @@ that packets reach only their partner, whole, in order and no sooner than the ai
 unequal shares get airtime in proportion; that no antenna is kept waiting for long; and the report's
 figures. The other indexes and sums are checked at run time, where a failure would stop the relay.
 
-On one core it handled about 250,000 packets a second for 1,200 customers. Beyond that, the system
-drops datagrams before the relay can tell whose they are. A customer whose backlogs are both full
-holds about 0.6 MB.
+On one core it kept up with 200,000 to 300,000 packets a second for 1,200 customers. Beyond that, the
+system drops datagrams, commands included, before the relay can tell whose they are. A customer
+whose backlogs are both full holds about 0.6 MB.

@@ -99,8 +99,7 @@ pub fn Antenna.start_bundle(edit self, now: Int, room: Int) {
   proved require @is_waiting()
   claim @on_air is some(bundle) and bundle.starts == now and bundle.ends <= now + room
 
-  // It carries something of that customer's, and lasts as long as that takes, or is padded a
-  // little.
+  // It carries something, and lasts as long as that takes on its customer's link, or is padded.
   claim @on_air is some(bundle)
     and bundle.load.link == @customers[bundle.seat].link
     and bundle.load.bytes > 0
@@ -125,6 +124,13 @@ fn slot_within(room: Int, turn_left: Slot) -> Slot {
 // Takes the bundle off the air. If it was lost, its bytes wait for a retry, which is charged too.
 pub fn Antenna.finish_bundle(edit self, is_lost: Bool) -> List<Delivery> {
   claim @on_air is none
+
+  // The customer who paid for the bundle is the only one whom it serves.
+  claim old @on_air is some(bundle)
+    and (every delivery in result { delivery.customer == @customers[bundle.seat].name })
+    and every seat, customer in @customers {
+      if seat != bundle.seat { identical(customer, (old @customers)[seat]) }
+    }
 
   Bundle { seat, load, starts, ends } = @on_air.take() else panic("no bundle is on the air")
   var packets = List<Packet>()

@@ -22,12 +22,24 @@ pub type Backlog {
   sent_of_first: Size = 0,
   failures: Size = 0,
 }
+  // The count of unsent bytes is exact, so it's 0 only when no packet is left.
+  claim @unsent + @sent_of_first
+    == @packets.into_list().sum(packet => packet.size + packet_overhead)
+  claim if @packets.first() is some(first) {
+    @sent_of_first < first.size + packet_overhead
+  } else {
+    @sent_of_first == 0
+  }
 
 pub fn Backlog.new() -> Backlog { Backlog {} }
 
 fn size_on_air(packet: [u8]) -> Size { packet.size + packet_overhead }
 
-pub fn Backlog.is_empty(self) -> Bool { @unsent == 0 }
+pub fn Backlog.is_empty(self) -> Bool {
+  claim result == @packets.is_empty()
+
+  @unsent == 0
+}
 
 // Returns false if the backlog is full. An empty one has room for a packet of any size.
 pub fn Backlog.add(edit self, packet: [u8], kbps: Kbps) -> Bool {
