@@ -4,23 +4,25 @@ import random { Rng }
 import ./accounts { Account, time_needed }
 import ./antenna { Bundle, Delivery }
 import ./customer { Side }
-import ./plan { AntennaPlan, CustomerPlan, Plan }
+import ./plan { AntennaPlan, CustomerPlan, Name, Plan }
 import ./radio { Kbps, Link }
 import ./tower { Place, Tower }
 
-const antennas = 4
-const seats = 4
 const one_bundle = 4_000
 const one_frame = 8_000
 const speeds: List<Kbps> = [100, 777, 8_000, 54_000, 10_000_000]
+
+// A time in which two neighbors have both been busy, and the range of one's lead over the other.
+data Stretch { since: Int, least: Int, most: Int }
 
 type Watcher {
   plan: Plan,
   tower: Tower,
   accounts: List<List<Account>>,  // by antenna, and then by seat
   on_air_for: Map<Text, Int> = Map(),
-  gaps: Map<(Text, Text), (Int, Int)> = Map(),  // the least and the most, while both have been busy
+  stretches: Map<(Text, Text), Stretch> = Map(),
   waiting_since: Map<Int, Int> = Map(),
+  longest_wait: Int = 0,
   on_air: Map<Int, Bundle> = Map(),
   sent: Int = 0,  // A packet starts with its number, so that no two are alike.
   arrived: Int = 0,
@@ -31,16 +33,17 @@ fn Watcher.new(plan: Plan, seed: Int) -> Watcher {
   Watcher { plan, tower: Tower(plan, seed), accounts }
 }
 
-fn random_plan(edit rng: Rng) -> Plan {
+fn random_plan(edit rng: Rng, antennas: Size, most_seats: Size) -> Plan {
+  crowding = rng.float()
   var plans = List<AntennaPlan>()
   for index in 0..antennas {
     var plan = AntennaPlan { name: "{index}", customers: [] }
     for other in 0..antennas {
-      if other != index and rng.chance(0.3) { plan.interferes_with.push("{other}") }
+      if other != index and rng.chance(crowding * crowding) { plan.interferes_with.push("{other}") }
     }
 
-    for seat in 0..seats {
-      shares = rng.between(1, 2)
+    for seat in 0..rng.between(1, most_seats) {
+      shares = rng.between(1, if rng.chance(0.7) { 2 } else { 100 })
       plan.customers.push(CustomerPlan { name: "{index}.{seat}", aligned_kbps: 8_000, shares })
     }
 
@@ -48,6 +51,11 @@ fn random_plan(edit rng: Rng) -> Plan {
   }
 
   Plan { antennas: plans }
+}
+
+fn random_place(edit rng: Rng, plan: Plan) -> Place {
+  antenna = rng.below(plan.antennas.size)
+  Place { antenna, seat: rng.below(plan.antennas[antenna].customers.size) }
 }
 
 fn Watcher.set_link(edit self, place: Place, link: Link) {
@@ -82,7 +90,7 @@ fn Watcher.wait(edit self, time: Int) {
 
     deliveries = @tower.advance_to(next)
     var expected = List<Delivery>()
-    for index in 0..antennas { expected.append(@settle_bundle(index)) }
+    for index in 0..@accounts.size { expected.append(@settle_bundle(index)) }
 
     expect deliveries == expected
     @arrived += deliveries.size
@@ -110,11 +118,11 @@ fn Watcher.settle_bundle(edit self, index: Size) -> List<Delivery> {
 }
 
 fn Watcher.look(edit self) {
-  for index in 0..antennas {
+  for index in 0..@accounts.size {
     @check_new_bundle(index)
     @check_rivals(index)
     @check_wait(index)
-    for a in 0..seats {
+    for a in 0..@accounts[index].size {
       @check_packets(index, a)
       for b in 0..a { @check_gap(index, a, b) }
     }
@@ -153,36 +161,67 @@ fn Watcher.check_rivals(self, index: Size) {
 fn Watcher.check_wait(edit self, index: Size) {
   each = @tower.antennas[index]
   if each.on_air is none and each.customers.any(customer => customer.has_packets()) {
-    expect @tower.now - @waiting_since.get_or_insert(index, @tower.now) <= antennas * one_frame
+    _ = @waiting_since.get_or_insert(index, @tower.now)
     expect @tower.antennas.any(other => other.on_air is not none)
-  } else {
-    @waiting_since.swap_remove(index)
+  } else if @waiting_since.swap_remove(index) is some(since) {
+    @longest_wait = max(@longest_wait, @tower.now - since)
+    expect @longest_wait <= @plan.antennas.size * one_frame
   }
 }
 
+// Equals stay within a bundle. Others get the same airtime for each share, give or take a bundle
+// each and a thousandth.
 fn Watcher.check_gap(edit self, index: Size, a: Size, b: Size) {
-  plans = @plan.antennas[index].customers
-  customers = @tower.antennas[index].customers
-  pair = (plans[a].name, plans[b].name)
-  if plans[a].shares != plans[b].shares { return }
-  if not customers[a].has_packets() or not customers[b].has_packets() {
-    @gaps.swap_remove(pair)
+  first = @plan.antennas[index].customers[a]
+  second = @plan.antennas[index].customers[b]
+  pair = (first.name, second.name)
+  if not @accounts[index][a].has_packets() or not @accounts[index][b].has_packets() {
+    @stretches.swap_remove(pair)
     return
   }
 
-  gap = (@on_air_for.get(pair.0) else 0) - (@on_air_for.get(pair.1) else 0)
-  (least, most) = @gaps.get(pair) else (gap, gap)
-  expect max(most, gap) - min(least, gap) <= one_bundle
-  @gaps[pair] = (min(least, gap), max(most, gap))
+  lead = @stopwatch(first.name) * second.shares - @stopwatch(second.name) * first.shares
+  edit stretch =
+    @stretches.get_or_insert(pair, Stretch { since: @tower.now, least: lead, most: lead })
+  stretch.least = min(stretch.least, lead)
+  stretch.most = max(stretch.most, lead)
+  if first.shares == second.shares {
+    expect stretch.most - stretch.least <= one_bundle * first.shares
+  } else {
+    rounding = (@tower.now - stretch.since) * min(first.shares, second.shares) / 1_000
+    expect stretch.most - stretch.least <= one_bundle * (first.shares + second.shares) + rounding
+  }
+}
+
+fn Watcher.stopwatch(self, customer: Str) -> Int { @on_air_for.get(customer) else 0 }
+
+// Once the tower falls silent, nothing is left, and each bill matches the stopwatch.
+fn Watcher.finish(edit self) {
+  while @tower.next_event() is some(event) { @wait(event - @tower.now) }
+  dropped = @tower.antennas.sum(each => each.customers.sum(one => one.dropped_packets))
+  expect @sent == @arrived + dropped
+  for each in @tower.antennas {
+    for seat, customer in each.customers {
+      expect not customer.has_packets()
+      expect each.rota.seats[seat].airtime == @stopwatch(customer.name)
+    }
+  }
+}
+
+// At 100 kbit/s, this keeps a customer busy for that many whole turns.
+fn Watcher.keep_busy(edit self, place: Place, turns: Int) {
+  @set_link(place, Link { kbps: 100 })
+  @send(place, :home, List.filled(48 * turns - 44, u8(7)))
 }
 
 test "the rules hold on any tower, under any traffic" (seed: u32) {
   var rng = random.new(seed)
-  plan = random_plan(edit rng)
+  antennas = rng.between(1, 8)
+  plan = random_plan(edit rng, antennas, most_seats: 5)
   var watcher = Watcher(plan, seed)
   longest_pause = 1 << rng.between(6, 14)
   for _ in 0..150 {
-    place = Place { antenna: rng.below(antennas), seat: rng.below(seats) }
+    place = random_place(edit rng, plan)
     if rng.chance(0.1) {
       kbps = speeds[rng.below(speeds.size)]
       watcher.set_link(place, Link { kbps, loss: rng.between(0, 4) * 25 })
@@ -194,14 +233,47 @@ test "the rules hold on any tower, under any traffic" (seed: u32) {
     watcher.wait(rng.below(longest_pause))
   }
 
-  // Once the tower falls silent, nothing is left, and each bill matches the stopwatch.
-  while watcher.tower.next_event() is some(event) { watcher.wait(event - watcher.tower.now) }
-  dropped = watcher.tower.antennas.sum(each => each.customers.sum(one => one.dropped_packets))
-  expect watcher.sent == watcher.arrived + dropped
-  for each in watcher.tower.antennas {
-    for seat, customer in each.customers {
-      expect not customer.has_packets()
-      expect each.rota.seats[seat].airtime == (watcher.on_air_for.get(customer.name) else 0)
-    }
+  watcher.finish()
+}
+
+test "shares hold on a crowded antenna, while neighbors come and go" (seed: u32) {
+  var rng = random.new(seed)
+  plan = random_plan(edit rng, antennas: 1, most_seats: 8)
+  var watcher = Watcher(plan, seed)
+  for _ in 0..60 {
+    turns = rng.between(1, 1 << rng.between(0, 8))
+    watcher.keep_busy(random_place(edit rng, plan), turns)
+    watcher.wait(rng.below(20 * one_bundle))
   }
+
+  watcher.finish()
+}
+
+test "no antenna of a large tower is kept waiting by busy rivals" (seed: u32) {
+  var rng = random.new(seed)
+  antennas = rng.between(2, 24)
+  plan = random_plan(edit rng, antennas, most_seats: 1)
+  var watcher = Watcher(plan, seed)
+  for _ in 0..2 * antennas {
+    turns = rng.between(1, 1 << rng.between(0, 6))
+    watcher.keep_busy(random_place(edit rng, plan), turns)
+    watcher.wait(rng.below(one_frame))
+  }
+
+  watcher.finish()
+}
+
+test "where all antennas interfere, each waits for one frame of each other's" {
+  names: List<Name> = List.filled_by(each(2, 5, 30), index => "{index}")
+  antennas = names.map(name => AntennaPlan {
+    name,
+    interferes_with: names.filter(other => other != name),
+    customers: [CustomerPlan { name: "{name}.0", aligned_kbps: 8_000 }],
+  })
+
+  var watcher = Watcher(Plan { antennas }, 1)
+  for antenna in 0..names.size { watcher.keep_busy(Place { antenna, seat: 0 }, turns: 10) }
+
+  watcher.finish()
+  expect watcher.longest_wait == (names.size - 1) * one_frame
 }

@@ -123,3 +123,18 @@ test "a late caller loses no airtime" {
 
   expect late.advance_to(prompt.now) == arrived and arrived.size == 30
 }
+
+test "an antenna keeps its frame to the end, however many customers its rivals have" {
+  var tower = tower_of(3, [(0, 1), (1, 2), (2, 0)], [8_000, 8_000]), senders = List<Int>()
+  for place in [at(0), at(1, 0), at(1, 1), at(2)] {
+    for _ in 0..50 { tower.accept(place, :home, kilobyte) }
+  }
+
+  _ = tower.advance_to(8_000)
+  for _ in 0..8 {
+    senders.push(tower.antennas.find_where(each => each.on_air is not none) else -1)
+    _ = tower.advance_to(tower.now + 4_000)
+  }
+
+  expect senders == [1, 1, 2, 2, 0, 0, 1, 1]
+}
