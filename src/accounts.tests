@@ -1,6 +1,8 @@
-// A slow, plain account of what should happen to one customer's packets. It's written from
-// README.md and NOTES.md, and shares no code or constant with the relay.
-import ./customer { Side }
+// A slow, plain account of what should happen to one customer's packets, and of what the report
+// should say of them. It's written from README.md and NOTES.md, and shares no code or constant with
+// the relay.
+import ./antenna { Bundle }
+import ./customer { Load, Side }
 import ./plan { CustomerPlan }
 import ./radio { Kbps, Link }
 
@@ -9,15 +11,21 @@ data Waiting { packet: List<u8>, bytes_left: Int }
 // One direction of the link.
 data Lane { waiting: List<Waiting> = [], failures_in_a_row: Int = 0 }
 
+// Airtime that a well-aimed dish wouldn't have needed.
+data Waste { hour: Int, airtime: Int }
+
 pub type Account {
+  aligned_kbps: Kbps,
   pub link: Link,
   lanes: [Lane; 2] = [Lane {}, Lane {}],
   pub readonly dropped: Int = 0,
   pub readonly failed_airtime: Int = 0,
+  pub readonly bytes_arrived: Int = 0,
+  wastes: List<Waste> = [],  // since the dish was last realigned
 }
 
 pub fn Account.new(plan: CustomerPlan) -> Account {
-  Account { link: Link { kbps: plan.aligned_kbps } }
+  Account { aligned_kbps: plan.aligned_kbps, link: Link { kbps: plan.aligned_kbps } }
 }
 
 // The whole microseconds that a bundle needs, before any padding.
@@ -39,7 +47,13 @@ pub fn Account.offer(edit self, to: Side, packet: [u8]) {
 }
 
 // Returns the packets whose last byte was in this bundle.
-pub fn Account.get_through(edit self, to: Side, bytes: Int) -> List<List<u8>> {
+pub fn Account.get_through(edit self, bundle: Bundle) -> List<List<u8>> {
+  Load { to, bytes, link } = bundle.load
+  if link.kbps < @aligned_kbps {
+    airtime = time_needed(bytes, link.kbps) - time_needed(bytes, @aligned_kbps)
+    @wastes.push(Waste { hour: hour_of(bundle.ends), airtime })
+  }
+
   edit lane = @lanes[Int(to)]
   lane.failures_in_a_row = 0
   var arrived = List<List<u8>>(), left = bytes
@@ -50,18 +64,28 @@ pub fn Account.get_through(edit self, to: Side, bytes: Int) -> List<List<u8>> {
     if lane.waiting[0].bytes_left == 0 { arrived.push(lane.waiting.remove(0).packet) }
   }
 
+  @bytes_arrived += arrived.sum(packet => packet.size)
   arrived
 }
 
-pub fn Account.miss(edit self, to: Side, bytes: Int, duration: Int) {
-  @failed_airtime += duration
-  edit lane = @lanes[Int(to)]
+pub fn Account.miss(edit self, bundle: Bundle) {
+  @failed_airtime += bundle.ends - bundle.starts
+  @wastes.push(Waste { hour: hour_of(bundle.ends), airtime: bundle.ends - bundle.starts })
+  edit lane = @lanes[Int(bundle.load.to)]
   lane.failures_in_a_row += 1
   if lane.failures_in_a_row < 8 { return }
   lane.failures_in_a_row = 0
-  var left = bytes
+  var left: Int = bundle.load.bytes
   while left > 0 {
     left -= lane.waiting.remove(0).bytes_left
     @dropped += 1
   }
 }
+
+pub fn Account.realign(edit self) { @wastes.clear() }
+
+pub fn Account.saving(self, now: Int) -> Int {
+  @wastes.filter(waste => waste.hour >= hour_of(now) - 23).sum(waste => waste.airtime)
+}
+
+fn hour_of(time: Int) -> Int { time / 1h.micros() }

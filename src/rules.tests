@@ -6,6 +6,7 @@ import ./antenna { Bundle, Delivery }
 import ./customer { Side }
 import ./plan { AntennaPlan, CustomerPlan, Name, Plan }
 import ./radio { Kbps, Link }
+import ./report
 import ./tower { Place, Tower }
 
 const one_bundle = 4_000
@@ -44,7 +45,11 @@ fn random_plan(edit rng: Rng, antennas: Size, most_seats: Size) -> Plan {
 
     for seat in 0..rng.between(1, most_seats) {
       shares = rng.between(1, if rng.chance(0.7) { 2 } else { 100 })
-      plan.customers.push(CustomerPlan { name: "{index}.{seat}", aligned_kbps: 8_000, shares })
+      aligned_kbps = speeds[rng.below(speeds.size)]
+
+      // The names aren't in the order of the seats.
+      name = "{rng.below(100)}-{index}.{seat}"
+      plan.customers.push(CustomerPlan { name, aligned_kbps, shares })
     }
 
     plans.push(plan)
@@ -61,6 +66,11 @@ fn random_place(edit rng: Rng, plan: Plan) -> Place {
 fn Watcher.set_link(edit self, place: Place, link: Link) {
   @accounts[place.antenna][place.seat].link = link
   @tower.set_link(place, link)
+}
+
+fn Watcher.realign(edit self, place: Place) {
+  @accounts[place.antenna][place.seat].realign()
+  @tower.note_realigned(place)
 }
 
 fn Watcher.send(edit self, place: Place, to: Side, filler: [u8]) {
@@ -85,7 +95,8 @@ fn Watcher.wait(edit self, time: Int) {
     for index, each in @tower.antennas {
       bundle = each.on_air else continue
       expect bundle.starts <= @tower.now and next <= bundle.ends <= bundle.starts + one_bundle
-      @on_air_for.get_or_insert("{index}.{bundle.seat}", 0) += next - @tower.now
+      customer = @plan.antennas[index].customers[bundle.seat]
+      @on_air_for.get_or_insert(customer.name, 0) += next - @tower.now
     }
 
     deliveries = @tower.advance_to(next)
@@ -100,8 +111,9 @@ fn Watcher.wait(edit self, time: Int) {
 
 // If the antenna's bundle has just ended, returns the packets that should have arrived by it.
 fn Watcher.settle_bundle(edit self, index: Size) -> List<Delivery> {
-  Bundle { seat, load, starts, ends } = @on_air.get(index) else return []
-  if ends > @tower.now { return [] }
+  bundle = @on_air.get(index) else return []
+  if bundle.ends > @tower.now { return [] }
+  Bundle { seat, load, .. } = bundle
   @on_air.swap_remove(index)
   edit account = @accounts[index][seat]
 
@@ -109,12 +121,12 @@ fn Watcher.settle_bundle(edit self, index: Size) -> List<Delivery> {
   is_lost = @tower.antennas[index].customers[seat].failed_airtime > account.failed_airtime
   expect if is_lost { load.link.loss > 0 } else { load.link.loss < 100 }
   if is_lost {
-    account.miss(load.to, load.bytes, ends - starts)
+    account.miss(bundle)
     return []
   }
 
   customer = @plan.antennas[index].customers[seat].name
-  account.get_through(load.to, load.bytes).map(packet => Delivery { customer, to: load.to, packet })
+  account.get_through(bundle).map(packet => Delivery { customer, to: load.to, packet })
 }
 
 fn Watcher.look(edit self) {
@@ -195,6 +207,62 @@ fn Watcher.check_gap(edit self, index: Size, a: Size, b: Size) {
 
 fn Watcher.stopwatch(self, customer: Str) -> Int { @on_air_for.get(customer) else 0 }
 
+fn seconds(micros: Int) -> Text { (F64(micros) / 1e6).to_fixed(6) }
+
+// Each customer's saving and the cells of their row, in the order that the report should have.
+fn Watcher.expected_rows(self) -> List<(Int, List<Text>)> {
+  var rows = List<(Int, List<Text>)>()
+  for index, antenna in @plan.antennas {
+    for seat, customer in antenna.customers {
+      account = @accounts[index][seat]
+      saving = account.saving(@tower.now)
+
+      // A bundle is charged in full as it starts.
+      var airtime = @stopwatch(customer.name)
+      if @on_air.get(index) is some(bundle) and bundle.seat == seat {
+        airtime += bundle.ends - @tower.now
+      }
+
+      rows.push(
+        (
+          saving,
+          [
+            customer.name,
+            antenna.name,
+            seconds(saving),
+            seconds(airtime),
+            seconds(account.failed_airtime),
+            "{account.link.kbps}",
+            "{customer.aligned_kbps}",
+            "{account.link.loss}%",
+            "{account.bytes_arrived}",
+            "{account.dropped}",
+          ],
+        )
+      )
+    }
+  }
+
+  rows.sort_with((a, b) => a.0 > b.0 or (a.0 == b.0 and a.1[0] < b.1[0]))
+  rows
+}
+
+// Reads the report as an operator would, from its text.
+fn Watcher.check_report(self) {
+  rows = @expected_rows()
+  advice = if rows[0].0 > 0 { "realign {rows[0].1[0]} first" } else { "no dish needs realigning" }
+  pages = rows.chunks(10).list()
+  for index, shown in pages {
+    text = report.page(@tower, index + 1) else panic("a page is missing")
+    lines = text.lines()
+    expect lines[0] == "report page {index + 1} of {pages.size}: {advice}"
+    expect lines[2..].map(line => line.words().list().join(" "))
+      == shown.map(row => row.1.join(" "))
+  }
+
+  expect report.page(@tower, pages.size + 1) is none
+}
+
 // Once the tower falls silent, nothing is left, and each bill matches the stopwatch.
 fn Watcher.finish(edit self) {
   while @tower.next_event() is some(event) { @wait(event - @tower.now) }
@@ -206,6 +274,8 @@ fn Watcher.finish(edit self) {
       expect each.rota.seats[seat].airtime == @stopwatch(customer.name)
     }
   }
+
+  @check_report()
 }
 
 // At 100 kbit/s, this keeps a customer busy for that many whole turns.
@@ -231,6 +301,32 @@ test "the rules hold on any tower, under any traffic" (seed: u32) {
     watcher.send(place, Side.all[rng.below(2)], rng.bytes(size))
     if rng.chance(0.02) { watcher.flood(place, Side.all[rng.below(2)]) }
     watcher.wait(rng.below(longest_pause))
+  }
+
+  watcher.finish()
+}
+
+test "the report is right at any moment, through days of changing weather" (seed: u32) {
+  var rng = random.new(seed)
+  antennas = rng.between(1, 4)
+  plan = random_plan(edit rng, antennas, most_seats: 6)
+  var watcher = Watcher(plan, seed)
+  longest_lull = rng.between(1, 16)
+  for _ in 0..60 {
+    for _ in 0..4 {
+      place = random_place(edit rng, plan)
+      link = Link { kbps: rng.between(1_000, 100_000), loss: rng.between(0, 100) }
+      if rng.chance(0.5) { watcher.set_link(place, link) }
+      if rng.chance(0.05) { watcher.realign(place) }
+      watcher.send(place, Side.all[rng.below(2)], List.filled(rng.below(1_500), u8(7)))
+      watcher.wait(rng.below(one_bundle))
+    }
+
+    if rng.chance(0.3) { watcher.check_report() }
+
+    // The next packets go just as an hour ends.
+    next_hour = watcher.tower.now / 1h.micros() + rng.between(1, longest_lull)
+    watcher.wait(max(next_hour * 1h.micros() - one_frame - watcher.tower.now, 0))
   }
 
   watcher.finish()
