@@ -32,7 +32,8 @@
 - The antennas that send together are a set to which no other could be added. It's packed
   greedily, so on an irregular tower it isn't always the largest such set.
 - A packet whose receiver leaves while it's waiting is still sent and charged, and then discarded.
-- A token has one session. A ticket's first use ends the session of the one before it.
+- A caller has one session, however many tokens. A ticket's first use ends the session of the one
+  before it.
 - A datagram that isn't of the protocol gets no reply, and nor does one that's shorter than its
   refusal would be.
 - `saving_s` covers the relay's current hour and the 23 before it. It counts a failed bundle whole,

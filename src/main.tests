@@ -1,4 +1,5 @@
 // These tests run the real main on a simulated network and clock.
+import random { Rng }
 import tasks
 import server/scenarios { checkpoint, run_command, send_sigterm, udp_connect_to, wait, write_bytes }
 
@@ -65,6 +66,12 @@ fn join(name: Str) -> Client {
   client
 }
 
+// A customer's airtime in a report, in microseconds.
+fn bill_of(customer: Str, report: Str) -> Int? {
+  line = try report.lines().first_where(line => line.starts_with("{customer} "))
+  (try line.words().get(3)).replace(".", "").to_int()
+}
+
 test "a mistake in the tower's file stops the start" {
   (right, wrong, reason) = each(
     (`"bob"`, `"cy"`, "two customers are named cy"),
@@ -83,6 +90,11 @@ test "a token for nobody stops the start" {
   (name, reason) =
     each(("eve/home", "names no customer"), ("ann", "must end in"), ("ann/roof", "must end in"))
   expect_refusal_to_start(tower_json, tokens_for([name]), reason)
+}
+
+test "a token that two callers share stops the start" {
+  tokens = "ann/home 0 one-secret-for-both\nbob/home 0 one-secret-for-both\n"
+  expect_refusal_to_start(tower_json, tokens, "each exactly once")
 }
 
 test "a token gets a ticket" {
@@ -182,6 +194,21 @@ test "a packet for a partner who isn't here is refused" {
   })
 }
 
+test "a packet whose receiver leaves is charged, and reaches nobody" {
+  with_server(() => {
+    pat = join("pat/operator")
+    home = join("ann/home")
+    network = join("ann/network")
+    expect pat.say("link ann 100 0") == "ok\n"
+    expect network.say("send {"x".repeat(11_960)}") == ""
+    expect home.say("leave") == "ok\n"
+    wait(2s)
+    for client in [pat, home, network] { expect client.receive() == "" }
+
+    expect bill_of("ann", pat.say("report")) == 1_000_000
+  })
+}
+
 test "each command is checked against its caller's role, and its numbers against their ranges" {
   with_server(() => {
     (caller, command, refusal) = each(
@@ -232,5 +259,106 @@ test "a shutdown is prompt" {
     since = checkpoint()
     send_sigterm()
     expect since.exit_codes() == [0] and checkpoint().at - since.at < 1000
+  })
+}
+
+// What follows plays a few sockets that join, move, fall silent and try each other's tickets. A
+// plain list of tickets says exactly what each socket may hear, so nothing else can leak to it.
+const sockets: List<Text> = ["a", "b", "c"]
+
+type Standing = offered | in_use | ended
+
+// `pauses` counts those since the ticket was last used. Each is two minutes, so the third is fatal.
+// All the other steps together take under a minute.
+data Ticket {
+  text: Text,
+  caller: Text,
+  socket: Text,
+  standing: Standing = :offered,
+  pauses: Int = 0,
+}
+
+type Village { tickets: List<Ticket> = [], packets_sent: Map<Text, Int> = Map() }
+
+fn Village.end(edit self, caller: Str, standing: Standing) {
+  for edit ticket in @tickets {
+    if ticket.caller == caller and ticket.standing == standing { ticket.standing = :ended }
+  }
+}
+
+fn Village.join(edit self, socket: Str, caller: Str) {
+  text = get_ticket(socket, caller)
+  if edit @tickets.first_where(old_one => old_one.text == text) is some(repeated) {
+    expect (repeated.caller, repeated.socket, repeated.standing) == (caller, socket, :offered)
+    repeated.pauses = 0
+    return
+  }
+
+  @end(caller, :offered)
+  @tickets.push(Ticket { text, caller, socket })
+}
+
+// Returns the socket that should hear something, and what.
+fn Village.outcome(edit self, socket: Str, index: Size, command: Str) -> (Text, Text) {
+  ticket = copy @tickets[index]
+  if ticket.socket != socket or ticket.standing is :ended or ticket.pauses >= 3 {
+    return (socket, "error bad-ticket\n")
+  }
+
+  @end(ticket.caller, :in_use)
+  @tickets[index].standing = if command == "leave" { :ended } else { :in_use }
+  @tickets[index].pauses = 0
+  (customer, role) = ticket.caller.cut('/')
+  if command is "hello" | "leave" { return (socket, "ok\n") }
+  if command.starts_with("send ") == (role == "operator") { return (socket, "error not-allowed\n") }
+  packet = command.strip_prefix("send ") else return (socket, "ok\n")
+
+  partner_name = if role == "home" { "{customer}/network" } else { "{customer}/home" }
+  partner = @tickets.first_where(
+    each => each.caller == partner_name and each.standing is :in_use and each.pauses < 3
+  ) else return (socket, "error no-partner\n")
+  @packets_sent.increment(customer)
+  (partner.socket, "packet {packet}")
+}
+
+fn Village.try_a_ticket(edit self, edit rng: Rng) {
+  index = @tickets.size - 1 - rng.below(min(@tickets.size, 8))
+  socket = copy if rng.chance(0.8) { @tickets[index].socket } else { sockets[rng.below(3)] }
+  command: Text = match rng.below(10) {
+    0 => "leave"
+    1 => "realigned bob"
+    2..=4 => "hello"
+    else => "send {rng.below(1_000_000).zero_pad(60)}"
+  }
+
+  (hearer, message) = @outcome(socket, index, command)
+  expect send(socket, "{@tickets[index].text} {command}")
+    == if hearer == socket { message } else { "" }
+  for other in sockets {
+    if other != socket {
+      expect send(other, "") == if hearer == other { message } else { "" }
+    }
+  }
+}
+
+test "whoever tries whichever ticket, each hears and pays for only what's theirs" (seed: u32) {
+  with_server(() => {
+    var rng = random.new(seed), village = Village {}
+    for step in 0..100 {
+      if step == 0 or rng.chance(0.2) {
+        village.join(sockets[rng.below(3)], callers[rng.below(callers.size)])
+      } else if rng.chance(0.08) {
+        wait(2m)
+        for edit ticket in village.tickets { ticket.pauses += 1 }
+      } else {
+        village.try_a_ticket(edit rng)
+      }
+    }
+
+    // Each packet is 100 bytes on the air, in a bundle of its own.
+    report = join("pat/operator").say("report")
+    for (customer, price) in [("ann", 116), ("bob", 120), ("cy", 260)] {
+      expect bill_of(customer, report) == price * (village.packets_sent.get(customer) else 0)
+    }
   })
 }
