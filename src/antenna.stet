@@ -132,6 +132,16 @@ pub fn Antenna.finish_bundle(edit self, is_lost: Bool) -> List<Delivery> {
       if seat != bundle.seat { identical(customer, (old @customers)[seat]) }
     }
 
+  // Each packet that gets through is handed on, whole and in order, and none if the bundle is lost.
+  claim old @on_air is some(bundle)
+    and (every delivery in result { delivery.to == bundle.load.to })
+    and if is_lost {
+      result.is_empty()
+    } else {
+      result.map(delivery => delivery.packet) + @customers[bundle.seat].waiting(bundle.load.to)
+        == (old @customers)[bundle.seat].waiting(bundle.load.to)
+    }
+
   Bundle { seat, load, starts, ends } = @on_air.take() else panic("no bundle is on the air")
   var packets = List<Packet>()
   if is_lost {

@@ -20,7 +20,7 @@ pub type Backlog {
   packets: Deque<Packet> = Deque(),
   pub readonly unsent: Size = 0,  // in bytes on the air
   sent_of_first: Size = 0,
-  failures: Size = 0,
+  pub readonly failures: Size = 0,  // of bundles in a row
 }
   // The count of unsent bytes is exact, so it's 0 only when no packet is left.
   claim @unsent + @sent_of_first
@@ -33,6 +33,9 @@ pub type Backlog {
 
 pub fn Backlog.new() -> Backlog { Backlog {} }
 
+// The packets that have neither arrived nor been dropped, oldest first.
+pub spec fn Backlog.waiting(self) -> [Packet] { @packets.items() }
+
 fn size_on_air(packet: [u8]) -> Size { packet.size + packet_overhead }
 
 pub fn Backlog.is_empty(self) -> Bool {
@@ -43,6 +46,16 @@ pub fn Backlog.is_empty(self) -> Bool {
 
 // Returns false if the backlog is full. An empty one has room for a packet of any size.
 pub fn Backlog.add(edit self, packet: [u8], kbps: Kbps) -> Bool {
+  claim result == (old @unsent < min(kbps * max_queued_ms / 8, max_queued_bytes))
+  claim if (old self).is_empty() { result }
+  claim if result {
+    @waiting() == (old self).waiting() + [packet] and @unsent == old @unsent + size_on_air(packet)
+  } else {
+    identical(self, old self)
+  }
+
+  claim @failures == old @failures
+
   if @unsent >= min(kbps * max_queued_ms / 8, max_queued_bytes) { return false }
   @unsent += size_on_air(packet)
   @packets.push_back(packet)
@@ -52,6 +65,8 @@ pub fn Backlog.add(edit self, packet: [u8], kbps: Kbps) -> Bool {
 // Records that the next `bytes` got through, and returns the packets that they complete.
 pub fn Backlog.succeed(edit self, bytes: Size) -> List<Packet> {
   require bytes <= @unsent
+  claim result + @waiting() == (old self).waiting()
+  claim @unsent == old @unsent - bytes and @failures == 0
 
   @failures = 0
   @unsent -= bytes
@@ -69,6 +84,17 @@ pub fn Backlog.succeed(edit self, bytes: Size) -> List<Packet> {
 // last attempt drops every packet that had a part in it. Returns how many were dropped.
 pub fn Backlog.miss(edit self, bytes: Size) -> Size {
   require bytes <= @unsent
+  claim result <= (old self).waiting().size and @waiting() == (old self).waiting()[result..]
+  claim if old @failures + 1 < max_attempts {
+    result == 0 and @failures == old @failures + 1 and @unsent == old @unsent
+  } else {
+    @failures == 0 and @unsent <= old @unsent - bytes
+  }
+
+  // A packet that had no part in the bundle isn't dropped with it.
+  claim if result > 0 {
+    old @unsent - @unsent - size_on_air((old self).waiting()[result - 1]) < bytes or bytes == 0
+  }
 
   @failures += 1
   if @failures < max_attempts { return 0 }

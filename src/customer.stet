@@ -27,6 +27,12 @@ pub type Customer {
   pub readonly failed_airtime: Int = 0,
   pub readonly saving: RecentTotal = RecentTotal(),  // the airtime that a good aim would have saved
 }
+  // A packet leaves a backlog only by these methods, whose claims account for each one.
+  claim every method except [backlog, accept, unload, lose] {
+    identical(@to_home, old @to_home)
+      and identical(@to_network, old @to_network)
+      and @dropped_packets == old @dropped_packets
+  }
 
 pub fn Customer.new(plan: CustomerPlan) -> Customer {
   Customer {
@@ -40,11 +46,21 @@ fn Customer.backlog(self, to: Side) -> edit Backlog {
   if to is :home { @to_home } else { @to_network }
 }
 
+// The packets that wait to go one way, oldest first.
+pub spec fn Customer.waiting(self, to: Side) -> [Packet] { @backlog(to).waiting() }
+
 // A packet counts until the last of it has got through, or it has been given up on.
 pub fn Customer.has_packets(self) -> Bool { not @to_home.is_empty() or not @to_network.is_empty() }
 
 // Drops the packet if its backlog is full.
 pub fn Customer.accept(edit self, to: Side, packet: [u8]) {
+  claim @waiting(to.other()) == (old self).waiting(to.other())
+  claim if @dropped_packets == old @dropped_packets {
+    @waiting(to) == (old self).waiting(to) + [packet]
+  } else {
+    @waiting(to) == (old self).waiting(to) and @dropped_packets == old @dropped_packets + 1
+  }
+
   kbps = @link.kbps
   if not @backlog(to).add(packet, kbps) { @dropped_packets += 1 }
 }
@@ -60,6 +76,10 @@ pub fn Customer.next_load(self, slot: Slot) -> Load {
 
 // Records that a bundle got through, and returns the packets that have now arrived.
 pub fn Customer.unload(edit self, load: Load, now: Int) -> List<Packet> {
+  claim result + @waiting(load.to) == (old self).waiting(load.to)
+  claim @waiting(load.to.other()) == (old self).waiting(load.to.other())
+  claim @dropped_packets == old @dropped_packets
+
   packets = @backlog(load.to).succeed(load.bytes)
   @delivered_bytes += packets.sum(packet => packet.size)
   excess = radio.time_for(load.bytes, load.link.kbps) - radio.time_for(load.bytes, @aligned_kbps)
@@ -69,6 +89,9 @@ pub fn Customer.unload(edit self, load: Load, now: Int) -> List<Packet> {
 
 // Records that a bundle was lost, which is put down to the dish's aim.
 pub fn Customer.lose(edit self, load: Load, duration: Int, now: Int) {
+  claim @waiting(load.to) == (old self).waiting(load.to)[@dropped_packets - old @dropped_packets..]
+  claim @waiting(load.to.other()) == (old self).waiting(load.to.other())
+
   dropped = @backlog(load.to).miss(load.bytes)
   @dropped_packets += dropped
   @failed_airtime += duration
