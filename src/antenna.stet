@@ -1,6 +1,6 @@
 // One antenna, which sends one bundle at a time, for the customer whose turn it is.
 import ./backlog { Packet }
-import ./customer { Customer, Load, Side }
+import ./customer { Customer, Load, Side, has_same_packets, is_offered }
 import ./plan { AntennaPlan }
 import ./radio { Link, Slot, longest_bundle, shortest_slot }
 import ./rota { Rota, is_fair_step }
@@ -29,6 +29,16 @@ pub type Antenna {
     bundle.seat < @customers.size and 0 < bundle.ends - bundle.starts <= longest_bundle
   }
 
+  // Nobody changes seats.
+  claim every method {
+    @customers.size == (old @customers).size
+      and every seat, customer in @customers { customer.name == (old @customers)[seat].name }
+  }
+
+  claim every method except [accept, finish_bundle] {
+    every seat, customer in @customers { has_same_packets((old @customers)[seat], customer) }
+  }
+
   claim every method { is_fair_step(old @rota, @rota) }
   claim every method { charges_what_it_sends(old self, self) }
 
@@ -48,6 +58,7 @@ spec fn charges_what_it_sends(was: Antenna, now: Antenna) -> Bool {
 
 pub fn Antenna.new(plan: AntennaPlan) -> Antenna {
   claim result.on_air is none and result.customers.size == plan.customers.size
+  claim every seat, customer in result.customers { customer.name == plan.customers[seat].name }
   claim every seat in result.rota.seats { seat.airtime == 0 and not seat.is_busy }
 
   // The rota sees customers with equal shares as equals.
@@ -75,6 +86,10 @@ pub fn Antenna.is_waiting(self) -> Bool {
 
 pub fn Antenna.accept(edit self, seat: Size, to: Side, packet: [u8]) {
   require seat < @customers.size
+  claim is_offered((old @customers)[seat], @customers[seat], to, packet)
+  claim every other, customer in @customers {
+    if other != seat { identical(customer, (old @customers)[other]) }
+  }
 
   @customers[seat].accept(to, packet)
   @rota.mark_busy(seat)
@@ -84,7 +99,7 @@ pub fn Antenna.accept(edit self, seat: Size, to: Side, packet: [u8]) {
 pub fn Antenna.set_link(edit self, seat: Size, link: Link) {
   require seat < @customers.size
 
-  @customers[seat].link = link
+  @customers[seat].set_link(link)
 }
 
 pub fn Antenna.note_realigned(edit self, seat: Size) {

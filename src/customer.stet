@@ -18,7 +18,7 @@ pub data Load { to: Side, bytes: Size, link: Link }
 pub type Customer {
   pub readonly name: Text,
   pub readonly aligned_kbps: Kbps,
-  pub link: Link,
+  pub readonly link: Link,
   to_home: Backlog = Backlog(),
   to_network: Backlog = Backlog(),
   served_first: Side = :home,
@@ -27,12 +27,10 @@ pub type Customer {
   pub readonly failed_airtime: Int = 0,
   pub readonly saving: RecentTotal = RecentTotal(),  // the airtime that a good aim would have saved
 }
+  claim every method except [backlog] { @name == old @name }
+
   // A packet leaves a backlog only by these methods, whose claims account for each one.
-  claim every method except [backlog, accept, unload, lose] {
-    identical(@to_home, old @to_home)
-      and identical(@to_network, old @to_network)
-      and @dropped_packets == old @dropped_packets
-  }
+  claim every method except [backlog, accept, unload, lose] { has_same_packets(old self, self) }
 
 pub fn Customer.new(plan: CustomerPlan) -> Customer {
   Customer {
@@ -49,17 +47,28 @@ fn Customer.backlog(self, to: Side) -> edit Backlog {
 // The packets that wait to go one way, oldest first.
 pub spec fn Customer.waiting(self, to: Side) -> [Packet] { @backlog(to).waiting() }
 
+pub spec fn has_same_packets(was: Customer, now: Customer) -> Bool {
+  identical(now.to_home, was.to_home)
+    and identical(now.to_network, was.to_network)
+    and now.dropped_packets == was.dropped_packets
+}
+
 // A packet counts until the last of it has got through, or it has been given up on.
 pub fn Customer.has_packets(self) -> Bool { not @to_home.is_empty() or not @to_network.is_empty() }
 
+// The packet joins the end of its backlog, or else is counted as dropped.
+pub spec fn is_offered(was: Customer, now: Customer, to: Side, packet: [u8]) -> Bool {
+  now.waiting(to.other()) == was.waiting(to.other())
+    and if now.dropped_packets == was.dropped_packets {
+      now.waiting(to) == was.waiting(to) + [packet]
+    } else {
+      now.waiting(to) == was.waiting(to) and now.dropped_packets == was.dropped_packets + 1
+    }
+}
+
 // Drops the packet if its backlog is full.
 pub fn Customer.accept(edit self, to: Side, packet: [u8]) {
-  claim @waiting(to.other()) == (old self).waiting(to.other())
-  claim if @dropped_packets == old @dropped_packets {
-    @waiting(to) == (old self).waiting(to) + [packet]
-  } else {
-    @waiting(to) == (old self).waiting(to) and @dropped_packets == old @dropped_packets + 1
-  }
+  claim is_offered(old self, self, to, packet)
 
   kbps = @link.kbps
   if not @backlog(to).add(packet, kbps) { @dropped_packets += 1 }
@@ -97,5 +106,7 @@ pub fn Customer.lose(edit self, load: Load, duration: Int, now: Int) {
   @failed_airtime += duration
   @saving.add(duration, now)
 }
+
+pub fn Customer.set_link(edit self, link: Link) { @link = link }
 
 pub fn Customer.note_realigned(edit self) { @saving = RecentTotal() }

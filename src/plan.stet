@@ -22,13 +22,39 @@ pub data AntennaPlan { name: Name, interferes_with: List<Name> = [], customers: 
 pub data Plan { antennas: List<AntennaPlan> }
 pub Plan is Json
 
+// No two seats of the tower have one name.
+spec fn names_differ(antennas: [AntennaPlan]) -> Bool {
+  every a, first in antennas {
+    every b, second in antennas {
+      every i, one in first.customers {
+        every j, other in second.customers {
+          if one.name == other.name { a == b and i == j }
+        }
+      }
+    }
+  }
+}
+
 // Says what's wrong with the plan's names, if anything is.
 pub fn Plan.problem(self) -> LogLine? {
-  var antennas = Set<Text>(), customers = Set<Text>()
-  for antenna in @antennas {
+  claim if result is none { names_differ(@antennas) }
+
+  var antennas = Set<Text>(), seats = Map<Text, (Int, Int)>()
+  for index, antenna in @antennas {
+    invariant every a in 0..index {
+      every i, one in @antennas[a].customers { seats.get(one.name) == (a, i) }
+    }
+
     if not antennas.add(antenna.name) { return "two antennas are named {antenna.name}" }
-    for customer in antenna.customers {
-      if not customers.add(customer.name) { return "two customers are named {customer.name}" }
+    for seat, customer in antenna.customers {
+      invariant every a in 0..index {
+        every i, one in @antennas[a].customers { seats.get(one.name) == (a, i) }
+      }
+
+      invariant every i in 0..seat { seats.get(antenna.customers[i].name) == (index, i) }
+
+      if seats.has(customer.name) { return "two customers are named {customer.name}" }
+      seats[customer.name] = (index, seat)
     }
   }
 

@@ -5,7 +5,7 @@
 // fill any silence that those leave.
 import random
 import ./antenna { Antenna, Delivery, least_room }
-import ./customer { Side }
+import ./customer { Side, has_same_packets, is_offered }
 import ./plan { AntennaPlan, Plan }
 import ./radio { Link, longest_bundle }
 
@@ -31,6 +31,10 @@ pub type Tower {
 
   claim every method { @interferes == old @interferes }
 
+  // A name leads to the seat of the customer who has it, and always to the same one.
+  claim every name, place in @places { is_seat_of(@antennas, place, name) }
+  claim every method { identical(@places, old @places) }
+
   // Antennas that interfere are never on the air together.
   claim every a, first in @antennas {
     every b, second in @antennas {
@@ -48,6 +52,14 @@ pub type Tower {
   claim every method except [finish_if_due] {
     if (old self).wastes_no_air() { @wastes_no_air() }
   }
+
+pub spec fn is_seat(antennas: [Antenna], place: Place) -> Bool {
+  place.antenna < antennas.size and place.seat < antennas[place.antenna].customers.size
+}
+
+pub spec fn is_seat_of(antennas: [Antenna], place: Place, name: Str) -> Bool {
+  is_seat(antennas, place) and antennas[place.antenna].customers[place.seat].name == name
+}
 
 // Time doesn't go back, no bundle is cut short, and none starts in the past.
 spec fn keeps_bundles_whole(before: Tower, after: Tower) -> Bool {
@@ -75,6 +87,10 @@ spec fn Tower.wastes_no_air(self) -> Bool {
 
 pub fn Tower.new(plan: Plan, seed: Int) -> Tower {
   claim result.antennas.size == plan.antennas.size and result.wastes_no_air()
+  claim every each in plan.antennas {
+    every customer in each.customers { result.places.has(customer.name) }
+  }
+
   claim every a, first in plan.antennas {
     every b, second in plan.antennas {
       result.interferes[a][b]
@@ -96,6 +112,16 @@ fn are_rivals(a: AntennaPlan, b: AntennaPlan) -> Bool {
 }
 
 fn places_in(plan: Plan) -> Map<Text, Place> {
+  claim every name, place in result {
+    place.antenna < plan.antennas.size
+      and place.seat < plan.antennas[place.antenna].customers.size
+      and plan.antennas[place.antenna].customers[place.seat].name == name
+  }
+
+  claim every each in plan.antennas {
+    every customer in each.customers { result.has(customer.name) }
+  }
+
   var places = Map<Text, Place>()
   for index, each in plan.antennas {
     for seat, customer in each.customers { places[customer.name] = Place { antenna: index, seat } }
@@ -104,19 +130,42 @@ fn places_in(plan: Plan) -> Map<Text, Place> {
   places
 }
 
-pub fn Tower.place_of(self, customer: Str) -> Place? { @places.get(customer) }
+pub fn Tower.place_of(self, customer: Str) -> Place? {
+  claim (result is not none) == @places.has(customer)
+  claim if result is some(place) { is_seat_of(@antennas, place, customer) }
+
+  @places.get(customer)
+}
 
 // Queues a packet, which goes on the air at once if it can.
 pub fn Tower.accept(edit self, place: Place, to: Side, packet: [u8]) {
+  proved require is_seat(@antennas, place)
+
+  // It joins the backlog of the customer in that place, and nobody else's.
+  claim every index, each in @antennas {
+    every seat, customer in each.customers {
+      was = (old @antennas)[index].customers[seat]
+      if index == place.antenna and seat == place.seat {
+        is_offered(was, customer, to, packet)
+      } else {
+        has_same_packets(was, customer)
+      }
+    }
+  }
+
   @antennas[place.antenna].accept(place.seat, to, packet)
   @fill_air()
 }
 
 pub fn Tower.set_link(edit self, place: Place, link: Link) {
+  proved require is_seat(@antennas, place)
+
   @antennas[place.antenna].set_link(place.seat, link)
 }
 
 pub fn Tower.note_realigned(edit self, place: Place) {
+  proved require is_seat(@antennas, place)
+
   @antennas[place.antenna].note_realigned(place.seat)
 }
 
@@ -163,6 +212,12 @@ fn Tower.finish_if_due(edit self, index: Size) -> List<Delivery> {
 // Starts every bundle that can start now.
 fn Tower.fill_air(edit self) {
   claim @wastes_no_air() and @now == old @now
+  claim every index, each in @antennas {
+    each.customers.size == (old @antennas)[index].customers.size
+      and every seat, customer in each.customers {
+        has_same_packets((old @antennas)[index].customers[seat], customer)
+      }
+  }
 
   is_new_frame = not @frame_has_room() and @antennas.all(each => each.on_air is none)
   if is_new_frame { @frame_end = @now + frame_length }
