@@ -106,7 +106,8 @@ fn Relay.join(edit self, sender: net.Peer, token: Str) -> Text fails Refusal {
 
   caller = Caller.from_name(name) else panic("main has checked each token's name")
   fresh = codec.hex(Random.bytes(protocol.ticket_bytes))
-  "ticket {@sessions.offer(caller, sender, fresh, @now)}\n"
+  ticket = @sessions.offer(caller, sender, fresh, @now) else fail :try_later
+  "ticket {ticket}\n"
 }
 
 // Returns the reply, which is empty for a packet.

@@ -16,6 +16,15 @@ pub data Caller { name: Text, role: Role }
 
 // Reads a name from the tokens file: "ann/home", "ann/network" or "pat/operator".
 pub fn Caller.from_name(text: Str) -> Caller? {
+  claim if result is some(caller) {
+    text
+      == caller.name + match caller.role {
+        :end(:home) => "/home"
+        :end(:network) => "/network"
+        :operator => "/operator"
+      }
+  }
+
   (name, role) = text.cut('/')
   if role == "operator" { return Caller { name, role: :operator } }
   Caller { name, role: :end(try Side.from_name(try role)) }
@@ -31,18 +40,72 @@ pub type Sessions {
   offered: Map<Caller, Text> = Map(),
   in_use: Map<Caller, Text> = Map(),
 }
+  // A caller's tickets are their own, and there are no others.
+  claim every caller, ticket in @offered { @by_ticket.get(ticket)?.caller == caller }
+  claim every caller, ticket in @in_use {
+    @by_ticket.get(ticket)?.caller == caller and @offered.get(caller) != ticket
+  }
 
-pub fn Sessions.new() -> Sessions { Sessions {} }
+  claim every ticket, session in @by_ticket {
+    @offered.get(session.caller) == ticket or @in_use.get(session.caller) == ticket
+  }
+
+  // Only an offer makes a ticket, and none ever passes to another caller or address.
+  claim every method except [offer] {
+    every ticket, session in @by_ticket {
+      (old self).is_ticket_of(ticket, session.caller, session.peer)
+    }
+  }
+
+  // Packets go to an address only once its ticket has come back.
+  claim every method except [admit] {
+    every caller, ticket in @in_use { (old @in_use).get(caller) == ticket }
+  }
+
+// Whether this ticket was given to this caller, at this address.
+pub spec fn Sessions.is_ticket_of(self, ticket: Str, caller: Caller, peer: net.Peer) -> Bool {
+  @by_ticket.get(ticket) is some(session) and session.caller == caller and session.peer == peer
+}
+
+// Nobody but this caller has lost a ticket or a session.
+spec fn spares_others(was: Sessions, now: Sessions, caller: Caller) -> Bool {
+  (every ticket, session in was.by_ticket {
+    if session.caller != caller { now.by_ticket.get(ticket) == session }
+  })
+    and every other: Caller {
+      if other != caller { now.in_use.get(other) == was.in_use.get(other) }
+    }
+}
+
+pub fn Sessions.new() -> Sessions {
+  claim result.by_ticket.is_empty()
+
+  Sessions {}
+}
 
 // Returns `fresh` as the caller's next ticket. But a join that was repeated on its way gets the
-// same ticket twice, so it doesn't matter which reply the caller sees.
+// same ticket twice, so it doesn't matter which reply the caller sees. Returns none if
+// `fresh` is somebody's ticket already.
 pub fn Sessions.offer(
   edit self,
   caller: Caller,
   peer: net.Peer,
   fresh: Str,
   now: MonotonicTime,
-) -> Text {
+) -> Text? {
+  claim (result is none) == (old @by_ticket).has(fresh)
+  claim if result is some(given) {
+    @is_ticket_of(given, caller, peer)
+      and (not (old @by_ticket).has(given) or (old self).is_ticket_of(given, caller, peer))
+  }
+
+  claim every ticket, session in @by_ticket {
+    result == ticket or (old self).is_ticket_of(ticket, session.caller, session.peer)
+  }
+
+  claim spares_others(old self, self, caller)
+
+  if @by_ticket.has(fresh) { return none }
   var ticket: Text = fresh
   if @offered.get(caller) is some(earlier) and @by_ticket.swap_remove(earlier)?.peer == peer {
     ticket = earlier
@@ -55,6 +118,19 @@ pub fn Sessions.offer(
 
 // Returns whose ticket this is, if it's good. Its first use ends the caller's earlier session.
 pub fn Sessions.admit(edit self, ticket: Str, peer: net.Peer, now: MonotonicTime) -> Caller? {
+  claim if result is some(caller) {
+    (old self).is_ticket_of(ticket, caller, peer)
+      and @in_use.get(caller) == ticket
+      and spares_others(old self, self, caller)
+  } else {
+    identical(self, old self)
+  }
+
+  claim (result is not none)
+    == ((old @by_ticket).get(ticket) is some(held)
+      and held.peer == peer
+      and now - held.last_heard < 5m)
+
   edit session = try @by_ticket.get(ticket)
   if session.peer != peer or not session.is_live(now) { return none }
   session.last_heard = now
@@ -69,11 +145,17 @@ pub fn Sessions.admit(edit self, ticket: Str, peer: net.Peer, now: MonotonicTime
 }
 
 pub fn Sessions.end(edit self, caller: Caller) {
+  claim not @in_use.has(caller) and spares_others(old self, self, caller)
+
   if @in_use.swap_remove(caller) is some(ticket) { @by_ticket.swap_remove(ticket) }
 }
 
 // Where to send a caller's packets, or none if they aren't here.
 pub fn Sessions.address_of(self, caller: Caller, now: MonotonicTime) -> net.Peer? {
+  claim if result is some(peer) {
+    @in_use.get(caller) is some(ticket) and @is_ticket_of(ticket, caller, peer)
+  }
+
   session = try @by_ticket.get(try @in_use.get(caller))
   if session.is_live(now) { session.peer } else { none }
 }
