@@ -9,6 +9,8 @@ import ./recent { RecentTotal }
 pub type Side = home | network
 
 pub fn Side.other(self) -> Side {
+  claim result != self
+
   if self is :home { :network } else { :home }
 }
 

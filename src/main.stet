@@ -10,8 +10,17 @@ import tasks
 import server/config
 import ./plan { Plan }
 import ./relay { Relay }
-import ./sessions { Caller }
+import ./report
+import ./sessions { Caller, Sessions }
 import ./tower { Tower }
+
+// There's no way around the checks that src/relay.stet claims of these functions.
+claim never uses Tower.accept except [Relay.run]
+claim never uses Tower.set_link except [Relay.run]
+claim never uses Tower.note_realigned except [Relay.run]
+claim never uses report.page except [Relay.run]
+claim never uses Relay.run except [Relay.handle]
+claim never uses Sessions.offer except [Relay.join]
 
 data Options is cli.Cli {
   listen: net.Address,  // where callers send their datagrams

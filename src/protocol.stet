@@ -25,6 +25,9 @@ pub table Refusal  | code: Str {
 // Returns none for a datagram that isn't of this protocol, as none of the relay's own are.
 pub fn parse(datagram: [u8]) -> Request? {
   claim never panics
+  claim if result is some(:with_ticket(ticket, command)) {
+    datagram == ticket.bytes + " ".bytes + command
+  }
 
   (first, rest) = datagram.cut(' ')
   if first == "join" { return :join((try (try rest).utf8()).trim()) }
@@ -34,6 +37,8 @@ pub fn parse(datagram: [u8]) -> Request? {
 
 pub fn parse_command(command: [u8]) -> Command? {
   claim never panics
+  claim (result is some(:send(_))) == command.starts_with("send ")
+  claim if result is some(:send(packet)) { command == "send ".bytes + packet }
 
   if command.strip_prefix("send ") is some(packet) { return :send(packet) }
   match (try command.utf8()).words().list() {
@@ -51,7 +56,11 @@ fn parse_link(kbps: Str, loss: Str) -> Link? {
   Link { kbps: try Kbps.of(try kbps.to_int()), loss: try Percent.of(try loss.to_int()) }
 }
 
-pub fn packet_message(packet: [u8]) -> List<u8> { concat(["packet ", packet]) }
+pub fn packet_message(packet: [u8]) -> List<u8> {
+  claim result == "packet ".bytes + packet
+
+  concat(["packet ", packet])
+}
 
 pub fn Refusal.reply(self) -> Text { "error {@code}\n" }
 

@@ -10,7 +10,7 @@ import ./customer { Side }
 import ./protocol { Command, Operation, Refusal }
 import ./report
 import ./sessions { Caller, Sessions }
-import ./tower { Place, Tower }
+import ./tower { Place, Tower, is_seat_of }
 
 const max_datagram_size = 65_536
 
@@ -68,6 +68,18 @@ fn Relay.time_to_next_event(self) -> Duration {
 
 // Brings the tower up to the present, and passes on the packets that have crossed the air.
 fn Relay.catch_up(edit self) {
+  // A packet goes, as it is, to the address of the caller whom it's for.
+  claim before Udp.reply(_, address, bytes) {
+    last Tower.advance_to returned deliveries
+      and last Sessions.address_of(_, receiver, _) returned found
+      and found == address
+      and any delivery in deliveries {
+        receiver.name == delivery.customer
+          and receiver.role == :end(delivery.to)
+          and bytes == protocol.packet_message(delivery.packet)
+      }
+  }
+
   @now = Clock.monotonic()
   for delivery in @tower.advance_to((@now - @started).micros()) {
     receiver = Caller { name: delivery.customer, role: :end(delivery.to) }
@@ -77,6 +89,20 @@ fn Relay.catch_up(edit self) {
 }
 
 fn Relay.handle(edit self, sender: net.Peer, datagram: [u8]) {
+  // A command runs for the owner of the ticket that came with it, from that ticket's address.
+  claim before Sessions.admit(_, ticket, peer, _) {
+    peer == sender and protocol.parse(datagram) is some(:with_ticket(given, _)) and given == ticket
+  }
+
+  claim before Relay.run(_, caller, command) {
+    last Sessions.admit returned owner
+      and owner == caller
+      and protocol.parse(datagram) is some(:with_ticket(_, words))
+      and protocol.parse_command(words) == command
+  }
+
+  claim before Relay.join(_, peer, _) { peer == sender }
+
   @catch_up()
   request = protocol.parse(datagram) else return
   reply = {
@@ -97,6 +123,15 @@ fn Relay.handle(edit self, sender: net.Peer, datagram: [u8]) {
 }
 
 fn Relay.join(edit self, sender: net.Peer, token: Str) -> Text fails Refusal {
+  // A ticket is offered only to the owner of the token, at the address that it came from.
+  claim before Sessions.offer(_, caller, peer, _, _) {
+    peer == sender
+      and last auth_throttle.verify_token_text(_, checked, _) returned outcome
+      and checked == token
+      and outcome is :valid(owner)
+      and Caller.from_name(owner) == caller
+  }
+
   connection = Datagrams.accept_sender(@socket, sender) else fail :try_later
   name = match auth_throttle.verify_token_text(connection, token, @tokens) {
     :valid(owner) => owner
@@ -116,6 +151,16 @@ fn Relay.run(edit self, caller: Caller, command: Command) -> Text fails Refusal 
     Tower.set_link never called and Tower.note_realigned never called and report.page never called
   }
 
+  // A packet is queued only in its sender's own seat, on its way to their partner.
+  claim before Tower.accept(tower, place, to, packet) {
+    is_seat_of(tower.antennas, place, caller.name)
+      and caller.role == :end(to.other())
+      and command is :send(sent)
+      and packet == sent
+  }
+
+  claim before Sessions.end(_, leaver) { leaver == caller }
+
   match (caller.role, command) {
     (_, :hello) => {}
     (_, :leave) => @sessions.end(caller)
@@ -131,6 +176,16 @@ fn Relay.run(edit self, caller: Caller, command: Command) -> Text fails Refusal 
 }
 
 fn Relay.operate(edit self, operation: Operation) -> Text fails Refusal {
+  claim before Tower.set_link(tower, place, link) {
+    operation is :link(customer, asked)
+      and is_seat_of(tower.antennas, place, customer)
+      and link == asked
+  }
+
+  claim before Tower.note_realigned(tower, place) {
+    operation is :realigned(customer) and is_seat_of(tower.antennas, place, customer)
+  }
+
   match operation {
     :link(customer, link) => @tower.set_link(@place_of(customer), link)
     :realigned(customer) => @tower.note_realigned(@place_of(customer))
