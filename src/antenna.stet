@@ -2,14 +2,14 @@
 import ./backlog { Packet }
 import ./customer { Customer, Load, Side, has_same_packets, is_offered }
 import ./plan { AntennaPlan }
-import ./radio { Link, Slot, longest_bundle, shortest_slot }
+import ./radio { Link, Slot, Time, latest_time, longest_bundle, shortest_slot }
 import ./rota { Rota, is_fair_step }
 
 // With this much time, a bundle can either finish a turn or leave enough of it for another bundle.
 pub const least_room = 2 * shortest_slot
 
 // One transmission. It's on the air from `starts` until just before `ends`.
-pub data Bundle { seat: Size, load: Load, starts: Int, ends: Int }
+pub data Bundle { seat: Size, load: Load, starts: Time, ends: Int }
 
 // A packet that has crossed the air.
 pub data Delivery { customer: Text, to: Side, packet: Packet }
@@ -28,6 +28,9 @@ pub type Antenna {
   claim if @on_air is some(bundle) {
     bundle.seat < @customers.size and 0 < bundle.ends - bundle.starts <= longest_bundle
   }
+
+  // Nobody is on the air for bytes that aren't theirs.
+  claim if @on_air is some(bundle) { @customers[bundle.seat].has_waiting(bundle.load) }
 
   // Nobody changes seats.
   claim every method {
@@ -109,7 +112,7 @@ pub fn Antenna.note_realigned(edit self, seat: Size) {
 }
 
 // Puts the next bundle on the air, for no longer than `room`, and charges its customer for it.
-pub fn Antenna.start_bundle(edit self, now: Int, room: Int) {
+pub fn Antenna.start_bundle(edit self, now: Time, room: Int) {
   require room >= least_room
   proved require @is_waiting()
   claim @on_air is some(bundle) and bundle.starts == now and bundle.ends <= now + room
@@ -138,6 +141,7 @@ fn slot_within(room: Int, turn_left: Slot) -> Slot {
 
 // Takes the bundle off the air. If it was lost, its bytes wait for a retry, which is charged too.
 pub fn Antenna.finish_bundle(edit self, is_lost: Bool) -> List<Delivery> {
+  proved require @on_air is some(bundle) and bundle.ends <= latest_time
   claim @on_air is none
 
   // The customer who paid for the bundle is the only one whom it serves.
@@ -157,7 +161,7 @@ pub fn Antenna.finish_bundle(edit self, is_lost: Bool) -> List<Delivery> {
         == (old @customers)[bundle.seat].waiting(bundle.load.to)
     }
 
-  Bundle { seat, load, starts, ends } = @on_air.take() else panic("no bundle is on the air")
+  Bundle { seat, load, starts, ends } = @on_air.take() else never
   var packets = List<Packet>()
   if is_lost {
     @customers[seat].lose(load, ends - starts, ends)

@@ -19,14 +19,14 @@ pub type Packet = List<u8>
 pub type Backlog {
   packets: Deque<Packet> = Deque(),
   pub readonly unsent: Size = 0,  // in bytes on the air
-  sent_of_first: Size = 0,
-  pub readonly failures: Size = 0,  // of bundles in a row
+  sent_of_first: Int = 0,
+  pub readonly failures: Int where 0 <= it < max_attempts = 0,  // of bundles in a row
 }
   // The count of unsent bytes is exact, so it's 0 only when no packet is left.
   claim @unsent + @sent_of_first
     == @packets.into_list().sum(packet => packet.size + packet_overhead)
   claim if @packets.first() is some(first) {
-    @sent_of_first < first.size + packet_overhead
+    0 <= @sent_of_first < first.size + packet_overhead
   } else {
     @sent_of_first == 0
   }
@@ -96,8 +96,11 @@ pub fn Backlog.miss(edit self, bytes: Size) -> Size {
     old @unsent - @unsent - size_on_air((old self).waiting()[result - 1]) < bytes or bytes == 0
   }
 
-  @failures += 1
-  if @failures < max_attempts { return 0 }
+  if @failures + 1 < max_attempts {
+    @failures += 1
+    return 0
+  }
+
   dropped = @succeed(bytes).size
   if @sent_of_first == 0 { return dropped }
   dropped + @succeed(size_on_air(@packets[0]) - @sent_of_first).size

@@ -2,8 +2,9 @@
 // has been doing.
 import ./backlog { Backlog, Packet }
 import ./plan { CustomerPlan }
-import ./radio { Kbps, Link, Slot }
+import ./radio { BundleSize, Kbps, Link, Slot, Time }
 import ./recent { RecentTotal }
+import ./totals { Total }
 
 // A customer's two callers. One is behind their dish, and the other is behind the tower.
 pub type Side = home | network
@@ -15,7 +16,7 @@ pub fn Side.other(self) -> Side {
 }
 
 // What one bundle carries, and the link as it was when the bundle was cut.
-pub data Load { to: Side, bytes: Size, link: Link }
+pub data Load { to: Side, bytes: BundleSize, link: Link }
 
 pub type Customer {
   pub readonly name: Text,
@@ -24,9 +25,9 @@ pub type Customer {
   to_home: Backlog = Backlog(),
   to_network: Backlog = Backlog(),
   served_first: Side = :home,
-  pub readonly delivered_bytes: Int = 0,
-  pub readonly dropped_packets: Int = 0,
-  pub readonly failed_airtime: Int = 0,
+  pub readonly delivered_bytes: Total = 0,
+  pub readonly dropped_packets: Total = 0,
+  pub readonly failed_airtime: Total = 0,
   pub readonly saving: RecentTotal = RecentTotal(),  // the airtime that a good aim would have saved
 }
   claim every method except [backlog] { @name == old @name }
@@ -48,6 +49,11 @@ fn Customer.backlog(self, to: Side) -> edit Backlog {
 
 // The packets that wait to go one way, oldest first.
 pub spec fn Customer.waiting(self, to: Side) -> [Packet] { @backlog(to).waiting() }
+
+// Whether the load is made of bytes that this customer has waiting.
+pub spec fn Customer.has_waiting(self, load: Load) -> Bool {
+  0 < load.bytes <= @backlog(load.to).unsent
+}
 
 pub spec fn has_same_packets(was: Customer, now: Customer) -> Bool {
   identical(now.to_home, was.to_home)
@@ -73,7 +79,7 @@ pub fn Customer.accept(edit self, to: Side, packet: [u8]) {
   claim is_offered(old self, self, to, packet)
 
   kbps = @link.kbps
-  if not @backlog(to).add(packet, kbps) { @dropped_packets += 1 }
+  if not @backlog(to).add(packet, kbps) { @dropped_packets = totals.add(@dropped_packets, 1) }
 }
 
 // The two directions go first in alternate turns, so that a download can't stall an upload.
@@ -86,26 +92,29 @@ pub fn Customer.next_load(self, slot: Slot) -> Load {
 }
 
 // Records that a bundle got through, and returns the packets that have now arrived.
-pub fn Customer.unload(edit self, load: Load, now: Int) -> List<Packet> {
+pub fn Customer.unload(edit self, load: Load, now: Time) -> List<Packet> {
+  proved require @has_waiting(load)
   claim result + @waiting(load.to) == (old self).waiting(load.to)
   claim @waiting(load.to.other()) == (old self).waiting(load.to.other())
   claim @dropped_packets == old @dropped_packets
 
   packets = @backlog(load.to).succeed(load.bytes)
-  @delivered_bytes += packets.sum(packet => packet.size)
+  for packet in packets { @delivered_bytes = totals.add(@delivered_bytes, packet.size) }
+
   excess = radio.time_for(load.bytes, load.link.kbps) - radio.time_for(load.bytes, @aligned_kbps)
   if excess > 0 { @saving.add(excess, now) }
   packets
 }
 
 // Records that a bundle was lost, which is put down to the dish's aim.
-pub fn Customer.lose(edit self, load: Load, duration: Int, now: Int) {
+pub fn Customer.lose(edit self, load: Load, duration: Total, now: Time) {
+  proved require @has_waiting(load)
   claim @waiting(load.to) == (old self).waiting(load.to)[@dropped_packets - old @dropped_packets..]
   claim @waiting(load.to.other()) == (old self).waiting(load.to.other())
 
   dropped = @backlog(load.to).miss(load.bytes)
-  @dropped_packets += dropped
-  @failed_airtime += duration
+  @dropped_packets = totals.add(@dropped_packets, dropped)
+  @failed_airtime = totals.add(@failed_airtime, duration)
   @saving.add(duration, now)
 }
 

@@ -1,6 +1,10 @@
 // airtime --listen HOST:PORT --tower FILE --tokens FILE
 //
 // A UDP relay that shares a wireless tower among its customers by transmission time.
+//
+// A guard that failed would stop the relay for the whole tower, so they all have to be proved.
+must only panic explicitly
+
 import cli
 import io
 import net

@@ -10,6 +10,13 @@ pub const longest_bundle = 4_000
 // The time that one bundle is allowed.
 pub type Slot = Int where shortest_slot <= it <= longest_bundle
 
+// A reading of the tower's clock, which has the range of a Duration.
+pub type Time = Int where 0 <= it <= latest_time
+pub const latest_time = 1 << 60
+
+// The longest bundle holds a little less than this at the highest speed.
+pub type BundleSize = Int where 0 <= it <= 5_000_000
+
 pub type Kbps = Int where 100 <= it <= 10_000_000
 pub type Percent = Int where 0 <= it <= 100
 
@@ -17,10 +24,12 @@ pub type Percent = Int where 0 <= it <= 100
 pub data Link { kbps: Kbps, loss: Percent = 0 }
 
 // The time that a bundle of this size takes.
-pub fn time_for(bytes: Size, kbps: Kbps) -> Int { bundle_overhead + (bytes * 8_000).ceil_div(kbps) }
+pub fn time_for(bytes: BundleSize, kbps: Kbps) -> Int {
+  bundle_overhead + (bytes * 8_000).ceil_div(kbps)
+}
 
 // The size of the largest bundle that fits in a slot.
-pub fn capacity(slot: Slot, kbps: Kbps) -> Size {
+pub fn capacity(slot: Slot, kbps: Kbps) -> BundleSize {
   claim result >= 1
   claim time_for(result, kbps) <= slot < time_for(result + 1, kbps)
 

@@ -1,17 +1,19 @@
 // A total over the last day, which forgets an hour at a time. Times are in microseconds.
+import ./radio { Time }
+import ./totals { Total }
 
 const hour = 3_600_000_000
 const hours_kept = 24
 
-data HourTotal { hour: Int, total: Int }
+data HourTotal { hour: Time, total: Total }
 
 pub type RecentTotal { hours: Deque<HourTotal> = Deque() }
 
 pub fn RecentTotal.new() -> RecentTotal { RecentTotal {} }
 
-pub fn RecentTotal.add(edit self, amount: Int, now: Int) {
+pub fn RecentTotal.add(edit self, amount: Total, now: Time) {
   if edit @hours.last() is some(latest) and latest.hour == now / hour {
-    latest.total += amount
+    latest.total = totals.add(latest.total, amount)
     return
   }
 
@@ -20,10 +22,10 @@ pub fn RecentTotal.add(edit self, amount: Int, now: Int) {
 }
 
 // Covers this hour and the 23 before it.
-pub fn RecentTotal.at(self, now: Int) -> Int {
-  var total = 0
+pub fn RecentTotal.at(self, now: Time) -> Total {
+  var total: Total = 0
   for each in @hours {
-    if now / hour - each.hour < hours_kept { total += each.total }
+    if now / hour - each.hour < hours_kept { total = totals.add(total, each.total) }
   }
 
   total

@@ -10,6 +10,7 @@ import ./customer { Side }
 import ./protocol { Command, Operation, Refusal }
 import ./report
 import ./sessions { Caller, Sessions }
+import ./totals
 import ./tower { Place, Tower, is_seat_of }
 
 const max_datagram_size = 65_536
@@ -33,6 +34,9 @@ pub fn Relay.new(take socket: net.Socket, take tokens: config.Tokens, take tower
 
 // Returns true if it was canceled, and false if the socket failed.
 pub fn Relay.serve(edit self) -> Bool {
+  // This covers the libraries too. Each function that's listed says what it assumes.
+  claim never panics except [totals.add, clock_went_back, token_names_nobody]
+
   var datagram = List<u8>()
   datagram.reserve(max_datagram_size + 1)
   while not tasks.is_canceled() {
@@ -61,6 +65,10 @@ pub fn Relay.serve(edit self) -> Bool {
   true
 }
 
+fn clock_went_back() -> never { panic("the monotonic clock never goes back") }
+
+fn token_names_nobody() -> never { panic("main has checked each token's name") }
+
 fn Relay.time_to_next_event(self) -> Duration {
   event = @tower.next_event() else return forever
   1us * (event - @tower.now)
@@ -81,7 +89,9 @@ fn Relay.catch_up(edit self) {
   }
 
   @now = Clock.monotonic()
-  for delivery in @tower.advance_to((@now - @started).micros()) {
+  time = (@now - @started).micros()
+  if time < @tower.now { clock_went_back() }
+  for delivery in @tower.advance_to(time) {
     receiver = Caller { name: delivery.customer, role: :end(delivery.to) }
     address = @sessions.address_of(receiver, @now) else continue
     _ = Udp.reply(@socket, address, protocol.packet_message(delivery.packet))
@@ -139,7 +149,7 @@ fn Relay.join(edit self, sender: net.Peer, token: Str) -> Text fails Refusal {
     :try_later => fail :try_later
   }
 
-  caller = Caller.from_name(name) else panic("main has checked each token's name")
+  caller = Caller.from_name(name) else token_names_nobody()
   fresh = codec.hex(Random.bytes(protocol.ticket_bytes))
   ticket = @sessions.offer(caller, sender, fresh, @now) else fail :try_later
   "ticket {ticket}\n"

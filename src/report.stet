@@ -4,6 +4,7 @@
 // and a badly aimed one that's hardly used costs the village nothing.
 import unicode { Align }
 import ./customer { Customer }
+import ./totals { Total }
 import ./tower { Tower }
 
 // With names of a usual length, a page fits in one Ethernet frame.
@@ -14,7 +15,7 @@ const headings: List<Text> = [
   "bytes", "dropped",
 ]
 
-data Row { customer: read Customer, antenna: Str, saving: Int, airtime: Int }
+data Row { customer: read Customer, antenna: Str, saving: Total, airtime: Int }
 
 fn ranked_rows(tower: Tower) -> List<Row> {
   var rows = List<Row>()

@@ -3,6 +3,7 @@
 // Every turn is the same length of time, that of the longest bundle, so a customer's speed decides
 // only how much they get done in it. Shares decide how often their turn comes.
 import ./radio { Slot, longest_bundle, shortest_slot }
+import ./totals { Total }
 
 pub type Shares = Int where 1 <= it <= 100
 
@@ -12,14 +13,14 @@ const ticks_per_round = 100_000
 // One customer's place in the rota.
 pub data Seat {
   stride: Int where 2 <= it <= ticks_per_round,  // the ticks from one of their turns to the next
-  due: Int = 0,                                  // the tick of their next turn
+  due: Total = 0,                                // the tick of their next turn
   is_busy: Bool = false,
-  airtime: Int = 0,
+  airtime: Total = 0,
 }
 
 pub type Rota {
   pub readonly seats: List<Seat>,
-  clock: Int = 0,                   // the tick of the latest turn
+  clock: Total = 0,                 // the tick of the latest turn
   pub readonly holder: Size = 0,    // whose turn that was
   pub readonly turn_left: Int = 0,  // which is 0 between turns
 }
@@ -114,7 +115,7 @@ pub fn Rota.mark_busy(edit self, seat: Size) {
 
   if @seats[seat].is_busy { return }
   @seats[seat].is_busy = true
-  @seats[seat].due = max(@seats[seat].due, @clock + 1)
+  @seats[seat].due = max(@seats[seat].due, totals.add(@clock, 1))
 }
 
 // A customer who has nothing to send gives up the rest of their turn.
@@ -133,7 +134,7 @@ pub fn Rota.start_turn(edit self) -> Bool {
 
   @holder = first_due(@seats) else return false
   @clock = @seats[@holder].due
-  @seats[@holder].due += @seats[@holder].stride
+  @seats[@holder].due = totals.add(@clock, @seats[@holder].stride)
   @turn_left = longest_bundle
   true
 }
@@ -168,7 +169,7 @@ pub fn Rota.charge(edit self, needed: Int) -> Int {
   claim needed <= result < needed + shortest_slot and @turn_left == old @turn_left - result
 
   duration = if @turn_left - needed < shortest_slot { @turn_left } else { needed }
-  @seats[@holder].airtime += duration
+  @seats[@holder].airtime = totals.add(@seats[@holder].airtime, duration)
   @turn_left -= duration
   duration
 }

@@ -7,7 +7,7 @@ import random
 import ./antenna { Antenna, Delivery, least_room }
 import ./customer { Side, has_same_packets, is_offered }
 import ./plan { AntennaPlan, Plan }
-import ./radio { Link, longest_bundle }
+import ./radio { Link, Time, longest_bundle }
 
 const frame_length = 2 * longest_bundle
 
@@ -19,7 +19,7 @@ pub type Tower {
   interferes: List<List<Bool>>,  // for each pair of antennas
   last_frames: List<Int>,        // for each antenna, the end of the last frame that it was given
   places: Map<Text, Place>,
-  pub readonly now: Int = 0,
+  pub readonly now: Time = 0,
   frame_end: Int = 0,
   luck: random.Rng,  // decides which bundles are lost
 }
@@ -29,6 +29,7 @@ pub type Tower {
     every b in 0..@antennas.size { @interferes[a][b] == @interferes[b][a] }
   }
 
+  claim @last_frames.size == @antennas.size and 0 <= @frame_end <= @now + frame_length
   claim every method { @interferes == old @interferes }
 
   // A name leads to the seat of the customer who has it, and always to the same one.
@@ -187,7 +188,7 @@ pub fn Tower.next_event(self) -> Int? {
 
 // Runs the clock forward, and returns the packets that arrive. Each bundle starts and ends at its
 // exact time, so no airtime is lost if the caller is late.
-pub fn Tower.advance_to(edit self, time: Int) -> List<Delivery> {
+pub fn Tower.advance_to(edit self, time: Time) -> List<Delivery> {
   require time >= @now
 
   var deliveries = List<Delivery>()
@@ -203,6 +204,8 @@ pub fn Tower.advance_to(edit self, time: Int) -> List<Delivery> {
 }
 
 fn Tower.finish_if_due(edit self, index: Size) -> List<Delivery> {
+  require index < @antennas.size
+
   bundle = @antennas[index].on_air else return []
   if bundle.ends > @now { return [] }
   is_lost = @luck.below(100) < bundle.load.link.loss
@@ -248,11 +251,15 @@ fn Tower.next_to_send(self) -> Size? {
 // on the air, and then those longest without a frame. Going by age alone, a ring of six could
 // settle into three pairs, where two triples fit.
 fn Tower.rank(self, index: Size) -> (Bool, Bool, Int) {
+  require index < @antennas.size
+
   (@last_frames[index] != @frame_end, not @fits_snugly(index), @last_frames[index])
 }
 
 // Whether one of the antennas that this one would silence is silenced already.
 fn Tower.fits_snugly(self, index: Size) -> Bool {
+  require index < @antennas.size
+
   for other, is_rival in @interferes[index] {
     if is_rival and @has_rival_on_air(other) { return true }
   }
