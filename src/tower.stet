@@ -176,7 +176,9 @@ pub fn Tower.next_event(self) -> Int? {
     if each.on_air is some(bundle) { result is some(event) and event <= bundle.ends }
   }
 
-  claim if result is some(event) { event >= @now }
+  claim if result is some(event) {
+    event >= @now and any each in @antennas { each.on_air?.ends == event }
+  }
 
   var earliest: Int? = none
   for each in @antennas {
@@ -190,11 +192,22 @@ pub fn Tower.next_event(self) -> Int? {
 // exact time, so no airtime is lost if the caller is late.
 pub fn Tower.advance_to(edit self, time: Time) -> List<Delivery> {
   require time >= @now
+  claim terminates
+  claim @now == time
 
   var deliveries = List<Delivery>()
   while @next_event() is some(event) and event <= time {
+    decreases (time - @now, if @next_event() == @now { 1 } else { 0 })
+
     @now = event
-    for index in 0..@antennas.size { deliveries.append(@finish_if_due(index)) }
+    for index in 0..@antennas.size {
+      invariant @now == event
+      invariant every done in 0..index {
+        if @antennas[done].on_air is some(bundle) { bundle.ends > @now }
+      }
+
+      deliveries.append(@finish_if_due(index))
+    }
 
     @fill_air()
   }
@@ -205,6 +218,10 @@ pub fn Tower.advance_to(edit self, time: Time) -> List<Delivery> {
 
 fn Tower.finish_if_due(edit self, index: Size) -> List<Delivery> {
   require index < @antennas.size
+  claim @now == old @now and if @antennas[index].on_air is some(bundle) { bundle.ends > @now }
+  claim every other, each in @antennas {
+    if other != index { identical(each, (old @antennas)[other]) }
+  }
 
   bundle = @antennas[index].on_air else return []
   if bundle.ends > @now { return [] }
@@ -214,7 +231,13 @@ fn Tower.finish_if_due(edit self, index: Size) -> List<Delivery> {
 
 // Starts every bundle that can start now.
 fn Tower.fill_air(edit self) {
+  claim terminates
   claim @wastes_no_air() and @now == old @now
+  claim every index, each in @antennas {
+    each.on_air == (old @antennas)[index].on_air
+      or (each.on_air is some(bundle) and bundle.ends > @now)
+  }
+
   claim every index, each in @antennas {
     each.customers.size == (old @antennas)[index].customers.size
       and every seat, customer in each.customers {
@@ -225,6 +248,8 @@ fn Tower.fill_air(edit self) {
   is_new_frame = not @frame_has_room() and @antennas.all(each => each.on_air is none)
   if is_new_frame { @frame_end = @now + frame_length }
   while @frame_has_room() and @next_to_send() is some(index) {
+    decreases @antennas.count(each => each.on_air is none)
+
     if is_new_frame { @last_frames[index] = @frame_end }
     @antennas[index].start_bundle(@now, @frame_end - @now)
   }
