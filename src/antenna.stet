@@ -3,7 +3,7 @@ import ./backlog { Packet }
 import ./customer { Customer, Load, Side, has_same_packets, is_offered }
 import ./plan { AntennaPlan }
 import ./radio { Link, Slot, Time, latest_time, longest_bundle, shortest_slot }
-import ./rota { Rota, is_fair_step }
+import ./rota { Rota, is_fair_step, is_paid_step, stride_for }
 
 // With this much time, a bundle can either finish a turn or leave enough of it for another bundle.
 pub const least_room = 2 * shortest_slot
@@ -43,6 +43,7 @@ pub type Antenna {
   }
 
   claim every method { is_fair_step(old @rota, @rota) }
+  claim every method { is_paid_step(old @rota, @rota) }
   claim every method { charges_what_it_sends(old self, self) }
 
 // A bill changes only as a bundle of that customer's goes on the air, and by just its length. A
@@ -63,6 +64,10 @@ pub fn Antenna.new(plan: AntennaPlan) -> Antenna {
   claim result.on_air is none and result.customers.size == plan.customers.size
   claim every seat, customer in result.customers { customer.name == plan.customers[seat].name }
   claim every seat in result.rota.seats { seat.airtime == 0 and not seat.is_busy }
+
+  claim every index, seat in result.rota.seats {
+    seat.stride == stride_for(plan.customers[index].shares)
+  }
 
   // The rota sees customers with equal shares as equals.
   claim every a, first in plan.customers {

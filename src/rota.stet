@@ -39,6 +39,7 @@ pub type Rota {
   }
 
   claim every method { is_fair_step(old self, self) }
+  claim every method { is_paid_step(old self, self) }
 
   // Nobody's entitlement changes.
   claim every method {
@@ -100,10 +101,82 @@ proof fn gap_follows_lead(history: [Rota], end: Int, a: Int, b: Int) {
   if end > 0 { gap_follows_lead(history, end - 1, a, b) }
 }
 
+// A turn costs a customer a stride of ticks. This is the tick that they have paid up to, times the
+// length of a turn so that part of one counts too.
+spec fn Rota.paid_up_to(self, seat: Int) -> Int {
+  if not 0 <= seat < @seats.size { return 0 }
+  unused = if seat == @holder { @turn_left } else { 0 }
+  @seats[seat].due * longest_bundle - unused * @seats[seat].stride
+}
+
+spec fn Rota.is_busy_with(self, seat: Int, shares: Shares) -> Bool {
+  0 <= seat < @seats.size and @seats[seat].is_busy and @seats[seat].stride == stride_for(shares)
+}
+
+// A customer who stays busy pays in ticks for just the airtime that they get.
+pub spec fn is_paid_step(was: Rota, now: Rota) -> Bool {
+  was.seats.size == now.seats.size and every index, seat in now.seats {
+    got = seat.airtime - was.seats[index].airtime
+    got >= 0
+      and if was.seats[index].is_busy and seat.is_busy {
+        got * seat.stride == now.paid_up_to(index) - was.paid_up_to(index)
+      }
+  }
+}
+
+// Over any stretch in which a and b both stay busy, a gets no more airtime for each share than b,
+// give or take a bundle each and the thousandth that's lost in rounding a stride.
+pub proof fn airtime_follows_shares(
+  history: [Rota],
+  a: Int,
+  b: Int,
+  a_shares: Shares,
+  b_shares: Shares,
+) {
+  require history.size > 0
+  require every step in 1..history.size { is_paid_step(history[step - 1], history[step]) }
+  require every rota in history {
+    rota.is_busy_with(a, a_shares) and rota.is_busy_with(b, b_shares)
+  }
+
+  spec first = history[0]
+  spec last = history[history.size - 1]
+  spec a_got = last.seats[a].airtime - first.seats[a].airtime
+  spec b_got = last.seats[b].airtime - first.seats[b].airtime
+  claim (a_got - longest_bundle) * b_shares * 999 <= (b_got + longest_bundle) * a_shares * 1_000
+
+  airtime_follows_ticks(history, history.size - 1, a, a_shares)
+  airtime_follows_ticks(history, history.size - 1, b, b_shares)
+  prove (a_got - longest_bundle) * stride_for(a_shares)
+    <= (last.clock - first.clock) * longest_bundle
+  prove (last.clock - first.clock) * longest_bundle
+    <= (b_got + longest_bundle) * stride_for(b_shares)
+  strides_follow_shares(a_got - longest_bundle, b_got + longest_bundle, a_shares, b_shares)
+}
+
+proof fn airtime_follows_ticks(history: [Rota], end: Int, seat: Int, shares: Shares) {
+  require 0 <= end < history.size
+  require every step in 1..history.size { is_paid_step(history[step - 1], history[step]) }
+  require every rota in history { rota.is_busy_with(seat, shares) }
+
+  spec got = history[end].seats[seat].airtime - history[0].seats[seat].airtime
+  claim got * stride_for(shares) == history[end].paid_up_to(seat) - history[0].paid_up_to(seat)
+  claim got >= 0
+
+  if end > 0 { airtime_follows_ticks(history, end - 1, seat, shares) }
+}
+
+proof fn strides_follow_shares(a_time: Int, b_time: Int, a_shares: Shares, b_shares: Shares) {
+  require b_time >= 0 and a_time * stride_for(a_shares) <= b_time * stride_for(b_shares)
+  claim a_time * b_shares * 999 <= b_time * a_shares * 1_000
+}
+
+pub spec fn stride_for(shares: Shares) -> Int { ticks_per_round / shares }
+
 pub fn Rota.new(shares: [Shares]) -> Rota {
   claim result.seats.size == shares.size and result.turn_left == 0
   claim every index, seat in result.seats {
-    seat.stride == ticks_per_round / shares[index] and seat.airtime == 0 and not seat.is_busy
+    seat.stride == stride_for(shares[index]) and seat.airtime == 0 and not seat.is_busy
   }
 
   Rota { seats: shares.map(count => Seat { stride: ticks_per_round / count }) }

@@ -8,6 +8,7 @@ import ./antenna { Antenna, Delivery, least_room }
 import ./customer { Side, has_same_packets, is_offered }
 import ./plan { AntennaPlan, Plan }
 import ./radio { Link, Time, longest_bundle }
+import ./rota { stride_for }
 
 const frame_length = 2 * longest_bundle
 
@@ -90,6 +91,12 @@ pub fn Tower.new(plan: Plan, seed: Int) -> Tower {
   claim result.antennas.size == plan.antennas.size and result.wastes_no_air()
   claim every each in plan.antennas {
     every customer in each.customers { result.places.has(customer.name) }
+  }
+
+  claim every index, each in plan.antennas {
+    every seat, customer in each.customers {
+      result.antennas[index].rota.seats[seat].stride == stride_for(customer.shares)
+    }
   }
 
   claim every a, first in plan.antennas {
