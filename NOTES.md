@@ -13,10 +13,15 @@
    neither of us gets more than one bundle of airtime ahead of the other.
 2. Two antennas that interfere are never on the air at the same moment.
 3. Every microsecond on the air, retries included, is charged to the one customer that it was for.
-4. My antenna doesn't sit silent for no reason, and its rivals can't keep it off the air.
+4. My antenna doesn't sit silent for no reason, and its rivals can't keep it off the air for more
+   than one frame (8 ms) for each antenna of the tower.
 5. My packets reach only my partner: whole, in order, at most once, and no sooner than the air
    could carry them.
+   Each one arrives or is counted as dropped, unless my partner has gone.
 6. Nobody else can spend my airtime, and only an operator can change a speed or read the report.
+7. While my neighbor and I both have packets waiting, we get the same airtime for each share, give
+   or take a bundle each and a thousandth.
+8. No datagram can stop the relay.
 
 ## Other rules that a user would notice
 - Nothing is saved. After a restart, bills are 0, each link is at its aligned speed with no loss,

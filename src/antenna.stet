@@ -45,6 +45,10 @@ pub type Antenna {
   claim every method { is_fair_step(old @rota, @rota) }
   claim every method { is_paid_step(old @rota, @rota) }
   claim every method { charges_what_it_sends(old self, self) }
+  claim every method except [start_bundle] { @airtime() == (old self).airtime() }
+
+// All the time that it has been on the air, to the end of its latest bundle.
+pub spec fn Antenna.airtime(self) -> Int { @rota.seats.sum(seat => seat.airtime) }
 
 // A bill changes only as a bundle of that customer's goes on the air, and by just its length. A
 // bundle doesn't change once it's there.
@@ -121,6 +125,7 @@ pub fn Antenna.start_bundle(edit self, now: Time, room: Int) {
   require room >= least_room
   proved require @is_waiting()
   claim @on_air is some(bundle) and bundle.starts == now and bundle.ends <= now + room
+  claim @airtime() > (old self).airtime()
 
   // It carries something, and lasts as long as that takes on its customer's link, or is padded.
   claim @on_air is some(bundle)

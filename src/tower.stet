@@ -3,6 +3,8 @@
 // Time is divided into frames, and no bundle crosses the end of one. A frame goes to the antenna
 // that has gone longest without one, and to all the others that can then send too. The rest may
 // fill any silence that those leave.
+part proofs/tower
+
 import random
 import ./antenna { Antenna, Delivery, least_room }
 import ./customer { Side, has_same_packets, is_offered }
@@ -31,6 +33,7 @@ pub type Tower {
   }
 
   claim @last_frames.size == @antennas.size and 0 <= @frame_end <= @now + frame_length
+  claim every last_frame in @last_frames { last_frame <= @frame_end }
   claim every method { @interferes == old @interferes }
 
   // A name leads to the seat of the customer who has it, and always to the same one.
@@ -46,7 +49,7 @@ pub type Tower {
 
   // And a bundle counts as on the air for all of its time.
   claim every each in @antennas {
-    if each.on_air is some(bundle) { bundle.starts <= @now <= bundle.ends }
+    if each.on_air is some(bundle) { bundle.starts <= @now <= bundle.ends <= @frame_end }
   }
 
   claim every method { keeps_bundles_whole(old self, self) }
@@ -54,6 +57,8 @@ pub type Tower {
   claim every method except [finish_if_due] {
     if (old self).wastes_no_air() { @wastes_no_air() }
   }
+
+  claim every method except [advance_to] { keeps_deadlines(old self, self) }
 
 pub spec fn is_seat(antennas: [Antenna], place: Place) -> Bool {
   place.antenna < antennas.size and place.seat < antennas[place.antenna].customers.size
@@ -85,6 +90,51 @@ spec fn Tower.wastes_no_air(self) -> Bool {
       }
     }
   }
+}
+
+spec fn is_ahead(last_frames: [Int], other: Int, index: Int) -> Bool {
+  0 <= other < last_frames.size
+    and 0 <= index < last_frames.size
+    and (last_frames[other] < last_frames[index]
+      or (last_frames[other] == last_frames[index] and other < index))
+}
+
+// How many antennas have a better right to the next frame.
+spec fn count_ahead(last_frames: [Int], index: Int) -> Int {
+  range_list(0, last_frames.size).count(other => is_ahead(last_frames, other, index))
+}
+
+// A waiting antenna sends by the end of this frame, and of one more for each that's ahead of it.
+spec fn Tower.deadline(self, index: Int) -> Int {
+  max(@frame_end, @now) + frame_length * count_ahead(@last_frames, index)
+}
+
+// Until a waiting antenna has been on the air, its deadline is never put off.
+spec fn keeps_deadlines(before: Tower, after: Tower) -> Bool {
+  before.antennas.size == after.antennas.size and every index, each in after.antennas {
+    was = before.antennas[index]
+    each.airtime() >= was.airtime()
+      and if was.is_waiting() and each.airtime() == was.airtime() {
+        each.is_waiting() and after.deadline(index) <= before.deadline(index)
+      }
+  }
+}
+
+// An antenna with packets gets on the air within a frame for each antenna of the tower.
+pub proof fn no_antenna_waits_long(history: [Tower], index: Int) {
+  require history.size > 0
+  require every step in 1..history.size { keeps_deadlines(history[step - 1], history[step]) }
+  require 0 <= index < history[0].antennas.size and history[0].antennas[index].is_waiting()
+
+  spec first = history[0]
+  spec last = history[history.size - 1]
+  claim last.antennas.size == first.antennas.size
+  claim if last.now - first.now > first.antennas.size * 8_000 {
+    last.antennas[index].airtime() > first.antennas[index].airtime()
+  }
+
+  deadlines_hold(history, history.size - 1)
+  fewer_ahead_than_antennas(first.last_frames, index)
 }
 
 pub fn Tower.new(plan: Plan, seed: Int) -> Tower {
@@ -201,14 +251,20 @@ pub fn Tower.advance_to(edit self, time: Time) -> List<Delivery> {
   require time >= @now
   claim terminates
   claim @now == time
+  claim if (old self).wastes_no_air() { keeps_deadlines(old self, self) }
 
   var deliveries = List<Delivery>()
   while @next_event() is some(event) and event <= time {
     decreases (time - @now, if @next_event() == @now { 1 } else { 0 })
+    invariant keeps_bundles_whole(old self, self)
+    invariant if (old self).wastes_no_air() { @wastes_no_air() and keeps_deadlines(old self, self) }
 
+    spec earlier = self
     @now = event
+    prove keeps_deadlines(earlier, self)
     for index in 0..@antennas.size {
       invariant @now == event
+      invariant keeps_deadlines(earlier, self) and keeps_bundles_whole(old self, self)
       invariant every done in 0..index {
         if @antennas[done].on_air is some(bundle) { bundle.ends > @now }
       }
@@ -216,10 +272,18 @@ pub fn Tower.advance_to(edit self, time: Time) -> List<Delivery> {
       deliveries.append(@finish_if_due(index))
     }
 
+    spec cleared = self
     @fill_air()
+    proof deadlines_chain(earlier, cleared, self)
+    prove if (old self).wastes_no_air() { keeps_deadlines(old self, self) } by {
+      deadlines_chain(old self, earlier, self)
+    }
   }
 
+  spec settled = self
   @now = time
+  prove if (old self).wastes_no_air() { keeps_deadlines(settled, self) }
+  proof deadlines_chain(old self, settled, self)
   deliveries
 }
 
@@ -256,8 +320,19 @@ fn Tower.fill_air(edit self) {
   if is_new_frame { @frame_end = @now + frame_length }
   while @frame_has_room() and @next_to_send() is some(index) {
     decreases @antennas.count(each => each.on_air is none)
+    invariant if not is_new_frame or @antennas.all(each => each.on_air is none) {
+      @last_frames == old @last_frames
+    }
 
+    invariant line_has_moved(
+      old self,
+      self,
+      Int(is_new_frame and @antennas.any(each => each.on_air is not none)),
+    )
+
+    spec line = @last_frames
     if is_new_frame { @last_frames[index] = @frame_end }
+    proof line_moves_up(line, @last_frames, index)
     @antennas[index].start_bundle(@now, @frame_end - @now)
   }
 }
@@ -270,8 +345,27 @@ fn Tower.next_to_send(self) -> Size? {
     every index in 0..@antennas.size { not @may_send(index) }
   }
 
+  // A new frame goes first to whoever has gone longest without one.
+  claim if result is some(chosen)
+      and @antennas.all(each => each.on_air is none)
+      and not @last_frames.has(@frame_end) {
+    every index, each in @antennas {
+      if each.is_waiting() { not is_ahead(@last_frames, index, chosen) }
+    }
+  }
+
   var best: Size? = none
   for index in 0..@antennas.size {
+    invariant if best is some(chosen) {
+      chosen < index and @may_send(chosen) and every other in 0..index {
+        if @may_send(other) {
+          @rank(chosen) < @rank(other) or (@rank(chosen) == @rank(other) and chosen <= other)
+        }
+      }
+    } else {
+      every other in 0..index { not @may_send(other) }
+    }
+
     if not @may_send(index) { continue }
     if best is none or (best is some(other) and @rank(index) < @rank(other)) { best = index }
   }
@@ -291,6 +385,7 @@ fn Tower.rank(self, index: Size) -> (Bool, Bool, Int) {
 // Whether one of the antennas that this one would silence is silenced already.
 fn Tower.fits_snugly(self, index: Size) -> Bool {
   require index < @antennas.size
+  claim if result { @antennas.any(each => each.on_air is not none) }
 
   for other, is_rival in @interferes[index] {
     if is_rival and @has_rival_on_air(other) { return true }
