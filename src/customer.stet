@@ -62,7 +62,11 @@ pub spec fn has_same_packets(was: Customer, now: Customer) -> Bool {
 }
 
 // A packet counts until the last of it has got through, or it has been given up on.
-pub fn Customer.has_packets(self) -> Bool { not @to_home.is_empty() or not @to_network.is_empty() }
+pub fn Customer.has_packets(self) -> Bool {
+  claim result == (@waiting(:home).size + @waiting(:network).size > 0)
+
+  not @to_home.is_empty() or not @to_network.is_empty()
+}
 
 // The packet joins the end of its backlog, or else is counted as dropped.
 pub spec fn is_offered(was: Customer, now: Customer, to: Side, packet: [u8]) -> Bool {
@@ -96,6 +100,7 @@ pub fn Customer.unload(edit self, load: Load, now: Time) -> List<Packet> {
   proved require @has_waiting(load)
   claim result + @waiting(load.to) == (old self).waiting(load.to)
   claim @waiting(load.to.other()) == (old self).waiting(load.to.other())
+  claim @backlog(load.to).unsent == (old self).backlog(load.to).unsent - load.bytes
   claim @dropped_packets == old @dropped_packets
 
   packets = @backlog(load.to).succeed(load.bytes)
@@ -109,6 +114,8 @@ pub fn Customer.unload(edit self, load: Load, now: Time) -> List<Packet> {
 // Records that a bundle was lost, which is put down to the dish's aim.
 pub fn Customer.lose(edit self, load: Load, duration: Total, now: Time) {
   proved require @has_waiting(load)
+  claim @failed_airtime == old @failed_airtime + duration
+  claim (@dropped_packets > old @dropped_packets) == ((old self).backlog(load.to).failures == 7)
   claim @waiting(load.to) == (old self).waiting(load.to)[@dropped_packets - old @dropped_packets..]
   claim @waiting(load.to.other()) == (old self).waiting(load.to.other())
 

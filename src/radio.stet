@@ -25,6 +25,9 @@ pub data Link { kbps: Kbps, loss: Percent = 0 }
 
 // The time that a bundle of this size takes.
 pub fn time_for(bytes: BundleSize, kbps: Kbps) -> Int {
+  // The bits fit in what's left after the overhead, and wouldn't in a microsecond less.
+  claim (result - 101) * kbps < bytes * 8 * 1_000 <= (result - 100) * kbps
+
   bundle_overhead + (bytes * 8_000).ceil_div(kbps)
 }
 

@@ -18,6 +18,22 @@ const headings: List<Text> = [
 data Row { customer: read Customer, antenna: Str, saving: Total, airtime: Int }
 
 fn ranked_rows(tower: Tower) -> List<Row> {
+  claim every later, row in result {
+    every earlier in 0..later { result[earlier].saving >= row.saving }
+  }
+
+  // Each customer has a row, with their own bill and saving.
+  claim result.size == tower.antennas.sum(antenna => antenna.customers.size)
+  claim every antenna in tower.antennas {
+    every seat, customer in antenna.customers {
+      any row in result {
+        row.customer.name == customer.name
+          and row.airtime == antenna.rota.seats[seat].airtime
+          and row.saving == customer.saving.at(tower.now)
+      }
+    }
+  }
+
   var rows = List<Row>()
   for antenna in tower.antennas {
     for seat, customer in antenna.customers {
