@@ -41,10 +41,6 @@ pub fn Plan.problem(self) -> LogLine? {
 
   var antennas = Set<Text>(), seats = Map<Text, (Int, Int)>()
   for index, antenna in @antennas {
-    invariant every a in 0..index {
-      every i, one in @antennas[a].customers { seats.get(one.name) == (a, i) }
-    }
-
     if not antennas.add(antenna.name) { return "two antennas are named {antenna.name}" }
     for seat, customer in antenna.customers {
       invariant every a in 0..index {

@@ -147,6 +147,8 @@ pub proof fn airtime_follows_shares(
 
   airtime_follows_ticks(history, history.size - 1, a, a_shares)
   airtime_follows_ticks(history, history.size - 1, b, b_shares)
+
+  // A busy customer has always paid up to within a stride of the clock, so both keep pace with it.
   prove (a_got - longest_bundle) * stride_for(a_shares)
     <= (last.clock - first.clock) * longest_bundle
   prove (last.clock - first.clock) * longest_bundle

@@ -133,7 +133,6 @@ pub proof fn no_antenna_waits_long(history: [Tower], index: Int) {
     last.antennas[index].airtime() > first.antennas[index].airtime()
   }
 
-  deadlines_hold(history, history.size - 1)
   fewer_ahead_than_antennas(first.last_frames, index)
 }
 
@@ -256,14 +255,11 @@ pub fn Tower.advance_to(edit self, time: Time) -> List<Delivery> {
   var deliveries = List<Delivery>()
   while @next_event() is some(event) and event <= time {
     decreases (time - @now, if @next_event() == @now { 1 } else { 0 })
-    invariant keeps_bundles_whole(old self, self)
     invariant if (old self).wastes_no_air() { @wastes_no_air() and keeps_deadlines(old self, self) }
 
     spec earlier = self
     @now = event
-    prove keeps_deadlines(earlier, self)
     for index in 0..@antennas.size {
-      invariant @now == event
       invariant keeps_deadlines(earlier, self) and keeps_bundles_whole(old self, self)
       invariant every done in 0..index {
         if @antennas[done].on_air is some(bundle) { bundle.ends > @now }
@@ -272,18 +268,10 @@ pub fn Tower.advance_to(edit self, time: Time) -> List<Delivery> {
       deliveries.append(@finish_if_due(index))
     }
 
-    spec cleared = self
     @fill_air()
-    proof deadlines_chain(earlier, cleared, self)
-    prove if (old self).wastes_no_air() { keeps_deadlines(old self, self) } by {
-      deadlines_chain(old self, earlier, self)
-    }
   }
 
-  spec settled = self
   @now = time
-  prove if (old self).wastes_no_air() { keeps_deadlines(settled, self) }
-  proof deadlines_chain(old self, settled, self)
   deliveries
 }
 

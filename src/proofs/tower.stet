@@ -1,20 +1,6 @@
 // The steps of the proof that no antenna waits long.
 part of tower
 
-proof fn deadlines_hold(history: [Tower], end: Int) {
-  require 0 <= end < history.size
-  require every step in 1..history.size { keeps_deadlines(history[step - 1], history[step]) }
-  claim keeps_deadlines(history[0], history[end])
-
-  if end > 0 { deadlines_hold(history, end - 1) }
-}
-
-proof fn deadlines_chain(first: Tower, second: Tower, third: Tower) {
-  claim if keeps_deadlines(first, second) and keeps_deadlines(second, third) {
-    keeps_deadlines(first, third)
-  }
-}
-
 proof fn fewer_ahead_than_antennas(last_frames: [Int], index: Int) {
   require 0 <= index < last_frames.size
   claim count_ahead(last_frames, index) < last_frames.size
