@@ -77,22 +77,55 @@ relay on a network where callers can't read each other's datagrams.
   and to each other one that interferes with none already chosen. Others fill any silence.
 
 ## What's proved
+Times here are on the tower's own clock. That it follows the real one is only tested.
+
+**Sharing the air**
 - Over any stretch in which two customers on one antenna have equal shares and both have packets
   waiting, the airtime that they're charged differs by at most 4 ms, the longest bundle.
+- Whatever their shares, and whoever else comes and goes, they get the same airtime for each share,
+  give or take a bundle each and a thousandth that's lost to rounding.
 - Two antennas that the tower's file says interfere are never on the air together, and no bundle
   leaves the air before its time is up.
-- An antenna charges each bundle, whether or not it gets through, to the one customer that it's for,
-  by exactly its length. Nothing else changes a bill.
 - An antenna that has packets is silent only while a rival sends, or in the last 0.4 ms of a frame
-  that another antenna is still using.
-- A caller who isn't an operator can't change a link, mark a dish realigned or get the report.
-  Working out who the caller is, from tokens and tickets, is only tested.
-- Parsing a datagram never panics.
+  that another antenna is still using. It gets on the air within 8 ms for each antenna of the tower.
+  That it then keeps its frame to the end is only tested.
 
-Times there are on the tower's own clock. **Only tested:** that this clock follows the real one;
-that packets reach only their partner, whole, in order and no sooner than the air allows; that
-unequal shares get airtime in proportion; that no antenna is kept waiting for long; and the report's
-figures. The other indexes and sums are checked at run time, where a failure would stop the relay.
+**Who pays, and who may do what**
+- An antenna charges each bundle, whether or not it gets through, to the one customer whose bytes it
+  carries, by exactly its length. Nothing else changes a bill.
+- A ticket is given only to the owner of a token, and never passes to another caller. It's accepted
+  from the address that asked for it until its session ends, and from no other. Looking a token up
+  in the file is a library's job, and is only tested here.
+- A packet can be queued only in the seat of the customer whose ticket came with it, on its way to
+  their partner. No caller can end another's session.
+- A caller who isn't an operator can't change a link, mark a dish realigned or get the report. That
+  replies go only to whoever asked, and that a valid command is carried out, are only tested.
+
+**Packets**
+- A packet joins the end of its backlog, or is counted as dropped because that's full. It leaves
+  whole and in order with a bundle that gets through, or is counted as dropped at the eighth failure
+  in a row. Collecting those packets from the antennas, and passing each on just once and no sooner
+  than the air allows, is only tested.
+- A packet that's passed on goes unchanged to an address where its receiver has used a ticket.
+
+**The report**
+- Each customer has a row with their own bill and saving, and the rows are in order of saving.
+  Working out the saving and the other columns, ties, pages and the text are only tested.
+
+**Staying up**
+- Once the relay is listening, no datagram can make it panic, and running the tower's clock always
+  ends. Every index and sum is proved safe, apart from three assumptions that are checked at run
+  time and would stop the relay: the monotonic clock never goes back, every token's name passed the
+  check at the start, and no running total overflows, which takes over 200 years. The proof doesn't
+  cover running out of memory, or the system's own calls.
+
+## How the rest is tested
+- src/rules.tests watches random towers of up to 24 antennas from outside. A plain account for each
+  customer (src/accounts.tests) says which packets must arrive or be dropped, and what every cell of
+  the report must be, through days of changing speeds and losses.
+- src/main.tests runs the real main on a simulated network. Callers join, move and try each other's
+  tickets at random, and each socket has to hear exactly what a plain list of tickets says.
+- test/run.stet tries the built relay on real sockets, with 1,200 customers and the largest packet.
 
 On one core it kept up with 200,000 to 300,000 packets a second for 1,200 customers. Beyond that, the
 system drops datagrams, commands included, before the relay can tell whose they are. A customer
