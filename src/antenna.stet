@@ -1,6 +1,6 @@
 // One antenna, which sends one bundle at a time, for the customer whose turn it is.
 import ./backlog { Packet }
-import ./customer { Customer, Load, Side, has_same_packets, is_offered }
+import ./customer { Customer, Load, Side, has_same_packets, is_missed, is_offered }
 import ./plan { AntennaPlan }
 import ./radio { Link, Slot, Time, latest_time, longest_bundle, shortest_slot }
 import ./rota { Rota, is_fair_step, is_paid_step, stride_for }
@@ -162,14 +162,19 @@ pub fn Antenna.finish_bundle(edit self, is_lost: Bool) -> List<Delivery> {
     }
 
   // Each packet that gets through is handed on, whole and in order, and none if the bundle is lost.
-  claim old @on_air is some(bundle)
-    and (every delivery in result { delivery.to == bundle.load.to })
-    and if is_lost {
-      result.is_empty()
+  claim if old @on_air is some(bundle) {
+    was = (old @customers)[bundle.seat]
+    now = @customers[bundle.seat]
+    to = bundle.load.to
+    if is_lost {
+      result.is_empty() and is_missed(was, now, to)
     } else {
-      result.map(delivery => delivery.packet) + @customers[bundle.seat].waiting(bundle.load.to)
-        == (old @customers)[bundle.seat].waiting(bundle.load.to)
+      result.map(delivery => delivery.packet) + now.waiting(to) == was.waiting(to)
+        and (every delivery in result { delivery.to == to })
+        and now.waiting(to.other()) == was.waiting(to.other())
+        and now.dropped_packets == was.dropped_packets
     }
+  }
 
   Bundle { seat, load, starts, ends } = @on_air.take() else never
   var packets = List<Packet>()

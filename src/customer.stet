@@ -68,11 +68,12 @@ pub fn Customer.has_packets(self) -> Bool {
   not @to_home.is_empty() or not @to_network.is_empty()
 }
 
-// The packet joins the end of its backlog, or else is counted as dropped.
+// The packet joins the end of its backlog. If that's full, at 100 ms or 256 KiB, it's counted as
+// dropped instead.
 pub spec fn is_offered(was: Customer, now: Customer, to: Side, packet: [u8]) -> Bool {
   now.waiting(to.other()) == was.waiting(to.other())
-    and if now.dropped_packets == was.dropped_packets {
-      now.waiting(to) == was.waiting(to) + [packet]
+    and if was.backlog(to).unsent < min(was.link.kbps * 100 / 8, 262_144) {
+      now.waiting(to) == was.waiting(to) + [packet] and now.dropped_packets == was.dropped_packets
     } else {
       now.waiting(to) == was.waiting(to) and now.dropped_packets == was.dropped_packets + 1
     }
@@ -111,13 +112,20 @@ pub fn Customer.unload(edit self, load: Load, now: Time) -> List<Packet> {
   packets
 }
 
+// Only the eighth failure in a row drops packets. Those are the oldest, and each is counted.
+pub spec fn is_missed(was: Customer, now: Customer, to: Side) -> Bool {
+  dropped = now.dropped_packets - was.dropped_packets
+  (dropped > 0) == (was.backlog(to).failures == 7)
+    and 0 <= dropped <= was.waiting(to).size
+    and now.waiting(to) == was.waiting(to)[dropped..]
+    and now.waiting(to.other()) == was.waiting(to.other())
+}
+
 // Records that a bundle was lost, which is put down to the dish's aim.
 pub fn Customer.lose(edit self, load: Load, duration: Total, now: Time) {
   proved require @has_waiting(load)
   claim @failed_airtime == old @failed_airtime + duration
-  claim (@dropped_packets > old @dropped_packets) == ((old self).backlog(load.to).failures == 7)
-  claim @waiting(load.to) == (old self).waiting(load.to)[@dropped_packets - old @dropped_packets..]
-  claim @waiting(load.to.other()) == (old self).waiting(load.to.other())
+  claim is_missed(old self, self, load.to)
 
   dropped = @backlog(load.to).miss(load.bytes)
   @dropped_packets = totals.add(@dropped_packets, dropped)

@@ -25,6 +25,8 @@ claim never uses Tower.note_realigned except [Relay.run]
 claim never uses report.page except [Relay.run]
 claim never uses Relay.run except [Relay.handle]
 claim never uses Sessions.offer except [Relay.join]
+claim never uses Sessions.admit except [Relay.handle]
+claim never uses Sessions.end except [Relay.run, Sessions.admit]
 
 data Options is cli.Cli {
   listen: net.Address,  // where callers send their datagrams
