@@ -62,6 +62,23 @@ test "a customer ten times slower takes half the time, and not ten elevenths" {
   expect 240 <= arrived.count(delivery => delivery.customer == "0.1") <= 244
 }
 
+test "a very fast link that's flooded gets as much airtime as a slow one" {
+  speeds: List<Kbps> = each([1_000_000, 1_000, 1_000], [10_000_000, 1_000])
+  var tower = tower_of(1, [], speeds)
+  packet = List.filled(62_460, u8(7))
+
+  // Each is offered twice what their link could carry, or more.
+  for _ in 0..240 {
+    for seat, kbps in speeds {
+      for _ in 0..kbps.ceil_div(1_000_000) * 2 { tower.accept(at(0, seat), :home, packet) }
+    }
+
+    _ = tower.advance_to(tower.now + 500)
+  }
+
+  expect (tower.airtime(at(0, 0)) - tower.airtime(at(0, 1))).abs() <= 4_000
+}
+
 test "retries cost only the customer who needs them" {
   (loss, fewest, most) = each((0, 480, 490), (50, 200, 290), (100, 0, 0))
   var tower = tower_of(1, [], [8_000, 8_000])
