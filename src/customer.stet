@@ -83,6 +83,12 @@ pub spec fn is_offered(was: Customer, now: Customer, to: Side, packet: [u8]) -> 
 pub fn Customer.accept(edit self, to: Side, packet: [u8]) {
   claim is_offered(old self, self, to, packet)
 
+  // Nobody is turned away who could then run out during a turn: there's a whole turn's worth
+  // waiting, behind whatever is on the air.
+  claim if @dropped_packets > old @dropped_packets {
+    @backlog(to).unsent >= 2 * radio.capacity(radio.longest_bundle, @link.kbps)
+  }
+
   kbps = @link.kbps
   if not @backlog(to).add(packet, kbps) { @dropped_packets = totals.add(@dropped_packets, 1) }
 }

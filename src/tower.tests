@@ -1,5 +1,6 @@
 import ./plan { CustomerPlan }
 import ./radio { Kbps }
+import ./rota { Shares }
 
 const second = 1_000_000
 const kilobyte: Text = "x".repeat(960)
@@ -77,6 +78,61 @@ test "a very fast link that's flooded gets as much airtime as a slow one" {
   }
 
   expect (tower.airtime(at(0, 0)) - tower.airtime(at(0, 1))).abs() <= 4_000
+}
+
+// The first customer has this speed and these shares. Their neighbors, and the one customer of each
+// rival antenna, are as slow as can be.
+fn crowded_tower(kbps: Kbps, shares: [Shares], rivals: Size) -> Tower {
+  customers = List.filled_by(shares.size, seat => CustomerPlan {
+    name: "0.{seat}",
+    aligned_kbps: if seat == 0 { kbps } else { 100 },
+    shares: shares[seat],
+  })
+
+  var antennas: List<AntennaPlan> = [AntennaPlan { name: "0", customers }]
+  for index in 1..=rivals {
+    interferes_with = antennas.map(each => each.name)
+    customer = CustomerPlan { name: "{index}.0", aligned_kbps: 100 }
+    antennas.push(AntennaPlan { name: "{index}", interferes_with, customers: [customer] })
+  }
+
+  Tower(Plan { antennas }, 1)
+}
+
+// This goes by what's sent and what arrives, whatever the relay makes of who is busy.
+test "a steady sender gets through all that they send, or all that their share can carry" (
+  seed: u32,
+) {
+  var rng = random.new(seed)
+  turns = rng.between(1, if rng.chance(0.5) { 2 } else { 24 })  // for each of a neighbor's
+  kbps = 10_000_000 / turns / rng.between(1, 1 << rng.between(0, 7))
+  neighbors = rng.between(1, 3 * turns + 3)
+  rivals = rng.between(0, 2)
+  unit = rng.between(1, 4)
+  var tower = crowded_tower(kbps, [turns * unit] + List.filled(neighbors, unit), rivals)
+
+  // One large packet keeps a slow customer busy for over five seconds.
+  for index, each in copy tower.antennas {
+    for seat in Int(index == 0)..each.customers.size {
+      tower.accept(at(index, seat), :home, List.filled(65_000, u8(7)))
+    }
+  }
+
+  // Up to a tenth of a turn goes on overhead and padding.
+  share = turns * 3_600 * kbps / 8_000
+  round = (turns + neighbors) * 4_000 * (rivals + 1)
+  offered = share * rng.between(50, 200) / 100
+  packet = List.filled(min(kbps / 20, 60_000), u8(7))
+  packets_per_round = offered / (packet.size + 40)
+  for sent in 1..=12 * packets_per_round {
+    tower.accept(at(0), :home, packet)
+    _ = tower.advance_to(sent * round / packets_per_round)
+  }
+
+  // Two more rounds are enough for whatever is still waiting.
+  _ = tower.advance_to(14 * round)
+  arrived = tower.antennas[0].customers[0].delivered_bytes / packet.size
+  expect arrived >= 12 * min(packets_per_round, share / (packet.size + 40))
 }
 
 test "retries cost only the customer who needs them" {
