@@ -22,12 +22,18 @@
 7. While my neighbor and I both have packets waiting, we get the same airtime for each share, give
    or take a bundle each and a thousandth.
 8. No datagram can stop the relay.
+9. If I send steadily, I get through all that I send or all that my share can carry, however fast my
+   link is. That holds for up to 24 times a neighbor's shares.
 
 ## Other rules that a user would notice
 - Nothing is saved. After a restart, bills are 0, each link is at its aligned speed with no loss,
   and callers have to join again. The two files are read only at the start.
-- A backlog, one for each direction, is full at 100 ms of that customer's airtime or at 256 KiB. A
-  packet that finds it full is dropped with no reply. An empty one takes a packet of any size.
+- A backlog, one for each direction, is full at 100 ms of that customer's airtime. It's full sooner
+  if it has 256 KiB, and also a turn's worth more than the customer's turns in a row. Those are
+  their shares divided by the fewest on their antenna, rounded up.
+- A packet that finds its backlog full is dropped with no reply. An empty one takes a packet of any
+  size.
+- A bundle's packets are passed on together, so a receiver needs room for 4 ms of its link's speed.
 - After eight failed bundles in a row in one direction, the packets in the last one are dropped.
 - A bundle that would leave under 200 µs of a turn is padded to the turn's end, and the customer is
   charged for that. A bundle is charged in full as it starts.

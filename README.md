@@ -84,6 +84,8 @@ Times here are on the tower's own clock. That it follows the real one is only te
   waiting, the airtime that they're charged differs by at most 4 ms, the longest bundle.
 - Whatever their shares, and whoever else comes and goes, they get the same airtime for each share,
   give or take a bundle each and a thousandth that's lost to rounding.
+- A backlog turns a packet away only when it holds enough for all the turns that its customer can
+  have in a row, up to 24, and one more. That a steady sender then gets their share is only tested.
 - Two antennas that the tower's file says interfere are never on the air together, and no bundle
   leaves the air before its time is up.
 - An antenna that has packets is silent only while a rival sends, or in the last 0.4 ms of a frame
@@ -123,10 +125,12 @@ Times here are on the tower's own clock. That it follows the real one is only te
 - src/rules.tests watches random towers of up to 24 antennas from outside. A plain account for each
   customer (src/accounts.tests) says which packets must arrive or be dropped, and what every cell of
   the report must be, through days of changing speeds and losses.
+- src/tower.tests draws steady senders of any speed among slow neighbors, and counts what arrives.
 - src/main.tests runs the real main on a simulated network. Callers join, move and try each other's
   tickets at random, and each socket has to hear exactly what a plain list of tickets says.
 - test/run.stet tries the built relay on real sockets, with 1,200 customers and the largest packet.
 
 On one core it kept up with 200,000 to 300,000 packets a second for 1,200 customers. Beyond that, the
 system drops datagrams, commands included, before the relay can tell whose they are. A customer
-whose backlogs are both full holds about 0.6 MB.
+whose backlogs are both full holds about 0.6 MB, or 2 MB for each Gbit/s of their link if that's
+more. With more shares than a neighbor, it can be up to 25 MB for each Gbit/s.

@@ -16,6 +16,7 @@ data Waste { hour: Int, airtime: Int }
 
 pub type Account {
   aligned_kbps: Kbps,
+  turns_in_a_row: Int,
   pub link: Link,
   lanes: [Lane; 2] = [Lane {}, Lane {}],
   pub readonly dropped: Int = 0,
@@ -24,8 +25,15 @@ pub type Account {
   wastes: List<Waste> = [],  // since the dish was last realigned
 }
 
-pub fn Account.new(plan: CustomerPlan) -> Account {
-  Account { aligned_kbps: plan.aligned_kbps, link: Link { kbps: plan.aligned_kbps } }
+pub fn Account.new(plan: CustomerPlan, neighbors: [CustomerPlan]) -> Account {
+  var turns_in_a_row = 1
+  while neighbors.any(each => turns_in_a_row * each.shares < plan.shares) { turns_in_a_row += 1 }
+
+  Account {
+    aligned_kbps: plan.aligned_kbps,
+    turns_in_a_row,
+    link: Link { kbps: plan.aligned_kbps },
+  }
 }
 
 // The whole microseconds that a bundle needs, before any padding.
@@ -39,7 +47,10 @@ pub fn Account.has_packets(self) -> Bool { @lanes.any(lane => not lane.waiting.i
 
 pub fn Account.offer(edit self, to: Side, packet: [u8]) {
   bytes_in_100_ms = @link.kbps * 1_000 / 8 / 10
-  if @bytes_waiting(to) >= min(bytes_in_100_ms, 262_144) {
+  bytes_in_4_ms = @link.kbps * 1_000 / 8 / 250
+  waiting = @bytes_waiting(to)
+  has_enough = waiting >= 262_144 and waiting >= (@turns_in_a_row + 1) * bytes_in_4_ms
+  if waiting >= bytes_in_100_ms or has_enough {
     @dropped += 1
   } else {
     @lanes[Int(to)].waiting.push(Waiting { packet, bytes_left: packet.size + 40 })

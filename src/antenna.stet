@@ -82,10 +82,19 @@ pub fn Antenna.new(plan: AntennaPlan) -> Antenna {
     }
   }
 
+  // Each customer's backlogs are sized for all the turns that they have for one of a neighbor's.
+  claim every seat, customer in result.customers {
+    every neighbor in plan.customers {
+      customer.turns * neighbor.shares >= plan.customers[seat].shares
+    }
+  }
+
+  shares = plan.customers.map(customer => customer.shares)
+  fewest = shares.min() else 1  // An antenna may have no customers.
   Antenna {
     name: plan.name,
-    customers: plan.customers.map(customer => Customer(customer)),
-    rota: Rota(plan.customers.map(customer => customer.shares)),
+    customers: plan.customers.map(customer => Customer(customer, customer.shares.ceil_div(fewest))),
+    rota: Rota(shares),
   }
 }
 

@@ -2,7 +2,7 @@
 //
 // On the air they are a stream of bytes, which a bundle may cut anywhere. So a bundle can hold many
 // small packets, and a large packet on a slow link spreads over several bundles.
-import ./radio { Kbps }
+import ./radio { Kbps, longest_bundle }
 
 // What the radio adds to each packet.
 pub const packet_overhead = 40
@@ -12,7 +12,12 @@ pub const max_attempts = 8
 
 // A backlog is full at a tenth of a second of airtime, so that a slow link isn't also a laggy one.
 const max_queued_ms = 100
-const max_queued_bytes = 256 * 1024
+
+// To save memory, a fast link's backlog stops at this size, unless its customer's turns need more.
+const usual_queued_bytes = 256 * 1024
+
+// The most turns that a customer has for each turn of a neighbor's. They may come all in a row.
+pub type Turns = Int where 1 <= it <= 100
 
 pub type Packet = List<u8>
 
@@ -31,6 +36,13 @@ pub type Backlog {
     @sent_of_first == 0
   }
 
+// How many bytes make a backlog full. It has room for its customer's turns, and for the bundle on
+// the air. With less they'd run out, and so give up airtime, just after losing packets.
+pub fn limit_for(kbps: Kbps, turns: Turns) -> Int {
+  for_turns = (turns + 1) * (kbps * longest_bundle / 8_000)
+  min(kbps * max_queued_ms / 8, max(usual_queued_bytes, for_turns))
+}
+
 pub fn Backlog.new() -> Backlog { Backlog {} }
 
 // The packets that have neither arrived nor been dropped, oldest first.
@@ -45,8 +57,8 @@ pub fn Backlog.is_empty(self) -> Bool {
 }
 
 // Returns false if the backlog is full. An empty one has room for a packet of any size.
-pub fn Backlog.add(edit self, packet: [u8], kbps: Kbps) -> Bool {
-  claim result == (old @unsent < min(kbps * max_queued_ms / 8, max_queued_bytes))
+pub fn Backlog.add(edit self, packet: [u8], kbps: Kbps, turns: Turns) -> Bool {
+  claim result == (old @unsent < limit_for(kbps, turns))
   claim if (old self).is_empty() { result }
   claim if result {
     @waiting() == (old self).waiting() + [packet] and @unsent == old @unsent + size_on_air(packet)
@@ -56,7 +68,7 @@ pub fn Backlog.add(edit self, packet: [u8], kbps: Kbps) -> Bool {
 
   claim @failures == old @failures
 
-  if @unsent >= min(kbps * max_queued_ms / 8, max_queued_bytes) { return false }
+  if @unsent >= limit_for(kbps, turns) { return false }
   @unsent += size_on_air(packet)
   @packets.push_back(packet)
   true

@@ -2,7 +2,7 @@ const fast: Kbps = 1_000_000
 
 fn backlog_of(packets: [Str]) -> Backlog {
   var backlog = Backlog()
-  for packet in packets { expect backlog.add(packet, fast) }
+  for packet in packets { expect backlog.add(packet, fast, turns: 1) }
 
   backlog
 }
@@ -23,7 +23,7 @@ test "packets come out whole and in order, however bundles cut them" (
   cuts: List<u8>,
 ) {
   var backlog = Backlog(), arrived = List<Packet>()
-  for packet in packets { expect backlog.add(packet, fast) }
+  for packet in packets { expect backlog.add(packet, fast, turns: 1) }
   for cut in cuts {
     arrived.append(backlog.succeed(min(Int(cut), backlog.unsent)))
   }
@@ -51,10 +51,19 @@ test "the eighth failure drops the bundle's packets, even one that it only began
   expect backlog.is_empty()
 }
 
-test "a backlog holds a tenth of a second of airtime, up to 256 KiB" {
-  (kbps, room) = each((100, 2), (8_000, 100), (10_000_000, 263))
+test "a backlog holds a tenth of a second of airtime, up to 256 KiB or what its turns need" {
+  (kbps, turns, room) = each(
+    (100, 1, 2),
+    (8_000, 1, 100),
+    (8_000, 100, 100),
+    (200_000, 1, 263),
+    (500_000, 1, 500),
+    (500_000, 3, 1_000),
+    (500_000, 100, 6_250),
+    (10_000_000, 1, 10_000),
+  )
   var backlog = Backlog()
-  for _ in 0..room { expect backlog.add("x".repeat(960), kbps) }
+  for _ in 0..room { expect backlog.add("x".repeat(960), kbps, turns) }
 
-  expect not backlog.add("", kbps)
+  expect not backlog.add("", kbps, turns)
 }

@@ -1,6 +1,6 @@
 // One customer: their radio link, the packets that wait to cross it in each direction, and how it
 // has been doing.
-import ./backlog { Backlog, Packet }
+import ./backlog { Backlog, Packet, Turns }
 import ./plan { CustomerPlan }
 import ./radio { BundleSize, Kbps, Link, Slot, Time }
 import ./recent { RecentTotal }
@@ -22,6 +22,7 @@ pub type Customer {
   pub readonly name: Text,
   pub readonly aligned_kbps: Kbps,
   pub readonly link: Link,
+  pub readonly turns: Turns,
   to_home: Backlog = Backlog(),
   to_network: Backlog = Backlog(),
   served_first: Side = :home,
@@ -30,16 +31,17 @@ pub type Customer {
   pub readonly failed_airtime: Total = 0,
   pub readonly saving: RecentTotal = RecentTotal(),  // the airtime that a good aim would have saved
 }
-  claim every method except [backlog] { @name == old @name }
+  claim every method except [backlog] { @name == old @name and @turns == old @turns }
 
   // A packet leaves a backlog only by these methods, whose claims account for each one.
   claim every method except [backlog, accept, unload, lose] { has_same_packets(old self, self) }
 
-pub fn Customer.new(plan: CustomerPlan) -> Customer {
+pub fn Customer.new(plan: CustomerPlan, turns: Turns) -> Customer {
   Customer {
     name: plan.name,
     aligned_kbps: plan.aligned_kbps,
     link: Link { kbps: plan.aligned_kbps },
+    turns,
   }
 }
 
@@ -68,11 +70,11 @@ pub fn Customer.has_packets(self) -> Bool {
   not @to_home.is_empty() or not @to_network.is_empty()
 }
 
-// The packet joins the end of its backlog. If that's full, at 100 ms or 256 KiB, it's counted as
-// dropped instead.
+// The packet joins the end of its backlog. If that's full, it's counted as dropped instead.
 pub spec fn is_offered(was: Customer, now: Customer, to: Side, packet: [u8]) -> Bool {
+  full = min(was.link.kbps * 100 / 8, max(262_144, (was.turns + 1) * (was.link.kbps / 2)))
   now.waiting(to.other()) == was.waiting(to.other())
-    and if was.backlog(to).unsent < min(was.link.kbps * 100 / 8, 262_144) {
+    and if was.backlog(to).unsent < full {
       now.waiting(to) == was.waiting(to) + [packet] and now.dropped_packets == was.dropped_packets
     } else {
       now.waiting(to) == was.waiting(to) and now.dropped_packets == was.dropped_packets + 1
@@ -83,14 +85,16 @@ pub spec fn is_offered(was: Customer, now: Customer, to: Side, packet: [u8]) -> 
 pub fn Customer.accept(edit self, to: Side, packet: [u8]) {
   claim is_offered(old self, self, to, packet)
 
-  // Nobody is turned away who could then run out during a turn: there's a whole turn's worth
-  // waiting, behind whatever is on the air.
+  // Nobody is turned away who could then run out during their turns: there's enough waiting for
+  // all of those, up to 24, behind a bundle on the air.
   claim if @dropped_packets > old @dropped_packets {
-    @backlog(to).unsent >= 2 * radio.capacity(radio.longest_bundle, @link.kbps)
+    @backlog(to).unsent >= (min(@turns, 24) + 1) * radio.capacity(radio.longest_bundle, @link.kbps)
   }
 
-  kbps = @link.kbps
-  if not @backlog(to).add(packet, kbps) { @dropped_packets = totals.add(@dropped_packets, 1) }
+  (kbps, turns) = (@link.kbps, @turns)
+  if not @backlog(to).add(packet, kbps, turns) {
+    @dropped_packets = totals.add(@dropped_packets, 1)
+  }
 }
 
 // The two directions go first in alternate turns, so that a download can't stall an upload.

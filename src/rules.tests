@@ -30,7 +30,8 @@ type Watcher {
 }
 
 fn Watcher.new(plan: Plan, seed: Int) -> Watcher {
-  accounts = plan.antennas.map(each => each.customers.map(customer => Account(customer)))
+  accounts =
+    plan.antennas.map(each => each.customers.map(customer => Account(customer, each.customers)))
   Watcher { plan, tower: Tower(plan, seed), accounts }
 }
 
