@@ -57,6 +57,17 @@ test "a dish leaves the top once it's realigned, or after a quiet day, but its b
   expect ranked_rows(tower)[0].airtime == 1_100
 }
 
+test "a dish that's realigned while a bundle is on the air starts again from 0" {
+  var tower = tower_with([("tilted", 80_000)])
+  place = Place { antenna: 0, seat: 0 }
+  tower.set_link(place, each(Link { kbps: 200 }, Link { kbps: 80_000, loss: 100 }))
+  tower.accept(place, :home, "x".repeat(960))
+  tower.set_link(place, Link { kbps: 80_000 })
+  tower.note_realigned(place)
+  _ = tower.advance_to(100_000)
+  expect headline(tower) == "report page 1 of 1: no dish needs realigning"
+}
+
 test "a packet that finds its backlog full counts as dropped" {
   var tower = tower_with([("slow", 100)])
   for _ in 0..5 {
