@@ -22,7 +22,8 @@ pub type Account {
   pub readonly dropped: Int = 0,
   pub readonly failed_airtime: Int = 0,
   pub readonly bytes_arrived: Int = 0,
-  wastes: List<Waste> = [],  // since the dish was last realigned
+  wastes: List<Waste> = [],         // since the dish was last realigned
+  last_of_old_aim: Bundle? = none,  // what was on the air at that moment
 }
 
 pub fn Account.new(plan: CustomerPlan, neighbors: [CustomerPlan]) -> Account {
@@ -62,7 +63,7 @@ pub fn Account.get_through(edit self, bundle: Bundle) -> List<List<u8>> {
   Load { to, bytes, link } = bundle.load
   if link.kbps < @aligned_kbps {
     airtime = time_needed(bytes, link.kbps) - time_needed(bytes, @aligned_kbps)
-    @wastes.push(Waste { hour: hour_of(bundle.ends), airtime })
+    @note_waste(bundle, airtime)
   }
 
   edit lane = @lanes[Int(to)]
@@ -81,7 +82,7 @@ pub fn Account.get_through(edit self, bundle: Bundle) -> List<List<u8>> {
 
 pub fn Account.miss(edit self, bundle: Bundle) {
   @failed_airtime += bundle.ends - bundle.starts
-  @wastes.push(Waste { hour: hour_of(bundle.ends), airtime: bundle.ends - bundle.starts })
+  @note_waste(bundle, bundle.ends - bundle.starts)
   edit lane = @lanes[Int(bundle.load.to)]
   lane.failures_in_a_row += 1
   if lane.failures_in_a_row < 8 { return }
@@ -93,7 +94,15 @@ pub fn Account.miss(edit self, bundle: Bundle) {
   }
 }
 
-pub fn Account.realign(edit self) { @wastes.clear() }
+fn Account.note_waste(edit self, bundle: Bundle, airtime: Int) {
+  if @last_of_old_aim != bundle { @wastes.push(Waste { hour: hour_of(bundle.ends), airtime }) }
+}
+
+// Nothing that was sent before now says anything about the new aim.
+pub fn Account.realign(edit self, on_air: Bundle?) {
+  @wastes.clear()
+  @last_of_old_aim = on_air
+}
 
 pub fn Account.saving(self, now: Int) -> Int {
   @wastes.filter(waste => waste.hour >= hour_of(now) - 23).sum(waste => waste.airtime)

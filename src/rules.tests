@@ -70,7 +70,7 @@ fn Watcher.set_link(edit self, place: Place, link: Link) {
 }
 
 fn Watcher.realign(edit self, place: Place) {
-  @accounts[place.antenna][place.seat].realign()
+  @accounts[place.antenna][place.seat].realign(@on_air.get(place.antenna))
   @tower.note_realigned(place)
 }
 
@@ -320,6 +320,9 @@ test "the report is right at any moment, through days of changing weather" (seed
       if rng.chance(0.5) { watcher.set_link(place, link) }
       if rng.chance(0.05) { watcher.realign(place) }
       watcher.send(place, Side.all[rng.below(2)], List.filled(rng.below(1_500), u8(7)))
+
+      // This time, their bundle is likely to be on the air.
+      if rng.chance(0.05) { watcher.realign(place) }
       watcher.wait(rng.below(one_bundle))
     }
 
