@@ -48,5 +48,6 @@
 - A datagram that isn't of the protocol gets no reply, and nor does one that's shorter than its
   refusal would be.
 - `saving_s` covers the relay's current hour and the 23 before it. It counts a failed bundle whole,
-  and for one that got through, the extra time that its bytes took below the aligned speed.
+  and for one that got through, the extra time that its bytes took below the aligned speed. A
+  bundle that's on the air when its dish is realigned doesn't count.
 - Report pages are ranked afresh at each request, and ties go by name.

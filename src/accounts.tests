@@ -60,7 +60,7 @@ pub fn Account.offer(edit self, to: Side, packet: [u8]) {
 
 // Returns the packets whose last byte was in this bundle.
 pub fn Account.get_through(edit self, bundle: Bundle) -> List<List<u8>> {
-  Load { to, bytes, link } = bundle.load
+  Load { to, bytes, link, .. } = bundle.load
   if link.kbps < @aligned_kbps {
     airtime = time_needed(bytes, link.kbps) - time_needed(bytes, @aligned_kbps)
     @note_waste(bundle, airtime)

@@ -15,8 +15,8 @@ pub fn Side.other(self) -> Side {
   if self is :home { :network } else { :home }
 }
 
-// What one bundle carries, and the link as it was when the bundle was cut.
-pub data Load { to: Side, bytes: BundleSize, link: Link }
+// What one bundle carries, and the link and the dish's aim as they were when the bundle was cut.
+pub data Load { to: Side, bytes: BundleSize, link: Link, aim: Total }
 
 pub type Customer {
   pub readonly name: Text,
@@ -30,6 +30,7 @@ pub type Customer {
   pub readonly dropped_packets: Total = 0,
   pub readonly failed_airtime: Total = 0,
   pub readonly saving: RecentTotal = RecentTotal(),  // the airtime that a good aim would have saved
+  aim: Total = 0,                                    // how many times the dish has been realigned
 }
   claim every method except [backlog] { @name == old @name and @turns == old @turns }
 
@@ -103,7 +104,8 @@ pub fn Customer.start_turn(edit self) { @served_first = @served_first.other() }
 // As much as fits in the slot, all going one way.
 pub fn Customer.next_load(self, slot: Slot) -> Load {
   to = if @backlog(@served_first).is_empty() { @served_first.other() } else { @served_first }
-  Load { to, bytes: min(@backlog(to).unsent, radio.capacity(slot, @link.kbps)), link: @link }
+  bytes = min(@backlog(to).unsent, radio.capacity(slot, @link.kbps))
+  Load { to, bytes, link: @link, aim: @aim }
 }
 
 // Records that a bundle got through, and returns the packets that have now arrived.
@@ -118,7 +120,7 @@ pub fn Customer.unload(edit self, load: Load, now: Time) -> List<Packet> {
   for packet in packets { @delivered_bytes = totals.add(@delivered_bytes, packet.size) }
 
   excess = radio.time_for(load.bytes, load.link.kbps) - radio.time_for(load.bytes, @aligned_kbps)
-  if excess > 0 { @saving.add(excess, now) }
+  if excess > 0 { @note_waste(load, excess, now) }
   packets
 }
 
@@ -140,9 +142,17 @@ pub fn Customer.lose(edit self, load: Load, duration: Total, now: Time) {
   dropped = @backlog(load.to).miss(load.bytes)
   @dropped_packets = totals.add(@dropped_packets, dropped)
   @failed_airtime = totals.add(@failed_airtime, duration)
-  @saving.add(duration, now)
+  @note_waste(load, duration, now)
+}
+
+// A bundle that was on the air when the dish was realigned says nothing about its new aim.
+fn Customer.note_waste(edit self, load: Load, airtime: Total, now: Time) {
+  if load.aim == @aim { @saving.add(airtime, now) }
 }
 
 pub fn Customer.set_link(edit self, link: Link) { @link = link }
 
-pub fn Customer.note_realigned(edit self) { @saving = RecentTotal() }
+pub fn Customer.note_realigned(edit self) {
+  @saving = RecentTotal()
+  @aim = totals.add(@aim, 1)
+}
