@@ -23,11 +23,13 @@ fn token_of(caller: Str) -> Text { "the-secret-of-{caller}" }
 
 fn tokens_for(names: [Text]) -> Text { names.map(name => "{name} 0 {token_of(name)}\n").join("") }
 
-fn with_server(scenario: fn()) {
+fn with_server(scenario: fn()) { with_tokens(tokens_for(callers), scenario) }
+
+fn with_tokens(tokens: Str, scenario: fn()) {
   scenarios.run(
     main,
     settings: arguments.words().list(),
-    files: [("tower.json", tower_json), ("tokens", tokens_for(callers))],
+    files: [("tower.json", tower_json), ("tokens", tokens)],
     scenario,
   )
 }
@@ -87,9 +89,22 @@ test "a mistake in the tower's file stops the start" {
 }
 
 test "a token for nobody stops the start" {
-  (name, reason) =
-    each(("eve/home", "names no customer"), ("ann", "must end in"), ("ann/roof", "must end in"))
+  (name, reason) = each(
+    ("eve/home", "names no customer"),
+    ("ann", "must end in"),
+    ("ann/roof", "must end in"),
+    ("ann/operator/roof", "must end in"),
+  )
   expect_refusal_to_start(tower_json, tokens_for([name]), reason)
+}
+
+test "an operator's name may have a slash in it" {
+  name: Text = each("office/pat/operator", "ann/home/operator")
+  with_tokens(tokens_for([name]), () => {
+    operator = join(name)
+    expect operator.say("realigned bob") == "ok\n"
+    expect operator.say("send hi") == "error not-allowed\n"
+  })
 }
 
 test "a token that two callers share stops the start" {
