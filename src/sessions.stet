@@ -25,7 +25,7 @@ pub fn Caller.from_name(text: Str) -> Caller? {
       }
   }
 
-  (name, role) = text.cut('/')
+  (name, role) = text.cut_last('/')
   if role == "operator" { return Caller { name, role: :operator } }
   Caller { name, role: :end(try Side.from_name(try role)) }
 }
