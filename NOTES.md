@@ -6,7 +6,19 @@
   from a real radio's counters instead?
 - **How long is "one bundle"?** Taken as the longest that a bundle may be, 4 ms.
 - **How do antennas that interfere share the air?** The spec doesn't say. They take turns, however
-  many customers each has.
+  many customers each has, and what one leaves of its frame goes to the next in line for free. So
+  busy rivals can be uneven: beside a third antenna with a trickle, one got 65% and the other 33%.
+  On an irregular tower, an antenna with a single rival got 25%. Should they be evened out?
+- **Should a backlog hold more than 100 ms for someone with over 24 times a neighbor's shares?** It
+  doesn't, to limit their lag, so they can lose packets while under their share. With 100 shares
+  among 60 busy neighbors with 1, a customer who needed 50% of the air got 46%, of a due 62%.
+- **Should a backlog be trimmed when its link slows down?** It isn't. After a fall from 40 Mbit/s to
+  200 kbit/s, old packets take 10 s to drain, and new ones are dropped meanwhile. From 1 Gbit/s
+  it's four times as long. Trimming would end that lag, but lose packets that had been accepted.
+- **Should the report's pages come from one moment?** Each is ranked afresh, so under traffic an
+  operator who reads them all can see one customer twice and miss another.
+- **Should bills and speeds outlive a restart?** They don't, and it takes a restart to add a
+  customer or to withdraw a token.
 
 ## Rules that must always hold
 1. While my neighbor and I are on one antenna, have the same shares and both have packets waiting,
@@ -22,8 +34,8 @@
 7. While my neighbor and I both have packets waiting, we get the same airtime for each share, give
    or take a bundle each and a thousandth.
 8. No datagram can stop the relay.
-9. If I send steadily, I get through all that I send or all that my share can carry, however fast my
-   link is. That holds for up to 24 times a neighbor's shares.
+9. However fast my link is, my packet is turned away only when enough is waiting to fill my next
+   turn. If I have N times a neighbor's shares, that's my next N turns, up to 24.
 
 ## Other rules that a user would notice
 - Nothing is saved. After a restart, bills are 0, each link is at its aligned speed with no loss,
@@ -50,4 +62,4 @@
 - `saving_s` covers the relay's current hour and the 23 before it. It counts a failed bundle whole,
   and for one that got through, the extra time that its bytes took below the aligned speed. A
   bundle that's on the air when its dish is realigned doesn't count.
-- Report pages are ranked afresh at each request, and ties go by name.
+- Ties in the report go by name.

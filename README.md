@@ -84,13 +84,14 @@ Times here are on the tower's own clock. That it follows the real one is only te
   waiting, the airtime that they're charged differs by at most 4 ms, the longest bundle.
 - Whatever their shares, and whoever else comes and goes, they get the same airtime for each share,
   give or take a bundle each and a thousandth that's lost to rounding.
-- A backlog turns a packet away only when it holds enough for all the turns that its customer can
-  have in a row, up to 24, and one more. That a steady sender then gets their share is only tested.
+- A packet is turned away only when at least two turns' worth is waiting. For someone with N times a
+  neighbor's shares it's N + 1 turns' worth, up to 25. That a steady sender then gets their share is
+  only tested.
 - Two antennas that the tower's file says interfere are never on the air together, and no bundle
   leaves the air before its time is up.
 - An antenna that has packets is silent only while a rival sends, or in the last 0.4 ms of a frame
   that another antenna is still using. It gets on the air within 8 ms for each antenna of the tower.
-  That it then keeps its frame to the end is only tested.
+  That it then keeps its frame to the end is only tested, and rivals aren't promised equal time.
 
 **Who pays, and who may do what**
 - An antenna charges each bundle, whether or not it gets through, to the one customer whose bytes it
@@ -131,6 +132,8 @@ Times here are on the tower's own clock. That it follows the real one is only te
 - test/run.stet tries the built relay on real sockets, with 1,200 customers and the largest packet.
 
 On one core it kept up with 200,000 to 300,000 packets a second for 1,200 customers. Beyond that, the
-system drops datagrams, commands included, before the relay can tell whose they are. A customer
-whose backlogs are both full holds about 0.6 MB, or 2 MB for each Gbit/s of their link if that's
-more. With more shares than a neighbor, it can be up to 25 MB for each Gbit/s.
+system drops datagrams, commands included, before the relay can tell whose they are. Many antennas
+cost more than many customers: 100 busy ones took a third of a core, and 200 were too many.
+
+A customer whose backlogs are both full holds about 0.6 MB, or 2 MB for each Gbit/s of their link if
+that's more. With more shares than a neighbor, it can be up to 25 MB for each Gbit/s.
