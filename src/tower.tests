@@ -1,5 +1,5 @@
 import ./plan { CustomerPlan }
-import ./radio { Kbps }
+import ./radio { Kbps, Percent }
 import ./rota { Shares }
 
 const second = 1_000_000
@@ -210,4 +210,88 @@ test "an antenna keeps its frame to the end, however many customers its rivals h
   }
 
   expect senders == [1, 1, 2, 2, 0, 0, 1, 1]
+}
+
+// 1,000 bytes on the air, which start with the number.
+fn numbered(number: Int) -> Text { "{number}".pad_end(960) }
+
+fn Tower.send_numbered(edit self, place: Place, to: Side, count: Size) {
+  for number in 1..=count { @accept(place, to, numbered(number)) }
+}
+
+data Arrival { customer: Text, to: Side, number: Int, time: Int }
+
+fn Tower.arrivals_until(edit self, time: Time) -> List<Arrival> {
+  var arrivals = List<Arrival>()
+  while @now < time {
+    for Delivery { customer, to, packet } in @advance_to(min(@next_event() else time, time)) {
+      number = packet.trim().to_int() else panic("every packet is numbered")
+      arrivals.push(Arrival { customer, to, number, time: @now })
+    }
+  }
+
+  arrivals
+}
+
+fn Tower.dropped(self, place: Place) -> Int {
+  @antennas[place.antenna].customers[place.seat].dropped_packets
+}
+
+// A lone customer at 40,000 kbit/s, 100 µs after being sent 100 packets. The first is on the air.
+fn mid_download(loss: Percent = 0) -> Tower {
+  var tower = tower_of(1, [], [40_000])
+  tower.set_link(at(0), Link { kbps: 40_000, loss })
+  tower.send_numbered(at(0), :home, 100)
+  _ = tower.advance_to(100)
+  tower
+}
+
+test "a fade keeps the oldest packets that fit, once the bundle on the air has ended" {
+  var tower = mid_download()
+  tower.set_link(at(0), Link { kbps: 200 })
+  expect tower.dropped(at(0)) == 0
+  expect tower.arrivals_until(200_000).map(each => (each.number, each.time))
+    == [(1, 300), (2, 44_000), (3, 84_000), (4, 124_000)]
+  expect tower.dropped(at(0)) == 96
+
+  tower.accept(at(0), :home, numbered(101))
+  expect tower.arrivals_until(second).map(each => each.number) == [101]
+}
+
+test "a rise drops nothing, and nor does a fall that leaves room or is over before the bundle" {
+  speeds: List<Kbps> = each([20_000], [50_000], [200, 40_000])
+  var tower = mid_download()
+  for kbps in speeds { tower.set_link(at(0), Link { kbps }) }
+
+  expect tower.arrivals_until(second).map(each => each.number) == List.filled_by(100, n => n + 1)
+  expect tower.dropped(at(0)) == 0
+}
+
+test "a fade trims the backlog even if the bundle on the air fails" {
+  var tower = mid_download(loss: 100)
+  tower.set_link(at(0), Link { kbps: 200 })
+  expect tower.arrivals_until(second).map(each => each.number) == [1, 2, 3]
+  expect tower.dropped(at(0)) == 97
+  expect tower.antennas[0].customers[0].failed_airtime == 300
+}
+
+test "a fade trims both directions at once while a neighbor is on the air, and spares them" {
+  var tower = tower_of(1, [], [40_000, 40_000])
+  (ann, bob) = (at(0, 0), at(0, 1))
+  tower.send_numbered(ann, :home, 10)
+  for to in Side.all { tower.send_numbered(bob, to, 10) }
+
+  _ = tower.advance_to(100)
+  tower.set_link(bob, Link { kbps: 200 })
+  expect tower.dropped(bob) == 14
+
+  arrivals = tower.arrivals_until(second)
+  for to in Side.all {
+    to_bob = arrivals.filter(each => each.customer == "0.1" and each.to == to)
+    expect to_bob.map(each => each.number) == [1, 2, 3]
+  }
+
+  to_ann = arrivals.filter(each => each.customer == "0.0")
+  expect to_ann.map(each => each.number) == List.filled_by(10, n => n + 1)
+  expect (tower.dropped(ann), tower.dropped(bob)) == (0, 14)
 }
