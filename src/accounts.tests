@@ -9,7 +9,11 @@ import ./radio { Kbps, Link }
 data Waiting { packet: List<u8>, bytes_left: Int }
 
 // One direction of the link.
-data Lane { waiting: List<Waiting> = [], failures_in_a_row: Int = 0 }
+data Lane {
+  waiting: List<Waiting> = [],
+  failures_in_a_row: Int = 0,
+  has_faded: Bool = false,  // whether the speed has fallen since it was last trimmed
+}
 
 // Airtime that a well-aimed dish wouldn't have needed.
 data Waste { hour: Int, airtime: Int }
@@ -17,7 +21,7 @@ data Waste { hour: Int, airtime: Int }
 pub type Account {
   aligned_kbps: Kbps,
   turns_in_a_row: Int,
-  pub link: Link,
+  pub readonly link: Link,
   lanes: [Lane; 2] = [Lane {}, Lane {}],
   pub readonly dropped: Int = 0,
   pub readonly failed_airtime: Int = 0,
@@ -46,15 +50,38 @@ pub fn Account.bytes_waiting(self, to: Side) -> Int {
 
 pub fn Account.has_packets(self) -> Bool { @lanes.any(lane => not lane.waiting.is_empty()) }
 
-pub fn Account.offer(edit self, to: Side, packet: [u8]) {
+fn Account.is_full_with(self, waiting: Int) -> Bool {
   bytes_in_100_ms = @link.kbps * 1_000 / 8 / 10
   bytes_in_4_ms = @link.kbps * 1_000 / 8 / 250
-  waiting = @bytes_waiting(to)
   has_enough = waiting >= 262_144 and waiting >= (@turns_in_a_row + 1) * bytes_in_4_ms
-  if waiting >= bytes_in_100_ms or has_enough {
+  waiting >= bytes_in_100_ms or has_enough
+}
+
+pub fn Account.offer(edit self, to: Side, packet: [u8]) {
+  if @is_full_with(@bytes_waiting(to)) {
     @dropped += 1
   } else {
     @lanes[Int(to)].waiting.push(Waiting { packet, bytes_left: packet.size + 40 })
+  }
+}
+
+// `on_air` is the direction of this customer's bundle, if they have one on the air.
+pub fn Account.set_link(edit self, link: Link, on_air: Side?) {
+  has_fallen = link.kbps < @link.kbps
+  @link = link
+  for to in Side.all {
+    if has_fallen { @lanes[Int(to)].has_faded = true }
+    if on_air != to { @trim_if_faded(to) }
+  }
+}
+
+// A packet stays if the unsent bytes ahead of it don't make a full backlog.
+pub fn Account.trim_if_faded(edit self, to: Side) {
+  if not replace(edit @lanes[Int(to)].has_faded, false) { return }
+  var ahead = 0
+  for each in replace(edit @lanes[Int(to)].waiting, []) {
+    if @is_full_with(ahead) { @dropped += 1 } else { @lanes[Int(to)].waiting.push(each) }
+    ahead += each.bytes_left
   }
 }
 

@@ -32,6 +32,14 @@ pub type Antenna {
   // Nobody is on the air for bytes that aren't theirs.
   claim if @on_air is some(bundle) { @customers[bundle.seat].has_waiting(bundle.load) }
 
+  // No packet waits behind a full backlog, unless a bundle of that backlog is still on the air.
+  claim every seat, customer in @customers {
+    every to: Side {
+      customer.is_within_limit(to)
+        or (@on_air is some(bundle) and bundle.seat == seat and bundle.load.to == to)
+    }
+  }
+
   // Nobody changes seats.
   claim every method {
     @customers.size == (old @customers).size

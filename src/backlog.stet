@@ -48,6 +48,11 @@ pub fn Backlog.new() -> Backlog { Backlog {} }
 // The packets that have neither arrived nor been dropped, oldest first.
 pub spec fn Backlog.waiting(self) -> [Packet] { @packets.items() }
 
+// Whether every packet has fewer unsent bytes than this ahead of it. The newest has the most.
+pub spec fn Backlog.fits_in(self, limit: Int) -> Bool {
+  if @packets.last() is some(newest) { @unsent - (newest.size + packet_overhead) < limit }
+}
+
 fn size_on_air(packet: [u8]) -> Size { packet.size + packet_overhead }
 
 pub fn Backlog.is_empty(self) -> Bool {

@@ -71,11 +71,18 @@ pub fn Customer.has_packets(self) -> Bool {
   not @to_home.is_empty() or not @to_network.is_empty()
 }
 
+// The unsent bytes that make a backlog full, at the link's present speed.
+spec fn Customer.full_size(self) -> Int {
+  min(@link.kbps * 100 / 8, max(262_144, (@turns + 1) * (@link.kbps / 2)))
+}
+
+// Whether a backlog holds only packets that it would accept at the link's present speed.
+pub spec fn Customer.is_within_limit(self, to: Side) -> Bool { @backlog(to).fits_in(@full_size()) }
+
 // The packet joins the end of its backlog. If that's full, it's counted as dropped instead.
 pub spec fn is_offered(was: Customer, now: Customer, to: Side, packet: [u8]) -> Bool {
-  full = min(was.link.kbps * 100 / 8, max(262_144, (was.turns + 1) * (was.link.kbps / 2)))
   now.waiting(to.other()) == was.waiting(to.other())
-    and if was.backlog(to).unsent < full {
+    and if was.backlog(to).unsent < was.full_size() {
       now.waiting(to) == was.waiting(to) + [packet] and now.dropped_packets == was.dropped_packets
     } else {
       now.waiting(to) == was.waiting(to) and now.dropped_packets == was.dropped_packets + 1

@@ -65,8 +65,11 @@ fn random_place(edit rng: Rng, plan: Plan) -> Place {
 }
 
 fn Watcher.set_link(edit self, place: Place, link: Link) {
-  @accounts[place.antenna][place.seat].link = link
+  bundle = @on_air.get(place.antenna)
+  on_air = if bundle?.seat == place.seat { bundle?.load.to } else { none }
+  @accounts[place.antenna][place.seat].set_link(link, on_air)
   @tower.set_link(place, link)
+  @look()
 }
 
 fn Watcher.realign(edit self, place: Place) {
@@ -121,13 +124,12 @@ fn Watcher.settle_bundle(edit self, index: Size) -> List<Delivery> {
   // Only the tower knows how its luck fell, but it has to own up to a failure.
   is_lost = @tower.antennas[index].customers[seat].failed_airtime > account.failed_airtime
   expect if is_lost { load.link.loss > 0 } else { load.link.loss < 100 }
-  if is_lost {
-    account.miss(bundle)
-    return []
-  }
+  var arrived = List<List<u8>>()
+  if is_lost { account.miss(bundle) } else { arrived = account.get_through(bundle) }
+  account.trim_if_faded(load.to)
 
   customer = @plan.antennas[index].customers[seat].name
-  account.get_through(bundle).map(packet => Delivery { customer, to: load.to, packet })
+  arrived.map(packet => Delivery { customer, to: load.to, packet })
 }
 
 fn Watcher.look(edit self) {
@@ -302,6 +304,30 @@ test "the rules hold on any tower, under any traffic" (seed: u32) {
     watcher.send(place, Side.all[rng.below(2)], rng.bytes(size))
     if rng.chance(0.02) { watcher.flood(place, Side.all[rng.below(2)]) }
     watcher.wait(rng.below(longest_pause))
+  }
+
+  watcher.finish()
+}
+
+test "a fade drops just the packets that no longer fit, whenever it comes" (seed: u32) {
+  var rng = random.new(seed)
+  antennas = rng.between(1, 2)
+  plan = random_plan(edit rng, antennas, most_seats: 2)
+  var watcher = Watcher(plan, seed)
+  for _ in 0..40 {
+    place = random_place(edit rng, plan)
+    for _ in 0..rng.below(20) {
+      // With round sizes and speeds, the bytes ahead of a packet are often exactly a full backlog.
+      size = if rng.chance(0.8) { 250 * rng.between(1, 8) - 44 } else { rng.below(60_000) }
+      watcher.send(place, Side.all[rng.below(2)], List.filled(size, u8(7)))
+    }
+
+    // The speed may change several times during one bundle.
+    for _ in 0..rng.between(1, 3) {
+      kbps = 100 * rng.between(1, 1 << rng.between(0, 10))
+      watcher.set_link(place, Link { kbps, loss: rng.between(0, 2) * 50 })
+      watcher.wait(rng.below(1 << rng.between(0, 15)))
+    }
   }
 
   watcher.finish()
