@@ -12,9 +12,6 @@
 - **Should a backlog hold more than 100 ms for someone with over 24 times a neighbor's shares?** It
   doesn't, to limit their lag, so they can lose packets while under their share. With 100 shares
   among 60 busy neighbors with 1, a customer who needed 50% of the air got 46%, of a due 62%.
-- **Should a backlog be trimmed when its link slows down?** It isn't. After a fall from 40 Mbit/s to
-  200 kbit/s, old packets take 10 s to drain, and new ones are dropped meanwhile. From 1 Gbit/s
-  it's four times as long. Trimming would end that lag, but lose packets that had been accepted.
 - **Should the report's pages come from one moment?** Each is ranked afresh, so under traffic an
   operator who reads them all can see one customer twice and miss another.
 - **Should bills and speeds outlive a restart?** They don't, and it takes a restart to add a
@@ -36,6 +33,8 @@
 8. No datagram can stop the relay.
 9. However fast my link is, my packet is turned away only when enough is waiting to fill my next
    turn. If I have N times a neighbor's shares, that's my next N turns, up to 24.
+10. When my link slows, I keep the oldest packets that my backlog now has room for, and each of the
+    others is counted as dropped. No neighbor loses any.
 
 ## Other rules that a user would notice
 - Nothing is saved. After a restart, bills are 0, each link is at its aligned speed with no loss,
@@ -52,6 +51,8 @@
 - A customer who runs out of packets gives up the rest of their turn, and banks nothing while idle.
 - The two directions go first in alternate turns.
 - A new speed or loss applies from the next bundle.
+- If a speed falls while a bundle of that backlog is on the air, the backlog is trimmed as that
+  bundle ends, whether or not it got through, by the speed at that moment.
 - The antennas that send together are a set to which no other could be added. It's packed
   greedily, so on an irregular tower it isn't always the largest such set.
 - A packet whose receiver leaves while it's waiting is still sent and charged, and then discarded.

@@ -71,6 +71,9 @@ relay on a network where callers can't read each other's datagrams.
 - **Bundles** (src/radio.stet, src/backlog.stet, src/customer.stet). A bundle costs 100 µs, plus its
   bytes at the customer's speed, with 40 more for each packet. It holds as much as is waiting, up to
   4 ms, and cuts a packet in two if it must. A failed bundle's bytes are sent, and charged, again.
+- **Backlogs** (src/backlog.stet). Each direction holds at most 100 ms of its customer's airtime.
+  When a speed falls, a packet stays if the unsent bytes ahead of it don't make a full backlog. The
+  rest are counted as dropped, and aren't charged.
 - **Turns** (src/rota.stet, src/antenna.stet). An antenna's busy customers take turns of exactly
   4 ms, which cover both directions. Someone with three shares has three times as many turns.
 - **Frames** (src/tower.stet). Every 8 ms, the air goes to the antenna that has waited longest,
@@ -106,9 +109,11 @@ Times here are on the tower's own clock. That it follows the real one is only te
 
 **Packets**
 - A packet joins the end of its backlog, or is counted as dropped because that's full. It leaves
-  whole and in order with a bundle that gets through, or is counted as dropped at the eighth failure
-  in a row. Collecting those packets from the antennas, and passing each on just once and no sooner
-  than the air allows, is only tested.
+  whole and in order with a bundle that gets through, or is counted as dropped, at the eighth
+  failure in a row or when its link slows. Collecting those packets from the antennas, and passing
+  each on just once and no sooner than the air allows, is only tested.
+- When a link slows, each of its backlogs keeps just the oldest packets that it has room for, at
+  once or as its bundle on the air ends. No neighbor loses any. A rise or a new loss drops nothing.
 - A packet that's passed on goes unchanged to an address where its receiver has used a ticket.
 
 **The report**

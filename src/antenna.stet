@@ -1,6 +1,6 @@
 // One antenna, which sends one bundle at a time, for the customer whose turn it is.
 import ./backlog { Packet }
-import ./customer { Customer, Load, Side, has_same_packets, is_missed, is_offered }
+import ./customer { Customer, Load, Side, has_same_packets, is_missed, is_offered, is_trimmed }
 import ./plan { AntennaPlan }
 import ./radio { Link, Slot, Time, latest_time, longest_bundle, shortest_slot }
 import ./rota { Rota, is_fair_step, is_paid_step, stride_for }
@@ -46,7 +46,7 @@ pub type Antenna {
       and every seat, customer in @customers { customer.name == (old @customers)[seat].name }
   }
 
-  claim every method except [accept, finish_bundle] {
+  claim every method except [accept, set_link, finish_bundle] {
     every seat, customer in @customers { has_same_packets((old @customers)[seat], customer) }
   }
 
@@ -124,11 +124,26 @@ pub fn Antenna.accept(edit self, seat: Size, to: Side, packet: [u8]) {
   @rota.mark_busy(seat)
 }
 
-// A bundle that's already on the air keeps the speed and the loss that it started with.
+// A bundle that's already on the air keeps the speed and the loss that it started with, and its
+// backlog isn't trimmed until it ends.
 pub fn Antenna.set_link(edit self, seat: Size, link: Link) {
   require seat < @customers.size
+  claim @customers[seat].link == link
+  claim every other, customer in @customers {
+    if other != seat { identical(customer, (old @customers)[other]) }
+  }
+
+  spec was = (old @customers)[seat]
+  claim if link.kbps >= was.link.kbps { has_same_packets(was, @customers[seat]) }
+  claim is_trimmed(was, @customers[seat])
+  claim if @on_air is some(bundle) and bundle.seat == seat {
+    @customers[seat].waiting(bundle.load.to) == was.waiting(bundle.load.to)
+  }
 
   @customers[seat].set_link(link)
+  on_air = if @on_air is some(bundle) and bundle.seat == seat { bundle.load.to } else { none }
+  if on_air != :home { @customers[seat].trim(:home) }
+  if on_air != :network { @customers[seat].trim(:network) }
 }
 
 pub fn Antenna.note_realigned(edit self, seat: Size) {
@@ -166,6 +181,15 @@ fn slot_within(room: Int, turn_left: Slot) -> Slot {
   if turn_left <= room { turn_left } else { min(room, turn_left - shortest_slot) }
 }
 
+// Each packet that gets through is handed on, whole and in order, and none if the bundle is lost.
+spec fn is_settled(was: Customer, now: Customer, to: Side, is_lost: Bool, out: [Delivery]) -> Bool {
+  if is_lost { return out.size == 0 and is_missed(was, now, to) }
+  out.map(delivery => delivery.packet) + now.waiting(to) == was.waiting(to)
+    and (every delivery in out { delivery.to == to })
+    and now.waiting(to.other()) == was.waiting(to.other())
+    and now.dropped_packets == was.dropped_packets
+}
+
 // Takes the bundle off the air. If it was lost, its bytes wait for a retry, which is charged too.
 pub fn Antenna.finish_bundle(edit self, is_lost: Bool) -> List<Delivery> {
   proved require @on_air is some(bundle) and bundle.ends <= latest_time
@@ -178,18 +202,15 @@ pub fn Antenna.finish_bundle(edit self, is_lost: Bool) -> List<Delivery> {
       if seat != bundle.seat { identical(customer, (old @customers)[seat]) }
     }
 
-  // Each packet that gets through is handed on, whole and in order, and none if the bundle is lost.
+  // The bundle's packets are settled, and then what's left is trimmed, if the speed has fallen.
   claim if old @on_air is some(bundle) {
     was = (old @customers)[bundle.seat]
     now = @customers[bundle.seat]
     to = bundle.load.to
-    if is_lost {
-      result.is_empty() and is_missed(was, now, to)
-    } else {
-      result.map(delivery => delivery.packet) + now.waiting(to) == was.waiting(to)
-        and (every delivery in result { delivery.to == to })
-        and now.waiting(to.other()) == was.waiting(to.other())
-        and now.dropped_packets == was.dropped_packets
+    now.link == was.link and any settled: Customer {
+      is_settled(was, settled, to, is_lost, result)
+        and is_trimmed(settled, now)
+        and if was.is_within_limit(to) { has_same_packets(settled, now) }
     }
   }
 
@@ -201,6 +222,8 @@ pub fn Antenna.finish_bundle(edit self, is_lost: Bool) -> List<Delivery> {
     packets = @customers[seat].unload(load, ends)
   }
 
+  spec settled = @customers[seat]
+  @customers[seat].trim(load.to)
   if not @customers[seat].has_packets() { @rota.mark_idle(seat) }
 
   var deliveries = List<Delivery>()
@@ -208,5 +231,7 @@ pub fn Antenna.finish_bundle(edit self, is_lost: Bool) -> List<Delivery> {
     deliveries.push(Delivery { customer: @customers[seat].name, to: load.to, packet })
   }
 
+  prove is_settled((old @customers)[seat], settled, load.to, is_lost, deliveries)
+  prove is_trimmed(settled, @customers[seat])
   deliveries
 }

@@ -79,6 +79,29 @@ pub fn Backlog.add(edit self, packet: [u8], kbps: Kbps, turns: Turns) -> Bool {
   true
 }
 
+// Drops the newest packets, until it holds only what `add` would accept. Returns how many went.
+pub fn Backlog.trim(edit self, kbps: Kbps, turns: Turns) -> Size {
+  claim result + @waiting().size == (old self).waiting().size
+    and @waiting() == (old self).waiting()[..@waiting().size]
+  claim @fits_in(limit_for(kbps, turns))
+  claim if (old self).fits_in(limit_for(kbps, turns)) {
+    result == 0 and identical(self, old self)
+  } else {
+    result > 0 and @unsent >= limit_for(kbps, turns)
+  }
+
+  claim @failures == old @failures
+
+  limit = limit_for(kbps, turns)
+  held = @packets.size
+  while @packets.last() is some(newest) and @unsent - size_on_air(newest) >= limit {
+    @unsent -= size_on_air(newest)
+    @packets.pop_back()
+  }
+
+  held - @packets.size
+}
+
 // Records that the next `bytes` got through, and returns the packets that they complete.
 pub fn Backlog.succeed(edit self, bytes: Size) -> List<Packet> {
   require bytes <= @unsent

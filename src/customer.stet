@@ -35,7 +35,9 @@ pub type Customer {
   claim every method except [backlog] { @name == old @name and @turns == old @turns }
 
   // A packet leaves a backlog only by these methods, whose claims account for each one.
-  claim every method except [backlog, accept, unload, lose] { has_same_packets(old self, self) }
+  claim every method except [backlog, accept, unload, lose, trim] {
+    has_same_packets(old self, self)
+  }
 
 pub fn Customer.new(plan: CustomerPlan, turns: Turns) -> Customer {
   Customer {
@@ -155,6 +157,34 @@ pub fn Customer.lose(edit self, load: Load, duration: Total, now: Time) {
 // A bundle that was on the air when the dish was realigned says nothing about its new aim.
 fn Customer.note_waste(edit self, load: Load, airtime: Total, now: Time) {
   if load.aim == @aim { @saving.add(airtime, now) }
+}
+
+// Each backlog keeps its oldest packets, and loses the others only if those make it full. Every
+// packet that's lost is counted.
+pub spec fn is_trimmed(was: Customer, now: Customer) -> Bool {
+  keeps_oldest(was, now, :home)
+    and keeps_oldest(was, now, :network)
+    and now.dropped_packets - was.dropped_packets == was.packet_count() - now.packet_count()
+}
+
+spec fn keeps_oldest(was: Customer, now: Customer, to: Side) -> Bool {
+  kept = now.waiting(to).size
+  kept <= was.waiting(to).size
+    and now.waiting(to) == was.waiting(to)[..kept]
+    and (kept == was.waiting(to).size or now.backlog(to).unsent >= now.full_size())
+}
+
+spec fn Customer.packet_count(self) -> Int { @waiting(:home).size + @waiting(:network).size }
+
+// Drops what the backlog has no room for since the link's speed fell, if it has.
+pub fn Customer.trim(edit self, to: Side) {
+  claim is_trimmed(old self, self) and @is_within_limit(to)
+  claim if (old self).is_within_limit(to) { identical(self, old self) }
+  claim identical(@backlog(to.other()), (old self).backlog(to.other()))
+
+  (kbps, turns) = (@link.kbps, @turns)
+  dropped = @backlog(to).trim(kbps, turns)
+  @dropped_packets = totals.add(@dropped_packets, dropped)
 }
 
 pub fn Customer.set_link(edit self, link: Link) { @link = link }

@@ -7,7 +7,7 @@ part proofs/tower
 
 import random
 import ./antenna { Antenna, Delivery, least_room }
-import ./customer { Side, has_same_packets, is_offered }
+import ./customer { Side, has_same_packets, is_offered, is_trimmed }
 import ./plan { AntennaPlan, Plan }
 import ./radio { Link, Time, longest_bundle }
 import ./rota { stride_for }
@@ -216,6 +216,18 @@ pub fn Tower.accept(edit self, place: Place, to: Side, packet: [u8]) {
 
 pub fn Tower.set_link(edit self, place: Place, link: Link) {
   proved require is_seat(@antennas, place)
+
+  // Only the customer in that place can lose packets by it.
+  claim every index, each in @antennas {
+    every seat, customer in each.customers {
+      was = (old @antennas)[index].customers[seat]
+      if index == place.antenna and seat == place.seat {
+        customer.link == link and is_trimmed(was, customer)
+      } else {
+        identical(customer, was)
+      }
+    }
+  }
 
   @antennas[place.antenna].set_link(place.seat, link)
 }
