@@ -295,3 +295,37 @@ test "a fade trims both directions at once while a neighbor is on the air, and s
   expect to_ann.map(each => each.number) == List.filled_by(10, n => n + 1)
   expect (tower.dropped(ann), tower.dropped(bob)) == (0, 14)
 }
+
+// Antenna `trickle` is sent 100 bytes every 4 ms, and these others twice what they could carry.
+fn Tower.flood_beside_trickle(edit self, flooded: [Size], trickle: Size, time: Int) {
+  for _ in 0..time / 4_000 {
+    @accept(at(trickle), :home, "x".repeat(100))
+    for antenna in flooded { @send_numbered(at(antenna), :home, 8) }
+
+    _ = @advance_to(@now + 4_000)
+  }
+}
+
+test "a nearly idle antenna doesn't skew its rivals, and one that starts late has banked nothing" {
+  (a, b, trickle): (Size, Size, Size) =
+    each((0, 1, 2), (0, 2, 1), (1, 0, 2), (1, 2, 0), (2, 0, 1), (2, 1, 0))
+  var tower = tower_of(3, [(0, 1), (1, 2), (2, 0)], [8_000])
+  tower.flood_beside_trickle([a], trickle, each(0, 10 * second))
+
+  // Airtimes are read every 100 ms, so a second is ten readings.
+  var readings: List<(Int, Int)> = [(tower.airtime(at(a)), tower.airtime(at(b)))]
+  for _ in 0..30 {
+    tower.flood_beside_trickle([a, b], trickle, second / 10)
+    readings.push((tower.airtime(at(a)), tower.airtime(at(b))))
+  }
+
+  for end in 10..readings.size {
+    a_got = readings[end].0 - readings[end - 10].0
+    b_got = readings[end].1 - readings[end - 10].1
+    expect (a_got - b_got).abs() <= 40_000 and a_got + b_got >= 900_000
+  }
+
+  trickle_sent = tower.now / 4_000
+  _ = tower.advance_to(tower.now + second)
+  expect tower.antennas[trickle].customers[0].delivered_bytes == 100 * trickle_sent
+}
