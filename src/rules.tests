@@ -13,7 +13,8 @@ const one_bundle = 4_000
 const one_frame = 8_000
 const speeds: List<Kbps> = [100, 777, 8_000, 54_000, 10_000_000]
 
-// A time in which two neighbors have both been busy, and the range of one's lead over the other.
+// A time in which two neighbors, or two alike antennas, have both been busy, and the range of one's
+// lead over the other.
 data Stretch { since: Int, least: Int, most: Int }
 
 type Watcher {
@@ -22,6 +23,7 @@ type Watcher {
   accounts: List<List<Account>>,  // by antenna, and then by seat
   on_air_for: Map<Text, Int> = Map(),
   stretches: Map<(Text, Text), Stretch> = Map(),
+  alike_stretches: Map<(Int, Int), Stretch?>,  // for each pair of alike antennas
   waiting_since: Map<Int, Int> = Map(),
   longest_wait: Int = 0,
   on_air: Map<Int, Bundle> = Map(),
@@ -32,7 +34,23 @@ type Watcher {
 fn Watcher.new(plan: Plan, seed: Int) -> Watcher {
   accounts =
     plan.antennas.map(each => each.customers.map(customer => Account(customer, each.customers)))
-  Watcher { plan, tower: Tower(plan, seed), accounts }
+  var alike_stretches = Map<(Int, Int), Stretch?>()
+  for a, first in plan.antennas {
+    for b, second in plan.antennas[..a] {
+      if are_alike(plan, first, second) { alike_stretches[(a, b)] = none }
+    }
+  }
+
+  Watcher { plan, tower: Tower(plan, seed), accounts, alike_stretches }
+}
+
+fn interfere(a: AntennaPlan, b: AntennaPlan) -> Bool {
+  a.interferes_with.has(b.name) or b.interferes_with.has(a.name)
+}
+
+fn are_alike(plan: Plan, a: AntennaPlan, b: AntennaPlan) -> Bool {
+  others = plan.antennas.filter(other => other.name != a.name and other.name != b.name)
+  interfere(a, b) and others.all(other => interfere(a, other) == interfere(b, other))
 }
 
 fn random_plan(edit rng: Rng, antennas: Size, most_seats: Size) -> Plan {
@@ -57,6 +75,16 @@ fn random_plan(edit rng: Rng, antennas: Size, most_seats: Size) -> Plan {
   }
 
   Plan { antennas: plans }
+}
+
+// Makes one antenna alike to another.
+fn make_alike(edit plan: Plan, index: Size, model: AntennaPlan) {
+  name = copy plan.antennas[index].name
+  rivals = plan.antennas.filter(other => other.name == model.name or interfere(other, model))
+  for edit other in plan.antennas { other.interferes_with.retain(rival => rival != name) }
+
+  plan.antennas[index].interferes_with =
+    rivals.map(rival => rival.name).filter(each => each != name)
 }
 
 fn random_place(edit rng: Rng, plan: Plan) -> Place {
@@ -142,6 +170,8 @@ fn Watcher.look(edit self) {
       for b in 0..a { @check_gap(index, a, b) }
     }
   }
+
+  for (a, b) in @alike_stretches.keys() { @check_alike(a, b) }
 }
 
 fn Watcher.check_new_bundle(edit self, index: Size) {
@@ -206,6 +236,25 @@ fn Watcher.check_gap(edit self, index: Size, a: Size, b: Size) {
     rounding = (@tower.now - stretch.since) * min(first.shares, second.shares) / 1_000
     expect stretch.most - stretch.least <= one_bundle * (first.shares + second.shares) + rounding
   }
+}
+
+// Alike antennas stay within 40 ms in any second, and indeed for as long as both are busy.
+fn Watcher.check_alike(edit self, a: Int, b: Int) {
+  if not [a, b].all(index => @accounts[index].any(account => account.has_packets())) {
+    @alike_stretches[(a, b)] = none
+    return
+  }
+
+  lead = @antenna_stopwatch(a) - @antenna_stopwatch(b)
+  var stretch = @alike_stretches[(a, b)] else Stretch { since: @tower.now, least: lead, most: lead }
+  stretch.least = min(stretch.least, lead)
+  stretch.most = max(stretch.most, lead)
+  expect stretch.most - stretch.least <= 40_000
+  @alike_stretches[(a, b)] = stretch
+}
+
+fn Watcher.antenna_stopwatch(self, index: Int) -> Int {
+  @plan.antennas[index].customers.sum(customer => @stopwatch(customer.name))
 }
 
 fn Watcher.stopwatch(self, customer: Str) -> Int { @on_air_for.get(customer) else 0 }
@@ -384,6 +433,44 @@ test "no antenna of a large tower is kept waiting by busy rivals" (seed: u32) {
     turns = rng.between(1, 1 << rng.between(0, 6))
     watcher.keep_busy(random_place(edit rng, plan), turns)
     watcher.wait(rng.below(one_frame))
+  }
+
+  watcher.finish()
+}
+
+test "alike antennas get the same airtime, whatever the others send" (seed: u32) {
+  var rng = random.new(seed)
+  antennas = rng.between(3, 7)
+  var plan = random_plan(edit rng, antennas, most_seats: 2)
+  for _ in 0..rng.between(1, 3) {
+    model = copy plan.antennas[rng.below(antennas)]
+    make_alike(edit plan, rng.below(antennas), model)
+  }
+
+  var watcher = Watcher(plan, seed)
+  for _ in 0..3 {
+    // For a while, each antenna is flooded, or has a trickle that ends its frames early, or both.
+    flooded = List.filled_by(antennas, _ => rng.chance(0.6))
+    trickles = List.filled_by(antennas, _ => (rng.between(1, 8), rng.below(4_000)))
+    for tick in 0..100 {
+      for antenna, accounts in copy watcher.accounts {
+        if flooded[antenna] and accounts[0].bytes_waiting(:home) < 200 {
+          watcher.keep_busy(Place { antenna, seat: 0 }, turns: 20)
+        }
+
+        (period, size) = trickles[antenna]
+        if tick % (period * period) == 0 {
+          place = Place { antenna, seat: accounts.size - 1 }
+          if place.seat > 0 or not flooded[antenna] {
+            watcher.set_link(place, Link { kbps: 8_000 })
+          }
+
+          watcher.send(place, :network, List.filled(size / period, u8(7)))
+        }
+      }
+
+      watcher.wait(rng.between(3_000, 5_000))
+    }
   }
 
   watcher.finish()

@@ -329,3 +329,20 @@ test "a nearly idle antenna doesn't skew its rivals, and one that starts late ha
   _ = tower.advance_to(tower.now + second)
   expect tower.antennas[trickle].customers[0].delivered_bytes == 100 * trickle_sent
 }
+
+// A frame's last 0.4 ms may go unused. That's too little to show in one second, but it adds up.
+test "an antenna whose frames always end early keeps up with one that's alike" {
+  var tower = tower_of(2, [(0, 1)], [8_000, 8_000])
+  for _ in 0..500 {
+    for antenna in 0..2 { tower.send_numbered(at(antenna), :home, 10) }
+
+    // This takes 3,610 µs. With a whole turn of a neighbor's, it leaves 390 µs of a frame.
+    if not tower.antennas[0].customers[1].has_packets() {
+      tower.accept(at(0, 1), :home, "x".repeat(3_470))
+    }
+
+    _ = tower.advance_to(tower.now + 8_000)
+  }
+
+  expect (tower.airtime(at(0, 0)) + tower.airtime(at(0, 1)) - tower.airtime(at(1))).abs() <= 40_000
+}
