@@ -5,10 +5,6 @@
   would, and draws failed bundles at the loss rate that the operator reports. Should retries come
   from a real radio's counters instead?
 - **How long is "one bundle"?** Taken as the longest that a bundle may be, 4 ms.
-- **How do antennas that interfere share the air?** The spec doesn't say. They take turns, however
-  many customers each has, and what one leaves of its frame goes to the next in line for free. So
-  busy rivals can be uneven: beside a third antenna with a trickle, one got 65% and the other 33%.
-  On an irregular tower, an antenna with a single rival got 25%. Should they be evened out?
 - **Should a backlog hold more than 100 ms for someone with over 24 times a neighbor's shares?** It
   doesn't, to limit their lag, so they can lose packets while under their share. With 100 shares
   among 60 busy neighbors with 1, a customer who needed 50% of the air got 46%, of a due 62%.
@@ -35,6 +31,7 @@
    turn. If I have N times a neighbor's shares, that's my next N turns, up to 24.
 10. When my link slows, I keep the oldest packets that my backlog now has room for, and each of the
     others is counted as dropped. No neighbor loses any.
+11. Two alike antennas that stay busy get the same airtime, to within 40 ms in any second.
 
 ## Other rules that a user would notice
 - Nothing is saved. After a restart, bills are 0, each link is at its aligned speed with no loss,
@@ -55,6 +52,8 @@
   bundle ends, whether or not it got through, by the speed at that moment.
 - The antennas that send together are a set to which no other could be added. It's packed
   greedily, so on an irregular tower it isn't always the largest such set.
+- An antenna that gives way to one that's alike still sends the first bundle of its own frame.
+- An antenna that was idle starts at most one bundle behind any that's alike, and keeps any lead.
 - A packet whose receiver leaves while it's waiting is still sent and charged, and then discarded.
 - A caller has one session, however many tokens. A ticket's first use ends the session of the one
   before it.

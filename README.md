@@ -78,6 +78,8 @@ relay on a network where callers can't read each other's datagrams.
   4 ms, which cover both directions. Someone with three shares has three times as many turns.
 - **Frames** (src/tower.stet). Every 8 ms, the air goes to the antenna that has waited longest,
   and to each other one that interferes with none already chosen. Others fill any silence.
+- **Alike antennas** (src/alike.stet) interfere with each other, and otherwise with just the same
+  antennas. One that's more than 8 ms ahead of another gives way to it. Neither banks idle time.
 
 ## What's proved
 Times here are on the tower's own clock. That it follows the real one is only tested.
@@ -94,7 +96,10 @@ Times here are on the tower's own clock. That it follows the real one is only te
   leaves the air before its time is up.
 - An antenna that has packets is silent only while a rival sends, or in the last 0.4 ms of a frame
   that another antenna is still using. It gets on the air within 8 ms for each antenna of the tower.
-  That it then keeps its frame to the end is only tested, and rivals aren't promised equal time.
+  That it then keeps its frame to the end, unless it gives way to one that's alike, is only tested.
+- Over any stretch in which two alike antennas both have packets waiting, the airtime that they're
+  charged differs by at most 32 ms, whatever other antennas send and however long either was idle.
+  A bundle is charged as it starts, so on the air that's at most 40 ms.
 
 **Who pays, and who may do what**
 - An antenna charges each bundle, whether or not it gets through, to the one customer whose bytes it

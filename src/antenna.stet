@@ -106,11 +106,17 @@ pub fn Antenna.new(plan: AntennaPlan) -> Antenna {
   }
 }
 
+pub fn Antenna.is_busy(self) -> Bool {
+  claim result == @customers.any(customer => customer.has_packets())
+
+  @rota.seats.any(seat => seat.is_busy)
+}
+
 // Whether it's silent, and has something to send.
 pub fn Antenna.is_waiting(self) -> Bool {
   claim result == (@on_air is none and @customers.any(customer => customer.has_packets()))
 
-  @on_air is none and @rota.seats.any(seat => seat.is_busy)
+  @on_air is none and @is_busy()
 }
 
 pub fn Antenna.accept(edit self, seat: Size, to: Side, packet: [u8]) {
@@ -153,11 +159,12 @@ pub fn Antenna.note_realigned(edit self, seat: Size) {
 }
 
 // Puts the next bundle on the air, for no longer than `room`, and charges its customer for it.
-pub fn Antenna.start_bundle(edit self, now: Time, room: Int) {
+// Returns how long it lasts.
+pub fn Antenna.start_bundle(edit self, now: Time, room: Int) -> ignorable Int {
   require room >= least_room
   proved require @is_waiting()
   claim @on_air is some(bundle) and bundle.starts == now and bundle.ends <= now + room
-  claim @airtime() > (old self).airtime()
+  claim result > 0 and @on_air?.ends == now + result and @airtime() == (old self).airtime() + result
 
   // It carries something, and lasts as long as that takes on its customer's link, or is padded.
   claim @on_air is some(bundle)
@@ -172,6 +179,7 @@ pub fn Antenna.start_bundle(edit self, now: Time, room: Int) {
   load = @customers[seat].next_load(slot_within(room, @rota.turn_left))
   duration = @rota.charge(radio.time_for(load.bytes, load.link.kbps))
   @on_air = Bundle { seat, load, starts: now, ends: now + duration }
+  duration
 }
 
 // If the rest of the turn doesn't fit, this leaves enough of it that no padding is needed.

@@ -2,8 +2,8 @@
 //
 // Time is divided into frames, and no bundle crosses the end of one. A frame goes to the antenna
 // that has gone longest without one, and to all the others that can then send too. The rest may
-// fill any silence that those leave.
-part proofs/tower
+// fill any silence that those leave. src/alike.stet keeps that from favoring one of two equals.
+part alike, proofs/tower
 
 import random
 import ./antenna { Antenna, Delivery, least_room }
@@ -11,6 +11,7 @@ import ./customer { Side, has_same_packets, is_offered, is_trimmed }
 import ./plan { AntennaPlan, Plan }
 import ./radio { Link, Time, longest_bundle }
 import ./rota { stride_for }
+import ./totals { Total }
 
 const frame_length = 2 * longest_bundle
 
@@ -21,6 +22,8 @@ pub type Tower {
   pub readonly antennas: List<Antenna>,
   interferes: List<List<Bool>>,  // for each pair of antennas
   last_frames: List<Int>,        // for each antenna, the end of the last frame that it was given
+  kinds: List<Size>,             // for each antenna, a number that it shares with those alike
+  tallies: List<Total>,          // for each antenna, its airtime, plus what it passed up while idle
   places: Map<Text, Place>,
   pub readonly now: Time = 0,
   frame_end: Int = 0,
@@ -34,7 +37,8 @@ pub type Tower {
 
   claim @last_frames.size == @antennas.size and 0 <= @frame_end <= @now + frame_length
   claim every last_frame in @last_frames { last_frame <= @frame_end }
-  claim every method { @interferes == old @interferes }
+  claim @tallies.size == @antennas.size and are_kinds_of(@kinds, @interferes)
+  claim every method { @interferes == old @interferes and @kinds == old @kinds }
 
   // A name leads to the seat of the customer who has it, and always to the same one.
   claim every name, place in @places { is_seat_of(@antennas, place, name) }
@@ -59,6 +63,11 @@ pub type Tower {
   }
 
   claim every method except [advance_to] { keeps_deadlines(old self, self) }
+
+  claim every method { keeps_tallies(old self, self) }
+  claim every method except [advance_to] {
+    if (old self).is_level() { @is_level() }
+  }
 
 pub spec fn is_seat(antennas: [Antenna], place: Place) -> Bool {
   place.antenna < antennas.size and place.seat < antennas[place.antenna].customers.size
@@ -137,7 +146,7 @@ pub proof fn no_antenna_waits_long(history: [Tower], index: Int) {
 }
 
 pub fn Tower.new(plan: Plan, seed: Int) -> Tower {
-  claim result.antennas.size == plan.antennas.size and result.wastes_no_air()
+  claim result.antennas.size == plan.antennas.size and result.wastes_no_air() and result.is_level()
   claim every each in plan.antennas {
     every customer in each.customers { result.places.has(customer.name) }
   }
@@ -155,10 +164,13 @@ pub fn Tower.new(plan: Plan, seed: Int) -> Tower {
     }
   }
 
+  interferes = plan.antennas.map(a => plan.antennas.map(b => are_rivals(a, b)))
   Tower {
     antennas: plan.antennas.map(each => Antenna(each)),
-    interferes: plan.antennas.map(a => plan.antennas.map(b => are_rivals(a, b))),
+    kinds: kinds_of(interferes),
+    interferes,
     last_frames: List.filled(plan.antennas.size, 0),
+    tallies: List.filled(plan.antennas.size, 0),
     places: places_in(plan),
     luck: random.new(seed),
   }
@@ -208,6 +220,10 @@ pub fn Tower.accept(edit self, place: Place, to: Side, packet: [u8]) {
         has_same_packets(was, customer)
       }
     }
+  }
+
+  if not @antennas[place.antenna].is_busy() {
+    @tallies[place.antenna] = @tally_on_waking(place.antenna)
   }
 
   @antennas[place.antenna].accept(place.seat, to, packet)
@@ -263,16 +279,21 @@ pub fn Tower.advance_to(edit self, time: Time) -> List<Delivery> {
   claim terminates
   claim @now == time
   claim if (old self).wastes_no_air() { keeps_deadlines(old self, self) }
+  claim if (old self).wastes_no_air() and (old self).is_level() { @is_level() }
 
   var deliveries = List<Delivery>()
   while @next_event() is some(event) and event <= time {
     decreases (time - @now, if @next_event() == @now { 1 } else { 0 })
     invariant if (old self).wastes_no_air() { @wastes_no_air() and keeps_deadlines(old self, self) }
+    invariant if (old self).wastes_no_air() and (old self).is_level() { @is_level() }
+    invariant tallies_only_airtime(old self, self)
 
     spec earlier = self
     @now = event
     for index in 0..@antennas.size {
       invariant keeps_deadlines(earlier, self) and keeps_bundles_whole(old self, self)
+      invariant if (old self).wastes_no_air() and (old self).is_level() { @is_level() }
+      invariant tallies_only_airtime(old self, self)
       invariant every done in 0..index {
         if @antennas[done].on_air is some(bundle) { bundle.ends > @now }
       }
@@ -303,7 +324,7 @@ fn Tower.finish_if_due(edit self, index: Size) -> List<Delivery> {
 // Starts every bundle that can start now.
 fn Tower.fill_air(edit self) {
   claim terminates
-  claim @wastes_no_air() and @now == old @now
+  claim @wastes_no_air() and @now == old @now and tallies_only_airtime(old self, self)
   claim every index, each in @antennas {
     each.on_air == (old @antennas)[index].on_air
       or (each.on_air is some(bundle) and bundle.ends > @now)
@@ -318,22 +339,30 @@ fn Tower.fill_air(edit self) {
 
   is_new_frame = not @frame_has_room() and @antennas.all(each => each.on_air is none)
   if is_new_frame { @frame_end = @now + frame_length }
-  while @frame_has_room() and @next_to_send() is some(index) {
+  while @frame_has_room() and @next_to_send() is some(next) {
     decreases @antennas.count(each => each.on_air is none)
     invariant if not is_new_frame or @antennas.all(each => each.on_air is none) {
       @last_frames == old @last_frames
     }
 
+    invariant if is_new_frame { @is_giving_out_frame() }
+    invariant tallies_only_airtime(old self, self)
+    invariant if (old self).is_level() { @is_level() }
     invariant line_has_moved(
       old self,
       self,
       Int(is_new_frame and @antennas.any(each => each.on_air is not none)),
     )
 
-    spec line = @last_frames
+    // A frame's first bundle is never given away, since that's what bounds an antenna's wait.
+    index = if is_new_frame { next } else { @sender_for(next) }
+    spec earlier = self
+    proof sender_is_fair(earlier, is_new_frame, next, index)
     if is_new_frame { @last_frames[index] = @frame_end }
-    proof line_moves_up(line, @last_frames, index)
-    @antennas[index].start_bundle(@now, @frame_end - @now)
+    proof line_moves_up(earlier.last_frames, @last_frames, index)
+    duration = @antennas[index].start_bundle(@now, @frame_end - @now)
+    @tallies[index] = totals.add(@tallies[index], duration)
+    proof bundle_keeps_level(earlier, self, is_new_frame, index)
   }
 }
 
@@ -351,6 +380,16 @@ fn Tower.next_to_send(self) -> Size? {
       and not @last_frames.has(@frame_end) {
     every index, each in @antennas {
       if each.is_waiting() { not is_ahead(@last_frames, index, chosen) }
+    }
+  }
+
+  // Whoever holds the frame goes before any other, and of two that are alike, the one that's ahead.
+  claim if result is some(chosen) {
+    every index in 0..@antennas.size {
+      if @may_send(index) and @last_frames[chosen] != @frame_end {
+        @last_frames[index] != @frame_end
+          and not (@kinds[index] == @kinds[chosen] and is_ahead(@last_frames, index, chosen))
+      }
     }
   }
 
@@ -386,6 +425,8 @@ fn Tower.rank(self, index: Size) -> (Bool, Bool, Int) {
 fn Tower.fits_snugly(self, index: Size) -> Bool {
   require index < @antennas.size
   claim if result { @antennas.any(each => each.on_air is not none) }
+  claim result
+    == any other, is_rival in @interferes[index] { is_rival and @has_rival_on_air(other) }
 
   for other, is_rival in @interferes[index] {
     if is_rival and @has_rival_on_air(other) { return true }
