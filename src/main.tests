@@ -25,11 +25,13 @@ fn tokens_for(names: [Text]) -> Text { names.map(name => "{name} 0 {token_of(nam
 
 fn with_server(scenario: fn()) { with_tokens(tokens_for(callers), scenario) }
 
-fn with_tokens(tokens: Str, scenario: fn()) {
+fn with_tokens(tokens: Str, scenario: fn()) { with_files(tower_json, tokens, scenario) }
+
+fn with_files(tower: Str, tokens: Str, scenario: fn()) {
   scenarios.run(
     main,
     settings: arguments.words().list(),
-    files: [("tower.json", tower_json), ("tokens", tokens)],
+    files: [("tower.json", tower), ("tokens", tokens)],
     scenario,
   )
 }
@@ -260,6 +262,81 @@ test "the report names a dish until it has been realigned" {
       """
     expect pat.say("realigned bob") == "ok\n"
     expect pat.say("report 1").starts_with("report page 1 of 1: no dish needs realigning\n")
+  })
+}
+
+fn numbered_customers(count: Size) -> List<Text> {
+  List.filled_by(count, index => "c{(index + 1).zero_pad(2)}")
+}
+
+// These antennas don't interfere. Each customer has both callers, and Pat and Sam are operators.
+fn with_antennas(antennas: [List<Text>], kbps: Int, scenario: fn()) {
+  var entries = List<Text>(), names: List<Text> = ["pat/operator", "sam/operator"]
+  for index, customers in antennas {
+    plans = customers.map(name => "\{\"name\": \"{name}\", \"aligned_kbps\": {kbps}}")
+    entries.push("\{\"name\": \"a{index}\", \"customers\": [{plans.join(", ")}]}")
+    for name in customers { names += ["{name}/home", "{name}/network"] }
+  }
+
+  with_files("\{\"antennas\": [{entries.join(", ")}]}", tokens_for(names), scenario)
+}
+
+// A packet of 60 bytes, which is 100 on the air, crosses the customer's link at this speed.
+fn cross_link(operator: Client, customer: Str, kbps: Int) {
+  expect operator.say("link {customer} {kbps} 0") == "ok\n"
+  home = join("{customer}/home")
+  expect join("{customer}/network").say("send {"x".repeat(60)}") == ""
+  expect home.receive() == "packet {"x".repeat(60)}"
+}
+
+fn listed_in(page: Str) -> List<Text> { page.lines()[2..].map(line => line.cut(' ').0) }
+
+// Pat reads the first page of twelve customers, and then the last of them moves to the top.
+fn after_a_change_of_order(scenario: fn(Client)) {
+  with_antennas([numbered_customers(12)], 8_000, () => {
+    pat = join("pat/operator")
+    first = pat.say("report")
+    expect first.starts_with("report page 1 of 2: no dish needs realigning\n")
+    expect listed_in(first) == numbered_customers(10)
+    cross_link(pat, "c12", 1_000)
+    scenario(pat)
+  })
+}
+
+test "an operator's pages come from one reading, until they ask for the first again" {
+  after_a_change_of_order(pat => {
+    second = pat.say("report 2")
+    expect second == """
+      report page 2 of 2: no dish needs realigning
+      customer  antenna  saving_s  airtime_s  failed_s  kbps  aligned  loss  bytes  dropped
+      c11       a0       0.000000   0.000000  0.000000  8000     8000    0%      0        0
+      c12       a0       0.000000   0.000000  0.000000  8000     8000    0%      0        0
+
+      """
+    expect pat.say("report 3") == "error no-such-page\n"
+    expect pat.say("report 2") == second
+
+    fresh = pat.say(each("report", "report 1")).lines()
+    expect fresh[0] == "report page 1 of 2: realign c12 first"
+    expect fresh[2].words().list()[..3] == ["c12", "a0", "0.000700"]
+  })
+}
+
+test "a reading is one operator's, and lasts five minutes" {
+  after_a_change_of_order(pat => {
+    sam = join("sam/operator")
+    second = sam.say("report 2")
+    expect second.starts_with("report page 2 of 2: realign c12 first\n")
+    expect listed_in(second) == ["c10", "c11"]
+    expect sam.say("report").starts_with("report page 1 of 2: realign c12 first\n")
+    expect listed_in(pat.say("report 2")) == ["c11", "c12"]
+
+    // The steps so far have taken under two seconds.
+    wait(298s)
+    expect pat.say("hello") == "ok\n"
+    expect listed_in(pat.say("report 2")) == ["c11", "c12"]
+    wait(2s)
+    expect listed_in(pat.say("report 2")) == ["c10", "c11"]
   })
 }
 
