@@ -8,8 +8,6 @@
 - **Should a backlog hold more than 100 ms for someone with over 24 times a neighbor's shares?** It
   doesn't, to limit their lag, so they can lose packets while under their share. With 100 shares
   among 60 busy neighbors with 1, a customer who needed 50% of the air got 46%, of a due 62%.
-- **Should the report's pages come from one moment?** Each is ranked afresh, so under traffic an
-  operator who reads them all can see one customer twice and miss another.
 - **Should bills and speeds outlive a restart?** They don't, and it takes a restart to add a
   customer or to withdraw a token.
 
@@ -32,6 +30,7 @@
 10. When my link slows, I keep the oldest packets that my backlog now has room for, and each of the
     others is counted as dropped. No neighbor loses any.
 11. Two alike antennas that stay busy get the same airtime, to within 40 ms in any second.
+12. The pages of one reading show every customer exactly once, as of one moment.
 
 ## Other rules that a user would notice
 - Nothing is saved. After a restart, bills are 0, each link is at its aligned speed with no loss,
@@ -63,3 +62,5 @@
   and for one that got through, the extra time that its bytes took below the aligned speed. A
   bundle that's on the air when its dish is realigned doesn't count.
 - Ties in the report go by name.
+- A reading belongs to an operator's name, so it's still theirs if they leave and join again. At
+  exactly five minutes old, it has run out.

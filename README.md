@@ -41,6 +41,10 @@ school     east     0.000000   0.000000  0.000000  50000    50000    0%      0  
 the link as it is now. The rest are totals since the relay started: the airtime charged, the part of
 it that went on failed bundles, the bytes that crossed the air and the packets dropped.
 
+`report` or `report 1` takes a new reading of the whole tower, for that operator. For five minutes,
+their other pages come from that reading. If they have none that fresh, any page that exists takes a
+new one.
+
 ## The two files
 - **`--tower`** lists the antennas, which others each `interferes_with`, and their customers, as in
   [tower.example.json](tower.example.json). `aligned_kbps` is the speed that a customer's link would
@@ -122,8 +126,11 @@ Times here are on the tower's own clock. That it follows the real one is only te
 - A packet that's passed on goes unchanged to an address where its receiver has used a ticket.
 
 **The report**
-- Each customer has a row with their own bill and saving, and the rows are in order of saving.
-  Working out the saving and the other columns, ties, pages and the text are only tested.
+- A reading has one row for each customer, with their own bill and saving, in order of saving. Each
+  row is on exactly one page. Working out the saving and the other columns, ties and the text are
+  only tested.
+- For five minutes, an operator's pages after the first come from their own latest reading. Neither
+  a refusal nor another operator's request changes it.
 
 **Staying up**
 - Once the relay is listening, no datagram can make it panic, and running the tower's clock always

@@ -14,7 +14,7 @@ import tasks
 import server/config
 import ./plan { Plan }
 import ./relay { Relay }
-import ./report
+import ./report { Readings }
 import ./sessions { Caller, Sessions }
 import ./tower { Tower }
 
@@ -22,7 +22,7 @@ import ./tower { Tower }
 claim never uses Tower.accept except [Relay.run]
 claim never uses Tower.set_link except [Relay.run]
 claim never uses Tower.note_realigned except [Relay.run]
-claim never uses report.page except [Relay.run]
+claim never uses Readings.page except [Relay.run]
 claim never uses Relay.run except [Relay.handle]
 claim never uses Sessions.offer except [Relay.join]
 claim never uses Sessions.admit except [Relay.handle]

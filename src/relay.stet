@@ -8,7 +8,7 @@ import server/auth_throttle
 import server/config
 import ./customer { Side }
 import ./protocol { Command, Operation, Refusal }
-import ./report
+import ./report { Readings }
 import ./sessions { Caller, Sessions }
 import ./totals
 import ./tower { Place, Tower, is_seat_of }
@@ -23,6 +23,7 @@ pub type Relay {
   tokens: config.Tokens,
   tower: Tower,
   sessions: Sessions = Sessions(),
+  readings: Readings = Readings(),
   started: MonotonicTime,  // when the tower's clock read 0
   now: MonotonicTime,
 }
@@ -158,7 +159,7 @@ fn Relay.join(edit self, sender: net.Peer, token: Str) -> Text fails Refusal {
 // Returns the reply, which is empty for a packet.
 fn Relay.run(edit self, caller: Caller, command: Command) -> Text fails Refusal {
   claim if caller.role is not :operator {
-    Tower.set_link never called and Tower.note_realigned never called and report.page never called
+    Tower.set_link never called and Tower.note_realigned never called and Readings.page never called
   }
 
   // A packet is queued only in its sender's own seat, on its way to their partner.
@@ -170,6 +171,9 @@ fn Relay.run(edit self, caller: Caller, command: Command) -> Text fails Refusal 
   }
 
   claim before Sessions.end(_, leaver) { leaver == caller }
+  claim before Readings.page(_, operator, _, number) {
+    operator == caller.name and command is :operate(:report(asked)) and number == asked
+  }
 
   match (caller.role, command) {
     (_, :hello) => {}
@@ -178,14 +182,14 @@ fn Relay.run(edit self, caller: Caller, command: Command) -> Text fails Refusal 
       @forward(caller.name, side.other(), packet)
       return ""
     }
-    (:operator, :operate(operation)) => return @operate(operation)
+    (:operator, :operate(operation)) => return @operate(caller.name, operation)
     (:operator, :send(_)) | (:end(_), :operate(_)) => fail :not_allowed
   }
 
   "ok\n"
 }
 
-fn Relay.operate(edit self, operation: Operation) -> Text fails Refusal {
+fn Relay.operate(edit self, operator: Str, operation: Operation) -> Text fails Refusal {
   claim before Tower.set_link(tower, place, link) {
     operation is :link(customer, asked)
       and is_seat_of(tower.antennas, place, customer)
@@ -199,7 +203,7 @@ fn Relay.operate(edit self, operation: Operation) -> Text fails Refusal {
   match operation {
     :link(customer, link) => @tower.set_link(@place_of(customer), link)
     :realigned(customer) => @tower.note_realigned(@place_of(customer))
-    :report(page) => return report.page(@tower, page) else fail :no_such_page
+    :report(page) => return @readings.page(operator, @tower, page) else fail :no_such_page
   }
 
   "ok\n"

@@ -16,6 +16,9 @@ fn use(edit tower: Tower, seat: Size, link: Link, packets: Size) {
   }
 }
 
+// A page of a new reading.
+fn page(tower: Tower, number: Int) -> Text? { page_of(ranked_rows(tower), number) }
+
 fn headline(tower: Tower, number: Int = 1) -> Text? { (try page(tower, number)).cut('\n').0 }
 
 test "the first dish is the one that would save the most, and not the slowest or the busiest" {
@@ -74,7 +77,7 @@ test "a packet that finds its backlog full counts as dropped" {
     tower.accept(Place { antenna: 0, seat: 0 }, :home, "x".repeat(960))
   }
 
-  expect ranked_rows(tower)[0].customer.dropped_packets == 3
+  expect ranked_rows(tower)[0].dropped_packets == 3
 }
 
 test "each customer is on one page" {
@@ -89,4 +92,24 @@ test "each customer is on one page" {
 
   expect listed == names
   expect page(tower, each(0, pages + 1, Int.max_value())) is none
+}
+
+test "a reading lasts five minutes from when it was taken, however often it's read" {
+  names = List.filled_by(11, number => "c{number.zero_pad(2)}")
+  var tower = tower_with(names.map(name => (name[..], 8_000))), readings = Readings()
+  expect readings.page("pat", tower, each(1, 2)) is not none
+  at_first = page(tower, 2)
+  use(edit tower, 10, Link { kbps: 4_000 }, 1)
+  for time in [1m.micros(), 5m.micros() - 1] {
+    _ = tower.advance_to(time)
+    expect readings.page("pat", tower, 2) == at_first
+  }
+
+  // A refusal takes no new reading, even when the old one has run out.
+  _ = tower.advance_to(5m.micros())
+  var at_once = copy readings
+  expect at_once.page("pat", tower, 2) == page(tower, 2) and page(tower, 2) != at_first
+  expect readings.page("pat", tower, each(0, 3)) is none
+  use(edit tower, 9, Link { kbps: 2_000 }, 1)
+  expect readings.page("pat", tower, 2) == page(tower, 2)
 }

@@ -6,7 +6,7 @@ import ./antenna { Bundle, Delivery }
 import ./customer { Side }
 import ./plan { AntennaPlan, CustomerPlan, Name, Plan }
 import ./radio { Kbps, Link }
-import ./report
+import ./report { Readings }
 import ./tower { Place, Tower }
 
 const one_bundle = 4_000
@@ -304,15 +304,16 @@ fn Watcher.check_report(self) {
   rows = @expected_rows()
   advice = if rows[0].0 > 0 { "realign {rows[0].1[0]} first" } else { "no dish needs realigning" }
   pages = rows.chunks(10).list()
+  var readings = Readings()
   for index, shown in pages {
-    text = report.page(@tower, index + 1) else panic("a page is missing")
+    text = readings.page("pat", @tower, index + 1) else panic("a page is missing")
     lines = text.lines()
     expect lines[0] == "report page {index + 1} of {pages.size}: {advice}"
     expect lines[2..].map(line => line.words().list().join(" "))
       == shown.map(row => row.1.join(" "))
   }
 
-  expect report.page(@tower, pages.size + 1) is none
+  expect readings.page("pat", @tower, pages.size + 1) is none
 }
 
 // Once the tower falls silent, nothing is left, and each bill matches the stopwatch.

@@ -91,6 +91,13 @@ fn the_report_lists_everyone(callers: Callers) {
     text = callers.receive()
     check(text.starts_with("report page {page} of {pages}: realign c0.0 first\n"), "c0.0 is named")
     for line in text.lines()[2..] { listed.add(line.cut(' ').0) }
+
+    // A customer of the last page moves up to the first, which has been read already.
+    if page == 1 {
+      callers.expect_ok("pat/operator", "link c9.9 200 0")
+      callers.say("c9.9/home", "send slowly")
+      check(callers.receive() == "packet slowly", "a slow packet arrives")
+    }
   }
 
   check(listed.size == antennas * seats, "the report has every customer")
