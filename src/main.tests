@@ -64,6 +64,21 @@ fn Client.receive(self, limit: Duration = 100ms) -> Text {
   write_bytes(@name, "", limit).bytes().utf8_lossy()
 }
 
+// Everything that arrives until there's a lull.
+fn Client.receive_all(self) -> List<Text> {
+  var heard = List<Text>()
+  loop {
+    datagram = @receive(1s)
+    if datagram.is_empty() { return heard }
+    heard.push(datagram)
+  }
+}
+
+// These reach the relay at one moment, and in this order. Returns the replies, joined together.
+fn say_at_once(commands: [(Client, Text)]) -> Text {
+  tasks.map(commands, ((client, command)) => client.say(command)).join("")
+}
+
 fn join(name: Str) -> Client {
   client = Client { name, ticket: get_ticket(name, name) }
   expect client.say("hello\n") == "ok\n"
@@ -337,6 +352,63 @@ test "a reading is one operator's, and lasts five minutes" {
     expect listed_in(pat.say("report 2")) == ["c11", "c12"]
     wait(2s)
     expect listed_in(pat.say("report 2")) == ["c10", "c11"]
+  })
+}
+
+fn dropped_of(customer: Str, report: Str) -> Int? {
+  line = try report.lines().first_where(line => line.starts_with("{customer} "))
+  (try line.words().last()).to_int()
+}
+
+test "a customer loses nothing when someone else's receiver leaves" {
+  antennas: List<List<Text>> = each([["bob"], ["ann"]], [["ann"], ["bob"]])
+  with_antennas(antennas, 1_000, () => {
+    (ann, bob) = (join("ann/home"), join("bob/home"))
+    senders = [join("ann/network"), join("bob/network")]
+
+    // Each packet fills one bundle, so Ann's bundles and Bob's end together.
+    packets = List.filled_by(20, n => "{n}".pad_end(447))
+    sends = packets.flat_map(packet => senders.map(sender => (sender, "send {packet}")))
+    expect say_at_once(sends + [(bob, "leave")]) == "ok\n"
+    expect ann.receive_all() == packets.map(packet => "packet {packet}")
+    expect bob.receive_all().is_empty()
+
+    report = join("pat/operator").say("report")
+    expect dropped_of("ann", report) == 0
+    expect bill_of("bob", report) == 80_000
+  })
+}
+
+test "whoever leaves, each packet for the others arrives or is counted as dropped" (seed: u32) {
+  var rng = random.new(seed)
+  names = numbered_customers(rng.between(2, 6))
+  antennas = names.chunks(rng.between(1, 2)).map(chunk => copy chunk)
+  with_antennas(antennas, 1_000, () => {
+    var sends = List<(Client, Text)>(), leaves = List<(Client, Text)>()
+    var stayers = List<(Text, Client, List<Text>)>()
+    for name in names {
+      ends = [join("{name}/home"), join("{name}/network")]
+      to = rng.below(2)
+
+      // A bundle holds one of these or many, and there may be too many for the backlog.
+      size = if rng.chance(0.5) { 447 } else { rng.between(2, 447) }
+      packets = List.filled_by(rng.between(1, 40), n => "{n}".pad_end(size))
+      for packet in packets { sends.push((ends[1 - to], "send {packet}")) }
+
+      if rng.chance(0.4) {
+        leaves.push((ends[to], "leave"))
+      } else {
+        stayers.push((name, ends[to], packets))
+      }
+    }
+
+    expect say_at_once(sends + leaves) == "ok\n".repeat(leaves.size)
+    report = join("pat/operator").say("report")
+    for (name, receiver, packets) in stayers {
+      dropped = dropped_of(name, report) else panic("{name} isn't in the report")
+      kept = packets[..packets.size - dropped]
+      expect receiver.receive_all() == kept.map(packet => "packet {packet}")
+    }
   })
 }
 
