@@ -119,11 +119,13 @@ Times here are on the tower's own clock. That it follows the real one is only te
 **Packets**
 - A packet joins the end of its backlog, or is counted as dropped because that's full. It leaves
   whole and in order with a bundle that gets through, or is counted as dropped, at the eighth
-  failure in a row or when its link slows. Collecting those packets from the antennas, and passing
-  each on just once and no sooner than the air allows, is only tested.
+  failure in a row or when its link slows. Collecting those packets from the antennas, and that
+  none arrives sooner than the air allows, is only tested.
 - When a link slows, each of its backlogs keeps just the oldest packets that it has room for, at
   once or as its bundle on the air ends. No neighbor loses any. A rise or a new loss drops nothing.
-- A packet that's passed on goes unchanged to an address where its receiver has used a ticket.
+- Each packet that the tower delivers is sent once, unchanged and in order, to the address where its
+  receiver has used a ticket. It's left out only if its own receiver has gone. Like any datagram, it
+  can still be lost once it's handed to the system, and the relay doesn't count that.
 
 **The report**
 - A reading has one row for each customer, with their own bill and saving, in order of saving. Each

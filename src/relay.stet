@@ -6,6 +6,7 @@ import sockets { Datagrams }
 import tasks
 import server/auth_throttle
 import server/config
+import ./antenna { Delivery }
 import ./customer { Side }
 import ./protocol { Command, Operation, Refusal }
 import ./report { Readings }
@@ -75,6 +76,17 @@ fn Relay.time_to_next_event(self) -> Duration {
   1us * (event - @tower.now)
 }
 
+// The datagram that a packet is owed, and where it goes. It's none only if its receiver has gone.
+spec fn owed_for(
+  delivery: Delivery,
+  sessions: Sessions,
+  now: MonotonicTime,
+) -> (net.Peer, List<u8>)? {
+  address =
+    try sessions.address_of(Caller { name: delivery.customer, role: :end(delivery.to) }, now)
+  (address, protocol.packet_message(delivery.packet))
+}
+
 // Brings the tower up to the present, and passes on the packets that have crossed the air.
 fn Relay.catch_up(edit self) {
   // A packet goes, as it is, to the address of the caller whom it's for.
@@ -89,10 +101,20 @@ fn Relay.catch_up(edit self) {
       }
   }
 
+  // Each one is sent, once and in order, whoever else has gone.
+  claim Tower.advance_to.calls.size == 1
+  claim last Tower.advance_to returned deliveries
+    and Udp.reply.calls.map(call => (call.args.to, call.args.bytes))
+      == deliveries.filter_map(delivery => owed_for(delivery, @sessions, @now))
+
   @now = Clock.monotonic()
   time = (@now - @started).micros()
   if time < @tower.now { clock_went_back() }
-  for delivery in @tower.advance_to(time) {
+  deliveries = @tower.advance_to(time)
+  for done, delivery in deliveries {
+    invariant Udp.reply.calls.map(call => (call.args.to, call.args.bytes))
+      == deliveries[..done].filter_map(each => owed_for(each, @sessions, @now))
+
     receiver = Caller { name: delivery.customer, role: :end(delivery.to) }
     address = @sessions.address_of(receiver, @now) else continue
     _ = Udp.reply(@socket, address, protocol.packet_message(delivery.packet))

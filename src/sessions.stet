@@ -156,6 +156,11 @@ pub fn Sessions.address_of(self, caller: Caller, now: MonotonicTime) -> net.Peer
     @in_use.get(caller) is some(ticket) and @is_ticket_of(ticket, caller, peer)
   }
 
+  claim (result is not none)
+    == (@in_use.get(caller) is some(ticket)
+      and @by_ticket.get(ticket) is some(held)
+      and now - held.last_heard < 5m)
+
   session = try @by_ticket.get(try @in_use.get(caller))
   if session.is_live(now) { session.peer } else { none }
 }
