@@ -119,8 +119,9 @@ Times here are on the tower's own clock. That it follows the real one is only te
 **Packets**
 - A packet joins the end of its backlog, or is counted as dropped because that's full. It leaves
   whole and in order with a bundle that gets through, or is counted as dropped, at the eighth
-  failure in a row or when its link slows. Collecting those packets from the antennas, and that
-  none arrives sooner than the air allows, is only tested.
+  failure in a row or when its link slows. The tower delivers exactly as many as leave without
+  being dropped. That it keeps their order as it collects them from the antennas, and that none
+  arrives sooner than the air allows, is only tested.
 - When a link slows, each of its backlogs keeps just the oldest packets that it has room for, at
   once or as its bundle on the air ends. No neighbor loses any. A rise or a new loss drops nothing.
 - Each packet that the tower delivers is sent once, unchanged and in order, to the address where its

@@ -50,6 +50,8 @@ pub type Antenna {
     every seat, customer in @customers { has_same_packets((old @customers)[seat], customer) }
   }
 
+  claim every method except [accept, finish_bundle] { @undelivered() == (old self).undelivered() }
+
   claim every method { is_fair_step(old @rota, @rota) }
   claim every method { is_paid_step(old @rota, @rota) }
   claim every method { charges_what_it_sends(old self, self) }
@@ -57,6 +59,11 @@ pub type Antenna {
 
 // All the time that it has been on the air, to the end of its latest bundle.
 pub spec fn Antenna.airtime(self) -> Int { @rota.seats.sum(seat => seat.airtime) }
+
+// How many packets are waiting, or have been counted as dropped.
+pub spec fn Antenna.undelivered(self) -> Int {
+  @customers.sum(customer => customer.packet_count() + customer.dropped_packets)
+}
 
 // A bill changes only as a bundle of that customer's goes on the air, and by just its length. A
 // bundle doesn't change once it's there.
@@ -201,7 +208,7 @@ spec fn is_settled(was: Customer, now: Customer, to: Side, is_lost: Bool, out: [
 // Takes the bundle off the air. If it was lost, its bytes wait for a retry, which is charged too.
 pub fn Antenna.finish_bundle(edit self, is_lost: Bool) -> List<Delivery> {
   proved require @on_air is some(bundle) and bundle.ends <= latest_time
-  claim @on_air is none
+  claim @on_air is none and result.size + @undelivered() == (old self).undelivered()
 
   // The customer who paid for the bundle is the only one whom it serves.
   claim old @on_air is some(bundle)

@@ -174,7 +174,7 @@ spec fn keeps_oldest(was: Customer, now: Customer, to: Side) -> Bool {
     and (kept == was.waiting(to).size or now.backlog(to).unsent >= now.full_size())
 }
 
-spec fn Customer.packet_count(self) -> Int { @waiting(:home).size + @waiting(:network).size }
+pub spec fn Customer.packet_count(self) -> Int { @waiting(:home).size + @waiting(:network).size }
 
 // Drops what the backlog has no room for since the link's speed fell, if it has.
 pub fn Customer.trim(edit self, to: Side) {

@@ -64,6 +64,11 @@ pub type Tower {
 
   claim every method except [advance_to] { keeps_deadlines(old self, self) }
 
+  // No packet vanishes. The methods that are left out account for each one in their own claims.
+  claim every method except [accept, advance_to, finish_if_due] {
+    @undelivered() == (old self).undelivered()
+  }
+
   claim every method { keeps_tallies(old self, self) }
   claim every method except [advance_to] {
     if (old self).is_level() { @is_level() }
@@ -76,6 +81,9 @@ pub spec fn is_seat(antennas: [Antenna], place: Place) -> Bool {
 pub spec fn is_seat_of(antennas: [Antenna], place: Place, name: Str) -> Bool {
   is_seat(antennas, place) and antennas[place.antenna].customers[place.seat].name == name
 }
+
+// How many packets are waiting, or have been counted as dropped.
+spec fn Tower.undelivered(self) -> Int { @antennas.sum(each => each.undelivered()) }
 
 // Time doesn't go back, no bundle is cut short, and none starts in the past.
 spec fn keeps_bundles_whole(before: Tower, after: Tower) -> Bool {
@@ -277,7 +285,7 @@ pub fn Tower.next_event(self) -> Int? {
 pub fn Tower.advance_to(edit self, time: Time) -> List<Delivery> {
   require time >= @now
   claim terminates
-  claim @now == time
+  claim @now == time and result.size + @undelivered() == (old self).undelivered()
   claim if (old self).wastes_no_air() { keeps_deadlines(old self, self) }
   claim if (old self).wastes_no_air() and (old self).is_level() { @is_level() }
 
@@ -287,6 +295,7 @@ pub fn Tower.advance_to(edit self, time: Time) -> List<Delivery> {
     invariant if (old self).wastes_no_air() { @wastes_no_air() and keeps_deadlines(old self, self) }
     invariant if (old self).wastes_no_air() and (old self).is_level() { @is_level() }
     invariant tallies_only_airtime(old self, self)
+    invariant deliveries.size + @undelivered() == (old self).undelivered()
 
     spec earlier = self
     @now = event
@@ -294,6 +303,7 @@ pub fn Tower.advance_to(edit self, time: Time) -> List<Delivery> {
       invariant keeps_deadlines(earlier, self) and keeps_bundles_whole(old self, self)
       invariant if (old self).wastes_no_air() and (old self).is_level() { @is_level() }
       invariant tallies_only_airtime(old self, self)
+      invariant deliveries.size + @undelivered() == (old self).undelivered()
       invariant every done in 0..index {
         if @antennas[done].on_air is some(bundle) { bundle.ends > @now }
       }
@@ -310,6 +320,7 @@ pub fn Tower.advance_to(edit self, time: Time) -> List<Delivery> {
 
 fn Tower.finish_if_due(edit self, index: Size) -> List<Delivery> {
   require index < @antennas.size
+  claim result.size + @undelivered() == (old self).undelivered()
   claim @now == old @now and if @antennas[index].on_air is some(bundle) { bundle.ends > @now }
   claim every other, each in @antennas {
     if other != index { identical(each, (old @antennas)[other]) }
