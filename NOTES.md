@@ -1,15 +1,7 @@
 # Notes
 
 ## Open questions about the spec
-- **There is no real radio here.** The relay plays one: it holds each packet for as long as the air
-  would, and draws failed bundles at the loss rate that the operator reports. Should retries come
-  from a real radio's counters instead?
-- **How long is "one bundle"?** Taken as the longest that a bundle may be, 4 ms.
-- **Should a backlog hold more than 100 ms for someone with over 24 times a neighbor's shares?** It
-  doesn't, to limit their lag, so they can lose packets while under their share. With 100 shares
-  among 60 busy neighbors with 1, a customer who needed 50% of the air got 46%, of a due 62%.
-- **Should bills and speeds outlive a restart?** They don't, and it takes a restart to add a
-  customer or to withdraw a token.
+None.
 
 ## Rules that must always hold
 1. While my neighbor and I are on one antenna, have the same shares and both have packets waiting,
@@ -33,8 +25,6 @@
 12. The pages of one reading show every customer exactly once, as of one moment.
 
 ## Other rules that a user would notice
-- Nothing is saved. After a restart, bills are 0, each link is at its aligned speed with no loss,
-  and callers have to join again. The two files are read only at the start.
 - A backlog, one for each direction, is full at 100 ms of that customer's airtime. It's full sooner
   if it has 256 KiB, and also a turn's worth more than the customer's turns in a row. Those are
   their shares divided by the fewest on their antenna, rounded up.

@@ -85,6 +85,18 @@ relay on a network where callers can't read each other's datagrams.
 - **Alike antennas** (src/alike.stet) interfere with each other, and otherwise with just the same
   antennas. One that's more than 8 ms ahead of another gives way to it. Neither banks idle time.
 
+## Limits
+- **The radio is simulated.** The relay holds each packet for as long as the air would, and draws
+  failed bundles at the loss rate that the operator reports.
+- **"One bundle" is 4 ms,** the longest that a bundle may be.
+- **Rivals take turns however many customers each has,** and those that aren't alike aren't promised
+  equal time. On an irregular tower, an antenna with a single rival can get just a quarter.
+- **A backlog's 100 ms limit holds whatever a customer's shares.** So someone with over 24 times a
+  neighbor's shares can lose packets while under their share.
+- **Nothing outlives a restart.** Bills are then 0, each link is at its aligned speed with no loss,
+  readings are gone and callers have to join again. The two files are read only at the start, so it
+  takes a restart to add a customer or to withdraw a token.
+
 ## What's proved
 Times here are on the tower's own clock. That it follows the real one is only tested.
 
@@ -146,9 +158,11 @@ Times here are on the tower's own clock. That it follows the real one is only te
 - src/rules.tests watches random towers of up to 24 antennas from outside. A plain account for each
   customer (src/accounts.tests) says which packets must arrive or be dropped, and what every cell of
   the report must be, through days of changing speeds and losses.
+- The same watcher times every pair of alike antennas, on towers that are drawn to have them.
 - src/tower.tests draws steady senders of any speed among slow neighbors, and counts what arrives.
 - src/main.tests runs the real main on a simulated network. Callers join, move and try each other's
   tickets at random, and each socket has to hear exactly what a plain list of tickets says.
+  Receivers leave while packets wait, and two operators read pages while the ranking changes.
 - test/run.stet tries the built relay on real sockets, with 1,200 customers and the largest packet.
 
 On one core it kept up with 200,000 to 300,000 packets a second for 1,200 customers. Beyond that, the
