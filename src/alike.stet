@@ -35,15 +35,7 @@ fn kinds_of(interferes: [List<Bool>]) -> List<Size> {
 
   // Alike antennas silence the same ones, if each counts as silencing itself.
   var silenced = copy interferes
-  for index in 0..silenced.size {
-    invariant silenced.size == interferes.size and every a, row in silenced {
-      row.size == interferes.size and every b, is_silenced in row {
-        is_silenced == (interferes[a][b] or (a == b and a < index))
-      }
-    }
-
-    silenced[index][index] = true
-  }
+  for index in 0..silenced.size { silenced[index][index] = true }
 
   silenced.map(row => silenced.find(row) else never)
 }

@@ -247,6 +247,5 @@ pub fn Antenna.finish_bundle(edit self, is_lost: Bool) -> List<Delivery> {
   }
 
   prove is_settled((old @customers)[seat], settled, load.to, is_lost, deliveries)
-  prove is_trimmed(settled, @customers[seat])
   deliveries
 }

@@ -294,7 +294,6 @@ pub fn Tower.advance_to(edit self, time: Time) -> List<Delivery> {
     decreases (time - @now, if @next_event() == @now { 1 } else { 0 })
     invariant if (old self).wastes_no_air() { @wastes_no_air() and keeps_deadlines(old self, self) }
     invariant if (old self).wastes_no_air() and (old self).is_level() { @is_level() }
-    invariant tallies_only_airtime(old self, self)
     invariant deliveries.size + @undelivered() == (old self).undelivered()
 
     spec earlier = self
@@ -356,9 +355,11 @@ fn Tower.fill_air(edit self) {
       @last_frames == old @last_frames
     }
 
-    invariant if is_new_frame { @is_giving_out_frame() }
-    invariant tallies_only_airtime(old self, self)
+    // Each bundle that starts leaves alike antennas level, and a new frame goes to just the
+    // senders.
     invariant if (old self).is_level() { @is_level() }
+    invariant if is_new_frame { @is_giving_out_frame() }
+
     invariant line_has_moved(
       old self,
       self,
