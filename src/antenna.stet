@@ -222,11 +222,13 @@ pub fn Antenna.finish_bundle(edit self, is_lost: Bool) -> List<Delivery> {
     was = (old @customers)[bundle.seat]
     now = @customers[bundle.seat]
     to = bundle.load.to
-    now.link == was.link and any settled: Customer {
-      is_settled(was, settled, to, is_lost, result)
-        and is_trimmed(settled, now)
-        and if was.is_within_limit(to) { has_same_packets(settled, now) }
-    }
+    now.link == was.link
+      and now.waiting(to.other()) == was.waiting(to.other())
+      and any settled: Customer {
+        is_settled(was, settled, to, is_lost, result)
+          and is_trimmed(settled, now)
+          and if was.is_within_limit(to) { has_same_packets(settled, now) }
+      }
   }
 
   Bundle { seat, load, starts, ends } = @on_air.take() else never

@@ -355,8 +355,7 @@ fn Tower.fill_air(edit self) {
       @last_frames == old @last_frames
     }
 
-    // Each bundle that starts leaves alike antennas level, and a new frame goes to just the
-    // senders.
+    // Each bundle leaves alike antennas level, and a new frame goes to just those who start it.
     invariant if (old self).is_level() { @is_level() }
     invariant if is_new_frame { @is_giving_out_frame() }
 
