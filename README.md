@@ -75,7 +75,7 @@ relay on a network where callers can't read each other's datagrams.
 - **Bundles** (src/radio.stet, src/backlog.stet, src/customer.stet). A bundle costs 100 µs, plus its
   bytes at the customer's speed, with 40 more for each packet. It holds as much as is waiting, up to
   4 ms, and cuts a packet in two if it must. A failed bundle's bytes are sent, and charged, again.
-- **Backlogs** (src/backlog.stet). Each direction holds at most 100 ms of its customer's airtime.
+- **Backlogs** (src/backlog.stet). Each direction is full at 100 ms of its customer's airtime.
   When a speed falls, a packet stays if the unsent bytes ahead of it don't make a full backlog. The
   rest are counted as dropped, and aren't charged.
 - **Turns** (src/rota.stet, src/antenna.stet). An antenna's busy customers take turns of exactly
@@ -132,8 +132,8 @@ Times here are on the tower's own clock. That it follows the real one is only te
 - A packet joins the end of its backlog, or is counted as dropped because that's full. It leaves
   whole and in order with a bundle that gets through, or is counted as dropped, at the eighth
   failure in a row or when its link slows. The tower delivers exactly as many as leave without
-  being dropped. That it keeps their order as it collects them from the antennas, and that none
-  arrives sooner than the air allows, is only tested.
+  being dropped. That it keeps them unchanged and in order as it collects them from the antennas,
+  and that none arrives sooner than the air allows, is only tested.
 - When a link slows, each of its backlogs keeps just the oldest packets that it has room for, at
   once or as its bundle on the air ends. No neighbor loses any. A rise or a new loss drops nothing.
 - Each packet that the tower delivers is sent once, unchanged and in order, to the address where its
@@ -145,7 +145,8 @@ Times here are on the tower's own clock. That it follows the real one is only te
   row is on exactly one page. Working out the saving and the other columns, ties and the text are
   only tested.
 - For five minutes, an operator's pages after the first come from their own latest reading. Neither
-  a refusal nor another operator's request changes it.
+  a refusal nor another operator's request changes it. That the relay holds on to the readings
+  between requests is only tested.
 
 **Staying up**
 - Once the relay is listening, no datagram can make it panic, and running the tower's clock always
@@ -167,7 +168,8 @@ Times here are on the tower's own clock. That it follows the real one is only te
 
 On one core it kept up with 200,000 to 300,000 packets a second for 1,200 customers. Beyond that, the
 system drops datagrams, commands included, before the relay can tell whose they are. Many antennas
-cost more than many customers: 100 busy ones took a third of a core, and 200 were too many.
+cost more than many customers: 100 busy ones took a third of a core, or over half if they all
+interfere, and 200 were too many.
 
 A customer whose backlogs are both full holds about 0.6 MB, or 2 MB for each Gbit/s of their link if
 that's more. With more shares than a neighbor, it can be up to 25 MB for each Gbit/s.
