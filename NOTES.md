@@ -10,8 +10,8 @@ None.
 3. Every microsecond on the air, retries included, is charged to the one customer that it was for.
 4. My antenna doesn't sit silent for no reason, and its rivals can't keep it off the air for more
    than one frame (8 ms) for each antenna of the tower.
-5. My packets reach only my partner: whole, in order, at most once, and no sooner than the air
-   could carry them.
+5. My packets reach only my partner: whole, in order within each kind and direction, at most once,
+   and no sooner than the air could carry them.
    Each one arrives or is counted as dropped, unless my partner has gone.
 6. Nobody else can spend my airtime, and only an operator can change a speed or read the report.
 7. While my neighbor and I both have packets waiting, we get the same airtime for each share, give
@@ -23,19 +23,34 @@ None.
     others is counted as dropped. No neighbor loses any.
 11. Two alike antennas that stay busy get the same airtime, to within 40 ms in any second.
 12. The pages of one reading show every customer exactly once, as of one moment.
+13. My urgent packet arrives within 204 ms of the relay taking it, or is counted as dropped, unless
+    my partner has gone.
+14. Rushing never gets me more than my share of the air.
+15. Neither kind of my packets can take the other's room. If ordinary ones wait throughout my turn,
+    they get at least its last millisecond.
 
 ## Other rules that a user would notice
-- A backlog, one for each direction, is full at 100 ms of that customer's airtime. It's full sooner
-  if it has 256 KiB, and also a turn's worth more than the customer's turns in a row. Those are
-  their shares divided by the fewest on their antenna, rounded up.
+- A backlog, one for each kind and direction, is full at 100 ms of that customer's airtime. It's
+  full sooner if it has 256 KiB, and also a turn's worth more than the customer's turns in a row.
+  Those are their shares divided by the fewest on their antenna, rounded up.
 - A packet that finds its backlog full is dropped with no reply. An empty one takes a packet of any
   size.
 - A bundle's packets are passed on together, so a receiver needs room for 4 ms of its link's speed.
-- After eight failed bundles in a row in one direction, the packets in the last one are dropped.
+- After eight failed bundles in a row of one backlog, the packets in the last one are dropped.
 - A bundle that would leave under 200 µs of a turn is padded to the turn's end, and the customer is
   charged for that. A bundle is charged in full as it starts.
 - A customer who runs out of packets gives up the rest of their turn, and banks nothing while idle.
-- The two directions go first in alternate turns.
+- A bundle carries bytes of just one backlog, and is never interrupted.
+- Urgent bytes go before ordinary ones, even those of a packet that's partly sent or awaits a retry.
+  Within each kind, the two directions go first in alternate turns.
+- While an ordinary packet waits, an urgent bundle starts only if 200 µs of the turn's first 3 ms
+  are left, and ends within them, unpadded. Those are 3 ms of airtime, so a turn that's put on hold
+  for a rival antenna loses none of them.
+- An urgent packet is dropped as late at exactly 200 ms old, before any bundle starts at that
+  moment. Its backlog's count of failures then starts again, and its airtime stays charged.
+- If a bundle of that backlog is on the air, lateness waits for its end. Then the bundle arrives or
+  fails, the late packets are dropped, and the backlog is trimmed, in that order. So an old packet
+  that's lost at an eighth failure isn't counted as late.
 - A new speed or loss applies from the next bundle.
 - If a speed falls while a bundle of that backlog is on the air, the backlog is trimmed as that
   bundle ends, whether or not it got through, by the speed at that moment.
@@ -51,6 +66,7 @@ None.
 - `saving_s` covers the relay's current hour and the 23 before it. It counts a failed bundle whole,
   and for one that got through, the extra time that its bytes took below the aligned speed. A
   bundle that's on the air when its dish is realigned doesn't count.
+- Lateness adds nothing to `saving_s`, and `realigned` clears neither `urgent` nor `late`.
 - Ties in the report go by name.
 - A reading belongs to an operator's name, so it's still theirs if they leave and join again. At
   exactly five minutes old, it has run out.
