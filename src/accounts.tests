@@ -2,14 +2,14 @@
 // should say of them. It's written from README.md and NOTES.md, and shares no code or constant with
 // the relay.
 import ./antenna { Bundle }
-import ./customer { Load, Side }
+import ./customer { Lane, Load, Side }
 import ./plan { CustomerPlan }
 import ./radio { Kbps, Link }
 
 data Waiting { packet: List<u8>, bytes_left: Int }
 
-// One direction of the link.
-data Lane {
+// The packets of one kind that go one way.
+data Queue {
   waiting: List<Waiting> = [],
   failures_in_a_row: Int = 0,
   has_faded: Bool = false,  // whether the speed has fallen since it was last trimmed
@@ -22,12 +22,25 @@ pub type Account {
   aligned_kbps: Kbps,
   turns_in_a_row: Int,
   pub readonly link: Link,
-  lanes: [Lane; 2] = [Lane {}, Lane {}],
+  queues: List<Queue> = List.filled(4, Queue {}),
   pub readonly dropped: Int = 0,
   pub readonly failed_airtime: Int = 0,
   pub readonly bytes_arrived: Int = 0,
   wastes: List<Waste> = [],         // since the dish was last realigned
   last_of_old_aim: Bundle? = none,  // what was on the air at that moment
+}
+
+pub const all_lanes: List<Lane> = [
+  :ordinary(:home),
+  :ordinary(:network),
+  :urgent(:home),
+  :urgent(:network),
+]
+
+fn Account.queue(self, lane: Lane) -> edit Queue { @queues[all_lanes.find(lane) else never] }
+
+pub fn receiver_of(lane: Lane) -> Side {
+  if lane is :ordinary(:home) | :urgent(:home) { :home } else { :network }
 }
 
 pub fn Account.new(plan: CustomerPlan, neighbors: [CustomerPlan]) -> Account {
@@ -44,11 +57,11 @@ pub fn Account.new(plan: CustomerPlan, neighbors: [CustomerPlan]) -> Account {
 // The whole microseconds that a bundle needs, before any padding.
 pub fn time_needed(bytes: Int, kbps: Kbps) -> Int { 100 + (bytes * 8_000 + kbps - 1) / kbps }
 
-pub fn Account.bytes_waiting(self, to: Side) -> Int {
-  @lanes[Int(to)].waiting.sum(each => each.bytes_left)
+pub fn Account.bytes_waiting(self, lane: Lane) -> Int {
+  @queue(lane).waiting.sum(each => each.bytes_left)
 }
 
-pub fn Account.has_packets(self) -> Bool { @lanes.any(lane => not lane.waiting.is_empty()) }
+pub fn Account.has_packets(self) -> Bool { @queues.any(queue => not queue.waiting.is_empty()) }
 
 fn Account.is_full_with(self, waiting: Int) -> Bool {
   bytes_in_100_ms = @link.kbps * 1_000 / 8 / 10
@@ -57,50 +70,50 @@ fn Account.is_full_with(self, waiting: Int) -> Bool {
   waiting >= bytes_in_100_ms or has_enough
 }
 
-pub fn Account.offer(edit self, to: Side, packet: [u8]) {
-  if @is_full_with(@bytes_waiting(to)) {
+pub fn Account.offer(edit self, lane: Lane, packet: [u8]) {
+  if @is_full_with(@bytes_waiting(lane)) {
     @dropped += 1
   } else {
-    @lanes[Int(to)].waiting.push(Waiting { packet, bytes_left: packet.size + 40 })
+    @queue(lane).waiting.push(Waiting { packet, bytes_left: packet.size + 40 })
   }
 }
 
-// `on_air` is the direction of this customer's bundle, if they have one on the air.
-pub fn Account.set_link(edit self, link: Link, on_air: Side?) {
+// `on_air` is the backlog of this customer's bundle, if they have one on the air.
+pub fn Account.set_link(edit self, link: Link, on_air: Lane?) {
   has_fallen = link.kbps < @link.kbps
   @link = link
-  for to in Side.all {
-    if has_fallen { @lanes[Int(to)].has_faded = true }
-    if on_air != to { @trim_if_faded(to) }
+  for lane in all_lanes {
+    if has_fallen { @queue(lane).has_faded = true }
+    if on_air != lane { @trim_if_faded(lane) }
   }
 }
 
 // A packet stays if the unsent bytes ahead of it don't make a full backlog.
-pub fn Account.trim_if_faded(edit self, to: Side) {
-  if not replace(edit @lanes[Int(to)].has_faded, false) { return }
+pub fn Account.trim_if_faded(edit self, lane: Lane) {
+  if not replace(edit @queue(lane).has_faded, false) { return }
   var ahead = 0
-  for each in replace(edit @lanes[Int(to)].waiting, []) {
-    if @is_full_with(ahead) { @dropped += 1 } else { @lanes[Int(to)].waiting.push(each) }
+  for each in replace(edit @queue(lane).waiting, []) {
+    if @is_full_with(ahead) { @dropped += 1 } else { @queue(lane).waiting.push(each) }
     ahead += each.bytes_left
   }
 }
 
 // Returns the packets whose last byte was in this bundle.
 pub fn Account.get_through(edit self, bundle: Bundle) -> List<List<u8>> {
-  Load { to, bytes, link, .. } = bundle.load
+  Load { lane, bytes, link, .. } = bundle.load
   if link.kbps < @aligned_kbps {
     airtime = time_needed(bytes, link.kbps) - time_needed(bytes, @aligned_kbps)
     @note_waste(bundle, airtime)
   }
 
-  edit lane = @lanes[Int(to)]
-  lane.failures_in_a_row = 0
+  edit queue = @queue(lane)
+  queue.failures_in_a_row = 0
   var arrived = List<List<u8>>(), left = bytes
   while left > 0 {
-    carried = min(left, lane.waiting[0].bytes_left)
+    carried = min(left, queue.waiting[0].bytes_left)
     left -= carried
-    lane.waiting[0].bytes_left -= carried
-    if lane.waiting[0].bytes_left == 0 { arrived.push(lane.waiting.remove(0).packet) }
+    queue.waiting[0].bytes_left -= carried
+    if queue.waiting[0].bytes_left == 0 { arrived.push(queue.waiting.remove(0).packet) }
   }
 
   @bytes_arrived += arrived.sum(packet => packet.size)
@@ -110,13 +123,13 @@ pub fn Account.get_through(edit self, bundle: Bundle) -> List<List<u8>> {
 pub fn Account.miss(edit self, bundle: Bundle) {
   @failed_airtime += bundle.ends - bundle.starts
   @note_waste(bundle, bundle.ends - bundle.starts)
-  edit lane = @lanes[Int(bundle.load.to)]
-  lane.failures_in_a_row += 1
-  if lane.failures_in_a_row < 8 { return }
-  lane.failures_in_a_row = 0
+  edit queue = @queue(bundle.load.lane)
+  queue.failures_in_a_row += 1
+  if queue.failures_in_a_row < 8 { return }
+  queue.failures_in_a_row = 0
   var left: Int = bundle.load.bytes
   while left > 0 {
-    left -= lane.waiting.remove(0).bytes_left
+    left -= queue.waiting.remove(0).bytes_left
     @dropped += 1
   }
 }

@@ -1,6 +1,9 @@
 // One antenna, which sends one bundle at a time, for the customer whose turn it is.
 import ./backlog { Packet }
-import ./customer { Customer, Load, Side, has_same_packets, is_missed, is_offered, is_trimmed }
+import ./customer {
+  Customer, Lane, Load, Side, changes_only, has_same_packets, is_missed, is_offered, is_trimmed,
+  lanes,
+}
 import ./plan { AntennaPlan }
 import ./radio { Link, Slot, Time, latest_time, longest_bundle, shortest_slot }
 import ./rota { Rota, is_fair_step, is_paid_step, stride_for }
@@ -34,9 +37,9 @@ pub type Antenna {
 
   // No packet waits behind a full backlog, unless a bundle of that backlog is still on the air.
   claim every seat, customer in @customers {
-    every to: Side {
-      customer.is_within_limit(to)
-        or (@on_air is some(bundle) and bundle.seat == seat and bundle.load.to == to)
+    every lane: Lane {
+      customer.is_within_limit(lane)
+        or (@on_air is some(bundle) and bundle.seat == seat and bundle.load.lane == lane)
     }
   }
 
@@ -126,14 +129,14 @@ pub fn Antenna.is_waiting(self) -> Bool {
   @on_air is none and @is_busy()
 }
 
-pub fn Antenna.accept(edit self, seat: Size, to: Side, packet: [u8]) {
+pub fn Antenna.accept(edit self, seat: Size, lane: Lane, packet: [u8]) {
   require seat < @customers.size
-  claim is_offered((old @customers)[seat], @customers[seat], to, packet)
+  claim is_offered((old @customers)[seat], @customers[seat], lane, packet)
   claim every other, customer in @customers {
     if other != seat { identical(customer, (old @customers)[other]) }
   }
 
-  @customers[seat].accept(to, packet)
+  @customers[seat].accept(lane, packet)
   @rota.mark_busy(seat)
 }
 
@@ -150,13 +153,14 @@ pub fn Antenna.set_link(edit self, seat: Size, link: Link) {
   claim if link.kbps >= was.link.kbps { has_same_packets(was, @customers[seat]) }
   claim is_trimmed(was, @customers[seat])
   claim if @on_air is some(bundle) and bundle.seat == seat {
-    @customers[seat].waiting(bundle.load.to) == was.waiting(bundle.load.to)
+    @customers[seat].waiting(bundle.load.lane) == was.waiting(bundle.load.lane)
   }
 
   @customers[seat].set_link(link)
-  on_air = if @on_air is some(bundle) and bundle.seat == seat { bundle.load.to } else { none }
-  if on_air != :home { @customers[seat].trim(:home) }
-  if on_air != :network { @customers[seat].trim(:network) }
+  on_air = if @on_air is some(bundle) and bundle.seat == seat { bundle.load.lane } else { none }
+  for lane in lanes {
+    if on_air != lane { @customers[seat].trim(lane) }
+  }
 }
 
 pub fn Antenna.note_realigned(edit self, seat: Size) {
@@ -183,7 +187,8 @@ pub fn Antenna.start_bundle(edit self, now: Time, room: Int) -> ignorable Int {
 
   if @rota.turn_left == 0 and @rota.start_turn() { @customers[@rota.holder].start_turn() }
   seat = @rota.holder
-  load = @customers[seat].next_load(slot_within(room, @rota.turn_left))
+  load =
+    @customers[seat].next_load(@customers[seat].has_urgent(), slot_within(room, @rota.turn_left))
   duration = @rota.charge(radio.time_for(load.bytes, load.link.kbps))
   @on_air = Bundle { seat, load, starts: now, ends: now + duration }
   duration
@@ -197,11 +202,17 @@ fn slot_within(room: Int, turn_left: Slot) -> Slot {
 }
 
 // Each packet that gets through is handed on, whole and in order, and none if the bundle is lost.
-spec fn is_settled(was: Customer, now: Customer, to: Side, is_lost: Bool, out: [Delivery]) -> Bool {
-  if is_lost { return out.size == 0 and is_missed(was, now, to) }
-  out.map(delivery => delivery.packet) + now.waiting(to) == was.waiting(to)
-    and (every delivery in out { delivery.to == to })
-    and now.waiting(to.other()) == was.waiting(to.other())
+spec fn is_settled(
+  was: Customer,
+  now: Customer,
+  lane: Lane,
+  is_lost: Bool,
+  out: [Delivery],
+) -> Bool {
+  if is_lost { return out.size == 0 and is_missed(was, now, lane) }
+  out.map(delivery => delivery.packet) + now.waiting(lane) == was.waiting(lane)
+    and (every delivery in out { delivery.to == lane.to() })
+    and changes_only(was, now, lane)
     and now.dropped_packets == was.dropped_packets
 }
 
@@ -221,14 +232,12 @@ pub fn Antenna.finish_bundle(edit self, is_lost: Bool) -> List<Delivery> {
   claim if old @on_air is some(bundle) {
     was = (old @customers)[bundle.seat]
     now = @customers[bundle.seat]
-    to = bundle.load.to
-    now.link == was.link
-      and now.waiting(to.other()) == was.waiting(to.other())
-      and any settled: Customer {
-        is_settled(was, settled, to, is_lost, result)
-          and is_trimmed(settled, now)
-          and if was.is_within_limit(to) { has_same_packets(settled, now) }
-      }
+    lane = bundle.load.lane
+    now.link == was.link and changes_only(was, now, lane) and any settled: Customer {
+      is_settled(was, settled, lane, is_lost, result)
+        and is_trimmed(settled, now)
+        and if was.is_within_limit(lane) { has_same_packets(settled, now) }
+    }
   }
 
   Bundle { seat, load, starts, ends } = @on_air.take() else never
@@ -240,14 +249,14 @@ pub fn Antenna.finish_bundle(edit self, is_lost: Bool) -> List<Delivery> {
   }
 
   spec settled = @customers[seat]
-  @customers[seat].trim(load.to)
+  @customers[seat].trim(load.lane)
   if not @customers[seat].has_packets() { @rota.mark_idle(seat) }
 
   var deliveries = List<Delivery>()
   for packet in take packets {
-    deliveries.push(Delivery { customer: @customers[seat].name, to: load.to, packet })
+    deliveries.push(Delivery { customer: @customers[seat].name, to: load.lane.to(), packet })
   }
 
-  prove is_settled((old @customers)[seat], settled, load.to, is_lost, deliveries)
+  prove is_settled((old @customers)[seat], settled, load.lane, is_lost, deliveries)
   deliveries
 }

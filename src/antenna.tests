@@ -19,7 +19,7 @@ fn Antenna.send(edit self, room: Int = 8_000, is_lost: Bool = false) -> (Int, Si
 
 test "packets in one bundle pay its overhead once" {
   var antenna = antenna_with([8_000])
-  for _ in 0..3 { antenna.accept(0, :home, kilobyte) }
+  for _ in 0..3 { antenna.accept(0, :ordinary(:home), kilobyte) }
 
   expect antenna.send() == (3_100, 3)
   expect not antenna.is_waiting()
@@ -27,7 +27,7 @@ test "packets in one bundle pay its overhead once" {
 
 test "a slow customer's packet is cut up, so that a neighbor needn't wait for all of it" {
   var antenna = antenna_with([800, 8_000])
-  for seat in 0..2 { antenna.accept(seat, :home, kilobyte) }
+  for seat in 0..2 { antenna.accept(seat, :ordinary(:home), kilobyte) }
 
   expect antenna.send() == (4_000, 0)
   expect antenna.send() == (1_100, 1)
@@ -37,7 +37,7 @@ test "a slow customer's packet is cut up, so that a neighbor needn't wait for al
 
 test "a retry is charged, and goes at the link's new speed" {
   var antenna = antenna_with([8_000, 8_000])
-  antenna.accept(1, :network, kilobyte)
+  antenna.accept(1, :ordinary(:network), kilobyte)
   expect antenna.send(is_lost: true) == (1_100, 0)
   antenna.set_link(1, Link { kbps: 4_000 })
   expect antenna.send() == (2_100, 1)
@@ -47,7 +47,7 @@ test "a retry is charged, and goes at the link's new speed" {
 test "a turn that doesn't fit goes on in the next bundle" {
   (room, first, second) = each((400, 400, 3_600), (3_800, 3_800, 200), (3_999, 3_800, 200))
   var antenna = antenna_with([8_000])
-  for _ in 0..10 { antenna.accept(0, :home, kilobyte) }
+  for _ in 0..10 { antenna.accept(0, :ordinary(:home), kilobyte) }
 
   expect antenna.send(room).0 == first
   expect antenna.send().0 == second
@@ -56,7 +56,7 @@ test "a turn that doesn't fit goes on in the next bundle" {
 test "a download doesn't stall an upload" {
   var antenna = antenna_with([8_000]), sides = List<Side>()
   for _ in 0..20 {
-    for to in Side.all { antenna.accept(0, to, kilobyte) }
+    for to in Side.all { antenna.accept(0, :ordinary(to), kilobyte) }
   }
 
   for _ in 0..4 {

@@ -15,8 +15,24 @@ pub fn Side.other(self) -> Side {
   if self is :home { :network } else { :home }
 }
 
+// Which of a customer's four backlogs a packet waits in.
+pub type Lane = urgent(to: Side) | ordinary(to: Side)
+
+pub const lanes: [Lane; 4] = [
+  :urgent(:home),
+  :urgent(:network),
+  :ordinary(:home),
+  :ordinary(:network),
+]
+
+pub fn Lane.to(self) -> Side {
+  match self {
+    :urgent(to) | :ordinary(to) => to
+  }
+}
+
 // What one bundle carries, and the link and the dish's aim as they were when the bundle was cut.
-pub data Load { to: Side, bytes: BundleSize, link: Link, aim: Total }
+pub data Load { lane: Lane, bytes: BundleSize, link: Link, aim: Total }
 
 pub type Customer {
   pub readonly name: Text,
@@ -25,6 +41,8 @@ pub type Customer {
   pub readonly turns: Turns,
   to_home: Backlog = Backlog(),
   to_network: Backlog = Backlog(),
+  urgent_to_home: Backlog = Backlog(),
+  urgent_to_network: Backlog = Backlog(),
   served_first: Side = :home,
   pub readonly delivered_bytes: Total = 0,
   pub readonly dropped_packets: Total = 0,
@@ -48,29 +66,56 @@ pub fn Customer.new(plan: CustomerPlan, turns: Turns) -> Customer {
   }
 }
 
-fn Customer.backlog(self, to: Side) -> edit Backlog {
-  if to is :home { @to_home } else { @to_network }
+fn Customer.backlog(self, lane: Lane) -> edit Backlog {
+  match lane {
+    :urgent(:home) => @urgent_to_home
+    :urgent(:network) => @urgent_to_network
+    :ordinary(:home) => @to_home
+    :ordinary(:network) => @to_network
+  }
 }
 
-// The packets that wait to go one way, oldest first.
-pub spec fn Customer.waiting(self, to: Side) -> [Packet] { @backlog(to).waiting() }
+// The packets that wait in one backlog, oldest first.
+pub spec fn Customer.waiting(self, lane: Lane) -> [Packet] { @backlog(lane).waiting() }
 
 // Whether the load is made of bytes that this customer has waiting.
 pub spec fn Customer.has_waiting(self, load: Load) -> Bool {
-  0 < load.bytes <= @backlog(load.to).unsent
+  0 < load.bytes <= @backlog(load.lane).unsent
 }
 
 pub spec fn has_same_packets(was: Customer, now: Customer) -> Bool {
   identical(now.to_home, was.to_home)
     and identical(now.to_network, was.to_network)
+    and identical(now.urgent_to_home, was.urgent_to_home)
+    and identical(now.urgent_to_network, was.urgent_to_network)
     and now.dropped_packets == was.dropped_packets
+}
+
+// The other three backlogs are just as they were.
+pub spec fn changes_only(was: Customer, now: Customer, lane: Lane) -> Bool {
+  (lane is :ordinary(:home) or identical(now.to_home, was.to_home))
+    and (lane is :ordinary(:network) or identical(now.to_network, was.to_network))
+    and (lane is :urgent(:home) or identical(now.urgent_to_home, was.urgent_to_home))
+    and (lane is :urgent(:network) or identical(now.urgent_to_network, was.urgent_to_network))
 }
 
 // A packet counts until the last of it has got through, or it has been given up on.
 pub fn Customer.has_packets(self) -> Bool {
-  claim result == (@waiting(:home).size + @waiting(:network).size > 0)
+  claim result == (@packet_count() > 0)
+
+  @has_ordinary() or @has_urgent()
+}
+
+pub fn Customer.has_ordinary(self) -> Bool {
+  claim result == (@waiting(:ordinary(:home)).size + @waiting(:ordinary(:network)).size > 0)
 
   not @to_home.is_empty() or not @to_network.is_empty()
+}
+
+pub fn Customer.has_urgent(self) -> Bool {
+  claim result == (@waiting(:urgent(:home)).size + @waiting(:urgent(:network)).size > 0)
+
+  not @urgent_to_home.is_empty() or not @urgent_to_network.is_empty()
 }
 
 // The unsent bytes that make a backlog full, at the link's present speed.
@@ -79,30 +124,34 @@ spec fn Customer.full_size(self) -> Int {
 }
 
 // Whether a backlog holds only packets that it would accept at the link's present speed.
-pub spec fn Customer.is_within_limit(self, to: Side) -> Bool { @backlog(to).fits_in(@full_size()) }
+pub spec fn Customer.is_within_limit(self, lane: Lane) -> Bool {
+  @backlog(lane).fits_in(@full_size())
+}
 
 // The packet joins the end of its backlog. If that's full, it's counted as dropped instead.
-pub spec fn is_offered(was: Customer, now: Customer, to: Side, packet: [u8]) -> Bool {
-  now.waiting(to.other()) == was.waiting(to.other())
-    and if was.backlog(to).unsent < was.full_size() {
-      now.waiting(to) == was.waiting(to) + [packet] and now.dropped_packets == was.dropped_packets
+pub spec fn is_offered(was: Customer, now: Customer, lane: Lane, packet: [u8]) -> Bool {
+  changes_only(was, now, lane)
+    and if was.backlog(lane).unsent < was.full_size() {
+      now.waiting(lane) == was.waiting(lane) + [packet]
+        and now.dropped_packets == was.dropped_packets
     } else {
-      now.waiting(to) == was.waiting(to) and now.dropped_packets == was.dropped_packets + 1
+      now.waiting(lane) == was.waiting(lane) and now.dropped_packets == was.dropped_packets + 1
     }
 }
 
 // Drops the packet if its backlog is full.
-pub fn Customer.accept(edit self, to: Side, packet: [u8]) {
-  claim is_offered(old self, self, to, packet)
+pub fn Customer.accept(edit self, lane: Lane, packet: [u8]) {
+  claim is_offered(old self, self, lane, packet)
 
   // Nobody is turned away who could then run out during their turns: there's enough waiting for
   // all of those, up to 24, behind a bundle on the air.
   claim if @dropped_packets > old @dropped_packets {
-    @backlog(to).unsent >= (min(@turns, 24) + 1) * radio.capacity(radio.longest_bundle, @link.kbps)
+    @backlog(lane).unsent
+      >= (min(@turns, 24) + 1) * radio.capacity(radio.longest_bundle, @link.kbps)
   }
 
   (kbps, turns) = (@link.kbps, @turns)
-  if not @backlog(to).add(packet, kbps, turns) {
+  if not @backlog(lane).add(packet, kbps, turns) {
     @dropped_packets = totals.add(@dropped_packets, 1)
   }
 }
@@ -110,22 +159,28 @@ pub fn Customer.accept(edit self, to: Side, packet: [u8]) {
 // The two directions go first in alternate turns, so that a download can't stall an upload.
 pub fn Customer.start_turn(edit self) { @served_first = @served_first.other() }
 
-// As much as fits in the slot, all going one way.
-pub fn Customer.next_load(self, slot: Slot) -> Load {
-  to = if @backlog(@served_first).is_empty() { @served_first.other() } else { @served_first }
-  bytes = min(@backlog(to).unsent, radio.capacity(slot, @link.kbps))
-  Load { to, bytes, link: @link, aim: @aim }
+// As much as fits in the slot, all from one backlog.
+pub fn Customer.next_load(self, is_urgent: Bool, slot: Slot) -> Load {
+  (first, second): (Lane, Lane) = if is_urgent {
+    (:urgent(@served_first), :urgent(@served_first.other()))
+  } else {
+    (:ordinary(@served_first), :ordinary(@served_first.other()))
+  }
+
+  lane = if @backlog(first).is_empty() { second } else { first }
+  bytes = min(@backlog(lane).unsent, radio.capacity(slot, @link.kbps))
+  Load { lane, bytes, link: @link, aim: @aim }
 }
 
 // Records that a bundle got through, and returns the packets that have now arrived.
 pub fn Customer.unload(edit self, load: Load, now: Time) -> List<Packet> {
   proved require @has_waiting(load)
-  claim result + @waiting(load.to) == (old self).waiting(load.to)
-  claim @waiting(load.to.other()) == (old self).waiting(load.to.other())
-  claim @backlog(load.to).unsent == (old self).backlog(load.to).unsent - load.bytes
+  claim result + @waiting(load.lane) == (old self).waiting(load.lane)
+  claim changes_only(old self, self, load.lane)
+  claim @backlog(load.lane).unsent == (old self).backlog(load.lane).unsent - load.bytes
   claim @dropped_packets == old @dropped_packets
 
-  packets = @backlog(load.to).succeed(load.bytes)
+  packets = @backlog(load.lane).succeed(load.bytes)
   for packet in packets { @delivered_bytes = totals.add(@delivered_bytes, packet.size) }
 
   excess = radio.time_for(load.bytes, load.link.kbps) - radio.time_for(load.bytes, @aligned_kbps)
@@ -134,21 +189,21 @@ pub fn Customer.unload(edit self, load: Load, now: Time) -> List<Packet> {
 }
 
 // Only the eighth failure in a row drops packets. Those are the oldest, and each is counted.
-pub spec fn is_missed(was: Customer, now: Customer, to: Side) -> Bool {
+pub spec fn is_missed(was: Customer, now: Customer, lane: Lane) -> Bool {
   dropped = now.dropped_packets - was.dropped_packets
-  (dropped > 0) == (was.backlog(to).failures == 7)
-    and 0 <= dropped <= was.waiting(to).size
-    and now.waiting(to) == was.waiting(to)[dropped..]
-    and now.waiting(to.other()) == was.waiting(to.other())
+  (dropped > 0) == (was.backlog(lane).failures == 7)
+    and 0 <= dropped <= was.waiting(lane).size
+    and now.waiting(lane) == was.waiting(lane)[dropped..]
+    and changes_only(was, now, lane)
 }
 
 // Records that a bundle was lost, which is put down to the dish's aim.
 pub fn Customer.lose(edit self, load: Load, duration: Total, now: Time) {
   proved require @has_waiting(load)
   claim @failed_airtime == old @failed_airtime + duration
-  claim is_missed(old self, self, load.to)
+  claim is_missed(old self, self, load.lane)
 
-  dropped = @backlog(load.to).miss(load.bytes)
+  dropped = @backlog(load.lane).miss(load.bytes)
   @dropped_packets = totals.add(@dropped_packets, dropped)
   @failed_airtime = totals.add(@failed_airtime, duration)
   @note_waste(load, duration, now)
@@ -162,28 +217,35 @@ fn Customer.note_waste(edit self, load: Load, airtime: Total, now: Time) {
 // Each backlog keeps its oldest packets, and loses the others only if those make it full. Every
 // packet that's lost is counted.
 pub spec fn is_trimmed(was: Customer, now: Customer) -> Bool {
-  keeps_oldest(was, now, :home)
-    and keeps_oldest(was, now, :network)
+  keeps_oldest(was, now, :ordinary(:home))
+    and keeps_oldest(was, now, :ordinary(:network))
+    and keeps_oldest(was, now, :urgent(:home))
+    and keeps_oldest(was, now, :urgent(:network))
     and now.dropped_packets - was.dropped_packets == was.packet_count() - now.packet_count()
 }
 
-spec fn keeps_oldest(was: Customer, now: Customer, to: Side) -> Bool {
-  kept = now.waiting(to).size
-  kept <= was.waiting(to).size
-    and now.waiting(to) == was.waiting(to)[..kept]
-    and (kept == was.waiting(to).size or now.backlog(to).unsent >= now.full_size())
+spec fn keeps_oldest(was: Customer, now: Customer, lane: Lane) -> Bool {
+  kept = now.waiting(lane).size
+  kept <= was.waiting(lane).size
+    and now.waiting(lane) == was.waiting(lane)[..kept]
+    and (kept == was.waiting(lane).size or now.backlog(lane).unsent >= now.full_size())
 }
 
-pub spec fn Customer.packet_count(self) -> Int { @waiting(:home).size + @waiting(:network).size }
+pub spec fn Customer.packet_count(self) -> Int {
+  @waiting(:ordinary(:home)).size
+    + @waiting(:ordinary(:network)).size
+    + @waiting(:urgent(:home)).size
+    + @waiting(:urgent(:network)).size
+}
 
 // Drops what the backlog has no room for since the link's speed fell, if it has.
-pub fn Customer.trim(edit self, to: Side) {
-  claim is_trimmed(old self, self) and @is_within_limit(to)
-  claim if (old self).is_within_limit(to) { identical(self, old self) }
-  claim identical(@backlog(to.other()), (old self).backlog(to.other()))
+pub fn Customer.trim(edit self, lane: Lane) {
+  claim is_trimmed(old self, self) and @is_within_limit(lane)
+  claim if (old self).is_within_limit(lane) { identical(self, old self) }
+  claim changes_only(old self, self, lane)
 
   (kbps, turns) = (@link.kbps, @turns)
-  dropped = @backlog(to).trim(kbps, turns)
+  dropped = @backlog(lane).trim(kbps, turns)
   @dropped_packets = totals.add(@dropped_packets, dropped)
 }
 

@@ -185,9 +185,9 @@ fn Relay.run(edit self, caller: Caller, command: Command) -> Text fails Refusal 
   }
 
   // A packet is queued only in its sender's own seat, on its way to their partner.
-  claim before Tower.accept(tower, place, to, packet) {
+  claim before Tower.accept(tower, place, lane, packet) {
     is_seat_of(tower.antennas, place, caller.name)
-      and caller.role == :end(to.other())
+      and caller.role == :end(lane.to().other())
       and command is :send(sent)
       and packet == sent
   }
@@ -235,7 +235,7 @@ fn Relay.operate(edit self, operator: Str, operation: Operation) -> Text fails R
 fn Relay.forward(edit self, customer: Str, to: Side, packet: [u8]) fails Refusal {
   partner = Caller { name: customer, role: :end(to) }
   if @sessions.address_of(partner, @now) is none { fail :no_partner }
-  @tower.accept(@place_of(customer), to, packet)
+  @tower.accept(@place_of(customer), :ordinary(to), packet)
 }
 
 fn Relay.place_of(self, customer: Str) -> Place fails Refusal {

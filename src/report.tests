@@ -11,7 +11,7 @@ fn tower_with(customers: [(Str, Kbps)]) -> Tower {
 fn use(edit tower: Tower, seat: Size, link: Link, packets: Size) {
   tower.set_link(Place { antenna: 0, seat }, link)
   for _ in 0..packets {
-    tower.accept(Place { antenna: 0, seat }, :home, "x".repeat(960))
+    tower.accept(Place { antenna: 0, seat }, :ordinary(:home), "x".repeat(960))
     _ = tower.advance_to(tower.now + 100_000)
   }
 }
@@ -64,7 +64,7 @@ test "a dish that's realigned while a bundle is on the air starts again from 0" 
   var tower = tower_with([("tilted", 80_000)])
   place = Place { antenna: 0, seat: 0 }
   tower.set_link(place, each(Link { kbps: 200 }, Link { kbps: 80_000, loss: 100 }))
-  tower.accept(place, :home, "x".repeat(960))
+  tower.accept(place, :ordinary(:home), "x".repeat(960))
   tower.set_link(place, Link { kbps: 80_000 })
   tower.note_realigned(place)
   _ = tower.advance_to(100_000)
@@ -74,7 +74,7 @@ test "a dish that's realigned while a bundle is on the air starts again from 0" 
 test "a packet that finds its backlog full counts as dropped" {
   var tower = tower_with([("slow", 100)])
   for _ in 0..5 {
-    tower.accept(Place { antenna: 0, seat: 0 }, :home, "x".repeat(960))
+    tower.accept(Place { antenna: 0, seat: 0 }, :ordinary(:home), "x".repeat(960))
   }
 
   expect ranked_rows(tower)[0].dropped_packets == 3

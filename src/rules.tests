@@ -1,9 +1,9 @@
 // Random towers under random traffic, watched from outside. The watcher sees only what's on the
 // air, and keeps its own stopwatch and account for each customer.
 import random { Rng }
-import ./accounts { Account, time_needed }
+import ./accounts { Account, receiver_of, time_needed }
 import ./antenna { Bundle, Delivery }
-import ./customer { Side }
+import ./customer { Lane, Side }
 import ./plan { AntennaPlan, CustomerPlan, Name, Plan }
 import ./radio { Kbps, Link }
 import ./report { Readings }
@@ -92,9 +92,17 @@ fn random_place(edit rng: Rng, plan: Plan) -> Place {
   Place { antenna, seat: rng.below(plan.antennas[antenna].customers.size) }
 }
 
+// The chance that a packet is urgent. On some towers none is, and on some all are.
+fn random_urgency(edit rng: Rng) -> F64 { F64(rng.between(0, 4)) / 4.0 }
+
+fn random_lane(edit rng: Rng, urgency: F64) -> Lane {
+  to = Side.all[rng.below(2)]
+  if rng.chance(urgency) { :urgent(to) } else { :ordinary(to) }
+}
+
 fn Watcher.set_link(edit self, place: Place, link: Link) {
   bundle = @on_air.get(place.antenna)
-  on_air = if bundle?.seat == place.seat { bundle?.load.to } else { none }
+  on_air = if bundle?.seat == place.seat { bundle?.load.lane } else { none }
   @accounts[place.antenna][place.seat].set_link(link, on_air)
   @tower.set_link(place, link)
   @look()
@@ -105,19 +113,19 @@ fn Watcher.realign(edit self, place: Place) {
   @tower.note_realigned(place)
 }
 
-fn Watcher.send(edit self, place: Place, to: Side, filler: [u8]) {
+fn Watcher.send(edit self, place: Place, lane: Lane, filler: [u8]) {
   packet = concat([u32(@sent).be_bytes(), filler])
   @sent += 1
-  @accounts[place.antenna][place.seat].offer(to, packet)
-  @tower.accept(place, to, packet)
+  @accounts[place.antenna][place.seat].offer(lane, packet)
+  @tower.accept(place, lane, packet)
   @look()
 }
 
 // Sends until the backlog is full, in packets that take a few bundles each at most.
-fn Watcher.flood(edit self, place: Place, to: Side) {
+fn Watcher.flood(edit self, place: Place, lane: Lane) {
   before = @accounts[place.antenna][place.seat].dropped
   filler = List.filled(min(@accounts[place.antenna][place.seat].link.kbps, 65_465), u8(7))
-  while @accounts[place.antenna][place.seat].dropped == before { @send(place, to, filler) }
+  while @accounts[place.antenna][place.seat].dropped == before { @send(place, lane, filler) }
 }
 
 fn Watcher.wait(edit self, time: Int) {
@@ -154,10 +162,10 @@ fn Watcher.settle_bundle(edit self, index: Size) -> List<Delivery> {
   expect if is_lost { load.link.loss > 0 } else { load.link.loss < 100 }
   var arrived = List<List<u8>>()
   if is_lost { account.miss(bundle) } else { arrived = account.get_through(bundle) }
-  account.trim_if_faded(load.to)
+  account.trim_if_faded(load.lane)
 
   customer = @plan.antennas[index].customers[seat].name
-  arrived.map(packet => Delivery { customer, to: load.to, packet })
+  arrived.map(packet => Delivery { customer, to: receiver_of(load.lane), packet })
 }
 
 fn Watcher.look(edit self) {
@@ -183,7 +191,7 @@ fn Watcher.check_new_bundle(edit self, index: Size) {
   bundle = @tower.antennas[index].on_air else return
   account = @accounts[index][bundle.seat]
   expect bundle.starts == @tower.now and bundle.load.link == account.link
-  expect 0 < bundle.load.bytes <= account.bytes_waiting(bundle.load.to)
+  expect 0 < bundle.load.bytes <= account.bytes_waiting(bundle.load.lane)
   expect 0 <= bundle.ends - bundle.starts - time_needed(bundle.load.bytes, account.link.kbps) < 200
   @on_air[index] = bundle
 }
@@ -334,7 +342,7 @@ fn Watcher.finish(edit self) {
 // At 100 kbit/s, this keeps a customer busy for that many whole turns.
 fn Watcher.keep_busy(edit self, place: Place, turns: Int) {
   @set_link(place, Link { kbps: 100 })
-  @send(place, :home, List.filled(48 * turns - 44, u8(7)))
+  @send(place, :ordinary(:home), List.filled(48 * turns - 44, u8(7)))
 }
 
 test "the rules hold on any tower, under any traffic" (seed: u32) {
@@ -342,6 +350,7 @@ test "the rules hold on any tower, under any traffic" (seed: u32) {
   antennas = rng.between(1, 8)
   plan = random_plan(edit rng, antennas, most_seats: 5)
   var watcher = Watcher(plan, seed)
+  urgency = random_urgency(edit rng)
   longest_pause = 1 << rng.between(6, 14)
   for _ in 0..150 {
     place = random_place(edit rng, plan)
@@ -351,8 +360,8 @@ test "the rules hold on any tower, under any traffic" (seed: u32) {
     }
 
     size = rng.below(1 << rng.between(0, 13))
-    watcher.send(place, Side.all[rng.below(2)], rng.bytes(size))
-    if rng.chance(0.02) { watcher.flood(place, Side.all[rng.below(2)]) }
+    watcher.send(place, random_lane(edit rng, urgency), rng.bytes(size))
+    if rng.chance(0.02) { watcher.flood(place, random_lane(edit rng, urgency)) }
     watcher.wait(rng.below(longest_pause))
   }
 
@@ -364,12 +373,13 @@ test "a fade drops just the packets that no longer fit, whenever it comes" (seed
   antennas = rng.between(1, 2)
   plan = random_plan(edit rng, antennas, most_seats: 2)
   var watcher = Watcher(plan, seed)
+  urgency = random_urgency(edit rng)
   for _ in 0..40 {
     place = random_place(edit rng, plan)
     for _ in 0..rng.below(20) {
       // With round sizes and speeds, the bytes ahead of a packet are often exactly a full backlog.
       size = if rng.chance(0.8) { 250 * rng.between(1, 8) - 44 } else { rng.below(60_000) }
-      watcher.send(place, Side.all[rng.below(2)], List.filled(size, u8(7)))
+      watcher.send(place, random_lane(edit rng, urgency), List.filled(size, u8(7)))
     }
 
     // The speed may change several times during one bundle.
@@ -388,6 +398,7 @@ test "the report is right at any moment, through days of changing weather" (seed
   antennas = rng.between(1, 4)
   plan = random_plan(edit rng, antennas, most_seats: 6)
   var watcher = Watcher(plan, seed)
+  urgency = random_urgency(edit rng)
   longest_lull = rng.between(1, 16)
   for _ in 0..60 {
     for _ in 0..4 {
@@ -395,7 +406,7 @@ test "the report is right at any moment, through days of changing weather" (seed
       link = Link { kbps: rng.between(1_000, 100_000), loss: rng.between(0, 100) }
       if rng.chance(0.5) { watcher.set_link(place, link) }
       if rng.chance(0.05) { watcher.realign(place) }
-      watcher.send(place, Side.all[rng.below(2)], List.filled(rng.below(1_500), u8(7)))
+      watcher.send(place, random_lane(edit rng, urgency), List.filled(rng.below(1_500), u8(7)))
 
       // This time, their bundle is likely to be on the air.
       if rng.chance(0.05) { watcher.realign(place) }
@@ -455,7 +466,7 @@ test "alike antennas get the same airtime, whatever the others send" (seed: u32)
     trickles = List.filled_by(antennas, _ => (rng.between(1, 8), rng.below(4_000)))
     for tick in 0..100 {
       for antenna, accounts in copy watcher.accounts {
-        if flooded[antenna] and accounts[0].bytes_waiting(:home) < 200 {
+        if flooded[antenna] and accounts[0].bytes_waiting(:ordinary(:home)) < 200 {
           watcher.keep_busy(Place { antenna, seat: 0 }, turns: 20)
         }
 
@@ -466,7 +477,7 @@ test "alike antennas get the same airtime, whatever the others send" (seed: u32)
             watcher.set_link(place, Link { kbps: 8_000 })
           }
 
-          watcher.send(place, :network, List.filled(size / period, u8(7)))
+          watcher.send(place, :ordinary(:network), List.filled(size / period, u8(7)))
         }
       }
 

@@ -7,7 +7,7 @@ part alike, proofs/tower
 
 import random
 import ./antenna { Antenna, Delivery, least_room }
-import ./customer { Side, has_same_packets, is_offered, is_trimmed }
+import ./customer { Lane, has_same_packets, is_offered, is_trimmed }
 import ./plan { AntennaPlan, Plan }
 import ./radio { Link, Time, longest_bundle }
 import ./rota { stride_for }
@@ -215,7 +215,7 @@ pub fn Tower.place_of(self, customer: Str) -> Place? {
 }
 
 // Queues a packet, which goes on the air at once if it can.
-pub fn Tower.accept(edit self, place: Place, to: Side, packet: [u8]) {
+pub fn Tower.accept(edit self, place: Place, lane: Lane, packet: [u8]) {
   proved require is_seat(@antennas, place)
 
   // It joins the backlog of the customer in that place, and nobody else's.
@@ -223,7 +223,7 @@ pub fn Tower.accept(edit self, place: Place, to: Side, packet: [u8]) {
     every seat, customer in each.customers {
       was = (old @antennas)[index].customers[seat]
       if index == place.antenna and seat == place.seat {
-        is_offered(was, customer, to, packet)
+        is_offered(was, customer, lane, packet)
       } else {
         has_same_packets(was, customer)
       }
@@ -234,7 +234,7 @@ pub fn Tower.accept(edit self, place: Place, to: Side, packet: [u8]) {
     @tallies[place.antenna] = @tally_on_waking(place.antenna)
   }
 
-  @antennas[place.antenna].accept(place.seat, to, packet)
+  @antennas[place.antenna].accept(place.seat, lane, packet)
   @fill_air()
 }
 

@@ -1,3 +1,4 @@
+import ./customer { Side }
 import ./plan { CustomerPlan }
 import ./radio { Kbps, Percent }
 import ./rota { Shares }
@@ -26,7 +27,7 @@ fn Tower.flood(edit self, places: [Place]) -> List<Delivery> {
   var arrived = List<Delivery>()
   for _ in 0..1_000 {
     for place in places {
-      for _ in 0..5 { @accept(place, :home, kilobyte) }
+      for _ in 0..5 { @accept(place, :ordinary(:home), kilobyte) }
     }
 
     arrived.append(@advance_to(@now + second / 1_000))
@@ -46,7 +47,7 @@ fn Tower.percents_on_air(self) -> List<Int> {
 test "a packet arrives when its bundle ends, and no sooner" {
   var tower = tower_of(1, [], [8_000])
   expect tower.advance_to(500).is_empty()
-  tower.accept(at(0), :network, kilobyte)
+  tower.accept(at(0), :ordinary(:network), kilobyte)
   expect tower.advance_to(1_599).is_empty()
   expect tower.advance_to(1_600)
     == [Delivery { customer: "0.0", to: :network, packet: copy kilobyte.bytes }]
@@ -71,7 +72,9 @@ test "a very fast link that's flooded gets as much airtime as a slow one" {
   // Each is offered twice what their link could carry, or more.
   for _ in 0..240 {
     for seat, kbps in speeds {
-      for _ in 0..kbps.ceil_div(1_000_000) * 2 { tower.accept(at(0, seat), :home, packet) }
+      for _ in 0..kbps.ceil_div(1_000_000) * 2 {
+        tower.accept(at(0, seat), :ordinary(:home), packet)
+      }
     }
 
     _ = tower.advance_to(tower.now + 500)
@@ -114,7 +117,7 @@ test "a steady sender gets through all that they send, or all that their share c
   // One large packet keeps a slow customer busy for over five seconds.
   for index, each in copy tower.antennas {
     for seat in Int(index == 0)..each.customers.size {
-      tower.accept(at(index, seat), :home, List.filled(65_000, u8(7)))
+      tower.accept(at(index, seat), :ordinary(:home), List.filled(65_000, u8(7)))
     }
   }
 
@@ -125,7 +128,7 @@ test "a steady sender gets through all that they send, or all that their share c
   packet = List.filled(min(kbps / 20, 60_000), u8(7))
   packets_per_round = offered / (packet.size + 40)
   for sent in 1..=12 * packets_per_round {
-    tower.accept(at(0), :home, packet)
+    tower.accept(at(0), :ordinary(:home), packet)
     _ = tower.advance_to(sent * round / packets_per_round)
   }
 
@@ -169,15 +172,15 @@ test "an antenna between two busy rivals is heard within a frame" {
   var tower = tower_of(3, [(0, 1), (1, 2)], [8_000])
   _ = tower.flood([at(0), at(2)])
   _ = tower.advance_to(tower.now + each(0, 1, 3_999, 7_700))
-  tower.accept(at(1), :home, kilobyte)
+  tower.accept(at(1), :ordinary(:home), kilobyte)
   expect tower.advance_to(tower.now + 8_000 + 1_100).any(delivery => delivery.customer == "1.0")
 }
 
 test "an antenna uses the time that its rival leaves" {
   var tower = tower_of(2, [(0, 1)], [8_000])
   for _ in 0..100 {
-    tower.accept(at(0), :home, kilobyte)
-    for _ in 0..20 { tower.accept(at(1), :home, kilobyte) }
+    tower.accept(at(0), :ordinary(:home), kilobyte)
+    for _ in 0..20 { tower.accept(at(1), :ordinary(:home), kilobyte) }
 
     _ = tower.advance_to(tower.now + second / 100)
   }
@@ -188,7 +191,7 @@ test "an antenna uses the time that its rival leaves" {
 test "a late caller loses no airtime" {
   var prompt = tower_of(2, [(0, 1)], [8_000, 1_000])
   for _ in 0..10 {
-    for place in [at(0, 0), at(0, 1), at(1, 0)] { prompt.accept(place, :home, kilobyte) }
+    for place in [at(0, 0), at(0, 1), at(1, 0)] { prompt.accept(place, :ordinary(:home), kilobyte) }
   }
 
   var late = copy prompt, arrived = List<Delivery>()
@@ -200,7 +203,7 @@ test "a late caller loses no airtime" {
 test "an antenna keeps its frame to the end, however many customers its rivals have" {
   var tower = tower_of(3, [(0, 1), (1, 2), (2, 0)], [8_000, 8_000]), senders = List<Int>()
   for place in [at(0), at(1, 0), at(1, 1), at(2)] {
-    for _ in 0..50 { tower.accept(place, :home, kilobyte) }
+    for _ in 0..50 { tower.accept(place, :ordinary(:home), kilobyte) }
   }
 
   _ = tower.advance_to(8_000)
@@ -215,8 +218,8 @@ test "an antenna keeps its frame to the end, however many customers its rivals h
 // 1,000 bytes on the air, which start with the number.
 fn numbered(number: Int) -> Text { "{number}".pad_end(960) }
 
-fn Tower.send_numbered(edit self, place: Place, to: Side, count: Size) {
-  for number in 1..=count { @accept(place, to, numbered(number)) }
+fn Tower.send_numbered(edit self, place: Place, lane: Lane, count: Size) {
+  for number in 1..=count { @accept(place, lane, numbered(number)) }
 }
 
 data Arrival { customer: Text, to: Side, number: Int, time: Int }
@@ -241,7 +244,7 @@ fn Tower.dropped(self, place: Place) -> Int {
 fn mid_download(loss: Percent = 0) -> Tower {
   var tower = tower_of(1, [], [40_000])
   tower.set_link(at(0), Link { kbps: 40_000, loss })
-  tower.send_numbered(at(0), :home, 100)
+  tower.send_numbered(at(0), :ordinary(:home), 100)
   _ = tower.advance_to(100)
   tower
 }
@@ -254,7 +257,7 @@ test "a fade keeps the oldest packets that fit, once the bundle on the air has e
     == [(1, 300), (2, 44_000), (3, 84_000), (4, 124_000)]
   expect tower.dropped(at(0)) == 96
 
-  tower.accept(at(0), :home, numbered(101))
+  tower.accept(at(0), :ordinary(:home), numbered(101))
   expect tower.arrivals_until(second).map(each => each.number) == [101]
 }
 
@@ -278,8 +281,8 @@ test "a fade trims the backlog even if the bundle on the air fails" {
 test "a fade trims both directions at once while a neighbor is on the air, and spares them" {
   var tower = tower_of(1, [], [40_000, 40_000])
   (ann, bob) = (at(0, 0), at(0, 1))
-  tower.send_numbered(ann, :home, 10)
-  for to in Side.all { tower.send_numbered(bob, to, 10) }
+  tower.send_numbered(ann, :ordinary(:home), 10)
+  for to in Side.all { tower.send_numbered(bob, :ordinary(to), 10) }
 
   _ = tower.advance_to(100)
   tower.set_link(bob, Link { kbps: 200 })
@@ -299,8 +302,8 @@ test "a fade trims both directions at once while a neighbor is on the air, and s
 // Antenna `trickle` is sent 100 bytes every 4 ms, and these others twice what they could carry.
 fn Tower.flood_beside_trickle(edit self, flooded: [Size], trickle: Size, time: Int) {
   for _ in 0..time / 4_000 {
-    @accept(at(trickle), :home, "x".repeat(100))
-    for antenna in flooded { @send_numbered(at(antenna), :home, 8) }
+    @accept(at(trickle), :ordinary(:home), "x".repeat(100))
+    for antenna in flooded { @send_numbered(at(antenna), :ordinary(:home), 8) }
 
     _ = @advance_to(@now + 4_000)
   }
@@ -334,11 +337,11 @@ test "a nearly idle antenna doesn't skew its rivals, and one that starts late ha
 test "an antenna whose frames always end early keeps up with one that's alike" {
   var tower = tower_of(2, [(0, 1)], [8_000, 8_000])
   for _ in 0..500 {
-    for antenna in 0..2 { tower.send_numbered(at(antenna), :home, 10) }
+    for antenna in 0..2 { tower.send_numbered(at(antenna), :ordinary(:home), 10) }
 
     // This takes 3,610 µs. With a whole turn of a neighbor's, it leaves 390 µs of a frame.
     if not tower.antennas[0].customers[1].has_packets() {
-      tower.accept(at(0, 1), :home, "x".repeat(3_470))
+      tower.accept(at(0, 1), :ordinary(:home), "x".repeat(3_470))
     }
 
     _ = tower.advance_to(tower.now + 8_000)
