@@ -23,6 +23,8 @@ pub type Account {
   turns_in_a_row: Int,
   pub readonly link: Link,
   queues: List<Queue> = List.filled(4, Queue {}),
+  turns: Int = 0,          // how many they have begun
+  turn_used: Int? = none,  // the airtime of the one that they hold
   pub readonly dropped: Int = 0,
   pub readonly failed_airtime: Int = 0,
   pub readonly bytes_arrived: Int = 0,
@@ -96,6 +98,30 @@ pub fn Account.trim_if_faded(edit self, lane: Lane) {
     if @is_full_with(ahead) { @dropped += 1 } else { @queue(lane).waiting.push(each) }
     ahead += each.bytes_left
   }
+}
+
+// Checks that a new bundle is from the backlog whose go it is, and ends in time.
+pub fn Account.start(edit self, bundle: Bundle) {
+  if @turn_used is none { @turns += 1 }
+  used = @turn_used else 0
+  ends = used + bundle.ends - bundle.starts
+  @turn_used = if ends < 4_000 { ends } else { none }
+
+  sides: List<Side> = if @turns % 2 == 1 { [:network, :home] } else { [:home, :network] }
+  urgent = sides.map(to => Lane.urgent(to)).filter(lane => @bytes_waiting(lane) > 0)
+  ordinary = sides.map(to => Lane.ordinary(to)).filter(lane => @bytes_waiting(lane) > 0)
+  is_contested = not urgent.is_empty() and not ordinary.is_empty()
+  in_order = if is_contested and 3_000 - used < 200 { ordinary } else { urgent + ordinary }
+  expect bundle.load.lane == in_order[0] and ends <= 4_000
+  if is_contested and bundle.load.lane is :urgent(_) {
+    expect ends <= 3_000 and ends - used == time_needed(bundle.load.bytes, @link.kbps)
+  }
+}
+
+pub fn Account.holds_turn(self) -> Bool { @turn_used is not none }
+
+pub fn Account.give_up_turn_if_idle(edit self) {
+  if not @has_packets() { @turn_used = none }
 }
 
 // Returns the packets whose last byte was in this bundle.

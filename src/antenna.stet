@@ -11,6 +11,9 @@ import ./rota { Rota, is_fair_step, is_paid_step, stride_for }
 // With this much time, a bundle can either finish a turn or leave enough of it for another bundle.
 pub const least_room = 2 * shortest_slot
 
+// The end of a turn, which urgent packets can't use while an ordinary one waits.
+const kept_for_ordinary = 1_000
+
 // One transmission. It's on the air from `starts` until just before `ends`.
 pub data Bundle { seat: Size, load: Load, starts: Time, ends: Int }
 
@@ -187,8 +190,13 @@ pub fn Antenna.start_bundle(edit self, now: Time, room: Int) -> ignorable Int {
 
   if @rota.turn_left == 0 and @rota.start_turn() { @customers[@rota.holder].start_turn() }
   seat = @rota.holder
-  load =
-    @customers[seat].next_load(@customers[seat].has_urgent(), slot_within(room, @rota.turn_left))
+  slot = slot_within(room, @rota.turn_left)
+  load = if urgent_slot(@customers[seat], slot, @rota.turn_left) is some(allowed) {
+    @customers[seat].next_load(is_urgent: true, allowed)
+  } else {
+    @customers[seat].next_load(is_urgent: false, slot)
+  }
+
   duration = @rota.charge(radio.time_for(load.bytes, load.link.kbps))
   @on_air = Bundle { seat, load, starts: now, ends: now + duration }
   duration
@@ -199,6 +207,13 @@ fn slot_within(room: Int, turn_left: Slot) -> Slot {
   require room >= least_room
 
   if turn_left <= room { turn_left } else { min(room, turn_left - shortest_slot) }
+}
+
+// How much of the slot an urgent bundle may use, or none if an ordinary one goes next.
+fn urgent_slot(customer: Customer, slot: Slot, turn_left: Slot) -> Slot? {
+  if not customer.has_urgent() { return none }
+  if not customer.has_ordinary() { return slot }
+  Slot.of(min(slot, turn_left - kept_for_ordinary))
 }
 
 // Each packet that gets through is handed on, whole and in order, and none if the bundle is lost.

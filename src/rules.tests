@@ -163,6 +163,7 @@ fn Watcher.settle_bundle(edit self, index: Size) -> List<Delivery> {
   var arrived = List<List<u8>>()
   if is_lost { account.miss(bundle) } else { arrived = account.get_through(bundle) }
   account.trim_if_faded(load.lane)
+  account.give_up_turn_if_idle()
 
   customer = @plan.antennas[index].customers[seat].name
   arrived.map(packet => Delivery { customer, to: receiver_of(load.lane), packet })
@@ -189,7 +190,10 @@ fn Watcher.check_new_bundle(edit self, index: Size) {
   }
 
   bundle = @tower.antennas[index].on_air else return
-  account = @accounts[index][bundle.seat]
+  for seat, each in @accounts[index] { expect seat == bundle.seat or not each.holds_turn() }
+
+  edit account = @accounts[index][bundle.seat]
+  account.start(bundle)
   expect bundle.starts == @tower.now and bundle.load.link == account.link
   expect 0 < bundle.load.bytes <= account.bytes_waiting(bundle.load.lane)
   expect 0 <= bundle.ends - bundle.starts - time_needed(bundle.load.bytes, account.link.kbps) < 200

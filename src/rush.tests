@@ -1,5 +1,5 @@
 // Urgent packets beside ordinary ones, with exact times on the tower's clock.
-import ./antenna { Delivery }
+import ./antenna { Bundle, Delivery }
 import ./customer { Lane, Side }
 import ./plan { AntennaPlan, CustomerPlan, Plan }
 import ./radio { Kbps, Link, Time }
@@ -13,7 +13,7 @@ const call: Lane = :urgent(:home)
 // A packet is its label, padded with spaces.
 data Arrival { label: Text, to: Side, size: Int, time: Int }
 
-type Bench { tower: Tower, arrivals: List<Arrival> = [] }
+type Bench { tower: Tower, arrivals: List<Arrival> = [], bundles: List<Bundle> = [] }
 
 // The customers share an antenna, which interferes with that of any rivals.
 fn Bench.new(names: [Text], kbps: Kbps, rivals: [Text] = []) -> Bench {
@@ -41,6 +41,10 @@ fn Bench.link(edit self, name: Str, link: Link) { @tower.set_link(@place(name), 
 
 fn Bench.run_until(edit self, time: Time) {
   while @tower.now < time {
+    if @tower.antennas[0].on_air is some(bundle) and @bundles.last() != bundle {
+      @bundles.push(bundle)
+    }
+
     for Delivery { to, packet, .. } in @tower.advance_to(min(@tower.next_event() else time, time)) {
       label = packet.utf8_lossy()
       @arrivals.push(Arrival { label: label.trim(), to, size: label.size, time: @tower.now })
@@ -115,4 +119,107 @@ test "a fade trims each kind separately" {
   expect bench.labels("u") == numbered("u", 3) and bench.times("u") == [2_900, 2_900, 2_900]
   expect bench.labels("d") == numbered("d", 3) and bench.times("d") == [3_600, 3_600, 3_600]
   expect bench.labels("a") == numbered("a", 10)
+}
+
+fn lengths(bundles: [Bundle]) -> List<Int> { bundles.map(bundle => bundle.ends - bundle.starts) }
+
+test "a flood of urgent packets leaves ordinary ones a millisecond, and takes nothing from Ann" {
+  var bench = Bench(["ann", "bob"], 8_000)
+  for tick in 1..=2_000 {
+    bench.send("ann", download, "a", 960)
+    bench.send("bob", call, "u", 960)
+    bench.send("bob", :ordinary(:network), "d", 960)
+    bench.run_until(tick * 500)
+  }
+
+  bobs = bench.bundles.filter(bundle => bundle.seat == 1 and bundle.ends > 20_000)
+  expect bobs.size >= 244
+  for turn in bobs.chunks(2) {
+    expect turn.map(bundle => (bundle.load.lane, Int(bundle.load.bytes)))
+      == [(call, 2_900), (:ordinary(:network), 900)]
+    expect lengths(turn) == [3_000, 1_000]
+  }
+
+  var lead = 0, least = 0, most = 0
+  for bundle in bench.bundles {
+    lead += (bundle.ends - bundle.starts) * if bundle.seat == 1 { 1 } else { -1 }
+    least = min(least, lead)
+    most = max(most, lead)
+  }
+
+  expect most - least <= 4_000
+}
+
+test "each kind counts its own failures" {
+  var bench = Bench(["bob"], 8_000)
+  bench.link("bob", Link { kbps: 8_000, loss: 100 })
+  bench.send("bob", download, "d", 960)
+  bench.run_until(500)
+  bench.send("bob", call, "u", 160)
+  bench.run_until(4_500)
+  bench.link("bob", Link { kbps: 8_000 })
+  bench.run_until(4_599)
+  expect bench.figures("bob", "dropped") == "0"
+  bench.run_until(4_600)
+  expect bench.figures("bob", "dropped") == "1"
+  bench.run_until(second)
+  expect lengths(bench.bundles) == [1_100, 300, 300, 300, 300, 300, 300, 1_100, 300, 300, 1_100]
+  expect bench.times("u").is_empty() and bench.times("d") == [5_700]
+  expect bench.figures("bob", "airtime_s failed_s dropped") == "0.005700 0.004600 1"
+}
+
+test "an urgent bundle needs 200 µs of the first 3 ms, and one kind alone has the whole turn" {
+  (first_size, later_size, expected): (Size, Size, List<Int>) = each(
+    (2_660, 2_000, [2_800, 200, 1_000]),
+    (2_661, 2_000, [2_801, 1_199]),
+    (2_661, 60, [2_801, 200, 999]),  // The ordinary packet is soon sent.
+    (60, 2_000, [200, 2_800, 1_000]),
+  )
+  var bench = Bench(["bob"], 8_000)
+  bench.send("bob", download, "d", first_size)
+  bench.send("bob", download, "d", later_size)
+  bench.send("bob", call, "u", 9_960)
+  bench.run_until(4_000)
+  expect lengths(bench.bundles) == expected
+}
+
+test "an urgent bundle isn't padded to the 3 ms mark" {
+  var bench = Bench(["bob"], 8_000)
+  bench.send("bob", download, "d", 60)
+  bench.send("bob", download, "d", 9_960)
+  bench.send("bob", call, "u", 2_610)
+  bench.run_until(4_000)
+  expect lengths(bench.bundles) == [200, 2_750, 1_050] and bench.times("u") == [2_950]
+}
+
+test "a call gets through beside its own household's download, on a crowded tower" {
+  names = numbered("c", 20)
+  rivals: List<Text> = each([], ["rival"])
+  var bench = Bench(names, 20_000, rivals)
+  for tick in 0..260 {
+    // Each is offered twice their share.
+    for name in names {
+      for _ in 0..5 { bench.send(name, download, "d", 960) }
+    }
+
+    for name in rivals {
+      for _ in 0..50 { bench.send(name, download, "d", 960) }
+    }
+
+    if tick < 250 {
+      for to in Side.all {
+        bench.send("c07", :urgent(to), "u{(tick + 1).zero_pad(2)}", 160)
+      }
+    }
+
+    bench.run_until((tick + 1) * 20_000)
+  }
+
+  for to in Side.all {
+    heard = bench.heard("u").filter(each => each.to == to)
+    expect heard.map(each => each.label) == numbered("u", 250)
+    for tick, arrival in heard {
+      expect arrival.time - tick * 20_000 <= if rivals.is_empty() { 85_000 } else { 204_000 }
+    }
+  }
 }
