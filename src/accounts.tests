@@ -2,11 +2,12 @@
 // should say of them. It's written from README.md and NOTES.md, and shares no code or constant with
 // the relay.
 import ./antenna { Bundle }
+import ./backlog { Packet }
 import ./customer { Lane, Load, Side }
 import ./plan { CustomerPlan }
 import ./radio { Kbps, Link }
 
-data Waiting { packet: List<u8>, bytes_left: Int }
+data Waiting { packet: Packet, bytes_left: Int }
 
 // The packets of one kind that go one way.
 data Queue {
@@ -72,11 +73,11 @@ fn Account.is_full_with(self, waiting: Int) -> Bool {
   waiting >= bytes_in_100_ms or has_enough
 }
 
-pub fn Account.offer(edit self, lane: Lane, packet: [u8]) {
+pub fn Account.offer(edit self, lane: Lane, packet: Packet) {
   if @is_full_with(@bytes_waiting(lane)) {
     @dropped += 1
   } else {
-    @queue(lane).waiting.push(Waiting { packet, bytes_left: packet.size + 40 })
+    @queue(lane).waiting.push(Waiting { packet, bytes_left: packet.bytes.size + 40 })
   }
 }
 
@@ -125,7 +126,7 @@ pub fn Account.give_up_turn_if_idle(edit self) {
 }
 
 // Returns the packets whose last byte was in this bundle.
-pub fn Account.get_through(edit self, bundle: Bundle) -> List<List<u8>> {
+pub fn Account.get_through(edit self, bundle: Bundle) -> List<Packet> {
   Load { lane, bytes, link, .. } = bundle.load
   if link.kbps < @aligned_kbps {
     airtime = time_needed(bytes, link.kbps) - time_needed(bytes, @aligned_kbps)
@@ -134,7 +135,7 @@ pub fn Account.get_through(edit self, bundle: Bundle) -> List<List<u8>> {
 
   edit queue = @queue(lane)
   queue.failures_in_a_row = 0
-  var arrived = List<List<u8>>(), left = bytes
+  var arrived = List<Packet>(), left = bytes
   while left > 0 {
     carried = min(left, queue.waiting[0].bytes_left)
     left -= carried
@@ -142,7 +143,7 @@ pub fn Account.get_through(edit self, bundle: Bundle) -> List<List<u8>> {
     if queue.waiting[0].bytes_left == 0 { arrived.push(queue.waiting.remove(0).packet) }
   }
 
-  @bytes_arrived += arrived.sum(packet => packet.size)
+  @bytes_arrived += arrived.sum(packet => packet.bytes.size)
   arrived
 }
 

@@ -26,6 +26,7 @@ pub type Antenna {
   pub readonly customers: List<Customer>,
   pub readonly rota: Rota,
   pub readonly on_air: Bundle? = none,
+  pub readonly now: Time = 0,
 }
   // To the rota, a customer is busy exactly while they have packets.
   claim @rota.seats.size == @customers.size
@@ -34,6 +35,10 @@ pub type Antenna {
   claim if @on_air is some(bundle) {
     bundle.seat < @customers.size and 0 < bundle.ends - bundle.starts <= longest_bundle
   }
+
+  claim if @on_air is some(bundle) { bundle.starts <= @now }
+  claim every customer in @customers { customer.is_taken_by(@now) }
+  claim every method except [advance_to] { @now == old @now }
 
   // Nobody is on the air for bytes that aren't theirs.
   claim if @on_air is some(bundle) { @customers[bundle.seat].has_waiting(bundle.load) }
@@ -86,7 +91,7 @@ spec fn charges_what_it_sends(was: Antenna, now: Antenna) -> Bool {
 }
 
 pub fn Antenna.new(plan: AntennaPlan) -> Antenna {
-  claim result.on_air is none and result.customers.size == plan.customers.size
+  claim result.now == 0 and result.on_air is none and result.customers.size == plan.customers.size
   claim every seat, customer in result.customers { customer.name == plan.customers[seat].name }
   claim every seat in result.rota.seats { seat.airtime == 0 and not seat.is_busy }
 
@@ -134,12 +139,12 @@ pub fn Antenna.is_waiting(self) -> Bool {
 
 pub fn Antenna.accept(edit self, seat: Size, lane: Lane, packet: [u8]) {
   require seat < @customers.size
-  claim is_offered((old @customers)[seat], @customers[seat], lane, packet)
+  claim is_offered((old @customers)[seat], @customers[seat], lane, packet, @now)
   claim every other, customer in @customers {
     if other != seat { identical(customer, (old @customers)[other]) }
   }
 
-  @customers[seat].accept(lane, packet)
+  @customers[seat].accept(lane, packet, @now)
   @rota.mark_busy(seat)
 }
 
@@ -172,20 +177,29 @@ pub fn Antenna.note_realigned(edit self, seat: Size) {
   @customers[seat].note_realigned()
 }
 
+pub fn Antenna.advance_to(edit self, time: Time) {
+  proved require time >= @now
+  claim @now == time
+
+  @now = time
+}
+
 // Puts the next bundle on the air, for no longer than `room`, and charges its customer for it.
 // Returns how long it lasts.
-pub fn Antenna.start_bundle(edit self, now: Time, room: Int) -> ignorable Int {
+pub fn Antenna.start_bundle(edit self, room: Int) -> ignorable Int {
   require room >= least_room
   proved require @is_waiting()
-  claim @on_air is some(bundle) and bundle.starts == now and bundle.ends <= now + room
-  claim result > 0 and @on_air?.ends == now + result and @airtime() == (old self).airtime() + result
+  claim @on_air is some(bundle) and bundle.starts == @now and bundle.ends <= @now + room
+  claim result > 0
+    and @on_air?.ends == @now + result
+    and @airtime() == (old self).airtime() + result
 
   // It carries something, and lasts as long as that takes on its customer's link, or is padded.
   claim @on_air is some(bundle)
     and bundle.load.link == @customers[bundle.seat].link
     and bundle.load.bytes > 0
     and 0
-      <= bundle.ends - now - radio.time_for(bundle.load.bytes, bundle.load.link.kbps)
+      <= bundle.ends - @now - radio.time_for(bundle.load.bytes, bundle.load.link.kbps)
       < shortest_slot
 
   if @rota.turn_left == 0 and @rota.start_turn() { @customers[@rota.holder].start_turn() }
@@ -198,7 +212,7 @@ pub fn Antenna.start_bundle(edit self, now: Time, room: Int) -> ignorable Int {
   }
 
   duration = @rota.charge(radio.time_for(load.bytes, load.link.kbps))
-  @on_air = Bundle { seat, load, starts: now, ends: now + duration }
+  @on_air = Bundle { seat, load, starts: @now, ends: @now + duration }
   duration
 }
 

@@ -12,7 +12,7 @@ fn antenna_with(speeds: [Kbps]) -> Antenna {
 // Sends one bundle, and returns how long it took and how many packets arrived.
 fn Antenna.send(edit self, room: Int = 8_000, is_lost: Bool = false) -> (Int, Size) {
   expect @is_waiting()
-  @start_bundle(0, room)
+  @start_bundle(room)
   bundle = @on_air else panic("a bundle has just started")
   (bundle.ends, @finish_bundle(is_lost).size)
 }
@@ -60,7 +60,7 @@ test "a download doesn't stall an upload" {
   }
 
   for _ in 0..4 {
-    antenna.start_bundle(0, 8_000)
+    antenna.start_bundle(8_000)
     sides.push(antenna.finish_bundle(false)[0].to)
   }
 

@@ -2,7 +2,7 @@
 //
 // On the air they are a stream of bytes, which a bundle may cut anywhere. So a bundle can hold many
 // small packets, and a large packet on a slow link spreads over several bundles.
-import ./radio { Kbps, longest_bundle }
+import ./radio { Kbps, Time, longest_bundle }
 
 // What the radio adds to each packet.
 pub const packet_overhead = 40
@@ -19,7 +19,8 @@ const usual_queued_bytes = 256 * 1024
 // The most turns that a customer has for each turn of a neighbor's. They may come all in a row.
 pub type Turns = Int where 1 <= it <= 100
 
-pub type Packet = List<u8>
+// `taken` is when the relay took it.
+pub data Packet { bytes: List<u8>, taken: Time }
 
 pub type Backlog {
   packets: Deque<Packet> = Deque(),
@@ -29,11 +30,15 @@ pub type Backlog {
 }
   // The count of unsent bytes is exact, so it's 0 only when no packet is left.
   claim @unsent + @sent_of_first
-    == @packets.into_list().sum(packet => packet.size + packet_overhead)
+    == @packets.into_list().sum(packet => packet.bytes.size + packet_overhead)
   claim if @packets.first() is some(first) {
-    0 <= @sent_of_first < first.size + packet_overhead
+    0 <= @sent_of_first < first.bytes.size + packet_overhead
   } else {
     @sent_of_first == 0
+  }
+
+  claim every later, packet in @waiting() {
+    every earlier in 0..later { @waiting()[earlier].taken <= packet.taken }
   }
 
 // How many bytes make a backlog full. It has room for its customer's turns, and for the bundle on
@@ -50,10 +55,15 @@ pub spec fn Backlog.waiting(self) -> [Packet] { @packets.items() }
 
 // Whether every packet has fewer unsent bytes than this ahead of it. The newest has the most.
 pub spec fn Backlog.fits_in(self, limit: Int) -> Bool {
-  if @packets.last() is some(newest) { @unsent - (newest.size + packet_overhead) < limit }
+  if @packets.last() is some(newest) { @unsent - (newest.bytes.size + packet_overhead) < limit }
 }
 
-fn size_on_air(packet: [u8]) -> Size { packet.size + packet_overhead }
+// Whether every packet had been taken by this time.
+pub spec fn Backlog.is_taken_by(self, time: Int) -> Bool {
+  every packet in @waiting() { packet.taken <= time }
+}
+
+fn size_on_air(packet: Packet) -> Size { packet.bytes.size + packet_overhead }
 
 pub fn Backlog.is_empty(self) -> Bool {
   claim result == @packets.is_empty()
@@ -62,11 +72,13 @@ pub fn Backlog.is_empty(self) -> Bool {
 }
 
 // Returns false if the backlog is full. An empty one has room for a packet of any size.
-pub fn Backlog.add(edit self, packet: [u8], kbps: Kbps, turns: Turns) -> Bool {
+pub fn Backlog.add(edit self, bytes: [u8], now: Time, kbps: Kbps, turns: Turns) -> Bool {
+  proved require @is_taken_by(now)
   claim result == (old @unsent < limit_for(kbps, turns))
   claim if (old self).is_empty() { result }
   claim if result {
-    @waiting() == (old self).waiting() + [packet] and @unsent == old @unsent + size_on_air(packet)
+    @waiting() == (old self).waiting() + [Packet { bytes, taken: now }]
+      and @unsent == old @unsent + bytes.size + packet_overhead
   } else {
     identical(self, old self)
   }
@@ -74,6 +86,7 @@ pub fn Backlog.add(edit self, packet: [u8], kbps: Kbps, turns: Turns) -> Bool {
   claim @failures == old @failures
 
   if @unsent >= limit_for(kbps, turns) { return false }
+  packet = Packet { bytes, taken: now }
   @unsent += size_on_air(packet)
   @packets.push_back(packet)
   true

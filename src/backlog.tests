@@ -2,12 +2,12 @@ const fast: Kbps = 1_000_000
 
 fn backlog_of(packets: [Str]) -> Backlog {
   var backlog = Backlog()
-  for packet in packets { expect backlog.add(packet, fast, turns: 1) }
+  for packet in packets { expect backlog.add(packet, now: 0, fast, turns: 1) }
 
   backlog
 }
 
-fn texts(packets: [Packet]) -> List<Text> { packets.map(packet => packet.utf8_lossy()) }
+fn texts(packets: [Packet]) -> List<Text> { packets.map(packet => packet.bytes.utf8_lossy()) }
 
 test "a packet comes out with its last byte" {
   var backlog = backlog_of(["one", "", "three"])
@@ -19,17 +19,17 @@ test "a packet comes out with its last byte" {
 }
 
 test "packets come out whole and in order, however bundles cut them" (
-  packets: List<Packet>,
+  packets: List<List<u8>>,
   cuts: List<u8>,
 ) {
   var backlog = Backlog(), arrived = List<Packet>()
-  for packet in packets { expect backlog.add(packet, fast, turns: 1) }
+  for packet in packets { expect backlog.add(packet, now: 0, fast, turns: 1) }
   for cut in cuts {
     arrived.append(backlog.succeed(min(Int(cut), backlog.unsent)))
   }
 
   arrived.append(backlog.succeed(backlog.unsent))
-  expect arrived == packets
+  expect arrived.map(packet => packet.bytes) == packets
 }
 
 test "a success starts the count of attempts again" {
@@ -63,7 +63,7 @@ test "a backlog holds a tenth of a second of airtime, up to 256 KiB or what its 
     (10_000_000, 1, 10_000),
   )
   var backlog = Backlog()
-  for _ in 0..room { expect backlog.add("x".repeat(960), kbps, turns) }
+  for _ in 0..room { expect backlog.add("x".repeat(960), now: 0, kbps, turns) }
 
-  expect not backlog.add("", kbps, turns)
+  expect not backlog.add("", now: 0, kbps, turns)
 }

@@ -78,6 +78,13 @@ fn Customer.backlog(self, lane: Lane) -> edit Backlog {
 // The packets that wait in one backlog, oldest first.
 pub spec fn Customer.waiting(self, lane: Lane) -> [Packet] { @backlog(lane).waiting() }
 
+pub spec fn Customer.is_taken_by(self, time: Int) -> Bool {
+  @to_home.is_taken_by(time)
+    and @to_network.is_taken_by(time)
+    and @urgent_to_home.is_taken_by(time)
+    and @urgent_to_network.is_taken_by(time)
+}
+
 // Whether the load is made of bytes that this customer has waiting.
 pub spec fn Customer.has_waiting(self, load: Load) -> Bool {
   0 < load.bytes <= @backlog(load.lane).unsent
@@ -129,10 +136,10 @@ pub spec fn Customer.is_within_limit(self, lane: Lane) -> Bool {
 }
 
 // The packet joins the end of its backlog. If that's full, it's counted as dropped instead.
-pub spec fn is_offered(was: Customer, now: Customer, lane: Lane, packet: [u8]) -> Bool {
+pub spec fn is_offered(was: Customer, now: Customer, lane: Lane, bytes: [u8], taken: Time) -> Bool {
   changes_only(was, now, lane)
     and if was.backlog(lane).unsent < was.full_size() {
-      now.waiting(lane) == was.waiting(lane) + [packet]
+      now.waiting(lane) == was.waiting(lane) + [Packet { bytes, taken }]
         and now.dropped_packets == was.dropped_packets
     } else {
       now.waiting(lane) == was.waiting(lane) and now.dropped_packets == was.dropped_packets + 1
@@ -140,8 +147,9 @@ pub spec fn is_offered(was: Customer, now: Customer, lane: Lane, packet: [u8]) -
 }
 
 // Drops the packet if its backlog is full.
-pub fn Customer.accept(edit self, lane: Lane, packet: [u8]) {
-  claim is_offered(old self, self, lane, packet)
+pub fn Customer.accept(edit self, lane: Lane, packet: [u8], now: Time) {
+  proved require @is_taken_by(now)
+  claim is_offered(old self, self, lane, packet, now)
 
   // Nobody is turned away who could then run out during their turns: there's enough waiting for
   // all of those, up to 24, behind a bundle on the air.
@@ -151,7 +159,7 @@ pub fn Customer.accept(edit self, lane: Lane, packet: [u8]) {
   }
 
   (kbps, turns) = (@link.kbps, @turns)
-  if not @backlog(lane).add(packet, kbps, turns) {
+  if not @backlog(lane).add(packet, now, kbps, turns) {
     @dropped_packets = totals.add(@dropped_packets, 1)
   }
 }
@@ -181,7 +189,9 @@ pub fn Customer.unload(edit self, load: Load, now: Time) -> List<Packet> {
   claim @dropped_packets == old @dropped_packets
 
   packets = @backlog(load.lane).succeed(load.bytes)
-  for packet in packets { @delivered_bytes = totals.add(@delivered_bytes, packet.size) }
+  for packet in packets {
+    @delivered_bytes = totals.add(@delivered_bytes, packet.bytes.size)
+  }
 
   excess = radio.time_for(load.bytes, load.link.kbps) - radio.time_for(load.bytes, @aligned_kbps)
   if excess > 0 { @note_waste(load, excess, now) }

@@ -84,7 +84,7 @@ spec fn owed_for(
 ) -> (net.Peer, List<u8>)? {
   address =
     try sessions.address_of(Caller { name: delivery.customer, role: :end(delivery.to) }, now)
-  (address, protocol.packet_message(delivery.packet))
+  (address, protocol.packet_message(delivery.packet.bytes))
 }
 
 // Brings the tower up to the present, and passes on the packets that have crossed the air.
@@ -97,7 +97,7 @@ fn Relay.catch_up(edit self) {
       and any delivery in deliveries {
         receiver.name == delivery.customer
           and receiver.role == :end(delivery.to)
-          and bytes == protocol.packet_message(delivery.packet)
+          and bytes == protocol.packet_message(delivery.packet.bytes)
       }
   }
 
@@ -117,7 +117,7 @@ fn Relay.catch_up(edit self) {
 
     receiver = Caller { name: delivery.customer, role: :end(delivery.to) }
     address = @sessions.address_of(receiver, @now) else continue
-    _ = Udp.reply(@socket, address, protocol.packet_message(delivery.packet))
+    _ = Udp.reply(@socket, address, protocol.packet_message(delivery.packet.bytes))
   }
 }
 

@@ -3,6 +3,7 @@
 import random { Rng }
 import ./accounts { Account, receiver_of, time_needed }
 import ./antenna { Bundle, Delivery }
+import ./backlog { Packet }
 import ./customer { Lane, Side }
 import ./plan { AntennaPlan, CustomerPlan, Name, Plan }
 import ./radio { Kbps, Link }
@@ -116,7 +117,7 @@ fn Watcher.realign(edit self, place: Place) {
 fn Watcher.send(edit self, place: Place, lane: Lane, filler: [u8]) {
   packet = concat([u32(@sent).be_bytes(), filler])
   @sent += 1
-  @accounts[place.antenna][place.seat].offer(lane, packet)
+  @accounts[place.antenna][place.seat].offer(lane, Packet { bytes: packet, taken: @tower.now })
   @tower.accept(place, lane, packet)
   @look()
 }
@@ -160,7 +161,7 @@ fn Watcher.settle_bundle(edit self, index: Size) -> List<Delivery> {
   // Only the tower knows how its luck fell, but it has to own up to a failure.
   is_lost = @tower.antennas[index].customers[seat].failed_airtime > account.failed_airtime
   expect if is_lost { load.link.loss > 0 } else { load.link.loss < 100 }
-  var arrived = List<List<u8>>()
+  var arrived = List<Packet>()
   if is_lost { account.miss(bundle) } else { arrived = account.get_through(bundle) }
   account.trim_if_faded(load.lane)
   account.give_up_turn_if_idle()

@@ -46,7 +46,7 @@ fn Bench.run_until(edit self, time: Time) {
     }
 
     for Delivery { to, packet, .. } in @tower.advance_to(min(@tower.next_event() else time, time)) {
-      label = packet.utf8_lossy()
+      label = packet.bytes.utf8_lossy()
       @arrivals.push(Arrival { label: label.trim(), to, size: label.size, time: @tower.now })
     }
   }

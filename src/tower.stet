@@ -40,6 +40,8 @@ pub type Tower {
   claim @tallies.size == @antennas.size and are_kinds_of(@kinds, @interferes)
   claim every method { @interferes == old @interferes and @kinds == old @kinds }
 
+  claim every each in @antennas { each.now == @now }
+
   // A name leads to the seat of the customer who has it, and always to the same one.
   claim every name, place in @places { is_seat_of(@antennas, place, name) }
   claim every method { identical(@places, old @places) }
@@ -62,7 +64,7 @@ pub type Tower {
     if (old self).wastes_no_air() { @wastes_no_air() }
   }
 
-  claim every method except [advance_to] { keeps_deadlines(old self, self) }
+  claim every method except [advance_to, move_clock] { keeps_deadlines(old self, self) }
 
   // No packet vanishes. The methods that are left out account for each one in their own claims.
   claim every method except [accept, advance_to, finish_if_due] {
@@ -70,7 +72,7 @@ pub type Tower {
   }
 
   claim every method { keeps_tallies(old self, self) }
-  claim every method except [advance_to] {
+  claim every method except [advance_to, move_clock] {
     if (old self).is_level() { @is_level() }
   }
 
@@ -223,7 +225,7 @@ pub fn Tower.accept(edit self, place: Place, lane: Lane, packet: [u8]) {
     every seat, customer in each.customers {
       was = (old @antennas)[index].customers[seat]
       if index == place.antenna and seat == place.seat {
-        is_offered(was, customer, lane, packet)
+        is_offered(was, customer, lane, packet, @now)
       } else {
         has_same_packets(was, customer)
       }
@@ -297,7 +299,7 @@ pub fn Tower.advance_to(edit self, time: Time) -> List<Delivery> {
     invariant deliveries.size + @undelivered() == (old self).undelivered()
 
     spec earlier = self
-    @now = event
+    @move_clock(event)
     for index in 0..@antennas.size {
       invariant keeps_deadlines(earlier, self) and keeps_bundles_whole(old self, self)
       invariant if (old self).wastes_no_air() and (old self).is_level() { @is_level() }
@@ -313,8 +315,21 @@ pub fn Tower.advance_to(edit self, time: Time) -> List<Delivery> {
     @fill_air()
   }
 
-  @now = time
+  @move_clock(time)
   deliveries
+}
+
+fn Tower.move_clock(edit self, time: Time) {
+  proved require time >= @now
+  proved require every each in @antennas {
+    if each.on_air is some(bundle) { time <= bundle.ends }
+  }
+
+  claim @now == time
+
+  for edit each in @antennas { each.advance_to(time) }
+
+  @now = time
 }
 
 fn Tower.finish_if_due(edit self, index: Size) -> List<Delivery> {
@@ -371,7 +386,7 @@ fn Tower.fill_air(edit self) {
     proof sender_is_fair(earlier, is_new_frame, next, index)
     if is_new_frame { @last_frames[index] = @frame_end }
     proof line_moves_up(earlier.last_frames, @last_frames, index)
-    duration = @antennas[index].start_bundle(@now, @frame_end - @now)
+    duration = @antennas[index].start_bundle(@frame_end - @now)
     @tallies[index] = totals.add(@tallies[index], duration)
     proof bundle_keeps_level(earlier, self, is_new_frame, index)
   }

@@ -1,3 +1,4 @@
+import ./backlog { Packet }
 import ./customer { Side }
 import ./plan { CustomerPlan }
 import ./radio { Kbps, Percent }
@@ -49,8 +50,13 @@ test "a packet arrives when its bundle ends, and no sooner" {
   expect tower.advance_to(500).is_empty()
   tower.accept(at(0), :ordinary(:network), kilobyte)
   expect tower.advance_to(1_599).is_empty()
-  expect tower.advance_to(1_600)
-    == [Delivery { customer: "0.0", to: :network, packet: copy kilobyte.bytes }]
+  expect tower.advance_to(1_600) == [
+    Delivery {
+      customer: "0.0",
+      to: :network,
+      packet: Packet { bytes: kilobyte.bytes, taken: 500 },
+    },
+  ]
   expect tower.next_event() is none
 }
 
@@ -228,7 +234,7 @@ fn Tower.arrivals_until(edit self, time: Time) -> List<Arrival> {
   var arrivals = List<Arrival>()
   while @now < time {
     for Delivery { customer, to, packet } in @advance_to(min(@next_event() else time, time)) {
-      number = packet.trim().to_int() else panic("every packet is numbered")
+      number = packet.bytes.trim().to_int() else panic("every packet is numbered")
       arrivals.push(Arrival { customer, to, number, time: @now })
     }
   }
