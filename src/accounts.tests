@@ -27,6 +27,7 @@ pub type Account {
   turns: Int = 0,          // how many they have begun
   turn_used: Int? = none,  // the airtime of the one that they hold
   pub readonly dropped: Int = 0,
+  pub readonly late: Int = 0,
   pub readonly failed_airtime: Int = 0,
   pub readonly bytes_arrived: Int = 0,
   wastes: List<Waste> = [],         // since the dish was last realigned
@@ -99,6 +100,16 @@ pub fn Account.trim_if_faded(edit self, lane: Lane) {
     if @is_full_with(ahead) { @dropped += 1 } else { @queue(lane).waiting.push(each) }
     ahead += each.bytes_left
   }
+}
+
+pub fn Account.drop_late(edit self, lane: Lane, now: Int) {
+  if lane is :ordinary(_) { return }
+  late = @queue(lane).waiting.count(each => each.packet.taken + 200_000 <= now)
+  if late == 0 { return }
+  @queue(lane).waiting.retain(each => each.packet.taken + 200_000 > now)
+  @queue(lane).failures_in_a_row = 0
+  @late += late
+  @dropped += late
 }
 
 // Checks that a new bundle is from the backlog whose go it is, and ends in time.

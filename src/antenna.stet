@@ -1,8 +1,8 @@
 // One antenna, which sends one bundle at a time, for the customer whose turn it is.
-import ./backlog { Packet }
+import ./backlog { Packet, is_late }
 import ./customer {
   Customer, Lane, Load, Side, changes_only, has_same_packets, is_missed, is_offered, is_trimmed,
-  lanes,
+  lanes, loses_only_late,
 }
 import ./plan { AntennaPlan }
 import ./radio { Link, Slot, Time, latest_time, longest_bundle, shortest_slot }
@@ -20,6 +20,9 @@ pub data Bundle { seat: Size, load: Load, starts: Time, ends: Int }
 // A packet that has crossed the air.
 pub data Delivery { customer: Text, to: Side, packet: Packet }
 
+// A note that an urgent packet came, to look at its backlog again when it would be late.
+data Reminder { seat: Size, to: Side, taken: Time }
+
 // A customer's seat is their index, both in `customers` and in the rota.
 pub type Antenna {
   pub readonly name: Text,
@@ -27,6 +30,7 @@ pub type Antenna {
   pub readonly rota: Rota,
   pub readonly on_air: Bundle? = none,
   pub readonly now: Time = 0,
+  reminders: Deque<Reminder> = Deque(),  // oldest first, so that no seat has to be searched
 }
   // To the rota, a customer is busy exactly while they have packets.
   claim @rota.seats.size == @customers.size
@@ -46,8 +50,28 @@ pub type Antenna {
   // No packet waits behind a full backlog, unless a bundle of that backlog is still on the air.
   claim every seat, customer in @customers {
     every lane: Lane {
-      customer.is_within_limit(lane)
-        or (@on_air is some(bundle) and bundle.seat == seat and bundle.load.lane == lane)
+      customer.is_within_limit(lane) or is_sending(@on_air, seat, lane)
+    }
+  }
+
+  claim every later, reminder in @reminders.items() {
+    reminder.seat < @customers.size
+      and reminder.taken <= @now
+      and every earlier in 0..later { @reminders.items()[earlier].taken <= reminder.taken }
+  }
+
+  // An urgent packet is kept past its time only for a bundle of its backlog that started before.
+  claim every seat, customer in @customers {
+    every to: Side {
+      every packet in customer.waiting(:urgent(to)) {
+        if is_late(packet.taken, @now) {
+          is_sending(@on_air, seat, :urgent(to))
+            and @on_air is some(bundle)
+            and not is_late(packet.taken, bundle.starts)
+        } else {
+          @reminders.items().has(Reminder { seat, to, taken: packet.taken })
+        }
+      }
     }
   }
 
@@ -57,7 +81,7 @@ pub type Antenna {
       and every seat, customer in @customers { customer.name == (old @customers)[seat].name }
   }
 
-  claim every method except [accept, set_link, finish_bundle] {
+  claim every method except [accept, set_link, advance_to, finish_bundle] {
     every seat, customer in @customers { has_same_packets((old @customers)[seat], customer) }
   }
 
@@ -67,6 +91,11 @@ pub type Antenna {
   claim every method { is_paid_step(old @rota, @rota) }
   claim every method { charges_what_it_sends(old self, self) }
   claim every method except [start_bundle] { @airtime() == (old self).airtime() }
+
+// Whether the bundle on the air is of this backlog.
+fn is_sending(on_air: Bundle?, seat: Size, lane: Lane) -> Bool {
+  on_air is some(bundle) and bundle.seat == seat and bundle.load.lane == lane
+}
 
 // All the time that it has been on the air, to the end of its latest bundle.
 pub spec fn Antenna.airtime(self) -> Int { @rota.seats.sum(seat => seat.airtime) }
@@ -146,6 +175,7 @@ pub fn Antenna.accept(edit self, seat: Size, lane: Lane, packet: [u8]) {
 
   @customers[seat].accept(lane, packet, @now)
   @rota.mark_busy(seat)
+  if lane is :urgent(to) { @reminders.push_back(Reminder { seat, to, taken: @now }) }
 }
 
 // A bundle that's already on the air keeps the speed and the loss that it started with, and its
@@ -165,9 +195,8 @@ pub fn Antenna.set_link(edit self, seat: Size, link: Link) {
   }
 
   @customers[seat].set_link(link)
-  on_air = if @on_air is some(bundle) and bundle.seat == seat { bundle.load.lane } else { none }
   for lane in lanes {
-    if on_air != lane { @customers[seat].trim(lane) }
+    if not is_sending(@on_air, seat, lane) { @customers[seat].trim(lane) }
   }
 }
 
@@ -177,11 +206,27 @@ pub fn Antenna.note_realigned(edit self, seat: Size) {
   @customers[seat].note_realigned()
 }
 
+// Drops the urgent packets that are late by then, unless a bundle of their backlog is on the air.
 pub fn Antenna.advance_to(edit self, time: Time) {
   proved require time >= @now
-  claim @now == time
+  claim terminates
+  claim @now == time and @on_air == old @on_air
+  claim every seat, customer in @customers {
+    loses_only_late((old @customers)[seat], customer, time)
+  }
+
+  claim if @on_air is some(bundle) {
+    @customers[bundle.seat].waiting(bundle.load.lane)
+      == (old @customers)[bundle.seat].waiting(bundle.load.lane)
+  }
 
   @now = time
+  while @reminders.first() is some(oldest) and is_late(oldest.taken, time) {
+    Reminder { seat, to, .. } = @reminders.remove(0)
+    if is_sending(@on_air, seat, :urgent(to)) { continue }
+    @customers[seat].drop_late(to, time)
+    if not @customers[seat].has_packets() { @rota.mark_idle(seat) }
+  }
 }
 
 // Puts the next bundle on the air, for no longer than `room`, and charges its customer for it.
@@ -257,16 +302,23 @@ pub fn Antenna.finish_bundle(edit self, is_lost: Bool) -> List<Delivery> {
       if seat != bundle.seat { identical(customer, (old @customers)[seat]) }
     }
 
-  // The bundle's packets are settled, and then what's left is trimmed, if the speed has fallen.
+  // The bundle's packets are settled, then any that are late are dropped, and then what's left is
+  // trimmed, if the speed has fallen.
   claim if old @on_air is some(bundle) {
     was = (old @customers)[bundle.seat]
     now = @customers[bundle.seat]
     lane = bundle.load.lane
-    now.link == was.link and changes_only(was, now, lane) and any settled: Customer {
-      is_settled(was, settled, lane, is_lost, result)
-        and is_trimmed(settled, now)
-        and if was.is_within_limit(lane) { has_same_packets(settled, now) }
-    }
+    now.link == was.link
+      and changes_only(was, now, lane)
+      and any settled: Customer, fresh: Customer {
+        is_settled(was, settled, lane, is_lost, result)
+          and loses_only_late(settled, fresh, @now)
+          and (if lane is :urgent(_) {
+            every packet in fresh.waiting(lane) { not is_late(packet.taken, @now) }
+          })
+          and is_trimmed(fresh, now)
+          and if was.is_within_limit(lane) { has_same_packets(fresh, now) }
+      }
   }
 
   Bundle { seat, load, starts, ends } = @on_air.take() else never
@@ -278,6 +330,7 @@ pub fn Antenna.finish_bundle(edit self, is_lost: Bool) -> List<Delivery> {
   }
 
   spec settled = @customers[seat]
+  if load.lane is :urgent(to) { @customers[seat].drop_late(to, @now) }
   @customers[seat].trim(load.lane)
   if not @customers[seat].has_packets() { @rota.mark_idle(seat) }
 

@@ -16,6 +16,9 @@ const max_queued_ms = 100
 // To save memory, a fast link's backlog stops at this size, unless its customer's turns need more.
 const usual_queued_bytes = 256 * 1024
 
+// Speech that's this old is of no use. It's in microseconds.
+const urgent_lifetime = 200_000
+
 // The most turns that a customer has for each turn of a neighbor's. They may come all in a row.
 pub type Turns = Int where 1 <= it <= 100
 
@@ -46,6 +49,13 @@ pub type Backlog {
 pub fn limit_for(kbps: Kbps, turns: Turns) -> Int {
   for_turns = (turns + 1) * (kbps * longest_bundle / 8_000)
   min(kbps * max_queued_ms / 8, max(usual_queued_bytes, for_turns))
+}
+
+// Whether an urgent packet that was taken then is too old to send.
+pub fn is_late(taken: Time, now: Time) -> Bool {
+  claim result == (now - taken >= 200_000)
+
+  now - taken >= urgent_lifetime
 }
 
 pub fn Backlog.new() -> Backlog { Backlog {} }
@@ -156,5 +166,31 @@ pub fn Backlog.miss(edit self, bytes: Size) -> Size {
 
   dropped = @succeed(bytes).size
   if @sent_of_first == 0 { return dropped }
-  dropped + @succeed(size_on_air(@packets[0]) - @sent_of_first).size
+  @drop_oldest()
+  dropped + 1
+}
+
+// Drops the packets that are too old for an urgent backlog, and returns how many went.
+pub fn Backlog.drop_late(edit self, now: Time) -> Size {
+  claim result <= (old self).waiting().size and @waiting() == (old self).waiting()[result..]
+  claim every index, packet in (old self).waiting() {
+    (index < result) == is_late(packet.taken, now)
+  }
+
+  claim if result == 0 { identical(self, old self) } else { @failures == 0 }
+  claim @unsent <= old @unsent
+
+  held = @packets.size
+  while @packets.first() is some(oldest) and is_late(oldest.taken, now) { @drop_oldest() }
+  held - @packets.size
+}
+
+// Gives up on the oldest packet, however much of it has been sent.
+fn Backlog.drop_oldest(edit self) {
+  proved require not @packets.is_empty()
+  claim @waiting() == (old self).waiting()[1..] and @failures == 0
+
+  @unsent -= size_on_air(@packets.remove(0)) - @sent_of_first
+  @sent_of_first = 0
+  @failures = 0
 }

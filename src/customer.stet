@@ -1,6 +1,6 @@
 // One customer: their radio link, the packets that wait to cross it in each direction, and how it
 // has been doing.
-import ./backlog { Backlog, Packet, Turns }
+import ./backlog { Backlog, Packet, Turns, is_late }
 import ./plan { CustomerPlan }
 import ./radio { BundleSize, Kbps, Link, Slot, Time }
 import ./recent { RecentTotal }
@@ -46,6 +46,7 @@ pub type Customer {
   served_first: Side = :home,
   pub readonly delivered_bytes: Total = 0,
   pub readonly dropped_packets: Total = 0,
+  pub readonly late_packets: Total = 0,  // which count as dropped too
   pub readonly failed_airtime: Total = 0,
   pub readonly saving: RecentTotal = RecentTotal(),  // the airtime that a good aim would have saved
   aim: Total = 0,                                    // how many times the dish has been realigned
@@ -53,9 +54,11 @@ pub type Customer {
   claim every method except [backlog] { @name == old @name and @turns == old @turns }
 
   // A packet leaves a backlog only by these methods, whose claims account for each one.
-  claim every method except [backlog, accept, unload, lose, trim] {
+  claim every method except [backlog, accept, unload, lose, drop_late, trim] {
     has_same_packets(old self, self)
   }
+
+  claim every method except [backlog, drop_late] { @late_packets == old @late_packets }
 
 pub fn Customer.new(plan: CustomerPlan, turns: Turns) -> Customer {
   Customer {
@@ -222,6 +225,36 @@ pub fn Customer.lose(edit self, load: Load, duration: Total, now: Time) {
 // A bundle that was on the air when the dish was realigned says nothing about its new aim.
 fn Customer.note_waste(edit self, load: Load, airtime: Total, now: Time) {
   if load.aim == @aim { @saving.add(airtime, now) }
+}
+
+// Only urgent packets that are 200 ms old have gone, and each is counted as late and as dropped.
+pub spec fn loses_only_late(was: Customer, now: Customer, time: Int) -> Bool {
+  identical(now.to_home, was.to_home)
+    and identical(now.to_network, was.to_network)
+    and keeps_fresh(was.urgent_to_home, now.urgent_to_home, time)
+    and keeps_fresh(was.urgent_to_network, now.urgent_to_network, time)
+    and now.late_packets - was.late_packets == was.packet_count() - now.packet_count()
+    and now.dropped_packets - was.dropped_packets == was.packet_count() - now.packet_count()
+}
+
+spec fn keeps_fresh(was: Backlog, now: Backlog, time: Int) -> Bool {
+  gone = was.waiting().size - now.waiting().size
+  gone >= 0
+    and now.waiting() == was.waiting()[gone..]
+    and (every index in 0..gone { time - was.waiting()[index].taken >= 200_000 })
+    and if gone == 0 { identical(now, was) } else { now.failures == 0 }
+}
+
+// Drops the urgent packets that have waited too long to go one way.
+pub fn Customer.drop_late(edit self, to: Side, now: Time) {
+  claim loses_only_late(old self, self, now) and changes_only(old self, self, :urgent(to))
+  claim every packet in @waiting(:urgent(to)) { not is_late(packet.taken, now) }
+  claim if (old self).is_within_limit(:urgent(to)) { @is_within_limit(:urgent(to)) }
+  claim identical(@saving, old @saving)
+
+  late = @backlog(:urgent(to)).drop_late(now)
+  @late_packets = totals.add(@late_packets, late)
+  @dropped_packets = totals.add(@dropped_packets, late)
 }
 
 // Each backlog keeps its oldest packets, and loses the others only if those make it full. Every

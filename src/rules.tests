@@ -1,7 +1,7 @@
 // Random towers under random traffic, watched from outside. The watcher sees only what's on the
 // air, and keeps its own stopwatch and account for each customer.
 import random { Rng }
-import ./accounts { Account, receiver_of, time_needed }
+import ./accounts { Account, all_lanes, receiver_of, time_needed }
 import ./antenna { Bundle, Delivery }
 import ./backlog { Packet }
 import ./customer { Lane, Side }
@@ -142,11 +142,25 @@ fn Watcher.wait(edit self, time: Int) {
 
     deliveries = @tower.advance_to(next)
     var expected = List<Delivery>()
-    for index in 0..@accounts.size { expected.append(@settle_bundle(index)) }
+    for index in 0..@accounts.size {
+      @drop_late(index)
+      expected.append(@settle_bundle(index))
+    }
 
     expect deliveries == expected
     @arrived += deliveries.size
     @look()
+  }
+}
+
+fn Watcher.drop_late(edit self, index: Size) {
+  bundle = @on_air.get(index)
+  for seat, edit account in @accounts[index] {
+    for lane in all_lanes {
+      if bundle?.seat != seat or bundle?.load.lane != lane { account.drop_late(lane, @tower.now) }
+    }
+
+    account.give_up_turn_if_idle()
   }
 }
 
@@ -163,6 +177,11 @@ fn Watcher.settle_bundle(edit self, index: Size) -> List<Delivery> {
   expect if is_lost { load.link.loss > 0 } else { load.link.loss < 100 }
   var arrived = List<Packet>()
   if is_lost { account.miss(bundle) } else { arrived = account.get_through(bundle) }
+  if load.lane is :urgent(_) {
+    expect arrived.all(packet => @tower.now - packet.taken <= 204_000)
+  }
+
+  account.drop_late(load.lane, @tower.now)
   account.trim_if_faded(load.lane)
   account.give_up_turn_if_idle()
 
@@ -205,7 +224,7 @@ fn Watcher.check_packets(self, index: Size, seat: Size) {
   customer = @tower.antennas[index].customers[seat]
   account = @accounts[index][seat]
   expect customer.has_packets() == account.has_packets()
-  expect customer.dropped_packets == account.dropped
+  expect customer.dropped_packets == account.dropped and customer.late_packets == account.late
   expect customer.failed_airtime == account.failed_airtime
 }
 
@@ -398,6 +417,37 @@ test "a fade drops just the packets that no longer fit, whenever it comes" (seed
   watcher.finish()
 }
 
+test "an urgent packet is dropped just when it's late, whatever else happens then" (seed: u32) {
+  var rng = random.new(seed)
+  antennas = rng.between(1, 3)
+  plan = random_plan(edit rng, antennas, most_seats: 3)
+  var watcher = Watcher(plan, seed), rushed_at: List<(Place, Int)> = []
+  for _ in 0..80 {
+    var place = random_place(edit rng, plan)
+
+    // Things often happen to a customer just as a packet of theirs turns 200 ms old.
+    rushed_at.retain(((_, time)) => time + 200_000 > watcher.tower.now)
+    if rushed_at.first() is some((owner, time)) and rng.chance(0.3) {
+      place = owner
+      watcher.wait(time + 200_000 + rng.between(-1, 1) - watcher.tower.now)
+    } else {
+      watcher.wait(rng.between(0, 8) * if rng.chance(0.7) { one_bundle } else { 777 })
+    }
+
+    if rng.chance(0.5) {
+      watcher.set_link(place, Link { kbps: 100 << rng.below(4), loss: rng.between(0, 4) * 25 })
+    }
+
+    for _ in 0..rng.between(1, 4) {
+      lane = random_lane(edit rng, urgency: 0.8)
+      watcher.send(place, lane, List.filled(rng.below(1 << rng.between(5, 12)), u8(7)))
+      if lane is :urgent(_) { rushed_at.push((place, watcher.tower.now)) }
+    }
+  }
+
+  watcher.finish()
+}
+
 test "the report is right at any moment, through days of changing weather" (seed: u32) {
   var rng = random.new(seed)
   antennas = rng.between(1, 4)
@@ -493,15 +543,36 @@ test "alike antennas get the same airtime, whatever the others send" (seed: u32)
   watcher.finish()
 }
 
-test "where all antennas interfere, each waits for one frame of each other's" {
-  names: List<Name> = List.filled_by(each(2, 5, 30), index => "{index}")
+fn all_rivals(names: [Name]) -> Plan {
   antennas = names.map(name => AntennaPlan {
     name,
     interferes_with: names.filter(other => other != name),
     customers: [CustomerPlan { name: "{name}.0", aligned_kbps: 8_000 }],
   })
 
-  var watcher = Watcher(Plan { antennas }, 1)
+  Plan { antennas }
+}
+
+test "an antenna whose call runs out while it waits holds nobody up" {
+  names: List<Name> = List.filled_by(30, index => "{index}")
+  var watcher = Watcher(all_rivals(names), 1)
+  for antenna in 0..29 { watcher.keep_busy(Place { antenna, seat: 0 }, turns: 4) }
+
+  last = Place { antenna: 29, seat: 0 }
+  watcher.send(last, :urgent(:home), "hello")
+  watcher.wait(200_000)
+  expect watcher.accounts[29][0].late == 1
+
+  // It has kept its place in the line.
+  watcher.send(last, :urgent(:home), "hello")
+  watcher.wait(29 * one_frame - 200_000)
+  expect watcher.on_air.keys() == [29]
+  watcher.finish()
+}
+
+test "where all antennas interfere, each waits for one frame of each other's" {
+  names: List<Name> = List.filled_by(each(2, 5, 30), index => "{index}")
+  var watcher = Watcher(all_rivals(names), 1)
   for antenna in 0..names.size { watcher.keep_busy(Place { antenna, seat: 0 }, turns: 10) }
 
   watcher.finish()

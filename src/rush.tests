@@ -223,3 +223,107 @@ test "a call gets through beside its own household's download, on a crowded towe
     }
   }
 }
+
+// At 100 kbit/s a turn carries 48 bytes, so 2,360 bytes and their overhead take 50 turns.
+test "an urgent packet may arrive at exactly 200 ms" {
+  var bench = Bench(["bob"], 100)
+  bench.send("bob", call, "u", 2_360)
+  bench.run_until(second)
+  expect bench.times("u") == [200_000]
+  expect bench.figures("bob", "dropped") == "0"
+}
+
+test "one that's a byte short of arriving then is late, and has no more airtime" {
+  var bench = Bench(["bob"], 100)
+  bench.send("bob", call, "u", 2_361)
+  bench.run_until(300_000)
+  expect bench.arrivals.is_empty()
+  expect bench.figures("bob", "saving_s airtime_s bytes dropped") == "0.000000 0.200000 0 1"
+  bench.send("bob", call, "u", 8)
+  bench.run_until(second)
+  expect bench.times("u") == [304_000]
+}
+
+test "lateness waits for a bundle that's on the air" {
+  var bench = Bench(["bob"], 100)
+  bench.send("bob", download, "d", 8)
+  bench.run_until(1_000)
+  bench.send("bob", call, "u", 2_360)
+  bench.run_until(second)
+  expect bench.times("u") == [204_000]
+  expect bench.figures("bob", "dropped") == "0"
+}
+
+// The last of 60 customers gets a packet at 1 ms, when all the others have much to send.
+fn behind_59_neighbors(lane: Lane) -> Bench {
+  var bench = Bench(numbered("c", 60), 8_000)
+  for name in numbered("c", 59) { bench.send(name, download, "d", 9_960) }
+
+  bench.run_until(1_000)
+  bench.send("c60", lane, "u", 160)
+  bench
+}
+
+test "an urgent packet is late at 200 ms, even in the middle of a neighbor's bundle" {
+  var bench = behind_59_neighbors(call)
+  bench.run_until(200_999)
+  expect bench.figures("c60", "dropped") == "0"
+  bench.run_until(201_000)
+  expect bench.figures("c60", "dropped") == "1"
+  bench.run_until(second)
+  expect bench.times("u").is_empty() and bench.figures("c60", "airtime_s") == "0.000000"
+}
+
+test "an ordinary packet is never late" {
+  var bench = behind_59_neighbors(download)
+  bench.run_until(second)
+  expect bench.times("u") == [236_300]
+}
+
+test "a late packet makes room before its backlog is trimmed" {
+  var bench = Bench(["bob"], 100)
+  bench.send("bob", call, "stale", 9_960)
+  bench.run_until(197_000)
+
+  // The backlog has room at the higher speed, but at the lower only once the first has gone.
+  bench.link("bob", Link { kbps: 8_000 })
+  bench.send("bob", call, "u", 8)
+  bench.link("bob", Link { kbps: 100 })
+  bench.run_until(second)
+  expect bench.arrivals.map(each => (each.label[..], each.time)) == [("u", 204_000)]
+}
+
+test "a late packet's failures don't count against the next" {
+  var bench = Bench(["bob"], 100)
+  bench.send("bob", call, "stale", 9_960)
+  bench.run_until(171_000)
+  bench.link("bob", Link { kbps: 100, loss: 100 })
+
+  // Seven bundles of each packet fail.
+  bench.run_until(200_000)
+  bench.send("bob", call, "u", 8)
+  bench.run_until(227_000)
+  bench.link("bob", Link { kbps: 100 })
+  bench.run_until(second)
+  expect bench.times("u") == [232_000]
+  expect bench.figures("bob", "failed_s dropped") == "0.056000 1"
+}
+
+test "it makes no difference how seldom the clock is run" {
+  var prompt = Bench(["ann", "bob"], 200, rivals: ["cy"])
+  for tick in 1..=10 {
+    for name in ["ann", "bob", "cy"] { prompt.send(name, call, "u", 220) }
+
+    prompt.send("bob", download, "d", 150)
+    prompt.run_until(tick * 7_000)
+  }
+
+  var seldom = copy prompt
+  arrived = seldom.tower.advance_to(second).size + seldom.arrivals.size
+  while prompt.tower.now < second { prompt.run_until(prompt.tower.now + 100) }
+
+  expect arrived == prompt.arrivals.size and arrived < 40
+  for name in ["ann", "bob", "cy"] {
+    expect seldom.figures(name, "airtime_s dropped") == prompt.figures(name, "airtime_s dropped")
+  }
+}

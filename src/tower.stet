@@ -319,6 +319,8 @@ pub fn Tower.advance_to(edit self, time: Time) -> List<Delivery> {
   deliveries
 }
 
+// Lateness isn't an event of its own. A drop never lets a bundle start, so it's enough to have made
+// it by the next moment at which anything happens, or anyone looks.
 fn Tower.move_clock(edit self, time: Time) {
   proved require time >= @now
   proved require every each in @antennas {
