@@ -30,6 +30,7 @@ pub type Account {
   pub readonly late: Int = 0,
   pub readonly failed_airtime: Int = 0,
   pub readonly bytes_arrived: Int = 0,
+  pub readonly urgent_arrived: Int = 0,
   wastes: List<Waste> = [],         // since the dish was last realigned
   last_of_old_aim: Bundle? = none,  // what was on the air at that moment
 }
@@ -155,6 +156,7 @@ pub fn Account.get_through(edit self, bundle: Bundle) -> List<Packet> {
   }
 
   @bytes_arrived += arrived.sum(packet => packet.bytes.size)
+  if lane is :urgent(_) { @urgent_arrived += arrived.size }
   arrived
 }
 

@@ -45,6 +45,7 @@ pub type Customer {
   urgent_to_network: Backlog = Backlog(),
   served_first: Side = :home,
   pub readonly delivered_bytes: Total = 0,
+  pub readonly delivered_urgent: Total = 0,  // in packets
   pub readonly dropped_packets: Total = 0,
   pub readonly late_packets: Total = 0,  // which count as dropped too
   pub readonly failed_airtime: Total = 0,
@@ -58,6 +59,7 @@ pub type Customer {
     has_same_packets(old self, self)
   }
 
+  claim every method except [backlog, unload] { @delivered_urgent == old @delivered_urgent }
   claim every method except [backlog, drop_late] { @late_packets == old @late_packets }
 
 pub fn Customer.new(plan: CustomerPlan, turns: Turns) -> Customer {
@@ -190,10 +192,16 @@ pub fn Customer.unload(edit self, load: Load, now: Time) -> List<Packet> {
   claim changes_only(old self, self, load.lane)
   claim @backlog(load.lane).unsent == (old self).backlog(load.lane).unsent - load.bytes
   claim @dropped_packets == old @dropped_packets
+  claim @delivered_urgent - old @delivered_urgent
+    == if load.lane is :urgent(_) { result.size } else { 0 }
 
   packets = @backlog(load.lane).succeed(load.bytes)
   for packet in packets {
     @delivered_bytes = totals.add(@delivered_bytes, packet.bytes.size)
+  }
+
+  if load.lane is :urgent(_) {
+    @delivered_urgent = totals.add(@delivered_urgent, packets.size)
   }
 
   excess = radio.time_for(load.bytes, load.link.kbps) - radio.time_for(load.bytes, @aligned_kbps)

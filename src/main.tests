@@ -269,10 +269,10 @@ test "the report names a dish until it has been realigned" {
     expect join("bob/network").say("send {"x".repeat(960)}") == ""
     expect pat.say("report\n") == """
       report page 1 of 1: realign bob first
-      customer  antenna  saving_s  airtime_s  failed_s   kbps  aligned  loss  bytes  dropped
-      bob       north    0.001800   0.002100  0.000000   4000    40000    0%    960        0
-      ann       north    0.000000   0.000000  0.000000  50000    50000    0%      0        0
-      cy        east     0.000000   0.000000  0.000000   5000     5000    0%      0        0
+      customer  antenna  saving_s  airtime_s  failed_s   kbps  aligned  loss  bytes  dropped  urgent  late
+      bob       north    0.001800   0.002100  0.000000   4000    40000    0%    960        0       0     0
+      ann       north    0.000000   0.000000  0.000000  50000    50000    0%      0        0       0     0
+      cy        east     0.000000   0.000000  0.000000   5000     5000    0%      0        0       0     0
 
       """
     expect pat.say("realigned bob") == "ok\n"
@@ -323,9 +323,9 @@ test "an operator's pages come from one reading, until they ask for the first ag
     second = pat.say("report 2")
     expect second == """
       report page 2 of 2: no dish needs realigning
-      customer  antenna  saving_s  airtime_s  failed_s  kbps  aligned  loss  bytes  dropped
-      c11       a0       0.000000   0.000000  0.000000  8000     8000    0%      0        0
-      c12       a0       0.000000   0.000000  0.000000  8000     8000    0%      0        0
+      customer  antenna  saving_s  airtime_s  failed_s  kbps  aligned  loss  bytes  dropped  urgent  late
+      c11       a0       0.000000   0.000000  0.000000  8000     8000    0%      0        0       0     0
+      c12       a0       0.000000   0.000000  0.000000  8000     8000    0%      0        0       0     0
 
       """
     expect pat.say("report 3") == "error no-such-page\n"
@@ -357,7 +357,7 @@ test "a reading is one operator's, and lasts five minutes" {
 
 fn dropped_of(customer: Str, report: Str) -> Int? {
   line = try report.lines().first_where(line => line.starts_with("{customer} "))
-  (try line.words().last()).to_int()
+  (try line.words().get(9)).to_int()
 }
 
 test "a customer loses nothing when someone else's receiver leaves" {

@@ -12,7 +12,7 @@ const rows_per_page = 10
 
 const headings: List<Text> = [
   "customer", "antenna", "saving_s", "airtime_s", "failed_s", "kbps", "aligned", "loss",
-  "bytes", "dropped",
+  "bytes", "dropped", "urgent", "late",
 ]
 
 // How long a reading is kept for, in microseconds.
@@ -29,6 +29,8 @@ data Row {
   aligned_kbps: Kbps,
   delivered_bytes: Total,
   dropped_packets: Total,
+  delivered_urgent: Total,
+  late_packets: Total,
 }
 
 // The whole tower at one moment.
@@ -69,6 +71,8 @@ fn ranked_rows(tower: Tower) -> List<Row> {
         aligned_kbps: customer.aligned_kbps,
         delivered_bytes: customer.delivered_bytes,
         dropped_packets: customer.dropped_packets,
+        delivered_urgent: customer.delivered_urgent,
+        late_packets: customer.late_packets,
       })
     }
   }
@@ -91,6 +95,8 @@ fn Row.cells(self) -> List<Text> {
     "{@link.loss}%",
     "{@delivered_bytes}",
     "{@dropped_packets}",
+    "{@delivered_urgent}",
+    "{@late_packets}",
   ]
 }
 

@@ -321,6 +321,8 @@ fn Watcher.expected_rows(self) -> List<(Int, List<Text>)> {
             "{account.link.loss}%",
             "{account.bytes_arrived}",
             "{account.dropped}",
+            "{account.urgent_arrived}",
+            "{account.late}",
           ],
         )
       )
@@ -438,6 +440,8 @@ test "an urgent packet is dropped just when it's late, whatever else happens the
       watcher.set_link(place, Link { kbps: 100 << rng.below(4), loss: rng.between(0, 4) * 25 })
     }
 
+    if rng.chance(0.05) { watcher.realign(place) }
+    if rng.chance(0.1) { watcher.check_report() }
     for _ in 0..rng.between(1, 4) {
       lane = random_lane(edit rng, urgency: 0.8)
       watcher.send(place, lane, List.filled(rng.below(1 << rng.between(5, 12)), u8(7)))

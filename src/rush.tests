@@ -90,7 +90,7 @@ test "an urgent packet passes a full download, in either direction" {
   expect bench.heard("u") == [Arrival { label: "u", to, size: 160, time: 1_400 }]
   expect bench.times("d")[..3] == [1_100, 4_000, 4_000]
   expect bench.labels("d") == numbered("d", 100)
-  expect bench.figures("bob", "bytes dropped") == "96160 50"
+  expect bench.figures("bob", "bytes dropped urgent late") == "96160 50 1 0"
 }
 
 test "an urgent packet passes one that's partly sent, which then carries on" {
@@ -112,7 +112,7 @@ test "a fade trims each kind separately" {
 
   bench.run_until(100)
   bench.link("bob", Link { kbps: 200 })
-  expect bench.figures("bob", "dropped") == "14"
+  expect bench.figures("bob", "dropped late") == "14 0"
   bench.run_until(150)
   bench.link("bob", Link { kbps: 40_000 })
   bench.run_until(second)
@@ -165,7 +165,7 @@ test "each kind counts its own failures" {
   bench.run_until(second)
   expect lengths(bench.bundles) == [1_100, 300, 300, 300, 300, 300, 300, 1_100, 300, 300, 1_100]
   expect bench.times("u").is_empty() and bench.times("d") == [5_700]
-  expect bench.figures("bob", "airtime_s failed_s dropped") == "0.005700 0.004600 1"
+  expect bench.figures("bob", "airtime_s failed_s dropped urgent late") == "0.005700 0.004600 1 0 0"
 }
 
 test "an urgent bundle needs 200 µs of the first 3 ms, and one kind alone has the whole turn" {
@@ -222,6 +222,8 @@ test "a call gets through beside its own household's download, on a crowded towe
       expect arrival.time - tick * 20_000 <= if rivals.is_empty() { 85_000 } else { 204_000 }
     }
   }
+
+  expect bench.figures("c07", "urgent late") == "500 0"
 }
 
 // At 100 kbit/s a turn carries 48 bytes, so 2,360 bytes and their overhead take 50 turns.
@@ -230,7 +232,7 @@ test "an urgent packet may arrive at exactly 200 ms" {
   bench.send("bob", call, "u", 2_360)
   bench.run_until(second)
   expect bench.times("u") == [200_000]
-  expect bench.figures("bob", "dropped") == "0"
+  expect bench.figures("bob", "dropped urgent late") == "0 1 0"
 }
 
 test "one that's a byte short of arriving then is late, and has no more airtime" {
@@ -238,7 +240,8 @@ test "one that's a byte short of arriving then is late, and has no more airtime"
   bench.send("bob", call, "u", 2_361)
   bench.run_until(300_000)
   expect bench.arrivals.is_empty()
-  expect bench.figures("bob", "saving_s airtime_s bytes dropped") == "0.000000 0.200000 0 1"
+  expect bench.figures("bob", "saving_s airtime_s bytes dropped urgent late")
+    == "0.000000 0.200000 0 1 0 1"
   bench.send("bob", call, "u", 8)
   bench.run_until(second)
   expect bench.times("u") == [304_000]
@@ -251,7 +254,7 @@ test "lateness waits for a bundle that's on the air" {
   bench.send("bob", call, "u", 2_360)
   bench.run_until(second)
   expect bench.times("u") == [204_000]
-  expect bench.figures("bob", "dropped") == "0"
+  expect bench.figures("bob", "dropped urgent late") == "0 1 0"
 }
 
 // The last of 60 customers gets a packet at 1 ms, when all the others have much to send.
@@ -267,9 +270,9 @@ fn behind_59_neighbors(lane: Lane) -> Bench {
 test "an urgent packet is late at 200 ms, even in the middle of a neighbor's bundle" {
   var bench = behind_59_neighbors(call)
   bench.run_until(200_999)
-  expect bench.figures("c60", "dropped") == "0"
+  expect bench.figures("c60", "dropped late") == "0 0"
   bench.run_until(201_000)
-  expect bench.figures("c60", "dropped") == "1"
+  expect bench.figures("c60", "dropped late") == "1 1"
   bench.run_until(second)
   expect bench.times("u").is_empty() and bench.figures("c60", "airtime_s") == "0.000000"
 }
@@ -306,7 +309,7 @@ test "a late packet's failures don't count against the next" {
   bench.link("bob", Link { kbps: 100 })
   bench.run_until(second)
   expect bench.times("u") == [232_000]
-  expect bench.figures("bob", "failed_s dropped") == "0.056000 1"
+  expect bench.figures("bob", "failed_s dropped late") == "0.056000 1 1"
 }
 
 test "it makes no difference how seldom the clock is run" {
@@ -324,6 +327,16 @@ test "it makes no difference how seldom the clock is run" {
 
   expect arrived == prompt.arrivals.size and arrived < 40
   for name in ["ann", "bob", "cy"] {
-    expect seldom.figures(name, "airtime_s dropped") == prompt.figures(name, "airtime_s dropped")
+    columns = "airtime_s dropped urgent late"
+    expect seldom.figures(name, columns) == prompt.figures(name, columns)
   }
+}
+
+test "realigning a dish clears neither its urgent packets nor its late ones" {
+  var bench = Bench(["bob"], 100)
+  for size in [8, 9_960] { bench.send("bob", :urgent(each(Side.all)), "u", size) }
+
+  bench.run_until(second)
+  bench.tower.note_realigned(bench.place("bob"))
+  expect bench.figures("bob", "dropped urgent late") == "1 1 1"
 }
