@@ -47,6 +47,20 @@ those that were dropped as late, which `dropped` includes.
 their other pages come from that reading. If they have none that fresh, any page that exists takes a
 new one.
 
+## Carrying a call
+Have both ends of a phone call `rush` its packets, and `send` everything else. Before the `kill`
+above, try:
+
+```bash
+echo "$network send $(printf '%02000d' 0)" >&3   # a download, which takes 84 ms on Bob's link
+ask $network rush can you hear me                # packet can you hear me
+hear | wc -c                                     # 2008: the download comes after it
+```
+An urgent packet passes its own household's ordinary ones, but it still waits for that customer's
+turn, and is charged like any other. If it hasn't arrived in 200 ms, it's dropped as late. So **a
+call loses packets where its customer's turns are over 200 ms apart,** as they are with more than 50
+busy customers on an antenna, or 25 beside a busy rival antenna.
+
 ## The two files
 - **`--tower`** lists the antennas, which others each `interferes_with`, and their customers, as in
   [tower.example.json](tower.example.json). `aligned_kbps` is the speed that a customer's link would
@@ -65,6 +79,7 @@ Each datagram is one message.
 | any caller | `TICKET hello` | `ok`. Packets start to come once a ticket has been used, and stop after five silent minutes |
 | any caller | `TICKET leave` | `ok` |
 | home, network | `TICKET send BYTES` | nothing, and the partner gets `packet BYTES` |
+| home, network | `TICKET rush BYTES` | the same, for an urgent packet. Order is kept within each kind and direction |
 | operator | `TICKET link CUSTOMER KBPS LOSS` | `ok`. KBPS is 100 to 10000000, and LOSS is the percentage of bundles that fail |
 | operator | `TICKET report [PAGE]` | a page of ten customers |
 | operator | `TICKET realigned CUSTOMER` | `ok`, and their `saving_s` starts again from 0 |
@@ -75,13 +90,16 @@ relay on a network where callers can't read each other's datagrams.
 
 ## How the air is shared
 - **Bundles** (src/radio.stet, src/backlog.stet, src/customer.stet). A bundle costs 100 µs, plus its
-  bytes at the customer's speed, with 40 more for each packet. It holds as much as is waiting, up to
-  4 ms, and cuts a packet in two if it must. A failed bundle's bytes are sent, and charged, again.
-- **Backlogs** (src/backlog.stet). Each direction is full at 100 ms of its customer's airtime.
+  bytes at the customer's speed, with 40 more for each packet. It holds as much as is waiting in one
+  backlog, up to 4 ms, and cuts a packet in two if it must. A failed bundle's bytes are sent, and
+  charged, again.
+- **Backlogs** (src/backlog.stet). A customer has four: urgent and ordinary, in each direction.
+  Each is full at 100 ms of its customer's airtime.
   When a speed falls, a packet stays if the unsent bytes ahead of it don't make a full backlog. The
   rest are counted as dropped, and aren't charged.
 - **Turns** (src/rota.stet, src/antenna.stet). An antenna's busy customers take turns of exactly
   4 ms, which cover both directions. Someone with three shares has three times as many turns.
+  Urgent bytes go first, but leave the last millisecond to any ordinary packet that's waiting.
 - **Frames** (src/tower.stet). Every 8 ms, the air goes to the antenna that has waited longest,
   and to each other one that interferes with none already chosen. Others fill any silence.
 - **Alike antennas** (src/alike.stet) interfere with each other, and otherwise with just the same

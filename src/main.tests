@@ -176,7 +176,8 @@ test "a packet reaches its sender's partner, byte for byte, and nobody else" {
     packet: List<u8> = each([], [0, 255, ' ', '\n'], List.filled(65_469, u8(200)))
     clients = callers.map(name => join(name))
     sender = clients.first_where(client => client.name == from) else panic("everyone has joined")
-    expect write_bytes(from, concat([sender.ticket, " send ", packet]), 100ms).bytes().is_empty()
+    verb = each(" send ", " rush ")
+    expect write_bytes(from, concat([sender.ticket, verb, packet]), 100ms).bytes().is_empty()
     expect write_bytes(to, "", 100ms).bytes() == concat(["packet ", packet])
     for client in clients { expect client.receive() == "" }
   })
@@ -221,7 +222,7 @@ test "a packet for a partner who isn't here is refused" {
       }
     }
 
-    expect join("ann/network").say("send hi") == "error no-partner\n"
+    expect join("ann/network").say(each("send hi", "rush hello")) == "error no-partner\n"
     expect send("ann/home", "") == ""
   })
 }
@@ -251,6 +252,9 @@ test "each command is checked against its caller's role, and its numbers against
       ("pat/operator", "realigned eve", "no-such-customer"),
       ("pat/operator", "report 2", "no-such-page"),
       ("pat/operator", "send hi", "not-allowed"),
+      ("pat/operator", "rush hello", "not-allowed"),
+      ("bob/network", "rush", "bad-command"),
+      ("bob/network", "rush\n", "bad-command"),
       ("pat/operator", "link eve 1000 0", "no-such-customer"),
       ("pat/operator", "link ann 99 0", "bad-command"),
       ("pat/operator", "link ann 10000001 0", "bad-command"),
@@ -412,6 +416,36 @@ test "whoever leaves, each packet for the others arrives or is counted as droppe
   })
 }
 
+test "both ends of a call pass the household's traffic, and the report counts them" {
+  with_antennas([["bob"]], 100, () => {
+    ends = [join("bob/home"), join("bob/network")]
+
+    // Each of these needs over 400 ms of air.
+    packet = "x".repeat(5_000)
+    expect say_at_once(ends.map(end => (end, "send {packet}"))) == ""
+    expect say_at_once(ends.map(end => (end, "rush {end.name}")))
+      == "packet bob/network" + "packet bob/home"
+    for end in ends { expect end.receive_all() == ["packet {packet}"] }
+
+    expect join("pat/operator").say("report").lines()[2].words().list()[8..]
+      == ["10019", "0", "2", "0"]
+  })
+}
+
+test "a rushed packet that's late reaches nobody, and is counted" {
+  with_antennas([["bob"]], 100, () => {
+    (home, network) = (join("bob/home"), join("bob/network"))
+
+    // Its time runs from when it's taken, however long the relay was idle before.
+    wait(10s)
+    (size, figures) = each((2_360, ["2360", "0", "1", "0"]), (2_361, ["0", "1", "0", "1"]))
+    packet = "x".repeat(size)
+    expect network.say("rush {packet}") == ""
+    expect home.receive(1s) == if size == 2_360 { "packet {packet}" } else { "" }
+    expect join("pat/operator").say("report").lines()[2].words().list()[8..] == figures
+  })
+}
+
 test "a stranger gets no more bytes than they sent" {
   with_server(() => {
     expect send("eve", each("join x", "error bad-token\n", "GET / HTTP/1.1\r\n\r\n")) == ""
@@ -474,8 +508,9 @@ fn Village.outcome(edit self, socket: Str, index: Size, command: Str) -> (Text, 
   @tickets[index].pauses = 0
   (customer, role) = ticket.caller.cut('/')
   if command is "hello" | "leave" { return (socket, "ok\n") }
-  if command.starts_with("send ") == (role == "operator") { return (socket, "error not-allowed\n") }
-  packet = command.strip_prefix("send ") else return (socket, "ok\n")
+  carried = command.strip_prefix("send ") else command.strip_prefix("rush ")
+  if (carried is not none) == (role == "operator") { return (socket, "error not-allowed\n") }
+  packet = carried else return (socket, "ok\n")
 
   partner_name = if role == "home" { "{customer}/network" } else { "{customer}/home" }
   partner = @tickets.first_where(
@@ -492,6 +527,7 @@ fn Village.try_a_ticket(edit self, edit rng: Rng) {
     0 => "leave"
     1 => "realigned bob"
     2..=4 => "hello"
+    5..=6 => "rush {rng.below(1_000_000).zero_pad(60)}"
     else => "send {rng.below(1_000_000).zero_pad(60)}"
   }
 

@@ -6,7 +6,7 @@ pub const ticket_bytes = 16
 
 pub type Request = join(token: Str) | with_ticket(ticket: Str, command: [u8])
 
-pub type Command = hello | leave | send(packet: [u8]) | operate(Operation)
+pub type Command = hello | leave | send(packet: [u8]) | rush(packet: [u8]) | operate(Operation)
 
 // What only an operator may ask for.
 pub type Operation = link(customer: Str, Link) | realigned(customer: Str) | report(page: Int)
@@ -39,8 +39,11 @@ pub fn parse_command(command: [u8]) -> Command? {
   claim never panics
   claim (result is some(:send(_))) == command.starts_with("send ")
   claim if result is some(:send(packet)) { command == "send ".bytes + packet }
+  claim (result is some(:rush(_))) == command.starts_with("rush ")
+  claim if result is some(:rush(packet)) { command == "rush ".bytes + packet }
 
   if command.strip_prefix("send ") is some(packet) { return :send(packet) }
+  if command.strip_prefix("rush ") is some(packet) { return :rush(packet) }
   match (try command.utf8()).words().list() {
     ["hello"] => :hello
     ["leave"] => :leave

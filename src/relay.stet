@@ -7,7 +7,7 @@ import tasks
 import server/auth_throttle
 import server/config
 import ./antenna { Delivery }
-import ./customer { Side }
+import ./customer { Lane }
 import ./protocol { Command, Operation, Refusal }
 import ./report { Readings }
 import ./sessions { Caller, Sessions }
@@ -184,12 +184,15 @@ fn Relay.run(edit self, caller: Caller, command: Command) -> Text fails Refusal 
     Tower.set_link never called and Tower.note_realigned never called and Readings.page never called
   }
 
-  // A packet is queued only in its sender's own seat, on its way to their partner.
+  // A packet is queued only in its sender's own seat, on its way to their partner. It's urgent
+  // just if they rushed it.
   claim before Tower.accept(tower, place, lane, packet) {
     is_seat_of(tower.antennas, place, caller.name)
       and caller.role == :end(lane.to().other())
-      and command is :send(sent)
-      and packet == sent
+      and match lane {
+        :ordinary(_) => command is :send(sent) and packet == sent
+        :urgent(_) => command is :rush(rushed) and packet == rushed
+      }
   }
 
   claim before Sessions.end(_, leaver) { leaver == caller }
@@ -201,11 +204,15 @@ fn Relay.run(edit self, caller: Caller, command: Command) -> Text fails Refusal 
     (_, :hello) => {}
     (_, :leave) => @sessions.end(caller)
     (:end(side), :send(packet)) => {
-      @forward(caller.name, side.other(), packet)
+      @forward(caller.name, :ordinary(side.other()), packet)
+      return ""
+    }
+    (:end(side), :rush(packet)) => {
+      @forward(caller.name, :urgent(side.other()), packet)
       return ""
     }
     (:operator, :operate(operation)) => return @operate(caller.name, operation)
-    (:operator, :send(_)) | (:end(_), :operate(_)) => fail :not_allowed
+    (:operator, :send(_) | :rush(_)) | (:end(_), :operate(_)) => fail :not_allowed
   }
 
   "ok\n"
@@ -232,10 +239,10 @@ fn Relay.operate(edit self, operator: Str, operation: Operation) -> Text fails R
 }
 
 // No airtime is spent on a packet that nobody is there to receive.
-fn Relay.forward(edit self, customer: Str, to: Side, packet: [u8]) fails Refusal {
-  partner = Caller { name: customer, role: :end(to) }
+fn Relay.forward(edit self, customer: Str, lane: Lane, packet: [u8]) fails Refusal {
+  partner = Caller { name: customer, role: :end(lane.to()) }
   if @sessions.address_of(partner, @now) is none { fail :no_partner }
-  @tower.accept(@place_of(customer), :ordinary(to), packet)
+  @tower.accept(@place_of(customer), lane, packet)
 }
 
 fn Relay.place_of(self, customer: Str) -> Place fails Refusal {

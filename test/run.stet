@@ -9,7 +9,7 @@ import tasks
 const antennas = 24
 const seats = 50
 
-// With its ticket and "send", this fills a datagram.
+// With its ticket and "send" or "rush", this fills a datagram.
 const largest_packet = 65_469
 
 // Every caller here shares one socket, and has a ticket of their own.
@@ -83,6 +83,23 @@ fn a_slow_neighbor_is_overtaken(callers: Callers) {
   check(Clock.monotonic() - started >= 2.8s, "the slow packet took its time")
 }
 
+// The largest packet needs 0.13 s of air at first. After the fade it needs 1.3 s, and so is late if
+// it's rushed.
+fn a_call_passes_a_download(callers: Callers) {
+  largest = "x".repeat(largest_packet)
+  callers.say("c1.0/network", "rush {largest}")
+  check(callers.receive() == "packet {largest}", "the largest packet can be rushed")
+  callers.expect_ok("pat/operator", "link c1.0 400 0")
+  callers.say("c1.0/network", "send {largest}")
+  callers.say("c1.0/network", "rush hello")
+  callers.say("c1.0/home", "rush {"y".repeat(largest_packet)}")
+  check(callers.receive() == "packet hello", "the call comes first")
+  check(callers.receive() == "packet {largest}", "the download comes too")
+  callers.say("pat/operator", "report")
+  row = callers.receive().lines().first_where(line => line.starts_with("c1.0 "))?.words().list()
+  check(row is some([.., "1", "2", "1"]), "the report has two urgent packets, and one late")
+}
+
 fn the_report_lists_everyone(callers: Callers) {
   pages = antennas * seats / 10
   var listed = Set<Text>()
@@ -131,11 +148,14 @@ fn main() {
 
   every_customer_gets_through(callers)
   a_slow_neighbor_is_overtaken(callers)
+  a_call_passes_a_download(callers)
   the_report_lists_everyone(callers)
 
   // It stops cleanly with a flood of packets still waiting.
   for _ in 0..20 {
-    for name in names[1..] { callers.say(name, "send {"x".repeat(1_400)}") }
+    for name in names[1..] {
+      for verb in ["send", "rush"] { callers.say(name, "{verb} {"x".repeat(1_400)}") }
+    }
   }
 
   check(exec.stop(server, :term, 10s) is :exited(0), "the relay stops cleanly")
