@@ -1,8 +1,8 @@
 // One antenna, which sends one bundle at a time, for the customer whose turn it is.
 import ./backlog { Packet, is_late }
 import ./customer {
-  Customer, Lane, Load, Side, changes_only, has_same_packets, is_missed, is_offered, is_trimmed,
-  lanes, loses_only_late,
+  Customer, Lane, Load, Side, changes_only, is_same_in, has_same_packets, is_missed, is_offered,
+  is_trimmed, lanes, loses_only_late,
 }
 import ./plan { AntennaPlan }
 import ./radio { Link, Slot, Time, latest_time, longest_bundle, shortest_slot }
@@ -86,6 +86,10 @@ pub type Antenna {
   }
 
   claim every method except [accept, finish_bundle] { @undelivered() == (old self).undelivered() }
+
+  claim every method except [accept] {
+    if @is_busy() { (old self).is_busy() }
+  }
 
   claim every method { is_fair_step(old @rota, @rota) }
   claim every method { is_paid_step(old @rota, @rota) }
@@ -222,6 +226,37 @@ pub fn Antenna.advance_to(edit self, time: Time) {
 
   @now = time
   while @reminders.first() is some(oldest) and is_late(oldest.taken, time) {
+    decreases @reminders.size
+    invariant @customers.size == (old @customers).size and @rota.seats.size == @customers.size
+    invariant every later, reminder in @reminders.items() {
+      reminder.seat < @customers.size
+        and reminder.taken <= @now
+        and every earlier in 0..later { @reminders.items()[earlier].taken <= reminder.taken }
+    }
+
+    invariant every index, each in @rota.seats {
+      if each.is_busy { (old @rota).seats[index].is_busy }
+    }
+
+    invariant is_fair_step(old @rota, @rota)
+    invariant is_paid_step(old @rota, @rota)
+    invariant every index, customer in @customers {
+      loses_only_late((old @customers)[index], customer, time)
+    }
+
+    invariant if @on_air is some(bundle) {
+      is_same_in((old @customers)[bundle.seat], @customers[bundle.seat], bundle.load.lane)
+    }
+
+    invariant every index, customer in @customers {
+      every side: Side {
+        every packet in customer.waiting(:urgent(side)) {
+          @reminders.items().has(Reminder { seat: index, to: side, taken: packet.taken })
+            or (is_late(packet.taken, time) and is_sending(@on_air, index, :urgent(side)))
+        }
+      }
+    }
+
     Reminder { seat, to, .. } = @reminders.remove(0)
     if is_sending(@on_air, seat, :urgent(to)) { continue }
     @customers[seat].drop_late(to, time)

@@ -71,6 +71,8 @@ pub type Tower {
     @undelivered() == (old self).undelivered()
   }
 
+  claim every method except [accept] { wakes_nobody(old self, self) }
+
   claim every method { keeps_tallies(old self, self) }
   claim every method except [advance_to, move_clock] {
     if (old self).is_level() { @is_level() }
@@ -128,12 +130,13 @@ spec fn Tower.deadline(self, index: Int) -> Int {
   max(@frame_end, @now) + frame_length * count_ahead(@last_frames, index)
 }
 
-// Until a waiting antenna has been on the air, its deadline is never put off.
+// Until a waiting antenna has been on the air, its deadline is never put off. It may be left with
+// nothing to send, if its packets are all late.
 spec fn keeps_deadlines(before: Tower, after: Tower) -> Bool {
   before.antennas.size == after.antennas.size and every index, each in after.antennas {
     was = before.antennas[index]
     each.airtime() >= was.airtime()
-      and if was.is_waiting() and each.airtime() == was.airtime() {
+      and if was.is_waiting() and each.airtime() == was.airtime() and each.is_busy() {
         each.is_waiting() and after.deadline(index) <= before.deadline(index)
       }
   }
@@ -144,6 +147,9 @@ pub proof fn no_antenna_waits_long(history: [Tower], index: Int) {
   require history.size > 0
   require every step in 1..history.size { keeps_deadlines(history[step - 1], history[step]) }
   require 0 <= index < history[0].antennas.size and history[0].antennas[index].is_waiting()
+  require every tower in history {
+    index < tower.antennas.size and tower.antennas[index].is_busy()
+  }
 
   spec first = history[0]
   spec last = history[history.size - 1]
@@ -153,6 +159,7 @@ pub proof fn no_antenna_waits_long(history: [Tower], index: Int) {
   }
 
   fewer_ahead_than_antennas(first.last_frames, index)
+  deadline_holds(history, history.size - 1, index)
 }
 
 pub fn Tower.new(plan: Plan, seed: Int) -> Tower {
@@ -298,12 +305,15 @@ pub fn Tower.advance_to(edit self, time: Time) -> List<Delivery> {
     invariant if (old self).wastes_no_air() and (old self).is_level() { @is_level() }
     invariant deliveries.size + @undelivered() == (old self).undelivered()
 
+    invariant wakes_nobody(old self, self)
+
     spec earlier = self
     @move_clock(event)
     for index in 0..@antennas.size {
       invariant keeps_deadlines(earlier, self) and keeps_bundles_whole(old self, self)
       invariant if (old self).wastes_no_air() and (old self).is_level() { @is_level() }
       invariant tallies_only_airtime(old self, self)
+      invariant wakes_nobody(old self, self) and wakes_nobody(earlier, self)
       invariant deliveries.size + @undelivered() == (old self).undelivered()
       invariant every done in 0..index {
         if @antennas[done].on_air is some(bundle) { bundle.ends > @now }
@@ -327,7 +337,18 @@ fn Tower.move_clock(edit self, time: Time) {
     if each.on_air is some(bundle) { time <= bundle.ends }
   }
 
+  claim terminates
   claim @now == time
+    and @frame_end == old @frame_end
+    and @last_frames == old @last_frames
+    and @tallies == old @tallies
+  claim every index, each in @antennas {
+    each.on_air == (old @antennas)[index].on_air
+      and each.airtime() == (old @antennas)[index].airtime()
+  }
+
+  claim if (old self).wastes_no_air() { keeps_deadlines(old self, self) }
+  claim if (old self).wastes_no_air() and (old self).is_level() { @is_level() }
 
   for edit each in @antennas { each.advance_to(time) }
 

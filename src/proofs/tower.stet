@@ -6,6 +6,32 @@ proof fn fewer_ahead_than_antennas(last_frames: [Int], index: Int) {
   claim count_ahead(last_frames, index) < last_frames.size
 }
 
+proof fn deadline_holds(history: [Tower], end: Int, index: Int) {
+  require 0 <= end < history.size
+  require every step in 1..history.size { keeps_deadlines(history[step - 1], history[step]) }
+  require every tower in history {
+    0 <= index < tower.antennas.size and tower.antennas[index].is_busy()
+  }
+
+  require history[0].antennas[index].is_waiting()
+
+  spec got = history[end].antennas[index].airtime() - history[0].antennas[index].airtime()
+  claim history[end].antennas.size == history[0].antennas.size and got >= 0
+  claim if got == 0 {
+    history[end].antennas[index].is_waiting()
+      and history[end].deadline(index) <= history[0].deadline(index)
+  }
+
+  if end > 0 { deadline_holds(history, end - 1, index) }
+}
+
+// No antenna that was idle has packets now.
+spec fn wakes_nobody(before: Tower, after: Tower) -> Bool {
+  before.antennas.size == after.antennas.size and every index, each in after.antennas {
+    if each.is_busy() { before.antennas[index].is_busy() }
+  }
+}
+
 // Each antenna that's still waiting has moved up the line by at least this many places.
 spec fn line_has_moved(before: Tower, after: Tower, places: Int) -> Bool {
   before.antennas.size == after.antennas.size and every index, each in after.antennas {
