@@ -50,7 +50,8 @@ pub type Antenna {
   // No packet waits behind a full backlog, unless a bundle of that backlog is still on the air.
   claim every seat, customer in @customers {
     every lane: Lane {
-      customer.is_within_limit(lane) or is_sending(@on_air, seat, lane)
+      customer.is_within_limit(lane)
+        or (@on_air is some(bundle) and bundle.seat == seat and bundle.load.lane == lane)
     }
   }
 
@@ -65,8 +66,9 @@ pub type Antenna {
     every to: Side {
       every packet in customer.waiting(:urgent(to)) {
         if is_late(packet.taken, @now) {
-          is_sending(@on_air, seat, :urgent(to))
-            and @on_air is some(bundle)
+          @on_air is some(bundle)
+            and bundle.seat == seat
+            and bundle.load.lane == :urgent(to)
             and not is_late(packet.taken, bundle.starts)
         } else {
           @reminders.items().has(Reminder { seat, to, taken: packet.taken })
@@ -89,6 +91,13 @@ pub type Antenna {
 
   claim every method except [accept] {
     if @is_busy() { (old self).is_busy() }
+  }
+
+  // A turn ends early only when its holder has no packets left.
+  claim every method except [start_bundle] {
+    @rota.holder == old @rota.holder
+      and (@rota.turn_left == old @rota.turn_left
+        or (@rota.turn_left == 0 and not @customers[@rota.holder].has_packets()))
   }
 
   claim every method { is_fair_step(old @rota, @rota) }
@@ -282,6 +291,23 @@ pub fn Antenna.start_bundle(edit self, room: Int) -> ignorable Int {
       <= bundle.ends - @now - radio.time_for(bundle.load.bytes, bundle.load.link.kbps)
       < shortest_slot
 
+  // It's part of the turn under way, or else starts one.
+  spec left = if old @rota.turn_left == 0 { 4_000 } else { old @rota.turn_left }
+  claim @on_air?.seat == @rota.holder and @rota.turn_left == left - result
+  claim old @rota.turn_left == 0 or @rota.holder == old @rota.holder
+
+  // Urgent bytes go first. But beside ordinary ones, they need 200 µs of the turn's first 3 ms.
+  claim if @on_air is some(bundle) {
+    holder = @customers[bundle.seat]
+    (bundle.load.lane is :urgent(_))
+      == (holder.has_urgent() and (not holder.has_ordinary() or left >= 1_200))
+  }
+
+  // While an ordinary packet waits, nothing else has any of the turn's last millisecond.
+  claim if @on_air is some(bundle) and @customers[bundle.seat].has_ordinary() {
+    bundle.load.lane is :ordinary(_) or @rota.turn_left >= 1_000
+  }
+
   if @rota.turn_left == 0 and @rota.start_turn() { @customers[@rota.holder].start_turn() }
   seat = @rota.holder
   slot = slot_within(room, @rota.turn_left)
@@ -336,6 +362,11 @@ pub fn Antenna.finish_bundle(edit self, is_lost: Bool) -> List<Delivery> {
     and every seat, customer in @customers {
       if seat != bundle.seat { identical(customer, (old @customers)[seat]) }
     }
+
+  // No urgent packet arrives stale.
+  claim if old @on_air is some(bundle) and bundle.load.lane is :urgent(_) {
+    every delivery in result { bundle.ends - delivery.packet.taken < 204_000 }
+  }
 
   // The bundle's packets are settled, then any that are late are dropped, and then what's left is
   // trimmed, if the speed has fallen.

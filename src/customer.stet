@@ -26,6 +26,8 @@ pub const lanes: [Lane; 4] = [
 ]
 
 pub fn Lane.to(self) -> Side {
+  claim self == :urgent(result) or self == :ordinary(result)
+
   match self {
     :urgent(to) | :ordinary(to) => to
   }

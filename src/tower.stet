@@ -7,7 +7,7 @@ part alike, proofs/tower
 
 import random
 import ./antenna { Antenna, Delivery, least_room }
-import ./customer { Lane, has_same_packets, is_offered, is_trimmed }
+import ./customer { Lane, Side, has_same_packets, is_offered, is_trimmed }
 import ./plan { AntennaPlan, Plan }
 import ./radio { Link, Time, longest_bundle }
 import ./rota { stride_for }
@@ -160,6 +160,15 @@ pub proof fn no_antenna_waits_long(history: [Tower], index: Int) {
 
   fewer_ahead_than_antennas(first.last_frames, index)
   deadline_holds(history, history.size - 1, index)
+}
+
+// No urgent packet is still waiting 204 ms after it was taken. None vanishes either, so by then it
+// has arrived or been counted as dropped.
+pub proof fn no_urgent_packet_waits_long(tower: Tower, place: Place, to: Side) {
+  require is_seat(tower.antennas, place)
+  claim every packet in tower.antennas[place.antenna].customers[place.seat].waiting(:urgent(to)) {
+    tower.now - packet.taken < 204_000
+  }
 }
 
 pub fn Tower.new(plan: Plan, seed: Int) -> Tower {
