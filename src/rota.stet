@@ -109,23 +109,33 @@ spec fn Rota.paid_up_to(self, seat: Int) -> Int {
   @seats[seat].due * longest_bundle - unused * @seats[seat].stride
 }
 
-spec fn Rota.is_busy_with(self, seat: Int, shares: Shares) -> Bool {
-  0 <= seat < @seats.size and @seats[seat].is_busy and @seats[seat].stride == stride_for(shares)
+spec fn Rota.has_shares(self, seat: Int, shares: Shares) -> Bool {
+  0 <= seat < @seats.size and @seats[seat].stride == stride_for(shares)
 }
 
-// A customer who stays busy pays in ticks for just the airtime that they get.
+spec fn Rota.is_busy_with(self, seat: Int, shares: Shares) -> Bool {
+  @has_shares(seat, shares) and @seats[seat].is_busy
+}
+
+// An idle customer has no credit for the ticks that they let go by.
+spec fn Rota.spent_up_to(self, seat: Int) -> Int { max(@paid_up_to(seat), @clock * longest_bundle) }
+
+// A customer who stays busy pays in ticks for just the airtime that they get. One who comes and
+// goes pays at least as much.
 pub spec fn is_paid_step(was: Rota, now: Rota) -> Bool {
   was.seats.size == now.seats.size and every index, seat in now.seats {
     got = seat.airtime - was.seats[index].airtime
     got >= 0
+      and got * seat.stride <= now.spent_up_to(index) - was.spent_up_to(index)
       and if was.seats[index].is_busy and seat.is_busy {
         got * seat.stride == now.paid_up_to(index) - was.paid_up_to(index)
       }
   }
 }
 
-// Over any stretch in which a and b both stay busy, a gets no more airtime for each share than b,
-// give or take a bundle each and the thousandth that's lost in rounding a stride.
+// Over any stretch in which b stays busy, a gets no more airtime for each share than b, give or
+// take a bundle each and the thousandth that's lost in rounding a stride. That holds however often
+// a goes idle and comes back, as they may when their urgent packets are late.
 pub proof fn airtime_follows_shares(
   history: [Rota],
   a: Int,
@@ -136,7 +146,7 @@ pub proof fn airtime_follows_shares(
   require history.size > 0
   require every step in 1..history.size { is_paid_step(history[step - 1], history[step]) }
   require every rota in history {
-    rota.is_busy_with(a, a_shares) and rota.is_busy_with(b, b_shares)
+    rota.has_shares(a, a_shares) and rota.is_busy_with(b, b_shares)
   }
 
   spec first = history[0]
@@ -145,10 +155,10 @@ pub proof fn airtime_follows_shares(
   spec b_got = last.seats[b].airtime - first.seats[b].airtime
   claim (a_got - longest_bundle) * b_shares * 999 <= (b_got + longest_bundle) * a_shares * 1_000
 
-  airtime_follows_ticks(history, history.size - 1, a, a_shares)
+  airtime_is_paid_for(history, history.size - 1, a, a_shares)
   airtime_follows_ticks(history, history.size - 1, b, b_shares)
 
-  // A busy customer has always paid up to within a stride of the clock, so both keep pace with it.
+  // Nobody has paid for more than a stride past the clock, and a busy customer keeps pace with it.
   prove (a_got - longest_bundle) * stride_for(a_shares)
     <= (last.clock - first.clock) * longest_bundle
   prove (last.clock - first.clock) * longest_bundle
@@ -166,6 +176,17 @@ proof fn airtime_follows_ticks(history: [Rota], end: Int, seat: Int, shares: Sha
   claim got >= 0
 
   if end > 0 { airtime_follows_ticks(history, end - 1, seat, shares) }
+}
+
+proof fn airtime_is_paid_for(history: [Rota], end: Int, seat: Int, shares: Shares) {
+  require 0 <= end < history.size
+  require every step in 1..history.size { is_paid_step(history[step - 1], history[step]) }
+  require every rota in history { rota.has_shares(seat, shares) }
+
+  spec got = history[end].seats[seat].airtime - history[0].seats[seat].airtime
+  claim got * stride_for(shares) <= history[end].spent_up_to(seat) - history[0].spent_up_to(seat)
+
+  if end > 0 { airtime_is_paid_for(history, end - 1, seat, shares) }
 }
 
 proof fn strides_follow_shares(a_time: Int, b_time: Int, a_shares: Shares, b_shares: Shares) {
