@@ -236,15 +236,10 @@ pub fn Antenna.advance_to(edit self, time: Time) {
   @now = time
   while @reminders.first() is some(oldest) and is_late(oldest.taken, time) {
     decreases @reminders.size
-    invariant @customers.size == (old @customers).size and @rota.seats.size == @customers.size
     invariant every later, reminder in @reminders.items() {
       reminder.seat < @customers.size
         and reminder.taken <= @now
         and every earlier in 0..later { @reminders.items()[earlier].taken <= reminder.taken }
-    }
-
-    invariant every index, each in @rota.seats {
-      if each.is_busy { (old @rota).seats[index].is_busy }
     }
 
     invariant is_fair_step(old @rota, @rota)

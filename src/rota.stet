@@ -158,9 +158,11 @@ pub proof fn airtime_follows_shares(
   airtime_is_paid_for(history, history.size - 1, a, a_shares)
   airtime_follows_ticks(history, history.size - 1, b, b_shares)
 
-  // Nobody has paid for more than a stride past the clock, and a busy customer keeps pace with it.
+  // Nobody has paid for more than a stride past the clock.
   prove (a_got - longest_bundle) * stride_for(a_shares)
     <= (last.clock - first.clock) * longest_bundle
+
+  // And a busy customer has always paid up to the clock.
   prove (last.clock - first.clock) * longest_bundle
     <= (b_got + longest_bundle) * stride_for(b_shares)
   strides_follow_shares(a_got - longest_bundle, b_got + longest_bundle, a_shares, b_shares)

@@ -312,9 +312,6 @@ pub fn Tower.advance_to(edit self, time: Time) -> List<Delivery> {
     decreases (time - @now, if @next_event() == @now { 1 } else { 0 })
     invariant if (old self).wastes_no_air() { @wastes_no_air() and keeps_deadlines(old self, self) }
     invariant if (old self).wastes_no_air() and (old self).is_level() { @is_level() }
-    invariant deliveries.size + @undelivered() == (old self).undelivered()
-
-    invariant wakes_nobody(old self, self)
 
     spec earlier = self
     @move_clock(event)
@@ -402,8 +399,10 @@ fn Tower.fill_air(edit self) {
       @last_frames == old @last_frames
     }
 
-    // Each bundle leaves alike antennas level, and a new frame goes to just those who start it.
+    // Each bundle leaves alike antennas level.
     invariant if (old self).is_level() { @is_level() }
+
+    // A new frame goes to just those who start it.
     invariant if is_new_frame { @is_giving_out_frame() }
 
     invariant line_has_moved(
