@@ -124,15 +124,17 @@ Times here are on the tower's own clock. That it follows the real one is only te
 - Over any stretch in which two customers on one antenna have equal shares and both have packets
   waiting, the airtime that they're charged differs by at most 4 ms, the longest bundle.
 - Whatever their shares, and whoever else comes and goes, they get the same airtime for each share,
-  give or take a bundle each and a thousandth that's lost to rounding.
-- A packet is turned away only when at least two turns' worth is waiting. For someone with N times a
-  neighbor's shares it's N + 1 turns' worth, up to 25. That a steady sender then gets their share is
-  only tested.
+  give or take a bundle each and a thousandth that's lost to rounding. Nor does a customer get more
+  than that beside a busy neighbor by rushing, or by going idle and coming back.
+- A packet is turned away only when at least two turns' worth is waiting in its own backlog. For
+  someone with N times a neighbor's shares it's N + 1 turns' worth, up to 25. That a steady sender
+  then gets their share is only tested.
 - Two antennas that the tower's file says interfere are never on the air together, and no bundle
   leaves the air before its time is up.
 - An antenna that has packets is silent only while a rival sends, or in the last 0.4 ms of a frame
-  that another antenna is still using. It gets on the air within 8 ms for each antenna of the tower.
-  That it then keeps its frame to the end, unless it gives way to one that's alike, is only tested.
+  that another antenna is still using. It gets on the air within 8 ms for each antenna of the tower,
+  unless all its packets are late first. That it then keeps its frame to the end, unless it gives
+  way to one that's alike, is only tested.
 - Over any stretch in which two alike antennas both have packets waiting, the airtime that they're
   charged differs by at most 32 ms, whatever other antennas send and however long either was idle.
   A bundle is charged as it starts, so on the air that's at most 40 ms.
@@ -151,14 +153,25 @@ Times here are on the tower's own clock. That it follows the real one is only te
 **Packets**
 - A packet joins the end of its backlog, or is counted as dropped because that's full. It leaves
   whole and in order with a bundle that gets through, or is counted as dropped, at the eighth
-  failure in a row or when its link slows. The tower delivers exactly as many as leave without
-  being dropped. That it keeps them unchanged and in order as it collects them from the antennas,
-  and that none arrives sooner than the air allows, is only tested.
+  failure in a row, when its link slows or as late. The tower delivers exactly as many as leave
+  without being dropped. That it keeps them unchanged and in order as it collects them from the
+  antennas, and that none arrives sooner than the air allows, is only tested.
 - When a link slows, each of its backlogs keeps just the oldest packets that it has room for, at
   once or as its bundle on the air ends. No neighbor loses any. A rise or a new loss drops nothing.
 - Each packet that the tower delivers is sent once, unchanged and in order, to the address where its
   receiver has used a ticket. It's left out only if its own receiver has gone. Like any datagram, it
   can still be lost once it's handed to the system, and the relay doesn't count that.
+
+**Urgent packets**
+- A packet is queued as urgent just if it was rushed. Within 204 ms of that, it has crossed the air
+  or been counted as dropped.
+- An urgent packet is dropped as late when it's 200 ms old, or as its backlog's bundle on the air
+  then ends. No younger one is, and no ordinary one. Each is counted as late and as dropped.
+- Whether a backlog takes a packet, and what it keeps in a fade, depends on none of the other three.
+- Urgent bytes go first, unless an ordinary packet is waiting and under 200 µs of the turn's first
+  3 ms are left. While one is waiting, no urgent bundle starts that would run into the turn's last
+  millisecond, and the turn doesn't end early. That the directions alternate, and that a bundle
+  carries all that it may, are only tested.
 
 **The report**
 - A reading has one row for each customer, with their own bill and saving, in order of saving. Each
@@ -177,10 +190,11 @@ Times here are on the tower's own clock. That it follows the real one is only te
 
 ## How the rest is tested
 - src/rules.tests watches random towers of up to 24 antennas from outside. A plain account for each
-  customer (src/accounts.tests) says which packets must arrive or be dropped, and what every cell of
-  the report must be, through days of changing speeds and losses.
+  customer (src/accounts.tests) says which backlog goes next, which packets must arrive or be
+  dropped, and what every cell of the report must be, through days of changing speeds and losses.
 - The same watcher times every pair of alike antennas, on towers that are drawn to have them.
 - src/tower.tests draws steady senders of any speed among slow neighbors, and counts what arrives.
+- src/rush.tests times urgent packets to the microsecond, and runs a call on a flooded antenna.
 - src/main.tests runs the real main on a simulated network. Callers join, move and try each other's
   tickets at random, and each socket has to hear exactly what a plain list of tickets says.
   Receivers leave while packets wait, and two operators read pages while the ranking changes.
@@ -191,5 +205,6 @@ system drops datagrams, commands included, before the relay can tell whose they 
 cost more than many customers: 100 busy ones took a third of a core, or over half if they all
 interfere, and 200 were too many.
 
-A customer whose backlogs are both full holds about 0.6 MB, or 2 MB for each Gbit/s of their link if
-that's more. With more shares than a neighbor, it can be up to 25 MB for each Gbit/s.
+A customer whose ordinary backlogs are both full holds about 0.6 MB, or 2 MB for each Gbit/s of
+their link if that's more. With more shares than a neighbor, it can be up to 25 MB for each Gbit/s.
+Full urgent backlogs double those figures.

@@ -1,7 +1,7 @@
 // One antenna, which sends one bundle at a time, for the customer whose turn it is.
 import ./backlog { Packet, is_late }
 import ./customer {
-  Customer, Lane, Load, Side, changes_only, is_same_in, has_same_packets, is_missed, is_offered,
+  Customer, Lane, Load, Side, changes_only, has_same_packets, is_missed, is_offered, is_same_in,
   is_trimmed, lanes, loses_only_late,
 }
 import ./plan { AntennaPlan }
@@ -40,6 +40,7 @@ pub type Antenna {
     bundle.seat < @customers.size and 0 < bundle.ends - bundle.starts <= longest_bundle
   }
 
+  // Nothing is dated in the future.
   claim if @on_air is some(bundle) { bundle.starts <= @now }
   claim every customer in @customers { customer.is_taken_by(@now) }
   claim every method except [advance_to] { @now == old @now }
@@ -62,6 +63,7 @@ pub type Antenna {
   }
 
   // An urgent packet is kept past its time only for a bundle of its backlog that started before.
+  // Until then it has a reminder.
   claim every seat, customer in @customers {
     every to: Side {
       every packet in customer.waiting(:urgent(to)) {

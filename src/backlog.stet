@@ -1,4 +1,4 @@
-// The packets that wait to go one way over one customer's link.
+// The packets of one kind, urgent or ordinary, that wait to go one way over one customer's link.
 //
 // On the air they are a stream of bytes, which a bundle may cut anywhere. So a bundle can hold many
 // small packets, and a large packet on a slow link spreads over several bundles.
