@@ -56,6 +56,13 @@ fn Tower.sender_for(self, index: Size) -> Size {
 
   var hindmost = index
   for other, kind in @kinds {
+    // No alike antenna that's waiting, of those seen so far, is further behind.
+    invariant hindmost < @antennas.size and every seen in 0..other {
+      if @kinds[seen] == @kinds[index] and @antennas[seen].is_waiting() {
+        @tallies[hindmost] <= @tallies[seen]
+      }
+    }
+
     is_behind = kind == @kinds[index] and @tallies[other] < @tallies[hindmost]
     if is_behind and @antennas[other].is_waiting() { hindmost = other }
   }
