@@ -1,8 +1,8 @@
 // One antenna, which sends one bundle at a time, for the customer whose turn it is.
 import ./backlog { Packet, is_late }
 import ./customer {
-  Customer, Lane, Load, Side, changes_only, has_same_packets, is_missed, is_offered, is_same_in,
-  is_trimmed, lanes, loses_only_late,
+  Customer, Lane, Load, Side, changes_only, has_same_packets, is_missed, is_offered, is_trimmed,
+  lanes, loses_only_late,
 }
 import ./plan { AntennaPlan }
 import ./radio { Link, Slot, Time, latest_time, longest_bundle, shortest_slot }
@@ -245,13 +245,8 @@ pub fn Antenna.advance_to(edit self, time: Time) {
     }
 
     invariant is_fair_step(old @rota, @rota)
-    invariant is_paid_step(old @rota, @rota)
     invariant every index, customer in @customers {
       loses_only_late((old @customers)[index], customer, time)
-    }
-
-    invariant if @on_air is some(bundle) {
-      is_same_in((old @customers)[bundle.seat], @customers[bundle.seat], bundle.load.lane)
     }
 
     invariant every index, customer in @customers {

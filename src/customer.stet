@@ -105,10 +105,6 @@ pub spec fn has_same_packets(was: Customer, now: Customer) -> Bool {
     and now.dropped_packets == was.dropped_packets
 }
 
-pub spec fn is_same_in(was: Customer, now: Customer, lane: Lane) -> Bool {
-  identical(now.backlog(lane), was.backlog(lane))
-}
-
 // The other three backlogs are just as they were.
 pub spec fn changes_only(was: Customer, now: Customer, lane: Lane) -> Bool {
   (lane is :ordinary(:home) or identical(now.to_home, was.to_home))

@@ -317,7 +317,6 @@ pub fn Tower.advance_to(edit self, time: Time) -> List<Delivery> {
     @move_clock(event)
     for index in 0..@antennas.size {
       invariant keeps_deadlines(earlier, self) and keeps_bundles_whole(old self, self)
-      invariant if (old self).wastes_no_air() and (old self).is_level() { @is_level() }
       invariant tallies_only_airtime(old self, self)
       invariant wakes_nobody(old self, self) and wakes_nobody(earlier, self)
       invariant deliveries.size + @undelivered() == (old self).undelivered()
