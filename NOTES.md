@@ -13,9 +13,10 @@ None.
 5. My packets reach only my partner: whole, in order within each kind and direction, at most once,
    and no sooner than the air could carry them.
    Each one arrives or is counted as dropped, unless my partner has gone.
-6. Nobody else can spend my airtime, and only an operator can change a speed or read the report.
+6. Nobody else can spend my airtime, and only an operator can change a speed or anyone's shares, or
+   read the report.
 7. While my neighbor and I both have packets waiting, we get the same airtime for each share, give
-   or take a bundle each and a thousandth.
+   or take a bundle each and a thousandth. If either's shares change, that holds from that moment.
 8. No datagram can stop the relay.
 9. However fast my link is, my packet is turned away only when enough is waiting to fill my next
    turn. If I have N times a neighbor's shares, that's my next N turns, up to 24.
@@ -28,11 +29,17 @@ None.
 14. Rushing never gets me more than my share of the air.
 15. Neither kind of my packets can take the other's room. If ordinary ones wait throughout my turn,
     they get at least its last millisecond.
+16. A change of shares, mine or a neighbor's, itself drops no waiting packet, ends no session and
+    alters no bill.
 
 ## Other rules that a user would notice
 - A backlog, one for each kind and direction, is full at 100 ms of that customer's airtime. It's
   full sooner if it has 256 KiB, and also a turn's worth more than the customer's turns in a row.
-  Those are their shares divided by the fewest on their antenna, rounded up.
+  Those are their shares divided by the fewest on their antenna, rounded up, as both are now.
+- A change of shares can leave a backlog with more than it has room for, even a neighbor's. It keeps
+  all of that, and takes no more until it has room. Only a later fall in its speed trims it.
+- When a customer's shares change, so does what's left of their wait for a turn, in proportion. One
+  who was halfway through the old wait is halfway through the new one.
 - A packet that finds its backlog full is dropped with no reply. An empty one takes a packet of any
   size.
 - A bundle's packets are passed on together, so a receiver needs room for 4 ms of its link's speed.
@@ -53,7 +60,8 @@ None.
   that's lost at an eighth failure isn't counted as late.
 - A new speed or loss applies from the next bundle.
 - If a speed falls while a bundle of that backlog is on the air, the backlog is trimmed as that
-  bundle ends, whether or not it got through, by the speed at that moment.
+  bundle ends, whether or not it got through, by the speed at that moment. If shares have changed
+  since the latest fall, it's by those that gave it the most room.
 - The antennas that send together are a set to which no other could be added. It's packed
   greedily, so on an irregular tower it isn't always the largest such set.
 - An antenna that gives way to one that's alike still sends the first bundle of its own frame.
