@@ -30,18 +30,18 @@ kill %1
 ```
 ```
 report page 1 of 1: realign bob first
-customer   antenna  saving_s  airtime_s  failed_s   kbps  aligned  loss  bytes  dropped  urgent  late
-bob        north    0.002109   0.002220  0.000000    200    40000    0%     13        0       0     0
-ann        north    0.000000   0.000000  0.000000  50000    50000    0%      0        0       0     0
-hill-farm  south    0.000000   0.000000  0.000000   5000     5000    0%      0        0       0     0
-school     east     0.000000   0.000000  0.000000  50000    50000    0%      0        0       0     0
+customer   antenna  saving_s  airtime_s  failed_s   kbps  aligned  loss  bytes  dropped  urgent  late  shares
+bob        north    0.002109   0.002220  0.000000    200    40000    0%     13        0       0     0       1
+ann        north    0.000000   0.000000  0.000000  50000    50000    0%      0        0       0     0       1
+hill-farm  south    0.000000   0.000000  0.000000   5000     5000    0%      0        0       0     0       1
+school     east     0.000000   0.000000  0.000000  50000    50000    0%      0        0       0     0       3
 ```
 `saving_s`, which ranks the rows, is the airtime that a well-aimed dish would have saved in the last
 24 hours: failed bundles, and time lost to running below the `aligned` speed. `kbps` and `loss` are
-the link as it is now. The rest are totals since the relay started: the airtime charged, the part of
-it that went on failed bundles, the bytes that crossed the air and the packets dropped. The last two
-show whose calls are suffering. `urgent` is the urgent packets that crossed the air, and `late` is
-those that were dropped as late, which `dropped` includes.
+the link as it is now, and `shares` is the customer's entitlement. The rest are totals since the
+relay started: the airtime charged, the part of it that went on failed bundles, the bytes that
+crossed the air and the packets dropped. Two show whose calls are suffering. `urgent` is the urgent
+packets that crossed the air, and `late` is those dropped as late, which `dropped` includes.
 
 `report` or `report 1` takes a new reading of the whole tower, for that operator. For five minutes,
 their other pages come from that reading. If they have none that fresh, any page that exists takes a

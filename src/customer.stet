@@ -4,6 +4,7 @@ import ./backlog { Backlog, Packet, Turns, is_late }
 import ./plan { CustomerPlan }
 import ./radio { BundleSize, Kbps, Link, Slot, Time }
 import ./recent { RecentTotal }
+import ./rota { Shares }
 import ./totals { Total }
 
 // A customer's two callers. One is behind their dish, and the other is behind the tower.
@@ -40,6 +41,7 @@ pub type Customer {
   pub readonly name: Text,
   pub readonly aligned_kbps: Kbps,
   pub readonly link: Link,
+  pub readonly shares: Shares,
   pub readonly turns: Turns,
   to_home: Backlog = Backlog(),
   to_network: Backlog = Backlog(),
@@ -69,6 +71,7 @@ pub fn Customer.new(plan: CustomerPlan, turns: Turns) -> Customer {
     name: plan.name,
     aligned_kbps: plan.aligned_kbps,
     link: Link { kbps: plan.aligned_kbps },
+    shares: plan.shares,
     turns,
   }
 }

@@ -273,10 +273,10 @@ test "the report names a dish until it has been realigned" {
     expect join("bob/network").say("send {"x".repeat(960)}") == ""
     expect pat.say("report\n") == """
       report page 1 of 1: realign bob first
-      customer  antenna  saving_s  airtime_s  failed_s   kbps  aligned  loss  bytes  dropped  urgent  late
-      bob       north    0.001800   0.002100  0.000000   4000    40000    0%    960        0       0     0
-      ann       north    0.000000   0.000000  0.000000  50000    50000    0%      0        0       0     0
-      cy        east     0.000000   0.000000  0.000000   5000     5000    0%      0        0       0     0
+      customer  antenna  saving_s  airtime_s  failed_s   kbps  aligned  loss  bytes  dropped  urgent  late  shares
+      bob       north    0.001800   0.002100  0.000000   4000    40000    0%    960        0       0     0       1
+      ann       north    0.000000   0.000000  0.000000  50000    50000    0%      0        0       0     0       1
+      cy        east     0.000000   0.000000  0.000000   5000     5000    0%      0        0       0     0       2
 
       """
     expect pat.say("realigned bob") == "ok\n"
@@ -327,9 +327,9 @@ test "an operator's pages come from one reading, until they ask for the first ag
     second = pat.say("report 2")
     expect second == """
       report page 2 of 2: no dish needs realigning
-      customer  antenna  saving_s  airtime_s  failed_s  kbps  aligned  loss  bytes  dropped  urgent  late
-      c11       a0       0.000000   0.000000  0.000000  8000     8000    0%      0        0       0     0
-      c12       a0       0.000000   0.000000  0.000000  8000     8000    0%      0        0       0     0
+      customer  antenna  saving_s  airtime_s  failed_s  kbps  aligned  loss  bytes  dropped  urgent  late  shares
+      c11       a0       0.000000   0.000000  0.000000  8000     8000    0%      0        0       0     0       1
+      c12       a0       0.000000   0.000000  0.000000  8000     8000    0%      0        0       0     0       1
 
       """
     expect pat.say("report 3") == "error no-such-page\n"
@@ -428,7 +428,7 @@ test "both ends of a call pass the household's traffic, and the report counts th
     for end in ends { expect end.receive_all() == ["packet {packet}"] }
 
     expect join("pat/operator").say("report").lines()[2].words().list()[8..]
-      == ["10019", "0", "2", "0"]
+      == ["10019", "0", "2", "0", "1"]
   })
 }
 
@@ -438,7 +438,8 @@ test "a rushed packet that's late reaches nobody, and is counted" {
 
     // Its time runs from when it's taken, however long the relay was idle before.
     wait(10s)
-    (size, figures) = each((2_360, ["2360", "0", "1", "0"]), (2_361, ["0", "1", "0", "1"]))
+    (size, figures) =
+      each((2_360, ["2360", "0", "1", "0", "1"]), (2_361, ["0", "1", "0", "1", "1"]))
     packet = "x".repeat(size)
     expect network.say("rush {packet}") == ""
     expect home.receive(1s) == if size == 2_360 { "packet {packet}" } else { "" }

@@ -4,6 +4,7 @@
 // and a badly aimed one that's hardly used costs the village nothing.
 import unicode { Align }
 import ./radio { Kbps, Link, Time }
+import ./rota { Shares }
 import ./totals { Total }
 import ./tower { Tower }
 
@@ -12,7 +13,7 @@ const rows_per_page = 10
 
 const headings: List<Text> = [
   "customer", "antenna", "saving_s", "airtime_s", "failed_s", "kbps", "aligned", "loss",
-  "bytes", "dropped", "urgent", "late",
+  "bytes", "dropped", "urgent", "late", "shares",
 ]
 
 // How long a reading is kept for, in microseconds.
@@ -31,6 +32,7 @@ data Row {
   dropped_packets: Total,
   delivered_urgent: Total,
   late_packets: Total,
+  shares: Shares,
 }
 
 // The whole tower at one moment.
@@ -73,6 +75,7 @@ fn ranked_rows(tower: Tower) -> List<Row> {
         dropped_packets: customer.dropped_packets,
         delivered_urgent: customer.delivered_urgent,
         late_packets: customer.late_packets,
+        shares: customer.shares,
       })
     }
   }
@@ -97,6 +100,7 @@ fn Row.cells(self) -> List<Text> {
     "{@dropped_packets}",
     "{@delivered_urgent}",
     "{@late_packets}",
+    "{@shares}",
   ]
 }
 

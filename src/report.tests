@@ -36,12 +36,12 @@ test "the first dish is the one that would save the most, and not the slowest or
   use(edit tower, 4, Link { kbps: 16_000 }, 1)
   expect page(tower, 1) == """
     report page 1 of 1: realign tilted first
-    customer  antenna  saving_s  airtime_s  failed_s   kbps  aligned  loss  bytes  dropped  urgent  late
-    tilted    north    0.018000   0.022000  0.000000   8000    80000    0%  19200        0       0     0
-    noisy     north    0.008000   0.008000  0.008000   8000     8000  100%      0        1       0     0
-    quiet     north    0.001900   0.002100  0.000000   4000    80000    0%    960        0       0     0
-    far       north    0.000000   0.330000  0.000000   2500     2500    0%  96000        0       0     0
-    lucky     north    0.000000   0.000600  0.000000  16000     8000    0%    960        0       0     0
+    customer  antenna  saving_s  airtime_s  failed_s   kbps  aligned  loss  bytes  dropped  urgent  late  shares
+    tilted    north    0.018000   0.022000  0.000000   8000    80000    0%  19200        0       0     0       1
+    noisy     north    0.008000   0.008000  0.008000   8000     8000  100%      0        1       0     0       1
+    quiet     north    0.001900   0.002100  0.000000   4000    80000    0%    960        0       0     0       1
+    far       north    0.000000   0.330000  0.000000   2500     2500    0%  96000        0       0     0       1
+    lucky     north    0.000000   0.000600  0.000000  16000     8000    0%    960        0       0     0       1
 
     """
 }

@@ -323,6 +323,7 @@ fn Watcher.expected_rows(self) -> List<(Int, List<Text>)> {
             "{account.dropped}",
             "{account.urgent_arrived}",
             "{account.late}",
+            "{customer.shares}",
           ],
         )
       )

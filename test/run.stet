@@ -97,7 +97,7 @@ fn a_call_passes_a_download(callers: Callers) {
   check(callers.receive() == "packet {largest}", "the download comes too")
   callers.say("pat/operator", "report")
   row = callers.receive().lines().first_where(line => line.starts_with("c1.0 "))?.words().list()
-  check(row is some([.., "1", "2", "1"]), "the report has two urgent packets, and one late")
+  check(row is some([.., "1", "2", "1", "1"]), "the report has two urgent packets, and one late")
 }
 
 fn the_report_lists_everyone(callers: Callers) {
