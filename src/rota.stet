@@ -41,8 +41,8 @@ pub type Rota {
   claim every method { is_fair_step(old self, self) }
   claim every method { is_paid_step(old self, self) }
 
-  // Nobody's entitlement changes.
-  claim every method {
+  // Nobody's entitlement changes unless it's set.
+  claim every method except [set_shares] {
     @seats.size == (old @seats).size
       and every index, seat in @seats { seat.stride == (old @seats)[index].stride }
   }
@@ -205,6 +205,28 @@ pub fn Rota.new(shares: [Shares]) -> Rota {
   }
 
   Rota { seats: shares.map(count => Seat { stride: ticks_per_round / count }) }
+}
+
+// What's left of the customer's wait for a turn is scaled to their new stride. So the change counts
+// at once, and setting their shares back and forth doesn't lose them their place.
+pub fn Rota.set_shares(edit self, seat: Size, shares: Shares) {
+  require seat < @seats.size
+
+  stride = ticks_per_round / shares
+  wait = @seats[seat].due - @clock
+  if wait > 0 {
+    // Ties go to the lower seat. So the holder and those below may be due a whole stride from now,
+    // but not now, and for those above it's the other way around.
+    scaled = if seat <= @holder {
+      (wait * stride).ceil_div(@seats[seat].stride)
+    } else {
+      wait * stride / @seats[seat].stride
+    }
+
+    @seats[seat].due = totals.add(@clock, scaled)
+  }
+
+  @seats[seat].stride = stride
 }
 
 // A customer who was idle goes soon, unless they've just had a turn. They bank nothing by waiting.
