@@ -6,7 +6,7 @@ import ./customer {
 }
 import ./plan { AntennaPlan }
 import ./radio { Link, Slot, Time, latest_time, longest_bundle, shortest_slot }
-import ./rota { Rota, is_fair_step, is_paid_step, stride_for }
+import ./rota { Rota, Shares, is_fair_step, is_paid_step, stride_for }
 
 // With this much time, a bundle can either finish a turn or leave enough of it for another bundle.
 pub const least_room = 2 * shortest_slot
@@ -213,6 +213,17 @@ pub fn Antenna.set_link(edit self, seat: Size, link: Link) {
   for lane in lanes {
     if not is_sending(@on_air, seat, lane) { @customers[seat].trim(lane) }
   }
+}
+
+// A customer's backlogs are sized by the fewest shares on the antenna, so this can change the room
+// that every neighbor has too.
+pub fn Antenna.set_shares(edit self, seat: Size, shares: Shares) {
+  require seat < @customers.size
+
+  @rota.set_shares(seat, shares)
+  @customers[seat].set_shares(shares)
+  fewest = @customers.map(customer => customer.shares).min() else never
+  for edit customer in @customers { customer.set_turns(customer.shares.ceil_div(fewest)) }
 }
 
 pub fn Antenna.note_realigned(edit self, seat: Size) {

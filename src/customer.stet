@@ -43,6 +43,11 @@ pub type Customer {
   pub readonly link: Link,
   pub readonly shares: Shares,
   pub readonly turns: Turns,
+
+  // The most that `turns` has been since the link last slowed. A backlog is trimmed by this, so
+  // that it keeps what it took before a change of shares left it less room.
+  pub readonly most_turns: Turns,
+
   to_home: Backlog = Backlog(),
   to_network: Backlog = Backlog(),
   urgent_to_home: Backlog = Backlog(),
@@ -56,7 +61,9 @@ pub type Customer {
   pub readonly saving: RecentTotal = RecentTotal(),  // the airtime that a good aim would have saved
   aim: Total = 0,                                    // how many times the dish has been realigned
 }
-  claim every method except [backlog] { @name == old @name and @turns == old @turns }
+  claim every method except [backlog] { @name == old @name }
+  claim every method except [backlog, set_shares] { @shares == old @shares }
+  claim every method except [backlog, set_turns] { @turns == old @turns }
 
   // A packet leaves a backlog only by these methods, whose claims account for each one.
   claim every method except [backlog, accept, unload, lose, drop_late, trim] {
@@ -73,6 +80,7 @@ pub fn Customer.new(plan: CustomerPlan, turns: Turns) -> Customer {
     link: Link { kbps: plan.aligned_kbps },
     shares: plan.shares,
     turns,
+    most_turns: turns,
   }
 }
 
@@ -135,20 +143,20 @@ pub fn Customer.has_urgent(self) -> Bool {
   not @urgent_to_home.is_empty() or not @urgent_to_network.is_empty()
 }
 
-// The unsent bytes that make a backlog full, at the link's present speed.
-spec fn Customer.full_size(self) -> Int {
-  min(@link.kbps * 100 / 8, max(262_144, (@turns + 1) * (@link.kbps / 2)))
+// The unsent bytes that make a backlog full, for this many turns at the link's present speed.
+spec fn Customer.full_size(self, turns: Int) -> Int {
+  min(@link.kbps * 100 / 8, max(262_144, (turns + 1) * (@link.kbps / 2)))
 }
 
-// Whether a backlog holds only packets that it would accept at the link's present speed.
+// Whether a backlog holds only packets that it may keep at the link's present speed.
 pub spec fn Customer.is_within_limit(self, lane: Lane) -> Bool {
-  @backlog(lane).fits_in(@full_size())
+  @backlog(lane).fits_in(@full_size(@most_turns))
 }
 
 // The packet joins the end of its backlog. If that's full, it's counted as dropped instead.
 pub spec fn is_offered(was: Customer, now: Customer, lane: Lane, bytes: [u8], taken: Time) -> Bool {
   changes_only(was, now, lane)
-    and if was.backlog(lane).unsent < was.full_size() {
+    and if was.backlog(lane).unsent < was.full_size(was.turns) {
       now.waiting(lane) == was.waiting(lane) + [Packet { bytes, taken }]
         and now.dropped_packets == was.dropped_packets
     } else {
@@ -284,7 +292,8 @@ spec fn keeps_oldest(was: Customer, now: Customer, lane: Lane) -> Bool {
   kept = now.waiting(lane).size
   kept <= was.waiting(lane).size
     and now.waiting(lane) == was.waiting(lane)[..kept]
-    and (kept == was.waiting(lane).size or now.backlog(lane).unsent >= now.full_size())
+    and (kept == was.waiting(lane).size
+      or now.backlog(lane).unsent >= now.full_size(now.most_turns))
 }
 
 pub spec fn Customer.packet_count(self) -> Int {
@@ -300,12 +309,22 @@ pub fn Customer.trim(edit self, lane: Lane) {
   claim if (old self).is_within_limit(lane) { identical(self, old self) }
   claim changes_only(old self, self, lane)
 
-  (kbps, turns) = (@link.kbps, @turns)
+  (kbps, turns) = (@link.kbps, @most_turns)
   dropped = @backlog(lane).trim(kbps, turns)
   @dropped_packets = totals.add(@dropped_packets, dropped)
 }
 
-pub fn Customer.set_link(edit self, link: Link) { @link = link }
+pub fn Customer.set_link(edit self, link: Link) {
+  if link.kbps < @link.kbps { @most_turns = @turns }
+  @link = link
+}
+
+pub fn Customer.set_shares(edit self, shares: Shares) { @shares = shares }
+
+pub fn Customer.set_turns(edit self, turns: Turns) {
+  @turns = turns
+  @most_turns = max(@most_turns, turns)
+}
 
 pub fn Customer.note_realigned(edit self) {
   @saving = RecentTotal()

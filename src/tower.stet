@@ -10,7 +10,7 @@ import ./antenna { Antenna, Delivery, least_room }
 import ./customer { Lane, Side, has_same_packets, is_offered, is_trimmed }
 import ./plan { AntennaPlan, Plan }
 import ./radio { Link, Time, longest_bundle }
-import ./rota { stride_for }
+import ./rota { Shares, stride_for }
 import ./totals { Total }
 
 const frame_length = 2 * longest_bundle
@@ -272,6 +272,12 @@ pub fn Tower.set_link(edit self, place: Place, link: Link) {
   }
 
   @antennas[place.antenna].set_link(place.seat, link)
+}
+
+pub fn Tower.set_shares(edit self, place: Place, shares: Shares) {
+  proved require is_seat(@antennas, place)
+
+  @antennas[place.antenna].set_shares(place.seat, shares)
 }
 
 pub fn Tower.note_realigned(edit self, place: Place) {

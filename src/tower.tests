@@ -355,3 +355,103 @@ test "an antenna whose frames always end early keeps up with one that's alike" {
 
   expect (tower.airtime(at(0, 0)) + tower.airtime(at(0, 1)) - tower.airtime(at(1))).abs() <= 40_000
 }
+
+fn Tower.shares(self, place: Place) -> Int { @antennas[place.antenna].customers[place.seat].shares }
+
+test "shares that are set before any packet divide the air" {
+  var tower = tower_of(1, [], [8_000, 8_000])
+  (ann, bob) = (at(0, 0), at(0, 1))
+  tower.set_shares(bob, 3)
+  expect (tower.shares(ann), tower.shares(bob)) == (1, 3)
+  tower.flood_for([ann, bob], 1_600_000)
+  expect (tower.airtime(bob) - 1_200_000).abs() <= 8_000
+  expect (tower.airtime(ann) - 400_000).abs() <= 8_000
+}
+
+// Offers each of these customers twice what 8,000 kbit/s could carry.
+fn Tower.flood_for(edit self, places: [Place], time: Int) {
+  for _ in 0..time / 500 {
+    for place in places { @accept(place, :ordinary(:home), kilobyte) }
+
+    _ = @advance_to(@now + 500)
+  }
+}
+
+test "a packet that's partly sent when shares change arrives as it would have" {
+  var tower = tower_of(1, [], [8_000])
+  packet = "x".repeat(9_960)
+  tower.accept(at(0), :ordinary(:home), packet)
+  _ = tower.advance_to(1_000)
+  tower.set_shares(at(0), 5)
+  expect tower.advance_to(10_299).is_empty()
+  expect tower.advance_to(10_300).map(each => each.packet.bytes) == [packet.bytes]
+  expect tower.airtime(at(0)) == 10_300
+}
+
+test "a full backlog outlasts a cut in shares" {
+  var tower = crowded_tower(8_000, [4], rivals: 0)
+  expect tower.shares(at(0)) == 4
+  tower.send_numbered(at(0), :ordinary(:home), 100)
+  _ = tower.advance_to(500)
+  tower.set_shares(at(0), 1)
+  arrivals = tower.arrivals_until(second)
+  expect arrivals.map(each => each.number) == List.filled_by(100, n => n + 1)
+  expect arrivals.last()?.time == 102_700 and tower.dropped(at(0)) == 0
+}
+
+test "shares win nothing from a rival antenna" {
+  var tower = tower_of(2, [(0, 1)], [8_000]), leads: List<Int> = [0]
+  tower.set_shares(at(1), 100)
+  for _ in 0..3_000 {
+    tower.flood_for([at(0), at(1)], 1_000)
+    leads.push(tower.airtime(at(1)) - tower.airtime(at(0)))
+  }
+
+  expect leads.max() is some(most) and leads.min() is some(least) and most - least <= 40_000
+  expect tower.percents_on_air() == [150, 150]
+}
+
+// At 400,000 kbit/s a turn is 200 kB. So with four times a neighbor's shares, a backlog has room
+// for 1,000 packets, and with equal shares for 400. The first of these 1,000 is on the air.
+fn with_room_for_four_turns() -> Tower {
+  var tower = crowded_tower(400_000, [4, 1], rivals: 0)
+  tower.send_numbered(at(0), :ordinary(:home), 1_000)
+  tower
+}
+
+// The first customer's shares are cut, or their neighbor's are raised.
+fn Tower.make_shares_equal(edit self) {
+  if each(true, false) { @set_shares(at(0, 0), 1) } else { @set_shares(at(0, 1), 4) }
+}
+
+test "a backlog that a change of shares leaves too full keeps all it has, and takes no more" {
+  var tower = with_room_for_four_turns()
+  tower.make_shares_equal()
+  _ = tower.advance_to(120)  // The first bundle ends, which makes room for one at four turns.
+  tower.accept(at(0), :ordinary(:home), numbered(1_001))
+  tower.set_link(at(0), Link { kbps: each(400_000, 400_001) })
+  expect tower.arrivals_until(second).map(each => each.number) == List.filled_by(999, n => n + 2)
+  expect tower.dropped(at(0)) == 1
+}
+
+test "a fade trims by the new shares if it comes after the change, and not if it came before" {
+  var tower = with_room_for_four_turns()
+  is_fade_first = each(true, false)
+  if is_fade_first { tower.set_link(at(0), Link { kbps: 300_000 }) }
+  tower.make_shares_equal()
+  if not is_fade_first { tower.set_link(at(0), Link { kbps: 300_000 }) }
+
+  // A turn is now 150 kB, and the packet that's on the air needs no room.
+  kept = if is_fade_first { 751 } else { 301 }
+  expect tower.arrivals_until(second).map(each => each.number) == List.filled_by(kept, n => n + 1)
+  expect tower.dropped(at(0)) == 1_000 - kept
+}
+
+test "a backlog gains room at once with more shares, or when a neighbor has fewer" {
+  var tower = crowded_tower(400_000, [4, 4], rivals: 0)
+  tower.send_numbered(at(0), :ordinary(:home), 401)
+  expect tower.dropped(at(0)) == 1
+  if each(true, false) { tower.set_shares(at(0, 0), 16) } else { tower.set_shares(at(0, 1), 1) }
+  tower.send_numbered(at(0), :ordinary(:home), 601)
+  expect tower.dropped(at(0)) == 2
+}
