@@ -13,7 +13,9 @@ data Waiting { packet: Packet, bytes_left: Int }
 data Queue {
   waiting: List<Waiting> = [],
   failures_in_a_row: Int = 0,
-  has_faded: Bool = false,  // whether the speed has fallen since it was last trimmed
+
+  // If the speed has fallen since it was last trimmed, each `turns_in_a_row` since the latest fall.
+  turns_since_fade: List<Int> = [],
 }
 
 // Airtime that a well-aimed dish wouldn't have needed.
@@ -48,14 +50,26 @@ pub fn receiver_of(lane: Lane) -> Side {
   if lane is :ordinary(:home) | :urgent(:home) { :home } else { :network }
 }
 
-pub fn Account.new(plan: CustomerPlan, neighbors: [CustomerPlan]) -> Account {
-  var turns_in_a_row = 1
-  while neighbors.any(each => turns_in_a_row * each.shares < plan.shares) { turns_in_a_row += 1 }
+fn turns_among(plan: CustomerPlan, neighbors: [CustomerPlan]) -> Int {
+  var turns = 1
+  while neighbors.any(each => turns * each.shares < plan.shares) { turns += 1 }
 
+  turns
+}
+
+pub fn Account.new(plan: CustomerPlan, neighbors: [CustomerPlan]) -> Account {
   Account {
     aligned_kbps: plan.aligned_kbps,
-    turns_in_a_row,
+    turns_in_a_row: turns_among(plan, neighbors),
     link: Link { kbps: plan.aligned_kbps },
+  }
+}
+
+// From now on, it's as if the tower's file had given these shares. Nothing is dropped.
+pub fn Account.replan(edit self, plan: CustomerPlan, neighbors: [CustomerPlan]) {
+  @turns_in_a_row = turns_among(plan, neighbors)
+  for edit queue in @queues {
+    if not queue.turns_since_fade.is_empty() { queue.turns_since_fade.push(@turns_in_a_row) }
   }
 }
 
@@ -68,15 +82,15 @@ pub fn Account.bytes_waiting(self, lane: Lane) -> Int {
 
 pub fn Account.has_packets(self) -> Bool { @queues.any(queue => not queue.waiting.is_empty()) }
 
-fn Account.is_full_with(self, waiting: Int) -> Bool {
+fn Account.is_full_with(self, waiting: Int, turns_in_a_row: Int) -> Bool {
   bytes_in_100_ms = @link.kbps * 1_000 / 8 / 10
   bytes_in_4_ms = @link.kbps * 1_000 / 8 / 250
-  has_enough = waiting >= 262_144 and waiting >= (@turns_in_a_row + 1) * bytes_in_4_ms
+  has_enough = waiting >= 262_144 and waiting >= (turns_in_a_row + 1) * bytes_in_4_ms
   waiting >= bytes_in_100_ms or has_enough
 }
 
 pub fn Account.offer(edit self, lane: Lane, packet: Packet) {
-  if @is_full_with(@bytes_waiting(lane)) {
+  if @is_full_with(@bytes_waiting(lane), @turns_in_a_row) {
     @dropped += 1
   } else {
     @queue(lane).waiting.push(Waiting { packet, bytes_left: packet.bytes.size + 40 })
@@ -88,17 +102,17 @@ pub fn Account.set_link(edit self, link: Link, on_air: Lane?) {
   has_fallen = link.kbps < @link.kbps
   @link = link
   for lane in all_lanes {
-    if has_fallen { @queue(lane).has_faded = true }
+    if has_fallen { @queue(lane).turns_since_fade = [@turns_in_a_row] }
     if on_air != lane { @trim_if_faded(lane) }
   }
 }
 
 // A packet stays if the unsent bytes ahead of it don't make a full backlog.
 pub fn Account.trim_if_faded(edit self, lane: Lane) {
-  if not replace(edit @queue(lane).has_faded, false) { return }
+  turns = replace(edit @queue(lane).turns_since_fade, []).max() else return
   var ahead = 0
   for each in replace(edit @queue(lane).waiting, []) {
-    if @is_full_with(ahead) { @dropped += 1 } else { @queue(lane).waiting.push(each) }
+    if @is_full_with(ahead, turns) { @dropped += 1 } else { @queue(lane).waiting.push(each) }
     ahead += each.bytes_left
   }
 }

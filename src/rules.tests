@@ -8,6 +8,7 @@ import ./customer { Lane, Side }
 import ./plan { AntennaPlan, CustomerPlan, Name, Plan }
 import ./radio { Kbps, Link }
 import ./report { Readings }
+import ./rota { Shares }
 import ./tower { Place, Tower }
 
 const one_bundle = 4_000
@@ -54,6 +55,10 @@ fn are_alike(plan: Plan, a: AntennaPlan, b: AntennaPlan) -> Bool {
   interfere(a, b) and others.all(other => interfere(a, other) == interfere(b, other))
 }
 
+fn random_shares(edit rng: Rng) -> Shares {
+  rng.between(1, if rng.chance(0.7) { 2 } else { 100 })
+}
+
 fn random_plan(edit rng: Rng, antennas: Size, most_seats: Size) -> Plan {
   crowding = rng.float()
   var plans = List<AntennaPlan>()
@@ -64,7 +69,7 @@ fn random_plan(edit rng: Rng, antennas: Size, most_seats: Size) -> Plan {
     }
 
     for seat in 0..rng.between(1, most_seats) {
-      shares = rng.between(1, if rng.chance(0.7) { 2 } else { 100 })
+      shares = random_shares(edit rng)
       aligned_kbps = speeds[rng.below(speeds.size)]
 
       // The names aren't in the order of the seats.
@@ -106,6 +111,22 @@ fn Watcher.set_link(edit self, place: Place, link: Link) {
   on_air = if bundle?.seat == place.seat { bundle?.load.lane } else { none }
   @accounts[place.antenna][place.seat].set_link(link, on_air)
   @tower.set_link(place, link)
+  @look()
+}
+
+// The watcher's plan has the shares as they are now. A change starts this customer's stretches
+// again, but not those between their neighbors.
+fn Watcher.set_shares(edit self, place: Place, shares: Shares) {
+  edit customers = @plan.antennas[place.antenna].customers
+  if customers[place.seat].shares != shares {
+    name = customers[place.seat].name
+    @stretches.retain(((first, second), _) => first != name and second != name)
+  }
+
+  customers[place.seat].shares = shares
+  for seat, edit account in @accounts[place.antenna] { account.replan(customers[seat], customers) }
+
+  @tower.set_shares(place, shares)
   @look()
 }
 
@@ -494,6 +515,69 @@ test "shares hold on a crowded antenna, while neighbors come and go" (seed: u32)
   }
 
   watcher.finish()
+}
+
+test "shares hold from each change, and neighbors' hold right through it" (seed: u32) {
+  var rng = random.new(seed)
+  antennas = rng.between(1, 2)
+  plan = random_plan(edit rng, antennas, most_seats: 6)
+  var watcher = Watcher(plan, seed)
+  for _ in 0..60 {
+    turns = rng.between(1, 1 << rng.between(0, 8))
+    watcher.keep_busy(random_place(edit rng, plan), turns)
+    for _ in 0..rng.between(0, 3) {
+      watcher.set_shares(random_place(edit rng, plan), random_shares(edit rng))
+      watcher.wait(rng.below(1 << rng.between(0, 17)))
+    }
+  }
+
+  watcher.finish()
+}
+
+// Shares decide a backlog's room only above 21,000 kbit/s, where 100 ms is more than 256 KiB.
+test "on fast links, a change of shares moves each backlog's room and drops nothing" (seed: u32) {
+  var rng = random.new(seed)
+  plan = random_plan(edit rng, antennas: 1, most_seats: 3)
+  var watcher = Watcher(plan, seed)
+  for seat in 0..plan.antennas[0].customers.size {
+    watcher.set_link(Place { antenna: 0, seat }, Link { kbps: 100_000 })
+  }
+
+  urgency = random_urgency(edit rng)
+  for _ in 0..100 {
+    place = random_place(edit rng, plan)
+    match rng.below(6) {
+      0 => watcher.flood(place, random_lane(edit rng, urgency))
+      1 => {
+        link = Link { kbps: 50_000 * rng.between(1, 4), loss: rng.between(0, 2) * 50 }
+        watcher.set_link(place, link)
+      }
+      2 => watcher.wait(rng.below(1 << rng.between(8, 15)))
+      3 => watcher.send(place, random_lane(edit rng, urgency), "hello")
+      else => watcher.set_shares(place, random_shares(edit rng))
+    }
+
+    if rng.chance(0.05) { watcher.check_report() }
+  }
+
+  watcher.finish()
+}
+
+test "setting the shares that a customer already has changes nothing" (seed: u32) {
+  var rng = random.new(seed)
+  plan = random_plan(edit rng, antennas: 2, most_seats: 4)
+  var tower = Tower(plan, seed)
+  for _ in 0..50 {
+    place = random_place(edit rng, plan)
+    tower.accept(place, random_lane(edit rng, urgency: 0.5), rng.bytes(rng.below(2_000)))
+    if rng.chance(0.3) { tower.set_shares(place, random_shares(edit rng)) }
+    _ = tower.advance_to(tower.now + rng.below(one_frame))
+
+    before = copy tower.antennas
+    Place { antenna, seat } = random_place(edit rng, plan)
+    tower.set_shares(Place { antenna, seat }, before[antenna].customers[seat].shares)
+    expect tower.antennas == before
+  }
 }
 
 test "no antenna of a large tower is kept waiting by busy rivals" (seed: u32) {
