@@ -61,6 +61,16 @@ turn, and is charged like any other. If it hasn't arrived in 200 ms, it's droppe
 call loses packets where its customer's turns are over 200 ms apart,** as they are with more than 50
 busy customers on an antenna, or 25 beside a busy rival antenna.
 
+## Changing a customer's shares
+When Bob moves to a bigger plan, say:
+
+```bash
+ask $pat shares bob 3   # ok
+```
+From that moment he has three shares, as if the tower's file had said so. A turn that's under way
+finishes as it would have, and no packet, session or bill is lost. The relay doesn't write to the
+file, so **a restart goes back to the file's numbers.** To make a change last, edit the file too.
+
 ## The two files
 - **`--tower`** lists the antennas, which others each `interferes_with`, and their customers, as in
   [tower.example.json](tower.example.json). `aligned_kbps` is the speed that a customer's link would
@@ -81,6 +91,7 @@ Each datagram is one message.
 | home, network | `TICKET send BYTES` | nothing, and the partner gets `packet BYTES` |
 | home, network | `TICKET rush BYTES` | the same, for an urgent packet. Order is kept within each kind and direction |
 | operator | `TICKET link CUSTOMER KBPS LOSS` | `ok`. KBPS is 100 to 10000000, and LOSS is the percentage of bundles that fail |
+| operator | `TICKET shares CUSTOMER N` | `ok`, and they have N shares, from 1 to 100, until the next restart |
 | operator | `TICKET report [PAGE]` | a page of ten customers |
 | operator | `TICKET realigned CUSTOMER` | `ok`, and their `saving_s` starts again from 0 |
 
@@ -114,8 +125,8 @@ relay on a network where callers can't read each other's datagrams.
 - **A backlog's 100 ms limit holds whatever a customer's shares.** So someone with over 24 times a
   neighbor's shares can lose packets while under their share.
 - **Nothing outlives a restart.** Bills are then 0, each link is at its aligned speed with no loss,
-  readings are gone and callers have to join again. The two files are read only at the start, so it
-  takes a restart to add a customer or to withdraw a token.
+  shares are the file's, readings are gone and callers have to join again. The two files are read
+  only at the start, so it takes a restart to add a customer or to withdraw a token.
 
 ## What's proved
 Times here are on the tower's own clock. That it follows the real one is only tested.

@@ -1,7 +1,9 @@
 // These tests run the real main on a simulated network and clock.
 import random { Rng }
 import tasks
-import server/scenarios { checkpoint, run_command, send_sigterm, udp_connect_to, wait, write_bytes }
+import server/scenarios {
+  checkpoint, run_command, send_sigterm, start, udp_connect_to, wait, write_bytes,
+}
 
 with scenarios
 
@@ -444,6 +446,91 @@ test "a rushed packet that's late reaches nobody, and is counted" {
     expect network.say("rush {packet}") == ""
     expect home.receive(1s) == if size == 2_360 { "packet {packet}" } else { "" }
     expect join("pat/operator").say("report").lines()[2].words().list()[8..] == figures
+  })
+}
+
+fn shares_of(customer: Str, report: Str) -> Int? {
+  line = try report.lines().first_where(line => line.starts_with("{customer} "))
+  (try line.words().last()).to_int()
+}
+
+test "only an operator's well-formed command changes a customer's shares" {
+  with_antennas([["bob"]], 8_000, () => {
+    pat = join("pat/operator")
+    before = pat.say("report")
+    for words in ["bob 0", "bob 101", "bob 1.5", "bob", "bob 2 3", "zed 0", "bob -1", ""] {
+      expect pat.say("shares {words}") == "error bad-command\n"
+    }
+
+    expect pat.say("shares zed 2") == "error no-such-customer\n"
+    for end in [join("bob/home"), join("bob/network")] {
+      expect end.say("shares bob 2") == "error not-allowed\n"
+      expect end.say("shares zed 2") == "error not-allowed\n"
+      expect end.say("shares bob 0") == "error bad-command\n"
+    }
+
+    expect pat.say("report") == before and shares_of("bob", before) == 1
+  })
+}
+
+test "new shares outlast a new link and a realigned dish, but not a restart" {
+  with_antennas([["bob"]], 8_000, () => {
+    pat = join("pat/operator")
+    for command in ["shares bob 100", "link bob 200 0", "realigned bob"] {
+      expect pat.say(command) == "ok\n"
+      expect shares_of("bob", pat.say("report")) == 100
+    }
+
+    send_sigterm()
+    start([])
+    expect shares_of("bob", join("pat/operator").say("report")) == 1
+  })
+}
+
+test "a change of shares cuts off nobody, and their packet costs what it would have" {
+  with_antennas([["bob"]], 8_000, () => {
+    (pat, home, network) = (join("pat/operator"), join("bob/home"), join("bob/network"))
+    packet = "x".repeat(9_960)
+    expect say_at_once([(network, "send {packet}"), (pat, "shares bob 5")]) == "ok\n"
+    expect home.receive_all() == ["packet {packet}"]
+    for end in [home, network] { expect end.say("hello") == "ok\n" }
+
+    report = pat.say("report")
+    expect bill_of("bob", report) == 10_300 and shares_of("bob", report) == 5
+  })
+}
+
+test "two operators change shares at once, while packets wait, and the air follows" {
+  with_antennas([["ann", "bob"]], 100, () => {
+    (pat, sam) = (join("pat/operator"), join("sam/operator"))
+    for name in ["ann/home", "bob/home"] { _ = join(name) }
+
+    // Each of these needs over 5 s of air.
+    sends = ["ann", "bob"].map(name => (join("{name}/network"), "send {"x".repeat(65_000)}"))
+    changes: List<(Client, Text)> = [
+      (pat, "shares bob 9"),
+      (sam, "shares ann 2"),
+      (sam, "shares bob 6"),
+    ]
+    expect say_at_once(sends + changes) == "ok\n".repeat(3)
+    wait(2s)
+    report = pat.say("report")
+    expect (shares_of("ann", report), shares_of("bob", report)) == (2, 6)
+    expect bill_of("ann", report) is some(ann)
+      and bill_of("bob", report) is some(bob)
+      and ann >= 500_000
+      and (bob - 3 * ann).abs() <= 16_000
+  })
+}
+
+test "a reading keeps the shares that it was taken with" {
+  with_antennas([numbered_customers(11)], 8_000, () => {
+    pat = join("pat/operator")
+    _ = pat.say("report")
+    expect pat.say("shares c11 7") == "ok\n"
+    expect shares_of("c11", pat.say("report 2")) == 1
+    _ = pat.say("report")
+    expect shares_of("c11", pat.say("report 2")) == 7
   })
 }
 

@@ -1,5 +1,6 @@
 // What callers and the relay say to each other. Each datagram is one message.
 import ./radio { Kbps, Link, Percent }
+import ./rota { Shares }
 
 // A ticket is this many random bytes, written in hex.
 pub const ticket_bytes = 16
@@ -9,7 +10,11 @@ pub type Request = join(token: Str) | with_ticket(ticket: Str, command: [u8])
 pub type Command = hello | leave | send(packet: [u8]) | rush(packet: [u8]) | operate(Operation)
 
 // What only an operator may ask for.
-pub type Operation = link(customer: Str, Link) | realigned(customer: Str) | report(page: Int)
+pub type Operation =
+  | link(customer: Str, Link)
+  | shares(customer: Str, Shares)
+  | realigned(customer: Str)
+  | report(page: Int)
 
 pub table Refusal  | code: Str {
   bad_token        | "bad-token"
@@ -48,6 +53,7 @@ pub fn parse_command(command: [u8]) -> Command? {
     ["hello"] => :hello
     ["leave"] => :leave
     ["link", customer, kbps, loss] => :operate(:link(customer, try parse_link(kbps, loss)))
+    ["shares", customer, count] => :operate(:shares(customer, try Shares.of(try count.to_int())))
     ["realigned", customer] => :operate(:realigned(customer))
     ["report"] => :operate(:report(1))
     ["report", page] => :operate(:report(try page.to_int()))

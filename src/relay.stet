@@ -231,6 +231,7 @@ fn Relay.operate(edit self, operator: Str, operation: Operation) -> Text fails R
 
   match operation {
     :link(customer, link) => @tower.set_link(@place_of(customer), link)
+    :shares(customer, shares) => @tower.set_shares(@place_of(customer), shares)
     :realigned(customer) => @tower.note_realigned(@place_of(customer))
     :report(page) => return @readings.page(operator, @tower, page) else fail :no_such_page
   }

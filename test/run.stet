@@ -100,6 +100,18 @@ fn a_call_passes_a_download(callers: Callers) {
   check(row is some([.., "1", "2", "1", "1"]), "the report has two urgent packets, and one late")
 }
 
+// The packet needs 0.13 s of air, so the change comes while it's on its way.
+fn everyones_shares_change(callers: Callers) {
+  largest = "x".repeat(largest_packet)
+  callers.say("c2.0/network", "send {largest}")
+  callers.say("pat/operator", "shares c2.0 7")
+  heard = [callers.receive(), callers.receive()].sorted()
+  check(heard == ["ok\n", "packet {largest}"], "a packet outlasts a change of shares")
+  for antenna in 0..antennas {
+    for name in customers_on(antenna) { callers.expect_ok("pat/operator", "shares {name} 100") }
+  }
+}
+
 fn the_report_lists_everyone(callers: Callers) {
   pages = antennas * seats / 10
   var listed = Set<Text>()
@@ -107,7 +119,10 @@ fn the_report_lists_everyone(callers: Callers) {
     callers.say("pat/operator", "report {page}")
     text = callers.receive()
     check(text.starts_with("report page {page} of {pages}: realign c0.0 first\n"), "c0.0 is named")
-    for line in text.lines()[2..] { listed.add(line.cut(' ').0) }
+    for line in text.lines()[2..] {
+      listed.add(line.cut(' ').0)
+      check(line.ends_with(" 100"), "each row has the new shares")
+    }
 
     // A customer of the last page moves up to the first, which has been read already.
     if page == 1 {
@@ -149,6 +164,7 @@ fn main() {
   every_customer_gets_through(callers)
   a_slow_neighbor_is_overtaken(callers)
   a_call_passes_a_download(callers)
+  everyones_shares_change(callers)
   the_report_lists_everyone(callers)
 
   // It stops cleanly with a flood of packets still waiting.
