@@ -61,6 +61,7 @@ pub type Customer {
   pub readonly saving: RecentTotal = RecentTotal(),  // the airtime that a good aim would have saved
   aim: Total = 0,                                    // how many times the dish has been realigned
 }
+  claim @turns <= @most_turns
   claim every method except [backlog] { @name == old @name }
   claim every method except [backlog, set_shares] { @shares == old @shares }
   claim every method except [backlog, set_turns] { @turns == old @turns }
@@ -153,6 +154,13 @@ pub spec fn Customer.is_within_limit(self, lane: Lane) -> Bool {
   @backlog(lane).fits_in(@full_size(@most_turns))
 }
 
+// No backlog has come to need a trim.
+pub spec fn keeps_within_limits(was: Customer, now: Customer) -> Bool {
+  every lane: Lane {
+    if was.is_within_limit(lane) { now.is_within_limit(lane) }
+  }
+}
+
 // The packet joins the end of its backlog. If that's full, it's counted as dropped instead.
 pub spec fn is_offered(was: Customer, now: Customer, lane: Lane, bytes: [u8], taken: Time) -> Bool {
   changes_only(was, now, lane)
@@ -168,6 +176,7 @@ pub spec fn is_offered(was: Customer, now: Customer, lane: Lane, bytes: [u8], ta
 pub fn Customer.accept(edit self, lane: Lane, packet: [u8], now: Time) {
   proved require @is_taken_by(now)
   claim is_offered(old self, self, lane, packet, now)
+  claim keeps_within_limits(old self, self)
 
   // Nobody is turned away who could then run out during their turns: there's enough waiting for
   // all of those, up to 24, behind a bundle on the air.
@@ -322,6 +331,8 @@ pub fn Customer.set_link(edit self, link: Link) {
 pub fn Customer.set_shares(edit self, shares: Shares) { @shares = shares }
 
 pub fn Customer.set_turns(edit self, turns: Turns) {
+  claim keeps_within_limits(old self, self)
+
   @turns = turns
   @most_turns = max(@most_turns, turns)
 }

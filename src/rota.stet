@@ -120,22 +120,25 @@ spec fn Rota.is_busy_with(self, seat: Int, shares: Shares) -> Bool {
 // An idle customer has no credit for the ticks that they let go by.
 spec fn Rota.spent_up_to(self, seat: Int) -> Int { max(@paid_up_to(seat), @clock * longest_bundle) }
 
-// A customer who stays busy pays in ticks for just the airtime that they get. One who comes and
-// goes pays at least as much.
+// While their shares stay the same, a customer who stays busy pays in ticks for just the airtime
+// that they get. One who comes and goes pays at least as much.
 pub spec fn is_paid_step(was: Rota, now: Rota) -> Bool {
   was.seats.size == now.seats.size and every index, seat in now.seats {
     got = seat.airtime - was.seats[index].airtime
     got >= 0
-      and got * seat.stride <= now.spent_up_to(index) - was.spent_up_to(index)
-      and if was.seats[index].is_busy and seat.is_busy {
-        got * seat.stride == now.paid_up_to(index) - was.paid_up_to(index)
+      and if seat.stride == was.seats[index].stride {
+        got * seat.stride <= now.spent_up_to(index) - was.spent_up_to(index)
+          and if was.seats[index].is_busy and seat.is_busy {
+            got * seat.stride == now.paid_up_to(index) - was.paid_up_to(index)
+          }
       }
   }
 }
 
-// Over any stretch in which b stays busy, a gets no more airtime for each share than b, give or
-// take a bundle each and the thousandth that's lost in rounding a stride. That holds however often
-// a goes idle and comes back, as they may when their urgent packets are late.
+// Over any stretch in which b stays busy and neither's shares change, a gets no more airtime for
+// each share than b, give or take a bundle each and the thousandth that's lost in rounding a
+// stride. That holds however often a goes idle and comes back, as they may when their urgent
+// packets are late.
 pub proof fn airtime_follows_shares(
   history: [Rota],
   a: Int,
