@@ -2,7 +2,7 @@
 import ./backlog { Packet, is_late }
 import ./customer {
   Customer, Lane, Load, Side, changes_only, has_same_packets, is_missed, is_offered, is_trimmed,
-  lanes, loses_only_late,
+  keeps_within_limits, lanes, loses_only_late,
 }
 import ./plan { AntennaPlan }
 import ./radio { Link, Slot, Time, latest_time, longest_bundle, shortest_slot }
@@ -35,6 +35,15 @@ pub type Antenna {
   // To the rota, a customer is busy exactly while they have packets.
   claim @rota.seats.size == @customers.size
   claim every seat, customer in @customers { @rota.seats[seat].is_busy == customer.has_packets() }
+
+  // The rota goes by the shares that each customer has now, and so does the size of their backlogs.
+  claim every seat, customer in @customers {
+    @rota.seats[seat].stride == stride_for(customer.shares)
+  }
+  claim has_room_for_turns(@customers)
+  claim every method except [set_shares] {
+    every seat, customer in @customers { customer.shares == (old @customers)[seat].shares }
+  }
 
   claim if @on_air is some(bundle) {
     bundle.seat < @customers.size and 0 < bundle.ends - bundle.starts <= longest_bundle
@@ -107,6 +116,13 @@ pub type Antenna {
   claim every method { charges_what_it_sends(old self, self) }
   claim every method except [start_bundle] { @airtime() == (old self).airtime() }
 
+// Each customer's backlogs are sized for all the turns that they have for one of a neighbor's.
+spec fn has_room_for_turns(customers: [Customer]) -> Bool {
+  every customer in customers {
+    every neighbor in customers { customer.turns * neighbor.shares >= customer.shares }
+  }
+}
+
 // Whether the bundle on the air is of this backlog.
 fn is_sending(on_air: Bundle?, seat: Size, lane: Lane) -> Bool {
   on_air is some(bundle) and bundle.seat == seat and bundle.load.lane == lane
@@ -136,7 +152,10 @@ spec fn charges_what_it_sends(was: Antenna, now: Antenna) -> Bool {
 
 pub fn Antenna.new(plan: AntennaPlan) -> Antenna {
   claim result.now == 0 and result.on_air is none and result.customers.size == plan.customers.size
-  claim every seat, customer in result.customers { customer.name == plan.customers[seat].name }
+  claim every seat, customer in result.customers {
+    customer.name == plan.customers[seat].name and customer.shares == plan.customers[seat].shares
+  }
+
   claim every seat in result.rota.seats { seat.airtime == 0 and not seat.is_busy }
 
   claim every index, seat in result.rota.seats {
@@ -205,25 +224,56 @@ pub fn Antenna.set_link(edit self, seat: Size, link: Link) {
   spec was = (old @customers)[seat]
   claim if link.kbps >= was.link.kbps { has_same_packets(was, @customers[seat]) }
   claim is_trimmed(was, @customers[seat])
+  claim if link.kbps < was.link.kbps { @customers[seat].most_turns == @customers[seat].turns }
   claim if @on_air is some(bundle) and bundle.seat == seat {
     @customers[seat].waiting(bundle.load.lane) == was.waiting(bundle.load.lane)
   }
 
   @customers[seat].set_link(link)
-  for lane in lanes {
+  spec relinked = @customers[seat]
+  for done, lane in lanes {
+    invariant every each in lanes[..done] {
+      @customers[seat].is_within_limit(each) or is_sending(@on_air, seat, each)
+    }
+
+    invariant if link.kbps >= was.link.kbps { identical(@customers[seat], relinked) }
+
     if not is_sending(@on_air, seat, lane) { @customers[seat].trim(lane) }
   }
+}
+
+// One customer has the new shares, and the rest keep theirs. Every packet and bill is as it was,
+// and so are the bundle on the air and the turn under way. Nor will that bundle's end trim a
+// backlog that it wouldn't have.
+pub spec fn is_reshared(was: Antenna, now: Antenna, seat: Int, shares: Shares) -> Bool {
+  now.on_air == was.on_air
+    and now.rota.holder == was.rota.holder
+    and now.rota.turn_left == was.rota.turn_left
+    and now.customers.size == was.customers.size
+    and every index, customer in now.customers {
+      before = was.customers[index]
+      customer.shares == (if index == seat { shares } else { before.shares })
+        and now.rota.seats[index].airtime == was.rota.seats[index].airtime
+        and has_same_packets(before, customer)
+        and keeps_within_limits(before, customer)
+        and customer.most_turns >= before.most_turns
+    }
 }
 
 // A customer's backlogs are sized by the fewest shares on the antenna, so this can change the room
 // that every neighbor has too.
 pub fn Antenna.set_shares(edit self, seat: Size, shares: Shares) {
   require seat < @customers.size
+  claim is_reshared(old self, self, seat, shares)
 
   @rota.set_shares(seat, shares)
   @customers[seat].set_shares(shares)
   fewest = @customers.map(customer => customer.shares).min() else never
   for edit customer in @customers { customer.set_turns(customer.shares.ceil_div(fewest)) }
+
+  prove every customer in @customers {
+    customer.shares >= fewest and customer.turns * fewest >= customer.shares
+  }
 }
 
 pub fn Antenna.note_realigned(edit self, seat: Size) {

@@ -324,6 +324,8 @@ pub fn Customer.trim(edit self, lane: Lane) {
 }
 
 pub fn Customer.set_link(edit self, link: Link) {
+  claim if link.kbps >= old @link.kbps { keeps_within_limits(old self, self) }
+
   if link.kbps < @link.kbps { @most_turns = @turns }
   @link = link
 }

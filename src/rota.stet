@@ -214,6 +214,21 @@ pub fn Rota.new(shares: [Shares]) -> Rota {
 // at once, and setting their shares back and forth doesn't lose them their place.
 pub fn Rota.set_shares(edit self, seat: Size, shares: Shares) {
   require seat < @seats.size
+  claim @holder == old @holder and @turn_left == old @turn_left and @clock == old @clock
+  claim @seats.size == (old @seats).size and every index, each in @seats {
+    was = (old @seats)[index]
+    each
+      == if index == seat { Seat { ..was, stride: stride_for(shares), due: each.due } } else { was }
+  }
+
+  // They have the same part of a stride left to wait, to within a tick.
+  spec before = (old @seats)[seat]
+  claim if before.due <= @clock or before.stride == stride_for(shares) {
+    @seats[seat].due == before.due
+  } else {
+    ((@seats[seat].due - @clock) * before.stride - (before.due - @clock) * stride_for(shares)).abs()
+      < before.stride
+  }
 
   stride = ticks_per_round / shares
   wait = @seats[seat].due - @clock

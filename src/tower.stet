@@ -6,7 +6,7 @@
 part alike, proofs/tower
 
 import random
-import ./antenna { Antenna, Delivery, least_room }
+import ./antenna { Antenna, Delivery, is_reshared, least_room }
 import ./customer { Lane, Side, has_same_packets, is_offered, is_trimmed }
 import ./plan { AntennaPlan, Plan }
 import ./radio { Link, Time, longest_bundle }
@@ -276,6 +276,14 @@ pub fn Tower.set_link(edit self, place: Place, link: Link) {
 
 pub fn Tower.set_shares(edit self, place: Place, shares: Shares) {
   proved require is_seat(@antennas, place)
+  claim every index, each in @antennas {
+    was = (old @antennas)[index]
+    if index == place.antenna {
+      is_reshared(was, each, place.seat, shares)
+    } else {
+      identical(each, was)
+    }
+  }
 
   @antennas[place.antenna].set_shares(place.seat, shares)
 }
