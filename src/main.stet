@@ -22,6 +22,7 @@ import ./tower { Tower }
 claim never uses Tower.accept except [Relay.run]
 claim never uses Tower.advance_to except [Relay.catch_up]
 claim never uses Tower.set_link except [Relay.run]
+claim never uses Tower.set_shares except [Relay.run]
 claim never uses Tower.note_realigned except [Relay.run]
 claim never uses Readings.page except [Relay.run]
 claim never uses Relay.run except [Relay.handle]

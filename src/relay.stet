@@ -181,7 +181,10 @@ fn Relay.join(edit self, sender: net.Peer, token: Str) -> Text fails Refusal {
 // Returns the reply, which is empty for a packet.
 fn Relay.run(edit self, caller: Caller, command: Command) -> Text fails Refusal {
   claim if caller.role is not :operator {
-    Tower.set_link never called and Tower.note_realigned never called and Readings.page never called
+    Tower.set_link never called
+      and Tower.set_shares never called
+      and Tower.note_realigned never called
+      and Readings.page never called
   }
 
   // A packet is queued only in its sender's own seat, on its way to their partner. It's urgent
@@ -196,6 +199,7 @@ fn Relay.run(edit self, caller: Caller, command: Command) -> Text fails Refusal 
   }
 
   claim before Sessions.end(_, leaver) { leaver == caller }
+  claim if command is :operate(_) { identical(@sessions, old @sessions) }
   claim before Readings.page(_, operator, _, number) {
     operator == caller.name and command is :operate(:report(asked)) and number == asked
   }
@@ -225,9 +229,18 @@ fn Relay.operate(edit self, operator: Str, operation: Operation) -> Text fails R
       and link == asked
   }
 
+  claim before Tower.set_shares(tower, place, shares) {
+    operation is :shares(customer, asked)
+      and is_seat_of(tower.antennas, place, customer)
+      and shares == asked
+  }
+
   claim before Tower.note_realigned(tower, place) {
     operation is :realigned(customer) and is_seat_of(tower.antennas, place, customer)
   }
+
+  // A refusal changes nothing on the tower.
+  claim if fails { identical(@tower, old @tower) }
 
   match operation {
     :link(customer, link) => @tower.set_link(@place_of(customer), link)

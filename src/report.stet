@@ -48,7 +48,7 @@ fn ranked_rows(tower: Tower) -> List<Row> {
     every earlier in 0..later { result[earlier].saving >= row.saving }
   }
 
-  // Each customer has a row, with their own bill and saving.
+  // Each customer has a row, with their own bill, saving and shares.
   claim result.size == tower.antennas.sum(antenna => antenna.customers.size)
   claim every antenna in tower.antennas {
     every seat, customer in antenna.customers {
@@ -56,6 +56,7 @@ fn ranked_rows(tower: Tower) -> List<Row> {
         row.customer == customer.name
           and row.airtime == antenna.rota.seats[seat].airtime
           and row.saving == customer.saving.at(tower.now)
+          and row.shares == customer.shares
       }
     }
   }

@@ -73,6 +73,8 @@ pub type Tower {
 
   claim every method except [accept] { wakes_nobody(old self, self) }
 
+  claim every method except [set_shares] { keeps_shares(old self, self) }
+
   claim every method { keeps_tallies(old self, self) }
   claim every method except [advance_to, move_clock] {
     if (old self).is_level() { @is_level() }
@@ -88,6 +90,14 @@ pub spec fn is_seat_of(antennas: [Antenna], place: Place, name: Str) -> Bool {
 
 // How many packets are waiting, or have been counted as dropped.
 spec fn Tower.undelivered(self) -> Int { @antennas.sum(each => each.undelivered()) }
+
+spec fn keeps_shares(before: Tower, after: Tower) -> Bool {
+  before.antennas.size == after.antennas.size and every index, each in after.antennas {
+    was = before.antennas[index]
+    each.customers.size == was.customers.size
+      and every seat, customer in each.customers { customer.shares == was.customers[seat].shares }
+  }
+}
 
 // Time doesn't go back, no bundle is cut short, and none starts in the past.
 spec fn keeps_bundles_whole(before: Tower, after: Tower) -> Bool {
@@ -180,6 +190,7 @@ pub fn Tower.new(plan: Plan, seed: Int) -> Tower {
   claim every index, each in plan.antennas {
     every seat, customer in each.customers {
       result.antennas[index].rota.seats[seat].stride == stride_for(customer.shares)
+        and result.antennas[index].customers[seat].shares == customer.shares
     }
   }
 
