@@ -256,7 +256,7 @@ pub spec fn is_reshared(was: Antenna, now: Antenna, seat: Int, shares: Shares) -
         and now.rota.seats[index].airtime == was.rota.seats[index].airtime
         and has_same_packets(before, customer)
         and keeps_within_limits(before, customer)
-        and customer.most_turns >= before.most_turns
+        and customer.most_turns == max(before.most_turns, customer.turns)
     }
 }
 

@@ -65,6 +65,7 @@ pub type Customer {
   claim every method except [backlog] { @name == old @name }
   claim every method except [backlog, set_shares] { @shares == old @shares }
   claim every method except [backlog, set_turns] { @turns == old @turns }
+  claim every method except [backlog, set_turns, set_link] { @most_turns == old @most_turns }
 
   // A packet leaves a backlog only by these methods, whose claims account for each one.
   claim every method except [backlog, accept, unload, lose, drop_late, trim] {
