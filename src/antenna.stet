@@ -1,5 +1,5 @@
 // One antenna, which sends one bundle at a time, for the customer whose turn it is.
-import ./backlog { Packet, is_late }
+import ./backlog { Packet, Turns, is_late }
 import ./customer {
   Customer, Lane, Load, Side, changes_only, has_same_packets, is_missed, is_offered, is_trimmed,
   keeps_within_limits, lanes, loses_only_late,
@@ -179,12 +179,21 @@ pub fn Antenna.new(plan: AntennaPlan) -> Antenna {
   }
 
   shares = plan.customers.map(customer => customer.shares)
-  fewest = shares.min() else 1  // An antenna may have no customers.
+  fewest: Shares = shares.min() else 1  // An antenna may have no customers.
   Antenna {
     name: plan.name,
-    customers: plan.customers.map(customer => Customer(customer, customer.shares.ceil_div(fewest))),
+    customers: plan.customers.map(
+      customer => Customer(customer, turns_for(customer.shares, fewest))
+    ),
     rota: Rota(shares),
   }
+}
+
+// The most turns that a customer has in a row, given the fewest shares on their antenna.
+fn turns_for(shares: Shares, fewest: Shares) -> Turns {
+  claim every neighbor in fewest..=100 { result * neighbor >= shares }
+
+  shares.ceil_div(fewest)
 }
 
 pub fn Antenna.is_busy(self) -> Bool {
@@ -269,11 +278,7 @@ pub fn Antenna.set_shares(edit self, seat: Size, shares: Shares) {
   @rota.set_shares(seat, shares)
   @customers[seat].set_shares(shares)
   fewest = @customers.map(customer => customer.shares).min() else never
-  for edit customer in @customers { customer.set_turns(customer.shares.ceil_div(fewest)) }
-
-  prove every customer in @customers {
-    customer.shares >= fewest and customer.turns * fewest >= customer.shares
-  }
+  for edit customer in @customers { customer.set_turns(turns_for(customer.shares, fewest)) }
 }
 
 pub fn Antenna.note_realigned(edit self, seat: Size) {
