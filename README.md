@@ -136,7 +136,8 @@ Times here are on the tower's own clock. That it follows the real one is only te
   waiting, the airtime that they're charged differs by at most 4 ms, the longest bundle.
 - Whatever their shares, and whoever else comes and goes, they get the same airtime for each share,
   give or take a bundle each and a thousandth that's lost to rounding. Nor does a customer get more
-  than that beside a busy neighbor by rushing, or by going idle and coming back.
+  than that beside a busy neighbor by rushing, or by going idle and coming back. That's over any
+  stretch in which those two keep their shares, even one that starts just as they're changed.
 - A packet is turned away only when at least two turns' worth is waiting in its own backlog. For
   someone with N times a neighbor's shares it's N + 1 turns' worth, up to 25. That a steady sender
   then gets their share is only tested.
@@ -158,8 +159,9 @@ Times here are on the tower's own clock. That it follows the real one is only te
   in the file is a library's job, and is only tested here.
 - A packet can be queued only in the seat of the customer whose ticket came with it, on its way to
   their partner. No caller can end another's session.
-- A caller who isn't an operator can't change a link, mark a dish realigned or get the report. That
-  replies go only to whoever asked, and that a valid command is carried out, are only tested.
+- A caller who isn't an operator can't change a link or anyone's shares, mark a dish realigned or
+  get the report. That replies go only to whoever asked, and that a valid command is carried out,
+  are only tested.
 
 **Packets**
 - A packet joins the end of its backlog, or is counted as dropped because that's full. It leaves
@@ -184,10 +186,20 @@ Times here are on the tower's own clock. That it follows the real one is only te
   millisecond, and the turn doesn't end early. That the directions alternate, and that a bundle
   carries all that it may, are only tested.
 
+**Changing shares**
+- The customer who is named gets the new number, and their turns go by it from then on. Nothing else
+  changes anyone's shares, and a refusal changes nothing on the tower. Reading the command's words
+  is only tested.
+- The change drops no packet, ends no session and alters no bill, and leaves the bundle on the air
+  and the turn under way as they were. Nor does it make a backlog lose packets as a bundle ends.
+- Every backlog on the antenna has room for the turns that the new shares give. That it takes no
+  more than the file's numbers would have let it, and that setting the same number changes nothing,
+  are only tested.
+
 **The report**
-- A reading has one row for each customer, with their own bill and saving, in order of saving. Each
-  row is on exactly one page. Working out the saving and the other columns, ties and the text are
-  only tested.
+- A reading has one row for each customer, with their own bill, saving and shares, in order of
+  saving. Each row is on exactly one page. Working out the saving and the other columns, ties and
+  the text are only tested.
 - For five minutes, an operator's pages after the first come from their own latest reading. Neither
   a refusal nor another operator's request changes it. That the relay holds on to the readings
   between requests is only tested.
@@ -203,6 +215,7 @@ Times here are on the tower's own clock. That it follows the real one is only te
 - src/rules.tests watches random towers of up to 24 antennas from outside. A plain account for each
   customer (src/accounts.tests) says which backlog goes next, which packets must arrive or be
   dropped, and what every cell of the report must be, through days of changing speeds and losses.
+- It also changes shares at any moment, on busy antennas and on fast links with full backlogs.
 - The same watcher times every pair of alike antennas, on towers that are drawn to have them.
 - src/tower.tests draws steady senders of any speed among slow neighbors, and counts what arrives.
 - src/rush.tests times urgent packets to the microsecond, and runs a call on a flooded antenna.
