@@ -278,7 +278,12 @@ pub fn Antenna.set_shares(edit self, seat: Size, shares: Shares) {
   @rota.set_shares(seat, shares)
   @customers[seat].set_shares(shares)
   fewest = @customers.map(customer => customer.shares).min() else never
-  for edit customer in @customers { customer.set_turns(turns_for(customer.shares, fewest)) }
+  for done, edit customer in @customers {
+    invariant every each in @customers { each.shares >= fewest }
+    invariant every each in @customers[..done] { each.turns == turns_for(each.shares, fewest) }
+
+    customer.set_turns(turns_for(customer.shares, fewest))
+  }
 }
 
 pub fn Antenna.note_realigned(edit self, seat: Size) {
