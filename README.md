@@ -121,7 +121,8 @@ relay on a network where callers can't read each other's datagrams.
   failed bundles at the loss rate that the operator reports.
 - **"One bundle" is 4 ms,** the longest that a bundle may be.
 - **Rivals take turns however many customers each has,** and those that aren't alike aren't promised
-  equal time. On an irregular tower, an antenna with a single rival can get just a quarter.
+  equal time. On an irregular tower, an antenna with a single rival can get far less than half. On
+  one tower of twelve antennas, it got a tenth.
 - **A backlog's 100 ms limit holds whatever a customer's shares.** So someone with over 24 times a
   neighbor's shares can lose packets while under their share.
 - **Nothing outlives a restart.** Bills are then 0, each link is at its aligned speed with no loss,
@@ -129,15 +130,18 @@ relay on a network where callers can't read each other's datagrams.
   only at the start, so it takes a restart to add a customer or to withdraw a token.
 
 ## What's proved
-Times here are on the tower's own clock. That it follows the real one is only tested.
+The rules below are proved. But they rely on four things that are only tested:
+- A valid command is read correctly and carried out, and its reply goes only to whoever asked.
+- The tower's own clock, which gives every time below, follows the real one.
+- Bundles fail only as often as the link's loss says.
+- Each use of a ticket keeps its session alive for five more minutes.
 
 **Sharing the air**
 - Over any stretch in which two customers on one antenna have equal shares and both have packets
   waiting, the airtime that they're charged differs by at most 4 ms, the longest bundle.
-- Whatever their shares, and whoever else comes and goes, they get the same airtime for each share,
-  give or take a bundle each and a thousandth that's lost to rounding. Nor does a customer get more
-  than that beside a busy neighbor by rushing, or by going idle and coming back. That's over any
-  stretch in which those two keep their shares, even one that starts just as they're changed.
+- Two busy neighbors get the same airtime for each share, give or take a bundle each and a
+  thousandth, whoever else comes and goes. If either's shares change, that holds from that moment.
+  Nobody gets more than that beside a busy neighbor by rushing, or by going idle and coming back.
 - A packet is turned away only when at least two turns' worth is waiting in its own backlog. For
   someone with N times a neighbor's shares it's N + 1 turns' worth, up to 25. That a steady sender
   then gets their share is only tested.
@@ -156,19 +160,18 @@ Times here are on the tower's own clock. That it follows the real one is only te
   carries, by exactly its length. Nothing else changes a bill.
 - A ticket is given only to the owner of a token, and never passes to another caller. It's accepted
   from the address that asked for it until its session ends, and from no other. Looking a token up
-  in the file is a library's job, and is only tested here.
+  in the file is only tested. Tickets are random, but it isn't proved that they can't be guessed.
 - A packet can be queued only in the seat of the customer whose ticket came with it, on its way to
   their partner. No caller can end another's session.
 - A caller who isn't an operator can't change a link or anyone's shares, mark a dish realigned or
-  get the report. That replies go only to whoever asked, and that a valid command is carried out,
-  are only tested.
+  get the report.
 
 **Packets**
-- A packet joins the end of its backlog, or is counted as dropped because that's full. It leaves
-  whole and in order with a bundle that gets through, or is counted as dropped, at the eighth
-  failure in a row, when its link slows or as late. The tower delivers exactly as many as leave
-  without being dropped. That it keeps them unchanged and in order as it collects them from the
-  antennas, and that none arrives sooner than the air allows, is only tested.
+- No packet vanishes. Each waits until it crosses the air, whole and in order, or is counted as
+  dropped. It's dropped only if its backlog is full, eight bundles fail in a row, its link slows, or
+  it's urgent and late.
+- The tower delivers exactly as many packets as cross the air. That it keeps them unchanged and in
+  order as it collects them from the antennas, and that none arrives too soon, is only tested.
 - When a link slows, each of its backlogs keeps just the oldest packets that it has room for, at
   once or as its bundle on the air ends. No neighbor loses any. A rise or a new loss drops nothing.
 - Each packet that the tower delivers is sent once, unchanged and in order, to the address where its
@@ -176,30 +179,31 @@ Times here are on the tower's own clock. That it follows the real one is only te
   can still be lost once it's handed to the system, and the relay doesn't count that.
 
 **Urgent packets**
-- A packet is queued as urgent just if it was rushed. Within 204 ms of that, it has crossed the air
-  or been counted as dropped.
-- An urgent packet is dropped as late when it's 200 ms old, or as its backlog's bundle on the air
-  then ends. No younger one is, and no ordinary one. Each is counted as late and as dropped.
+- Rushed packets, and no others, are queued as urgent. Within 204 ms, each has crossed the air or
+  been counted as dropped. That doesn't promise that any arrives: **a call that needs more than its
+  customer's share can go wholly silent,** and still be charged (see [REVIEWS.md](REVIEWS.md)).
+- An urgent packet is dropped as late when it's 200 ms old. If a bundle of its backlog is on the air
+  then, that ends first. Each is counted as late and as dropped. No younger or ordinary one is late.
 - Whether a backlog takes a packet, and what it keeps in a fade, depends on none of the other three.
 - Urgent bytes go first, unless an ordinary packet is waiting and under 200 µs of the turn's first
-  3 ms are left. While one is waiting, no urgent bundle starts that would run into the turn's last
-  millisecond, and the turn doesn't end early. That the directions alternate, and that a bundle
-  carries all that it may, are only tested.
+  3 ms are left. While an ordinary packet waits, no urgent bundle starts that would run into the
+  turn's last millisecond, and the turn doesn't end early. That the directions alternate, and that a
+  bundle carries all that it may, are only tested.
 
 **Changing shares**
 - The customer who is named gets the new number, and their turns go by it from then on. Nothing else
-  changes anyone's shares, and a refusal changes nothing on the tower. Reading the command's words
-  is only tested.
+  changes anyone's shares, and a refusal changes nothing on the tower. That setting the same number
+  changes nothing is only tested.
 - The change drops no packet, ends no session and alters no bill, and leaves the bundle on the air
-  and the turn under way as they were. Nor does it make a backlog lose packets as a bundle ends.
-- Every backlog on the antenna has room for the turns that the new shares give. That it takes no
-  more than the file's numbers would have let it, and that setting the same number changes nothing,
-  are only tested.
+  and the turn under way as they were. If it leaves a backlog too full, even a neighbor's, that
+  keeps its packets until its link next slows. Then even a slight fall drops those that don't fit.
+- Every backlog on the antenna has room for the turns in a row that the new shares give, up to 24.
+  That it gets no more room than the same numbers in the file would give is only tested.
 
 **The report**
 - A reading has one row for each customer, with their own bill, saving and shares, in order of
-  saving. Each row is on exactly one page. Working out the saving and the other columns, ties and
-  the text are only tested.
+  saving. Each row is on exactly one page. Working out the saving, filling in the other columns,
+  breaking ties and printing the page are only tested.
 - For five minutes, an operator's pages after the first come from their own latest reading. Neither
   a refusal nor another operator's request changes it. That the relay holds on to the readings
   between requests is only tested.
@@ -208,8 +212,9 @@ Times here are on the tower's own clock. That it follows the real one is only te
 - Once the relay is listening, no datagram can make it panic, and running the tower's clock always
   ends. Every index and sum is proved safe, apart from three assumptions that are checked at run
   time and would stop the relay: the monotonic clock never goes back, every token's name passed the
-  check at the start, and no running total overflows, which takes over 200 years. The proof doesn't
-  cover running out of memory, or the system's own calls.
+  check at the start, and no running total overflows, which takes over 200 years.
+- It isn't proved that the relay keeps serving. The proof doesn't cover running out of memory, or
+  the system's own calls. And a flood, even a stranger's, can cost anyone packets, uncounted.
 
 ## How the rest is tested
 - src/rules.tests watches random towers of up to 24 antennas from outside. A plain account for each
