@@ -53,3 +53,52 @@ I also saw these limits, which are settled or noted, behave as they're described
 among 60 busy neighbors, a customer who needed about half of the air lost 77 of 4,000 packets. A
 packet whose receiver has left is charged. A restart wipes the bills and undoes changes of shares,
 and a token that's taken out of the file works until then.
+
+## 2027-01-09, a second look, at 8f87060
+**No bug found.** I looked where the review above didn't, and have six more cases for the owner.
+
+On the built relay and real sockets, these behaved as they should:
+- five real minutes, with sessions, an unused ticket and a reading at 298 s and at 302 s
+- bursts of up to 5,000 packets, datagrams that the system hands over in one batch, and a receiver
+  whose socket has closed
+- 200,000 joins from as many addresses, after which memory hadn't grown
+- a second relay on the same port, and reads and writes that the system fails for a moment
+- files that are links, pipes, folders, missing or swapped, or have CRLF or a byte order mark;
+  hashed, commented-out and repeated tokens; and odd JSON numbers
+- hundreds of calls at once on 6 to 100 antennas, and at 50% and 100% loss
+
+On the tower's clock, I also ran a fast, steady sender on 800 random towers, which led to case 9.
+
+### For the owner to decide, worst first
+The numbers go on from those above. Each case follows the rules as they're written, or is a named gap.
+
+8. **Whoever inherits a caller's address gets their packets.** Ann's home closed its socket without
+   `leave`. Bob's home then joined from the same address and port, as it might behind a shared NAT.
+   It got `packet for ann` and `packet for bob`, with nothing to tell whose each was. Ann was
+   charged, and her network got no `no-partner`. That can last until her session's five minutes are
+   up. README.md's demo shares one socket on purpose, and nothing is encrypted, so I didn't call it
+   a breach of rule 5. Should two customers be able to hold one address at once?
+9. **One phone call on another antenna can cost a steady sender up to a tenth of their packets.**
+   Take the three antennas of tower.example.json, with north flooded. Bob is alone on east at 50,000
+   kbit/s, and is sent 1,400-byte packets at 45% of that for 5 s. All 9,766 arrived. Then a customer
+   on south was rushed 172 bytes every 20 ms, which takes 1.6% of the air. In four runs, Bob lost
+   307 to 865, and at worst had 2.1 s of air to north's 3.0 s. On the tower's clock he lost 1,045.
+   Unequal time for antennas that aren't alike is settled, but this is the simplest such tower.
+   A fast link also loses a few where all three interfere, and so are alike. At 300,000 kbit/s and
+   45%, Bob lost 277 to 507 of 58,594, though a flood carried 61,969. Each loss was counted.
+10. **A big plan does next to nothing for a call on a crowded antenna.** Bob has 60 busy neighbors
+    with one share each, all at 8,000 kbit/s, and is rushed 172 bytes every 20 ms. With one share,
+    85 of 500 packets were late. With 100 shares, 77 were, though he used 1% of the air, of a due
+    62%. An operator who sees `late` and sells him more shares won't have mended his calls.
+11. **Calls can overload the relay well below README.md's 200,000 packets a second, uncounted.** With
+    1,200 customers all on two-way calls, that's 120,000 a second. On a ring of 24 antennas, the
+    system dropped 0.9% over 40 s. On a ring of 100 it dropped a third. `dropped` stayed 0. These
+    figures depend on the machine. Likewise, when I made four of ten sends fail with "network is
+    unreachable", the report counted all ten as carried, and nothing was logged.
+12. **"100 ms" of backlog is seconds of waiting on a crowded antenna.** With 50 busy customers at
+    2,000 kbit/s, an ordinary packet typically took 5.3 s. The limit is in airtime, as README.md
+    says, but it doesn't give the delay that follows.
+13. **Two things run out with no sign.** A home that only listens was cut off after five minutes,
+    while packets were still flowing to it, and only its network was told. And `report 2` gave the
+    old reading at 298 s and a new one at 302 s, under the same kind of heading, so someone who
+    copies bills slowly can't tell that their pages are of different moments.
