@@ -340,3 +340,69 @@ test "realigning a dish clears neither its urgent packets nor its late ones" {
   bench.tower.note_realigned(bench.place("bob"))
   expect bench.figures("bob", "dropped urgent late") == "1 1 1"
 }
+
+const beat = 20_000  // the time between a call's packets
+
+// Bob is last on an antenna at 8,000 kbit/s.
+fn bob_beside(neighbors: [Text]) -> Bench { Bench(neighbors + ["bob"], 8_000) }
+
+// For one beat, each neighbor is offered twice what their share could carry, or more.
+fn Bench.flood_for_a_beat(edit self, neighbors: [Text]) {
+  for name in neighbors {
+    for _ in 0..4.ceil_div(neighbors.size) { @send(name, download, "d", 9_960) }
+  }
+
+  @run_until(@tower.now + beat)
+}
+
+// How one packet of a call fared.
+data Heard { sent: Int, arrived: Int }
+
+// Bob is rushed 500 packets of 172 bytes. Each has arrived or been dropped when this returns.
+fn Bench.call_bob(edit self, neighbors: [Text]) -> List<Heard> {
+  for tick in 0..511 {
+    if tick < 500 { @send("bob", call, "u{@tower.now}", 172) }
+    @flood_for_a_beat(neighbors)
+  }
+
+  @heard_of_call()
+}
+
+// The label of a call's packet says when it was sent.
+fn Bench.heard_of_call(self) -> List<Heard> {
+  @heard("u").map(each => Heard { sent: each.label[1..].to_int() else never, arrived: each.time })
+}
+
+// The longest time in which nothing arrived, of a call that began at `start` and ended at `end`.
+fn longest_silence(heard: [Heard], start: Int, end: Int) -> Int {
+  times = [start] + heard.map(each => each.arrived) + [end]
+  List.filled_by(times.size - 1, index => times[index + 1] - times[index]).max() else never
+}
+
+fn Bench.airtime(self, name: Str) -> Int {
+  Place { antenna, seat } = @place(name)
+  @tower.antennas[antenna].rota.seats[seat].airtime
+}
+
+test "a call that needs more than its share loses some packets, and doesn't go silent" {
+  (count, kbps, fewest): (Size, Kbps, Int) = each((2, 200, 330), (9, 400, 150))
+  neighbors = numbered("c", count)
+  var bench = bob_beside(neighbors)
+  bench.link("bob", Link { kbps })
+  heard = bench.call_bob(neighbors)
+  expect heard.size >= fewest and heard.map(each => each.sent).is_sorted()
+  expect heard.all(each => each.arrived - each.sent <= 204_000)
+  expect longest_silence(heard, 0, 10 * second) <= 500_000
+
+  lost = 500 - heard.size
+  expect bench.figures("bob", "urgent dropped late") == "{heard.size} {lost} {lost}"
+  for name in neighbors { expect bench.airtime("bob") <= bench.airtime(name) + 8_000 }
+}
+
+test "a call that just fits in its share loses nothing" {
+  neighbors = numbered("c", 2)
+  var bench = bob_beside(neighbors)
+  bench.link("bob", Link { kbps: 270 })
+  expect bench.call_bob(neighbors).size == 500
+  expect bench.figures("bob", "urgent dropped late") == "500 0 0"
+}
