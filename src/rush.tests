@@ -1,4 +1,5 @@
 // Urgent packets beside ordinary ones, with exact times on the tower's clock.
+import random
 import ./antenna { Bundle, Delivery }
 import ./customer { Lane, Side }
 import ./plan { AntennaPlan, CustomerPlan, Plan }
@@ -405,4 +406,56 @@ test "a call that just fits in its share loses nothing" {
   bench.link("bob", Link { kbps: 270 })
   expect bench.call_bob(neighbors).size == 500
   expect bench.figures("bob", "urgent dropped late") == "500 0 0"
+}
+
+// Bob's link, and all that competes with his call.
+data Weather { kbps: Kbps, neighbors: Size, rivals: Size, other_lanes: List<Lane> }
+
+const call_length = 3 * second
+
+// Bob is sent a packet of this size at every `period`th beat. Returns those that arrive.
+fn Weather.carry(self, lane: Lane, size: Size, period: Int) -> List<Heard> {
+  (neighbors, rivals) = (numbered("c", @neighbors), numbered("r", @rivals))
+  var bench = Bench(neighbors + ["bob"], 100, rivals)
+  bench.link("bob", Link { kbps: @kbps })
+
+  // One large packet keeps a slow customer busy for over five seconds.
+  for name in neighbors + rivals { bench.send(name, download, "d", 65_000) }
+  for tick in 0..call_length / beat {
+    for other in @other_lanes { bench.send("bob", other, "d", size) }
+    if tick % period == 0 { bench.send("bob", lane, "u{tick * beat}", size) }
+    bench.run_until((tick + 1) * beat)
+  }
+
+  bench.heard_of_call()
+}
+
+// Packets that are rushed 260 ms apart are each alone in their backlog, and twelve are sent.
+fn Weather.is_quick_alone(self, size: Size) -> Bool {
+  @carry(call, size, period: 13).count(each => each.arrived - each.sent <= 100_000) == 12
+}
+
+test "no call goes silent whose packets could each cross within 100 ms alone" (seed: u32) {
+  var rng = random.new(seed)
+  other_lanes: List<Lane> = [:urgent(:network), :ordinary(:network)]
+  weather = Weather {
+    kbps: rng.between(100, 100 << rng.between(1, 6)),
+    neighbors: rng.below(1 << rng.between(0, 5)),
+    rivals: rng.below(2),
+    other_lanes: other_lanes.filter(_ => rng.chance(0.3)),
+  }
+
+  // The call needs from a little under Bob's share of the antenna to several times that.
+  share = weather.kbps * beat / 8_000 / (weather.neighbors + 1)
+  var size = share * rng.between(80, 125 << rng.between(0, 3)) / 100
+  while size >= 8 and not weather.is_quick_alone(size) { size = size * 4 / 5 }
+  if size < 8 { return }
+
+  heard = weather.carry(call, size, period: 1)
+  expect longest_silence(heard, 0, call_length) <= 500_000
+
+  // It loses roughly the part that doesn't fit, and so never gets far less through than `send`.
+  if weather.other_lanes.is_empty() {
+    expect 2 * heard.size >= weather.carry(download, size, period: 1).size
+  }
 }
