@@ -31,6 +31,11 @@ None.
     they get at least its last millisecond.
 16. A change of shares, mine or a neighbor's, itself drops no waiting packet, ends no session and
     alters no bill.
+17. If my call needs more than my share, it loses some packets and doesn't go silent. One that sends
+    every 20 ms is heard at least every half second, if my link loses no bundles and each packet
+    could cross within 100 ms alone.
+18. My urgent packet is late before it's 200 ms old only when another in its backlog reaches that
+    age.
 
 ## Other rules that a user would notice
 - A backlog, one for each kind and direction, is full at 100 ms of that customer's airtime. It's
@@ -55,6 +60,8 @@ None.
   for a rival antenna loses none of them.
 - An urgent packet is dropped as late at exactly 200 ms old, before any bundle starts at that
   moment. Its backlog's count of failures then starts again, and its airtime stays charged.
+- A late packet takes younger ones with it only if some of its bytes got through. The one bundle's
+  worth that stays is 4 ms at the link's speed then, whatever the customer's shares.
 - If a bundle of that backlog is on the air, lateness waits for its end. Then the bundle arrives or
   fails, the late packets are dropped, and the backlog is trimmed, in that order. So an old packet
   that's lost at an eighth failure isn't counted as late.

@@ -61,6 +61,12 @@ turn, and is charged like any other. If it hasn't arrived in 200 ms, it's droppe
 call loses packets where its customer's turns are over 200 ms apart,** as they are with more than 50
 busy customers on an antenna, or 25 beside a busy rival antenna.
 
+A call that needs more than its share falls behind, and then skips ahead by one rule. **When a
+packet is late with only a part of it across, its backlog keeps just the newest packets that fit in
+one bundle,** which may be none. The others count as late too. So a call that sends every 20 ms
+loses roughly what doesn't fit. It's never silent for half a second, so long as its link loses no
+bundles and each packet could cross within 100 ms alone.
+
 ## Changing a customer's shares
 When Bob moves to a bigger plan, say:
 
@@ -180,10 +186,11 @@ The rules below are proved. But they rely on four things that are only tested:
 
 **Urgent packets**
 - Rushed packets, and no others, are queued as urgent. Within 204 ms, each has crossed the air or
-  been counted as dropped. That doesn't promise that any arrives: **a call that needs more than its
-  customer's share can go wholly silent,** and still be charged (see [REVIEWS.md](REVIEWS.md)).
+  been counted as dropped. That a call which needs more than its share goes on being heard is only
+  tested.
 - An urgent packet is dropped as late when it's 200 ms old. If a bundle of its backlog is on the air
-  then, that ends first. Each is counted as late and as dropped. No younger or ordinary one is late.
+  then, that ends first. If it was partly sent, its backlog keeps just the newest packets that fit
+  in one bundle. Each that goes is counted as late and as dropped. No other packet is late.
 - Whether a backlog takes a packet, and what it keeps in a fade, depends on none of the other three.
 - Urgent bytes go first, unless an ordinary packet is waiting and under 200 µs of the turn's first
   3 ms are left. While an ordinary packet waits, no urgent bundle starts that would run into the
@@ -223,7 +230,8 @@ The rules below are proved. But they rely on four things that are only tested:
 - It also changes shares at any moment, on busy antennas and on fast links with full backlogs.
 - The same watcher times every pair of alike antennas, on towers that are drawn to have them.
 - src/tower.tests draws steady senders of any speed among slow neighbors, and counts what arrives.
-- src/rush.tests times urgent packets to the microsecond, and runs a call on a flooded antenna.
+- src/rush.tests times urgent packets to the microsecond, and runs a call on a flooded antenna. It
+  also draws calls that need more than their share, and listens for silence.
 - src/main.tests runs the real main on a simulated network. Callers join, move and try each other's
   tickets at random, and each socket has to hear exactly what a plain list of tickets says.
   Receivers leave while packets wait, and two operators read pages while the ranking changes.

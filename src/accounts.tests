@@ -119,9 +119,19 @@ pub fn Account.trim_if_faded(edit self, lane: Lane) {
 
 pub fn Account.drop_late(edit self, lane: Lane, now: Int) {
   if lane is :ordinary(_) { return }
-  late = @queue(lane).waiting.count(each => each.packet.taken + 200_000 <= now)
-  if late == 0 { return }
+  too_old = @queue(lane).waiting.filter(each => each.packet.taken + 200_000 <= now)
+  if too_old.is_empty() { return }
+  had = @queue(lane).waiting.size
   @queue(lane).waiting.retain(each => each.packet.taken + 200_000 > now)
+
+  // If one was partly sent, only the newest packets stay, as many as fit in one bundle.
+  if too_old.any(each => each.bytes_left < each.packet.bytes.size + 40) {
+    while time_needed(@bytes_waiting(lane), @link.kbps) > 4_000 {
+      _ = @queue(lane).waiting.remove(0)
+    }
+  }
+
+  late = had - @queue(lane).waiting.size
   @queue(lane).failures_in_a_row = 0
   @late += late
   @dropped += late

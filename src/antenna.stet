@@ -441,6 +441,7 @@ pub fn Antenna.finish_bundle(edit self, is_lost: Bool) -> List<Delivery> {
       and changes_only(was, now, lane)
       and any settled: Customer, fresh: Customer {
         is_settled(was, settled, lane, is_lost, result)
+          and settled.link == was.link
           and loses_only_late(settled, fresh, @now)
           and (if lane is :urgent(_) {
             every packet in fresh.waiting(lane) { not is_late(packet.taken, @now) }

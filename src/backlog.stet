@@ -170,18 +170,38 @@ pub fn Backlog.miss(edit self, bytes: Size) -> Size {
   dropped + 1
 }
 
+// Whether the oldest packet is late with only a part of it across.
+pub spec fn Backlog.is_cut_off(self, time: Int) -> Bool {
+  @sent_of_first > 0 and @packets.first() is some(oldest) and time - oldest.taken >= 200_000
+}
+
 // Drops the packets that are too old for an urgent backlog, and returns how many went.
-pub fn Backlog.drop_late(edit self, now: Time) -> Size {
+//
+// If one was partly sent, those behind it are likely to be begun too late as well, and then none
+// would ever arrive. So the backlog catches up, by keeping only what one bundle can carry.
+pub fn Backlog.drop_late(edit self, now: Time, kbps: Kbps) -> Size {
   claim result <= (old self).waiting().size and @waiting() == (old self).waiting()[result..]
-  claim every index, packet in (old self).waiting() {
-    (index < result) == is_late(packet.taken, now)
+  claim every packet in @waiting() { not is_late(packet.taken, now) }
+  claim if (old self).is_cut_off(now) { @unsent <= radio.capacity(longest_bundle, kbps) }
+
+  // No more go than that takes.
+  claim if result > 0 {
+    last = (old self).waiting()[result - 1]
+    is_late(last.taken, now)
+      or ((old self).is_cut_off(now)
+        and @unsent + size_on_air(last) > radio.capacity(longest_bundle, kbps))
   }
 
   claim if result == 0 { identical(self, old self) } else { @failures == 0 }
   claim @unsent <= old @unsent
 
   held = @packets.size
+  was_partly_sent = @sent_of_first > 0
   while @packets.first() is some(oldest) and is_late(oldest.taken, now) { @drop_oldest() }
+  if was_partly_sent and @packets.size < held {
+    while @unsent > radio.capacity(longest_bundle, kbps) { @drop_oldest() }
+  }
+
   held - @packets.size
 }
 

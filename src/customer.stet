@@ -258,22 +258,30 @@ fn Customer.note_waste(edit self, load: Load, airtime: Total, now: Time) {
   if load.aim == @aim { @saving.add(airtime, now) }
 }
 
-// Only urgent packets that are 200 ms old have gone, and each is counted as late and as dropped.
+// Only late urgent packets have gone, and each is counted as late and as dropped.
 pub spec fn loses_only_late(was: Customer, now: Customer, time: Int) -> Bool {
   identical(now.to_home, was.to_home)
     and identical(now.to_network, was.to_network)
-    and keeps_fresh(was.urgent_to_home, now.urgent_to_home, time)
-    and keeps_fresh(was.urgent_to_network, now.urgent_to_network, time)
+    and keeps_fresh(was.urgent_to_home, now.urgent_to_home, time, was.link.kbps)
+    and keeps_fresh(was.urgent_to_network, now.urgent_to_network, time, was.link.kbps)
+    and now.link == was.link
     and now.late_packets - was.late_packets == was.packet_count() - now.packet_count()
     and now.dropped_packets - was.dropped_packets == was.packet_count() - now.packet_count()
 }
 
-spec fn keeps_fresh(was: Backlog, now: Backlog, time: Int) -> Bool {
+// A packet under 200 ms old goes only behind one that's cut off at that age. Then the backlog keeps
+// just the newest packets that fit in one bundle.
+spec fn keeps_fresh(was: Backlog, now: Backlog, time: Int, kbps: Kbps) -> Bool {
   gone = was.waiting().size - now.waiting().size
-  gone >= 0
-    and now.waiting() == was.waiting()[gone..]
-    and (every index in 0..gone { time - was.waiting()[index].taken >= 200_000 })
-    and if gone == 0 { identical(now, was) } else { now.failures == 0 }
+  if gone <= 0 { return identical(now, was) }
+  last = was.waiting()[gone - 1]
+  one_bundle = 3_900 * kbps / 8_000
+  now.waiting() == was.waiting()[gone..]
+    and now.failures == 0
+    and not now.is_cut_off(time)
+    and (if was.is_cut_off(time) { now.unsent <= one_bundle })
+    and (time - last.taken >= 200_000
+      or (was.is_cut_off(time) and now.unsent + last.bytes.size + 40 > one_bundle))
 }
 
 // Drops the urgent packets that have waited too long to go one way.
@@ -283,7 +291,8 @@ pub fn Customer.drop_late(edit self, to: Side, now: Time) {
   claim if (old self).is_within_limit(:urgent(to)) { @is_within_limit(:urgent(to)) }
   claim identical(@saving, old @saving)
 
-  late = @backlog(:urgent(to)).drop_late(now)
+  kbps = @link.kbps
+  late = @backlog(:urgent(to)).drop_late(now, kbps)
   @late_packets = totals.add(@late_packets, late)
   @dropped_packets = totals.add(@dropped_packets, late)
 }

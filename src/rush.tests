@@ -297,6 +297,33 @@ test "a late packet makes room before its backlog is trimmed" {
   expect bench.arrivals.map(each => (each.label[..], each.time)) == [("u", 204_000)]
 }
 
+// At 800 kbit/s a bundle holds 390 bytes, which is three packets of 90.
+test "behind a packet that's late when partly sent, just the newest that fit in a bundle stay" {
+  (size, kept, figures): (Size, List<Text>, Text) =
+    each((90, ["u03", "u04", "u05"], "3 3 3"), (91, ["u04", "u05"], "4 2 4"), (351, [], "6 0 6"))
+  var bench = Bench(["bob"], 800)
+  bench.send("bob", call, "stale", 20_000)
+  bench.run_until(190_000)
+  for label in numbered("u", 5) { bench.send("bob", call, label, size) }
+
+  bench.run_until(199_999)
+  expect bench.figures("bob", "late") == "0"
+  bench.run_until(second)
+  expect bench.labels("") == kept
+  expect bench.figures("bob", "dropped urgent late") == figures
+}
+
+test "a packet that's late before any of it is sent takes no others with it" {
+  var bench = behind_59_neighbors(call)
+  bench.run_until(100_000)
+  for label in numbered("v", 5) { bench.send("c60", call, label, 960) }
+
+  bench.run_until(236_000)
+  expect bench.figures("c60", "late") == "1"
+  bench.run_until(240_000)
+  expect bench.labels("v") == numbered("v", 3)
+}
+
 test "a late packet's failures don't count against the next" {
   var bench = Bench(["bob"], 100)
   bench.send("bob", call, "stale", 9_960)
