@@ -57,7 +57,7 @@ fn get_ticket(socket: Str, caller: Str) -> Text {
   (reply.strip_prefix("ticket ") else panic("no ticket in {reply}")).trim()
 }
 
-// A caller who has joined, and whose socket has their name.
+// A caller who has joined. `name` is their socket's, which is their own unless they share one.
 data Client { name: Text, ticket: Text }
 
 fn Client.say(self, command: Str) -> Text { send(@name, "{@ticket} {command}") }
@@ -81,8 +81,10 @@ fn say_at_once(commands: [(Client, Text)]) -> Text {
   tasks.map(commands, ((client, command)) => client.say(command)).join("")
 }
 
-fn join(name: Str) -> Client {
-  client = Client { name, ticket: get_ticket(name, name) }
+fn join(name: Str) -> Client { join_from(name, name) }
+
+fn join_from(socket: Str, caller: Str) -> Client {
+  client = Client { name: socket, ticket: get_ticket(socket, caller) }
   expect client.say("hello\n") == "ok\n"
   client
 }
@@ -531,6 +533,65 @@ test "a reading keeps the shares that it was taken with" {
     expect shares_of("c11", pat.say("report 2")) == 1
     _ = pat.say("report")
     expect shares_of("c11", pat.say("report 2")) == 7
+  })
+}
+
+test "a customer who inherits another's address gets only their own packets" {
+  with_antennas([["ann", "bob"]], 8_000, () => {
+    gone = join_from("router", "ann/home")
+    (ann, bob) = (join("ann/network"), join("bob/network"))
+    heir = join_from("router", "bob/home")
+    expect ann.say("send for ann") == "error no-partner\n"
+    expect bob.say("send for bob") == ""
+    expect heir.receive_all() == ["packet for bob"]
+    expect bill_of("ann", join("pat/operator").say("report")) == 0
+    expect gone.say("hello") == "error bad-ticket\n"
+
+    moved = join("ann/home")
+    expect say_at_once([(ann, "send for ann"), (bob, "send for bob")]) == ""
+    expect moved.receive_all() == ["packet for ann"] and heir.receive_all() == ["packet for bob"]
+  })
+}
+
+test "an address changes hands at a ticket's first use, even with a packet on the air" {
+  with_antennas([["ann", "bob"]], 8_000, () => {
+    (home, network) = (join_from("router", "ann/home"), join("ann/network"))
+    heir = Client { name: "router", ticket: get_ticket("router", "bob/home") }
+    expect send("router", "{"0".repeat(32)} hello") == "error bad-ticket\n"
+    expect network.say("send for ann") == "" and home.receive_all() == ["packet for ann"]
+
+    pat = join("pat/operator")
+    before = bill_of("ann", pat.say("report")) else panic("ann isn't in the report")
+    replies = tasks.all(
+      () => network.say("send {"x".repeat(9_960)}"),
+      () => {
+        wait(1ms)
+        heir.say("hello")
+      },
+    )
+
+    expect replies == ("", "ok\n")
+    for client in [heir, network, pat] { expect client.receive_all().is_empty() }
+
+    expect bill_of("ann", pat.say("report")) == before + 10_300
+  })
+}
+
+test "one customer's two ends may share an address, and an operator may share with anyone" {
+  // An operator may have a customer's name, and is still no customer.
+  operator: Text = each("pat/operator", "ann/operator", "bob/operator")
+  var names: List<Text> = ["bob/home", "bob/network"]
+  if each(true, false) { names.reverse() }
+  names.insert(each(0..3), operator)
+  with_tokens(tokens_for(names + ["ann/home"]), () => {
+    clients = names.map(name => join_from("router", name))
+    for client in clients { expect client.say("hello") == "ok\n" }
+
+    _ = join_from("router", "ann/home")
+    for index, client in clients {
+      expect client.say("hello")
+        == if names[index] == operator { "ok\n" } else { "error bad-ticket\n" }
+    }
   })
 }
 
