@@ -50,6 +50,11 @@ pub type Sessions {
     @offered.get(session.caller) == ticket or @in_use.get(session.caller) == ticket
   }
 
+  // No address and port gets the packets of two customers.
+  claim every one: Caller, other: Caller, peer: net.Peer {
+    if @receives_at(one, peer) and @receives_at(other, peer) { one.name == other.name }
+  }
+
   // Only an offer makes a ticket, and none ever passes to another caller or address.
   claim every method except [offer] {
     every ticket, session in @by_ticket {
@@ -65,6 +70,13 @@ pub type Sessions {
 // Whether this ticket was given to this caller, at this address.
 pub spec fn Sessions.is_ticket_of(self, ticket: Str, caller: Caller, peer: net.Peer) -> Bool {
   @by_ticket.get(ticket) is some(session) and session.caller == caller and session.peer == peer
+}
+
+// Whether this is a home or a network, whose packets go to this address while its session lasts.
+spec fn Sessions.receives_at(self, caller: Caller, peer: net.Peer) -> Bool {
+  caller.role is :end(_)
+    and @in_use.get(caller) is some(ticket)
+    and @by_ticket.get(ticket)?.peer == peer
 }
 
 // Nobody but this caller has lost a ticket or a session.
@@ -155,6 +167,8 @@ pub fn Sessions.address_of(self, caller: Caller, now: MonotonicTime) -> net.Peer
   claim if result is some(peer) {
     @in_use.get(caller) is some(ticket) and @is_ticket_of(ticket, caller, peer)
   }
+
+  claim if result is some(peer) and caller.role is :end(_) { @receives_at(caller, peer) }
 
   claim (result is not none)
     == (@in_use.get(caller) is some(ticket)
