@@ -36,6 +36,7 @@ None.
     could cross within 100 ms alone.
 18. My urgent packet is late before it's 200 ms old only when another in its backlog reaches that
     age.
+19. No address and port gets the packets of two customers at once.
 
 ## Other rules that a user would notice
 - A backlog, one for each kind and direction, is full at 100 ms of that customer's airtime. It's
@@ -76,6 +77,8 @@ None.
 - A packet whose receiver leaves while it's waiting is still sent and charged, and then discarded.
 - A caller has one session, however many tokens. A ticket's first use ends the session of the one
   before it.
+- A good ticket is used even if its command is refused, so that too takes over an address. An unused
+  ticket outlasts a takeover, and its first use takes the address back.
 - A datagram that isn't of the protocol gets no reply, and nor does one that's shorter than its
   refusal would be.
 - `saving_s` covers the relay's current hour and the 23 before it. It counts a failed bundle whole,

@@ -105,6 +105,11 @@ A refusal is `error` and one of `bad-token`, `try-later`, `bad-ticket` (join aga
 `not-allowed`, `no-partner`, `no-such-customer` and `no-such-page`. Nothing is encrypted, so run the
 relay on a network where callers can't read each other's datagrams.
 
+An address and port serve one customer at a time. When a home's or a network's ticket is first used,
+any session that another customer has there ends, just as if it had said `leave`. One customer's
+home and network may share them, and an operator may share with anyone. But **whoever inherits an
+address without joining as a customer can still get its packets,** until the old session runs out.
+
 ## How the air is shared
 - **Bundles** (src/radio.stet, src/backlog.stet, src/customer.stet). A bundle costs 100 µs, plus its
   bytes at the customer's speed, with 40 more for each packet. It holds as much as is waiting in one
@@ -168,7 +173,10 @@ The rules below are proved. But they rely on four things that are only tested:
   from the address that asked for it until its session ends, and from no other. Looking a token up
   in the file is only tested. Tickets are random, but it isn't proved that they can't be guessed.
 - A packet can be queued only in the seat of the customer whose ticket came with it, on its way to
-  their partner. No caller can end another's session.
+  their partner.
+- No address and port gets the packets of two customers at once. The first use of a home's or a
+  network's ticket ends the sessions that another customer has there. A caller can't end another's
+  session in any other way.
 - A caller who isn't an operator can't change a link or anyone's shares, mark a dish realigned or
   get the report.
 

@@ -633,6 +633,16 @@ fn Village.end(edit self, caller: Str, standing: Standing) {
   }
 }
 
+fn Village.clear_socket_for(edit self, customer: Str, socket: Str) {
+  for edit ticket in @tickets {
+    (name, role) = ticket.caller.cut('/')
+    is_stranger = name != customer and role != "operator"
+    if is_stranger and ticket.socket == socket and ticket.standing is :in_use {
+      ticket.standing = :ended
+    }
+  }
+}
+
 fn Village.join(edit self, socket: Str, caller: Str) {
   text = get_ticket(socket, caller)
   if edit @tickets.first_where(old_one => old_one.text == text) is some(repeated) {
@@ -652,10 +662,11 @@ fn Village.outcome(edit self, socket: Str, index: Size, command: Str) -> (Text, 
     return (socket, "error bad-ticket\n")
   }
 
+  (customer, role) = ticket.caller.cut('/')
+  if ticket.standing is :offered and role != "operator" { @clear_socket_for(customer, socket) }
   @end(ticket.caller, :in_use)
   @tickets[index].standing = if command == "leave" { :ended } else { :in_use }
   @tickets[index].pauses = 0
-  (customer, role) = ticket.caller.cut('/')
   if command is "hello" | "leave" { return (socket, "ok\n") }
   carried = command.strip_prefix("send ") else command.strip_prefix("rush ")
   if (carried is not none) == (role == "operator") { return (socket, "error not-allowed\n") }

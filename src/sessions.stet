@@ -2,7 +2,7 @@
 //
 // A sender's address can be forged. So a token only gets a ticket, which is sent to that address
 // and is good from no other. The relay sends a caller's packets there once the ticket has come
-// back.
+// back. An address can pass to another household, so it belongs to the last customer to do that.
 import net
 import ./customer { Side }
 
@@ -39,6 +39,7 @@ pub type Sessions {
   by_ticket: Map<Text, Session> = Map(),
   offered: Map<Caller, Text> = Map(),
   in_use: Map<Caller, Text> = Map(),
+  receivers: Map<(net.Peer, Side), Text> = Map(),  // whose home or network has a session there
 }
   // A caller's tickets are their own, and there are no others.
   claim every caller, ticket in @offered { @by_ticket.get(ticket)?.caller == caller }
@@ -48,6 +49,16 @@ pub type Sessions {
 
   claim every ticket, session in @by_ticket {
     @offered.get(session.caller) == ticket or @in_use.get(session.caller) == ticket
+  }
+
+  // `receivers` has just the sessions of homes and networks, so that none has to be searched for.
+  claim every (peer, side), name in @receivers {
+    @receives_at(Caller { name, role: :end(side) }, peer)
+  }
+  claim every caller, ticket in @in_use {
+    if caller.role is :end(side) and @by_ticket.get(ticket) is some(session) {
+      @receivers.get((session.peer, side)) == caller.name
+    }
   }
 
   // No address and port gets the packets of two customers.
@@ -86,6 +97,28 @@ spec fn spares_others(was: Sessions, now: Sessions, caller: Caller) -> Bool {
   })
     and every other: Caller {
       if other != caller { now.in_use.get(other) == was.in_use.get(other) }
+    }
+}
+
+// Another customer's sessions at this address have ended. Apart from that, nobody but this caller
+// has lost a ticket or a session.
+spec fn takes_address(was: Sessions, now: Sessions, caller: Caller, peer: net.Peer) -> Bool {
+  (every ticket, session in was.by_ticket {
+    if session.caller.name != caller.name
+        and session.caller.role is :end(_)
+        and session.peer == peer
+        and was.in_use.get(session.caller) == ticket {
+      not now.by_ticket.has(ticket)
+    } else {
+      session.caller == caller or now.by_ticket.get(ticket) == session
+    }
+  })
+    and every other: Caller {
+      if other.name != caller.name and was.receives_at(other, peer) {
+        not now.in_use.has(other)
+      } else {
+        other == caller or now.in_use.get(other) == was.in_use.get(other)
+      }
     }
 }
 
@@ -128,12 +161,17 @@ pub fn Sessions.offer(
   ticket
 }
 
-// Returns whose ticket this is, if it's good. Its first use ends the caller's earlier session.
+// Returns whose ticket this is, if it's good. Its first use ends the caller's earlier session, and
+// for a home or a network, any that another customer has at this address.
 pub fn Sessions.admit(edit self, ticket: Str, peer: net.Peer, now: MonotonicTime) -> Caller? {
   claim if result is some(caller) {
     (old self).is_ticket_of(ticket, caller, peer)
       and @in_use.get(caller) == ticket
-      and spares_others(old self, self, caller)
+      and if caller.role is :end(_) and (old @offered).get(caller) == ticket {
+        takes_address(old self, self, caller, peer)
+      } else {
+        spares_others(old self, self, caller)
+      }
   } else {
     identical(self, old self)
   }
@@ -149,6 +187,11 @@ pub fn Sessions.admit(edit self, ticket: Str, peer: net.Peer, now: MonotonicTime
   caller = copy session.caller
   if @offered.get(caller) == ticket {
     @end(caller)
+    if caller.role is :end(side) {
+      @clear_address(caller, peer)
+      @receivers[(peer, side)] = caller.name
+    }
+
     @offered.swap_remove(caller)
     @in_use[caller] = ticket
   }
@@ -156,10 +199,28 @@ pub fn Sessions.admit(edit self, ticket: Str, peer: net.Peer, now: MonotonicTime
   caller
 }
 
+// Ends any sessions that another customer has at this address.
+fn Sessions.clear_address(edit self, caller: Caller, peer: net.Peer) {
+  claim takes_address(old self, self, caller, peer) and identical(@offered, old @offered)
+  claim @in_use.get(caller) == (old @in_use).get(caller)
+  claim every ticket, session in @by_ticket { (old @by_ticket).get(ticket) == session }
+  claim every other: Caller {
+    if @receives_at(other, peer) { other.name == caller.name }
+  }
+
+  for side in [Side.home, Side.network] {
+    if @receivers.get((peer, side)) is some(name) and name != caller.name {
+      @end(Caller { name, role: :end(side) })
+    }
+  }
+}
+
 pub fn Sessions.end(edit self, caller: Caller) {
   claim not @in_use.has(caller) and spares_others(old self, self, caller)
 
-  if @in_use.swap_remove(caller) is some(ticket) { @by_ticket.swap_remove(ticket) }
+  ticket = @in_use.swap_remove(caller) else return
+  session = @by_ticket.swap_remove(ticket) else never
+  if caller.role is :end(side) { @receivers.swap_remove((session.peer, side)) }
 }
 
 // Where to send a caller's packets, or none if they aren't here.

@@ -12,36 +12,56 @@ const seats = 50
 // With its ticket and "send" or "rush", this fills a datagram.
 const largest_packet = 65_469
 
-// Every caller here shares one socket, and has a ticket of their own.
-type Callers { socket: net.Socket, tickets: Map<Text, Text> = Map() }
+// A customer's two callers share a socket, which goes by the customer's name. Each has a ticket.
+type Callers {
+  port: net.Port,
+  sockets: Map<Text, net.Socket> = Map(),
+  tickets: Map<Text, Text> = Map(),
+}
 
 fn check(holds: Bool, what: Str) {
   if not holds { panic("expected that {what}") }
 }
 
-fn Callers.receive(self) -> Text {
+// This takes a caller's name or a customer's.
+fn Callers.socket(self, name: Str) -> read net.Socket {
+  @sockets.get(name.cut('/').0) else panic("{name} has no socket")
+}
+
+fn Callers.receive(self, name: Str) -> Text {
   var bytes = List<u8>()
-  received = tasks.limit_waits(20s, () => Udp.receive(@socket, edit bytes, 65_536))
-  check(received is :ok(_, _), "a datagram arrives")
+  received = tasks.limit_waits(20s, () => Udp.receive(@socket(name), edit bytes, 65_536))
+  check(received is :ok(_, _), "a datagram arrives for {name}")
   bytes.utf8_lossy()
 }
 
-fn Callers.write(self, datagram: Str) {
-  check(Udp.write(@socket, datagram) is :sent, "a datagram is sent")
+fn Callers.has_heard(self, name: Str) -> Bool {
+  var bytes = List<u8>()
+  Udp.receive_now(@socket(name), edit bytes, 65_536) is :ok(_, _)
+}
+
+fn Callers.write(self, name: Str, datagram: Str) {
+  check(Udp.write(@socket(name), datagram) is :sent, "a datagram is sent")
 }
 
 fn Callers.say(self, name: Str, command: Str) {
-  @write("{@tickets.get(name) else panic("{name} hasn't joined")} {command}")
+  @write(name, "{@tickets.get(name) else panic("{name} hasn't joined")} {command}")
 }
 
 fn Callers.expect_ok(self, name: Str, command: Str) {
   @say(name, command)
-  check(@receive() == "ok\n", "{name} may say {command}")
+  check(@receive(name) == "ok\n", "{name} may say {command}")
 }
 
 fn Callers.join(edit self, name: Str) {
-  @write("join the-secret-of-{name}")
-  @tickets[name] = @receive().trim().trim_prefix("ticket ")
+  household = name.cut('/').0
+  if not @sockets.has(household) {
+    :ok(socket) = Udp.connect("127.0.0.1", @port) else panic("there's no socket for {name}")
+    @sockets[household] = socket
+  }
+
+  @write(name, "join the-secret-of-{name}")
+  @tickets[name] = @receive(name).trim().trim_prefix("ticket ")
   @expect_ok(name, "hello")
 }
 
@@ -64,8 +84,9 @@ fn every_customer_gets_through(callers: Callers) {
     names = List.filled_by(antennas, antenna => "c{antenna}.{seat}")
     for name in names { callers.say("{name}/home", "send {name}") }
 
-    arrived = names.map(_ => callers.receive())
-    check(arrived.sorted() == names.map(name => "packet {name}").sorted(), "each packet arrives")
+    for name in names {
+      check(callers.receive(name) == "packet {name}", "each packet arrives")
+    }
   }
 }
 
@@ -77,9 +98,10 @@ fn a_slow_neighbor_is_overtaken(callers: Callers) {
   started = Clock.monotonic()
   callers.say("c0.0/network", "send {slow}")
   callers.say("c0.1/network", "send {fast}")
-  check(callers.receive() == "packet {fast}", "the fast packet comes first")
+  check(callers.receive("c0.1") == "packet {fast}", "the fast packet comes")
+  check(not callers.has_heard("c0.0"), "the fast packet comes first")
   check(Clock.monotonic() - started >= 260ms, "the fast packet had only half of the air")
-  check(callers.receive() == "packet {slow}", "the slow packet comes too")
+  check(callers.receive("c0.0") == "packet {slow}", "the slow packet comes too")
   check(Clock.monotonic() - started >= 2.8s, "the slow packet took its time")
 }
 
@@ -88,15 +110,19 @@ fn a_slow_neighbor_is_overtaken(callers: Callers) {
 fn a_call_passes_a_download(callers: Callers) {
   largest = "x".repeat(largest_packet)
   callers.say("c1.0/network", "rush {largest}")
-  check(callers.receive() == "packet {largest}", "the largest packet can be rushed")
+  check(callers.receive("c1.0") == "packet {largest}", "the largest packet can be rushed")
   callers.expect_ok("pat/operator", "link c1.0 400 0")
   callers.say("c1.0/network", "send {largest}")
   callers.say("c1.0/network", "rush hello")
   callers.say("c1.0/home", "rush {"y".repeat(largest_packet)}")
-  check(callers.receive() == "packet hello", "the call comes first")
-  check(callers.receive() == "packet {largest}", "the download comes too")
+  check(callers.receive("c1.0") == "packet hello", "the call comes first")
+  check(callers.receive("c1.0") == "packet {largest}", "the download comes too")
   callers.say("pat/operator", "report")
-  row = callers.receive().lines().first_where(line => line.starts_with("c1.0 "))?.words().list()
+  row = callers.receive("pat")
+    .lines()
+    .first_where(line => line.starts_with("c1.0 "))
+    ?.words()
+    .list()
   check(row is some([.., "1", "2", "1", "1"]), "the report has two urgent packets, and one late")
 }
 
@@ -104,9 +130,8 @@ fn a_call_passes_a_download(callers: Callers) {
 fn everyones_shares_change(callers: Callers) {
   largest = "x".repeat(largest_packet)
   callers.say("c2.0/network", "send {largest}")
-  callers.say("pat/operator", "shares c2.0 7")
-  heard = [callers.receive(), callers.receive()].sorted()
-  check(heard == ["ok\n", "packet {largest}"], "a packet outlasts a change of shares")
+  callers.expect_ok("pat/operator", "shares c2.0 7")
+  check(callers.receive("c2.0") == "packet {largest}", "a packet outlasts a change of shares")
   for antenna in 0..antennas {
     for name in customers_on(antenna) { callers.expect_ok("pat/operator", "shares {name} 100") }
   }
@@ -117,7 +142,7 @@ fn the_report_lists_everyone(callers: Callers) {
   var listed = Set<Text>()
   for page in 1..=pages {
     callers.say("pat/operator", "report {page}")
-    text = callers.receive()
+    text = callers.receive("pat")
     check(text.starts_with("report page {page} of {pages}: realign c0.0 first\n"), "c0.0 is named")
     for line in text.lines()[2..] {
       listed.add(line.cut(' ').0)
@@ -128,7 +153,7 @@ fn the_report_lists_everyone(callers: Callers) {
     if page == 1 {
       callers.expect_ok("pat/operator", "link c9.9 200 0")
       callers.say("c9.9/home", "send slowly")
-      check(callers.receive() == "packet slowly", "a slow packet arrives")
+      check(callers.receive("c9.9") == "packet slowly", "a slow packet arrives")
     }
   }
 
@@ -157,8 +182,7 @@ fn main() {
     else panic("the relay didn't start")
   check(Exec.stream(server, :output)?.next() is not none, "the relay listens")
 
-  :ok(socket) = Udp.connect("127.0.0.1", port) else panic("there's no socket")
-  var callers = Callers { socket }
+  var callers = Callers { port }
   for name in names { callers.join(name) }
 
   every_customer_gets_through(callers)
