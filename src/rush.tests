@@ -5,6 +5,7 @@ import ./customer { Lane, Side }
 import ./plan { AntennaPlan, CustomerPlan, Plan }
 import ./radio { Kbps, Link, Time }
 import ./report { Readings }
+import ./rota { Shares }
 import ./tower { Place, Tower }
 
 const second = 1_000_000
@@ -372,7 +373,11 @@ test "realigning a dish clears neither its urgent packets nor its late ones" {
 const beat = 20_000  // the time between a call's packets
 
 // Bob is last on an antenna at 8,000 kbit/s.
-fn bob_beside(neighbors: [Text]) -> Bench { Bench(neighbors + ["bob"], 8_000) }
+fn bob_beside(neighbors: [Text], shares: Shares = 1) -> Bench {
+  var customers = neighbors.map(name => CustomerPlan { name, aligned_kbps: 8_000 })
+  customers.push(CustomerPlan { name: "bob", aligned_kbps: 8_000, shares })
+  Bench { tower: Tower(Plan { antennas: [AntennaPlan { name: "north", customers }] }, 1) }
+}
 
 // For one beat, each neighbor is offered twice what their share could carry, or more.
 fn Bench.flood_for_a_beat(edit self, neighbors: [Text]) {
@@ -433,6 +438,38 @@ test "a call that just fits in its share loses nothing" {
   bench.link("bob", Link { kbps: 270 })
   expect bench.call_bob(neighbors).size == 500
   expect bench.figures("bob", "urgent dropped late") == "500 0 0"
+}
+
+// The most airtime that one of these seats gained on another, over any stretch of these bundles.
+fn greatest_lead(bundles: [Bundle], seats: Size) -> Int {
+  // How far each seat has gained on each other one, since it was furthest behind them.
+  var leads = List.filled(seats, List.filled(seats, 0)), greatest = 0
+  for Bundle { seat, starts, ends, .. } in bundles.filter(bundle => bundle.seat < seats) {
+    for other in 0..seats {
+      if other == seat { continue }
+      leads[seat][other] += ends - starts
+      leads[other][seat] = max(leads[other][seat] - (ends - starts), 0)
+      greatest = max(greatest, leads[seat][other])
+    }
+  }
+
+  greatest
+}
+
+test "a bigger plan shortens a call's wait among 60 busy neighbors" {
+  (in_file, later, fewest, longest): (Shares, Shares, Int, Int) =
+    each((3, 3, 500, 100_000), (1, 100, 500, 20_000), (1, 1, 400, 204_000))
+  neighbors = numbered("c", 60)
+  var bench = bob_beside(neighbors, in_file)
+  for tick in 0..2 * second / beat {
+    if tick == second / beat { bench.tower.set_shares(bench.place("bob"), later) }
+    bench.flood_for_a_beat(neighbors)
+  }
+
+  heard = bench.call_bob(neighbors)
+  expect heard.size >= fewest
+  expect heard.all(each => each.arrived - each.sent <= longest)
+  expect greatest_lead(bench.bundles, seats: 60) <= 4_000
 }
 
 // Bob's link, and all that competes with his call.
