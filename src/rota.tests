@@ -1,3 +1,5 @@
+import random { Rng }
+
 fn busy_rota(shares: [Shares]) -> Rota {
   var rota = Rota(shares)
   for seat in 0..shares.size { rota.mark_busy(seat) }
@@ -101,4 +103,59 @@ test "setting shares and at once setting them back neither wins turns nor loses 
   }
 
   expect (turns - 10 * shares[seat]).abs() <= 1
+}
+
+// Watches one customer's wait for a turn, from outside the rota.
+type Waiter { rota: Rota, seat: Size, shares: Shares, passed: Int = 0 }
+
+// A neighbor's turn that's under way counts as one that passes.
+fn Waiter.start_waiting(edit self) { @passed = Int(@rota.turn_left > 0 and @rota.holder != @seat) }
+
+fn Waiter.wake(edit self, seat: Size) {
+  if seat == @seat and not @rota.seats[seat].is_busy { @start_waiting() }
+  @rota.mark_busy(seat)
+}
+
+fn Waiter.set_shares(edit self, shares: Shares) {
+  @shares = shares
+  @rota.set_shares(@seat, shares)
+  @start_waiting()
+}
+
+// Finishes the turn under way and starts the next, if anyone is busy.
+fn Waiter.next_turn(edit self) {
+  if @rota.turn_left > 0 { _ = @rota.charge(@rota.turn_left) }
+  if not @rota.start_turn() { return }
+  @passed = if @rota.holder != @seat and @rota.seats[@seat].is_busy { @passed + 1 } else { 0 }
+}
+
+fn random_shares(edit rng: Rng) -> Shares {
+  rng.between(1, if rng.chance(0.5) { 6 } else { 100 })
+}
+
+test "with N shares, at most K/N of K neighbors' turns pass, rounded up, plus two" (seed: u32) {
+  var rng = random.new(seed)
+  neighbors = rng.between(1, 1 << rng.between(1, 8))
+  seat = rng.below(neighbors + 1)
+  var shares: List<Shares> = List.filled(neighbors + 1, 1)
+  if rng.chance(0.5) { shares[seat] = random_shares(edit rng) }
+  var waiter = Waiter { rota: Rota(shares), seat, shares: shares[seat] }
+  for _ in 0..8 {
+    // For a while, neighbors start all at once or one by one, and stay busy or come and go.
+    (most_waking, neighbor_stops, own_stops) =
+      (1 << rng.between(0, 9), F64(rng.between(0, 2)) / 2.0, F64(rng.between(0, 2)) / 2.0)
+    for _ in 0..rng.below(3 * (neighbors + waiter.shares)) {
+      for _ in 0..rng.between(0, most_waking) { waiter.wake(rng.below(neighbors + 1)) }
+      if rng.chance(0.3) { waiter.wake(seat) }
+      waiter.next_turn()
+      expect waiter.passed <= neighbors.ceil_div(waiter.shares) + 2
+
+      holder = waiter.rota.holder
+      if rng.chance(if holder == seat { own_stops } else { neighbor_stops }) {
+        waiter.rota.mark_idle(holder)
+      }
+    }
+
+    if rng.chance(0.5) { waiter.set_shares(random_shares(edit rng)) }
+  }
 }
