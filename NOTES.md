@@ -1,7 +1,9 @@
 # Notes
 
 ## Open questions about the spec
-None.
+- Does the bound on a wait (rule 20) count a neighbor who is idle? It's taken to, since the ticket's
+  antenna has only busy ones. Were K just those who are busy at the moment, no order of turns could
+  keep both that bound and rule 7 when some of them stop.
 
 ## Rules that must always hold
 1. While my neighbor and I are on one antenna, have the same shares and both have packets waiting,
@@ -37,6 +39,9 @@ None.
 18. My urgent packet is late before it's 200 ms old only when another in its backlog reaches that
     age.
 19. No address and port gets the packets of two customers at once.
+20. More shares shorten my wait for a turn, and never get me more than my share of the air. If I
+    have N, and my K neighbors have always had one each, at most K/N of their turns, rounded up,
+    plus two, pass while I have a packet waiting.
 
 ## Other rules that a user would notice
 - A backlog, one for each kind and direction, is full at 100 ms of that customer's airtime. It's
@@ -53,6 +58,11 @@ None.
 - A bundle that would leave under 200 µs of a turn is padded to the turn's end, and the customer is
   charged for that. A bundle is charged in full as it starts.
 - A customer who runs out of packets gives up the rest of their turn, and banks nothing while idle.
+- A customer who has let a turn go by waits for their own place in the round, which can take as long
+  as the time between their turns. They go next only if nobody else with the same shares is busy, or
+  has had a turn within that time.
+- The first customer of an antenna has the first place in a round, and the last the last. Those
+  between aren't in the order of the file.
 - A bundle carries bytes of just one backlog, and is never interrupted.
 - Urgent bytes go before ordinary ones, even those of a packet that's partly sent or awaits a retry.
   Within each kind, the two directions go first in alternate turns.

@@ -59,7 +59,14 @@ hear | wc -c                                     # 2008: the download comes afte
 An urgent packet passes its own household's ordinary ones, but it still waits for that customer's
 turn, and is charged like any other. If it hasn't arrived in 200 ms, it's dropped as late. So **a
 call loses packets where its customer's turns are over 200 ms apart,** as they are with more than 50
-busy customers on an antenna, or 25 beside a busy rival antenna.
+busy customers of equal shares on an antenna, or 25 beside a busy rival antenna.
+
+**More shares shorten the wait.** Take a customer of N shares, whose K neighbors have always had one
+each. At most K/N of their turns, rounded up, plus two, pass before the customer's own, and a turn
+is 4 ms. Among 60 busy neighbors, that's at most 88 ms with 3 shares and 12 ms with 100, against 240
+ms with one. Any time that rival antennas have the air comes on top. Idle neighbors take no turns,
+so they make the wait shorter, though not always in proportion. Neighbors with more shares make it
+longer.
 
 A call that needs more than its share falls behind, and then skips ahead by one rule. **When a
 packet is late with only a part of it across, its backlog keeps just the newest packets that fit in
@@ -121,6 +128,7 @@ address without joining as a customer can still get its packets,** until the old
   rest are counted as dropped, and aren't charged.
 - **Turns** (src/rota.stet, src/antenna.stet). An antenna's busy customers take turns of exactly
   4 ms, which cover both directions. Someone with three shares has three times as many turns.
+  Each customer has a fixed place in the round, so neighbors' turns are spread between those.
   Urgent bytes go first, but leave the last millisecond to any ordinary packet that's waiting.
 - **Frames** (src/tower.stet). Every 8 ms, the air goes to the antenna that has waited longest,
   and to each other one that interferes with none already chosen. Others fill any silence.
@@ -238,6 +246,8 @@ The rules below are proved. But they rely on four things that are only tested:
 - It also changes shares at any moment, on busy antennas and on fast links with full backlogs.
 - The same watcher times every pair of alike antennas, on towers that are drawn to have them.
 - src/tower.tests draws steady senders of any speed among slow neighbors, and counts what arrives.
+- src/rota.tests draws up to 256 neighbors who come and go, and counts the turns that pass while a
+  customer waits. That more shares shorten the wait is only tested.
 - src/rush.tests times urgent packets to the microsecond, and runs a call on a flooded antenna. It
   also draws calls that need more than their share, and listens for silence.
 - src/main.tests runs the real main on a simulated network. Callers join, move and try each other's

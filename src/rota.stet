@@ -2,6 +2,9 @@
 //
 // Every turn is the same length of time, that of the longest bundle, so a customer's speed decides
 // only how much they get done in it. Shares decide how often their turn comes.
+//
+// Neighbors' turns are spread out over a round. If they all came together, someone with more shares
+// would wait for every one of them, and then have their extra turns in a row.
 import ./radio { Slot, longest_bundle, shortest_slot }
 import ./totals { Total }
 
@@ -10,8 +13,12 @@ pub type Shares = Int where 1 <= it <= 100
 // The rota has a clock of its own, which counts these ticks and not time.
 const ticks_per_round = 100_000
 
+// A tick of a round, counted from its start.
+type Phase = Int where 0 <= it < ticks_per_round
+
 // One customer's place in the rota.
 pub data Seat {
+  phase: Phase,                                  // where in a round their turn comes, at one share
   stride: Int where 2 <= it <= ticks_per_round,  // the ticks from one of their turns to the next
   due: Total = 0,                                // the tick of their next turn
   is_busy: Bool = false,
@@ -207,7 +214,25 @@ pub fn Rota.new(shares: [Shares]) -> Rota {
     seat.stride == stride_for(shares[index]) and seat.airtime == 0 and not seat.is_busy
   }
 
-  Rota { seats: shares.map(count => Seat { stride: ticks_per_round / count }) }
+  phases = phases_for(shares.size)
+  Rota {
+    seats: List.filled_by(shares.size, seat => Seat {
+      phase: phases[seat],
+      stride: ticks_per_round / shares[seat],
+    }),
+  }
+}
+
+// The phases are evenly spaced. The first seat has the first and the last the last, and the golden
+// ratio scatters those between, so that a run of busy seats is spread out too if the rest are idle.
+fn phases_for(count: Size) -> List<Phase> {
+  claim result.size == count
+
+  var order = List.filled_by(count, seat => seat), phases: List<Phase> = List.filled(count, 0)
+  order.sort_by(seat => (seat == count - 1, i128(seat) * 381_966 % 1_000_000))
+  for rank, seat in order { phases[seat] = Int(i128(rank) * ticks_per_round / count) }
+
+  phases
 }
 
 // What's left of the customer's wait for a turn is scaled to their new stride. So the change counts
@@ -247,13 +272,28 @@ pub fn Rota.set_shares(edit self, seat: Size, shares: Shares) {
   @seats[seat].stride = stride
 }
 
-// A customer who was idle goes soon, unless they've just had a turn. They bank nothing by waiting.
+// A customer who was idle has a turn within a stride. They bank nothing by waiting.
 pub fn Rota.mark_busy(edit self, seat: Size) {
   require seat < @seats.size
 
   if @seats[seat].is_busy { return }
+  if @seats[seat].due <= @clock { @seats[seat].due = @due_on_waking(seat) }
   @seats[seat].is_busy = true
-  @seats[seat].due = max(@seats[seat].due, totals.add(@clock, 1))
+}
+
+// A customer who has let their turn go by waits for their own phase. All their later turns follow
+// from this one, so if each went next, those who woke together would stay bunched for good.
+fn Rota.due_on_waking(self, seat: Size) -> Total {
+  require seat < @seats.size
+
+  // It does no harm for one to go next, if they have no equals to be bunched with.
+  Seat { phase, stride, .. } = @seats[seat]
+  has_equals = @seats.any(other => other.stride == stride and (other.is_busy or other.due > @clock))
+  if not has_equals { return totals.add(@clock, 1) }
+
+  // Ties go to the lower seat, so one above the holder may still be due at this tick.
+  earliest = totals.add(@clock, Int(seat <= @holder))
+  totals.add(earliest, (phase * stride / ticks_per_round - earliest).floor_mod(stride))
 }
 
 // A customer who has nothing to send gives up the rest of their turn.

@@ -35,13 +35,34 @@ test "airtime is in proportion to shares" {
   expect rota.seats.map(seat => seat.airtime) == [40_000, 80_000, 200_000, 4_000_000]
 }
 
-test "a customer who wakes up goes next, but has banked nothing" {
+test "a customer who wakes up takes their place in the round, and has banked nothing" {
+  (before, after): (Size, List<Size>) = each((100, [2, 0, 1, 2, 0, 1]), (101, [1, 2, 0, 1, 2, 0]))
   var rota = Rota([1, 1, 1])
   for seat in 0..2 { rota.mark_busy(seat) }
 
-  _ = rota.whole_turns(100)
+  _ = rota.whole_turns(before)
   rota.mark_busy(2)
-  expect rota.whole_turns(6) == [2, 0, 1, 2, 0, 1]
+  expect rota.whole_turns(6) == after
+}
+
+test "a customer who wakes up with no busy equals goes next, even beside a big plan" {
+  var rota = Rota([1, 100, 1])
+  rota.mark_busy(1)
+  _ = rota.whole_turns(each(1, 50, 150))
+  seat = each(0, 2)
+  rota.mark_busy(seat)
+  expect rota.whole_turns(101) == [seat] + List.filled(100, 1)
+}
+
+test "shares shorten the wait even if the busy neighbors sit together, among many idle ones" {
+  (seats, first, shares): (Size, Size, Shares) = (each(120, 600), each(1, 55), each(3, 10, 100))
+  var rota = Rota([shares] + List.filled(seats, 1))
+  for seat in [0] + List.filled_by(60, index => first + index) { rota.mark_busy(seat) }
+
+  holders = rota.whole_turns(400)
+  for wait in holders.split_where(holder => holder == 0) {
+    expect wait.size <= 60.ceil_div(shares) + 3
+  }
 }
 
 test "going idle for a moment doesn't jump the line" {
