@@ -595,6 +595,33 @@ test "one customer's two ends may share an address, and an operator may share wi
   })
 }
 
+test "a packet that the system refuses to send on is counted as dropped" {
+  (verb, urgent) = each(("rush", "10"), ("send", "0"))
+  with_antennas([["bob"]], 8_000, () => {
+    (pat, home, network) = (join("pat/operator"), join("bob/home"), join("bob/network"))
+    packets = List.filled_by(10, index => "{index + 1}".pad_end(100))
+    for index, packet in packets {
+      if 3 <= index + 1 <= 6 { Udp.reply.answer_next(:refused) }
+      expect write_bytes(network.name, "{network.ticket} {verb} {packet}", 50ms).bytes().is_empty()
+    }
+
+    expect home.receive_all() == (packets[..2] + packets[6..]).map(packet => "packet {packet}")
+    report = pat.say("report")
+    expect bill_of("bob", report) == 2_400
+    expect report.lines()[2].words().list()[8..] == ["1000", "4", urgent, "0", "1"]
+  })
+}
+
+test "a reply that the system refuses to send counts nowhere" {
+  with_antennas([["bob"]], 8_000, () => {
+    (pat, home) = (join("pat/operator"), join("bob/home"))
+    before = pat.say("report")
+    Udp.reply.answer_next(:refused)
+    expect home.say(each("hello", "send nobody is there")) == ""
+    expect pat.say("report") == before
+  })
+}
+
 test "a stranger gets no more bytes than they sent" {
   with_server(() => {
     expect send("eve", each("join x", "error bad-token\n", "GET / HTTP/1.1\r\n\r\n")) == ""
