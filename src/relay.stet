@@ -107,6 +107,11 @@ fn Relay.catch_up(edit self) {
     and Udp.reply.calls.map(call => (call.args.to, call.args.bytes))
       == deliveries.filter_map(delivery => owed_for(delivery, @sessions, @now))
 
+  // Each packet that the system doesn't take is still on the tower's books, as dropped.
+  claim last Tower.advance_to returned deliveries
+    and @tower.undelivered() + deliveries.size
+      == (old @tower).undelivered() + Udp.reply.calls.count(call => call.result is not :sent)
+
   @now = Clock.monotonic()
   time = (@now - @started).micros()
   if time < @tower.now { clock_went_back() }

@@ -89,7 +89,7 @@ pub spec fn is_seat_of(antennas: [Antenna], place: Place, name: Str) -> Bool {
 }
 
 // How many packets are waiting, or have been counted as dropped.
-spec fn Tower.undelivered(self) -> Int { @antennas.sum(each => each.undelivered()) }
+pub spec fn Tower.undelivered(self) -> Int { @antennas.sum(each => each.undelivered()) }
 
 spec fn keeps_shares(before: Tower, after: Tower) -> Bool {
   before.antennas.size == after.antennas.size and every index, each in after.antennas {
