@@ -85,6 +85,8 @@
 - An antenna that gives way to one that's alike still sends the first bundle of its own frame.
 - An antenna that was idle starts at most one bundle behind any that's alike, and keeps any lead.
 - A packet whose receiver leaves while it's waiting is still sent and charged, and then discarded.
+- A send that times out counts as one that the system refused. A refused reply to a command counts
+  nowhere.
 - A caller has one session, however many tokens. A ticket's first use ends the session of the one
   before it.
 - A good ticket is used even if its command is refused, so that too takes over an address. An unused

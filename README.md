@@ -41,7 +41,9 @@ school     east     0.000000   0.000000  0.000000  50000    50000    0%      0  
 the link as it is now, and `shares` is the customer's entitlement. The rest are totals since the
 relay started: the airtime charged, the part of it that went on failed bundles, the bytes that
 crossed the air and the packets dropped. Two show whose calls are suffering. `urgent` is the urgent
-packets that crossed the air, and `late` is those dropped as late, which `dropped` includes.
+packets that crossed the air, and `late` is those dropped as late, which `dropped` includes. A
+packet that crosses the air, and that the system then refuses to send on, isn't tried again. It adds
+one to `dropped`, and still counts in `airtime_s`, `bytes` and `urgent`.
 
 `report` or `report 1` takes a new reading of the whole tower, for that operator. For five minutes,
 their other pages come from that reading. If they have none that fresh, any page that exists takes a
@@ -190,15 +192,17 @@ The rules below are proved. But they rely on four things that are only tested:
 
 **Packets**
 - No packet vanishes. Each waits until it crosses the air, whole and in order, or is counted as
-  dropped. It's dropped only if its backlog is full, eight bundles fail in a row, its link slows, or
-  it's urgent and late.
+  dropped. It's dropped only if its backlog is full, eight bundles fail in a row, its link slows,
+  it's urgent and late, or the system won't send it on.
 - The tower delivers exactly as many packets as cross the air. That it keeps them unchanged and in
   order as it collects them from the antennas, and that none arrives too soon, is only tested.
 - When a link slows, each of its backlogs keeps just the oldest packets that it has room for, at
   once or as its bundle on the air ends. No neighbor loses any. A rise or a new loss drops nothing.
 - Each packet that the tower delivers is sent once, unchanged and in order, to the address where its
-  receiver has used a ticket. It's left out only if its own receiver has gone. Like any datagram, it
-  can still be lost once it's handed to the system, and the relay doesn't count that.
+  receiver has used a ticket. It's left out only if its own receiver has gone.
+- If the system refuses to send a packet, that adds one to its own customer's `dropped`, and changes
+  none of their other figures. Like any datagram, a packet can still be lost once the system has
+  taken it, and the relay doesn't count that.
 
 **Urgent packets**
 - Rushed packets, and no others, are queued as urgent. Within 204 ms, each has crossed the air or
@@ -252,7 +256,8 @@ The rules below are proved. But they rely on four things that are only tested:
   also draws calls that need more than their share, and listens for silence.
 - src/main.tests runs the real main on a simulated network. Callers join, move and try each other's
   tickets at random, and each socket has to hear exactly what a plain list of tickets says.
-  Receivers leave while packets wait, and two operators read pages while the ranking changes.
+  Receivers leave while packets wait, the system refuses sends, and two operators read pages while
+  the ranking changes.
 - test/run.stet tries the built relay on real sockets, with 1,200 customers and the largest packet.
 
 On one core it kept up with 200,000 to 300,000 packets a second for 1,200 customers. Beyond that, the

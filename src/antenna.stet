@@ -1,8 +1,8 @@
 // One antenna, which sends one bundle at a time, for the customer whose turn it is.
 import ./backlog { Packet, Turns, is_late }
 import ./customer {
-  Customer, Lane, Load, Side, changes_only, has_same_packets, is_missed, is_offered, is_trimmed,
-  keeps_within_limits, lanes, loses_only_late,
+  Customer, Lane, Load, Side, changes_only, has_same_packets, is_missed, is_offered, is_refused,
+  is_trimmed, keeps_within_limits, lanes, loses_only_late,
 }
 import ./plan { AntennaPlan }
 import ./radio { Link, Slot, Time, latest_time, longest_bundle, shortest_slot }
@@ -94,11 +94,13 @@ pub type Antenna {
       and every seat, customer in @customers { customer.name == (old @customers)[seat].name }
   }
 
-  claim every method except [accept, set_link, advance_to, finish_bundle] {
+  claim every method except [accept, set_link, advance_to, finish_bundle, note_refused] {
     every seat, customer in @customers { has_same_packets((old @customers)[seat], customer) }
   }
 
-  claim every method except [accept, finish_bundle] { @undelivered() == (old self).undelivered() }
+  claim every method except [accept, finish_bundle, note_refused] {
+    @undelivered() == (old self).undelivered()
+  }
 
   claim every method except [accept] {
     if @is_busy() { (old self).is_busy() }
@@ -290,6 +292,17 @@ pub fn Antenna.note_realigned(edit self, seat: Size) {
   require seat < @customers.size
 
   @customers[seat].note_realigned()
+}
+
+pub fn Antenna.note_refused(edit self, seat: Size) {
+  require seat < @customers.size
+  claim @undelivered() == (old self).undelivered() + 1
+  claim every index, customer in @customers {
+    was = (old @customers)[index]
+    if index == seat { is_refused(was, customer) } else { identical(customer, was) }
+  }
+
+  @customers[seat].note_refused()
 }
 
 // Drops the urgent packets that are late by then, unless a bundle of their backlog is on the air.

@@ -67,8 +67,8 @@ pub type Customer {
   claim every method except [backlog, set_turns] { @turns == old @turns }
   claim every method except [backlog, set_turns, set_link] { @most_turns == old @most_turns }
 
-  // A packet leaves a backlog only by these methods, whose claims account for each one.
-  claim every method except [backlog, accept, unload, lose, drop_late, trim] {
+  // A packet leaves a backlog, or is dropped, only by these methods, whose claims account for each.
+  claim every method except [backlog, accept, unload, lose, drop_late, trim, note_refused] {
     has_same_packets(old self, self)
   }
 
@@ -230,6 +230,19 @@ pub fn Customer.unload(edit self, load: Load, now: Time) -> List<Packet> {
   excess = radio.time_for(load.bytes, load.link.kbps) - radio.time_for(load.bytes, @aligned_kbps)
   if excess > 0 { @note_waste(load, excess, now) }
   packets
+}
+
+// One more packet is counted as dropped, and nothing else has changed.
+pub spec fn is_refused(was: Customer, now: Customer) -> Bool {
+  now.dropped_packets == was.dropped_packets + 1
+    and identical(now, Customer { ..was, dropped_packets: now.dropped_packets })
+}
+
+// Records that a packet crossed the air, and then the system wouldn't send it on.
+pub fn Customer.note_refused(edit self) {
+  claim is_refused(old self, self)
+
+  @dropped_packets = totals.add(@dropped_packets, 1)
 }
 
 // Only the eighth failure in a row drops packets. Those are the oldest, and each is counted.

@@ -112,6 +112,14 @@ fn Relay.catch_up(edit self) {
     and @tower.undelivered() + deliveries.size
       == (old @tower).undelivered() + Udp.reply.calls.count(call => call.result is not :sent)
 
+  // And it's counted against the customer whom it was for.
+  claim before Tower.note_refused(_, customer) {
+    last Udp.reply returned result_of_send
+      and result_of_send is not :sent
+      and last Sessions.address_of(_, receiver, _) returned _
+      and receiver.name == customer
+  }
+
   @now = Clock.monotonic()
   time = (@now - @started).micros()
   if time < @tower.now { clock_went_back() }
@@ -122,7 +130,8 @@ fn Relay.catch_up(edit self) {
 
     receiver = Caller { name: delivery.customer, role: :end(delivery.to) }
     address = @sessions.address_of(receiver, @now) else continue
-    _ = Udp.reply(@socket, address, protocol.packet_message(delivery.packet.bytes))
+    outcome = Udp.reply(@socket, address, protocol.packet_message(delivery.packet.bytes))
+    if outcome is not :sent { @tower.note_refused(delivery.customer) }
   }
 }
 

@@ -7,7 +7,7 @@ part alike, proofs/tower
 
 import random
 import ./antenna { Antenna, Delivery, is_reshared, least_room }
-import ./customer { Lane, Side, has_same_packets, is_offered, is_trimmed }
+import ./customer { Lane, Side, has_same_packets, is_offered, is_refused, is_trimmed }
 import ./plan { AntennaPlan, Plan }
 import ./radio { Link, Time, longest_bundle }
 import ./rota { Shares, stride_for }
@@ -45,6 +45,9 @@ pub type Tower {
   // A name leads to the seat of the customer who has it, and always to the same one.
   claim every name, place in @places { is_seat_of(@antennas, place, name) }
   claim every method { identical(@places, old @places) }
+  claim every each in @antennas {
+    every customer in each.customers { @has_customer(customer.name) }
+  }
 
   // Antennas that interfere are never on the air together.
   claim every a, first in @antennas {
@@ -67,7 +70,7 @@ pub type Tower {
   claim every method except [advance_to, move_clock] { keeps_deadlines(old self, self) }
 
   // No packet vanishes. The methods that are left out account for each one in their own claims.
-  claim every method except [accept, advance_to, finish_if_due] {
+  claim every method except [accept, advance_to, finish_if_due, note_refused] {
     @undelivered() == (old self).undelivered()
   }
 
@@ -87,6 +90,8 @@ pub spec fn is_seat(antennas: [Antenna], place: Place) -> Bool {
 pub spec fn is_seat_of(antennas: [Antenna], place: Place, name: Str) -> Bool {
   is_seat(antennas, place) and antennas[place.antenna].customers[place.seat].name == name
 }
+
+pub spec fn Tower.has_customer(self, name: Str) -> Bool { @places.has(name) }
 
 // How many packets are waiting, or have been counted as dropped.
 pub spec fn Tower.undelivered(self) -> Int { @antennas.sum(each => each.undelivered()) }
@@ -305,6 +310,25 @@ pub fn Tower.note_realigned(edit self, place: Place) {
   @antennas[place.antenna].note_realigned(place.seat)
 }
 
+// Counts one of this customer's deliveries as dropped, since the system wouldn't send it on.
+pub fn Tower.note_refused(edit self, name: Str) {
+  proved require @has_customer(name)
+  claim @undelivered() == (old self).undelivered() + 1
+  claim @places.get(name) is some(place) and every index, each in @antennas {
+    every seat, customer in each.customers {
+      was = (old @antennas)[index].customers[seat]
+      if index == place.antenna and seat == place.seat {
+        is_refused(was, customer)
+      } else {
+        identical(customer, was)
+      }
+    }
+  }
+
+  Place { antenna, seat } = @place_of(name) else never
+  @antennas[antenna].note_refused(seat)
+}
+
 // When the next bundle ends, or none if the tower is silent.
 pub fn Tower.next_event(self) -> Int? {
   claim every each in @antennas {
@@ -329,6 +353,7 @@ pub fn Tower.advance_to(edit self, time: Time) -> List<Delivery> {
   require time >= @now
   claim terminates
   claim @now == time and result.size + @undelivered() == (old self).undelivered()
+  claim every delivery in result { @has_customer(delivery.customer) }
   claim if (old self).wastes_no_air() { keeps_deadlines(old self, self) }
   claim if (old self).wastes_no_air() and (old self).is_level() { @is_level() }
 
@@ -388,6 +413,7 @@ fn Tower.move_clock(edit self, time: Time) {
 fn Tower.finish_if_due(edit self, index: Size) -> List<Delivery> {
   require index < @antennas.size
   claim result.size + @undelivered() == (old self).undelivered()
+  claim every delivery in result { @has_customer(delivery.customer) }
   claim @now == old @now and if @antennas[index].on_air is some(bundle) { bundle.ends > @now }
   claim every other, each in @antennas {
     if other != index { identical(each, (old @antennas)[other]) }
