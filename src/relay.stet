@@ -112,12 +112,14 @@ fn Relay.catch_up(edit self) {
     and @tower.undelivered() + deliveries.size
       == (old @tower).undelivered() + Udp.reply.calls.count(call => call.result is not :sent)
 
-  // And it's counted against the customer whom it was for.
+  // Each is counted at once, against the customer whom it was for.
   claim before Tower.note_refused(_, customer) {
     last Udp.reply returned result_of_send
       and result_of_send is not :sent
       and last Sessions.address_of(_, receiver, _) returned _
       and receiver.name == customer
+      and Tower.note_refused.calls.size + 1
+        == Udp.reply.calls.count(call => call.result is not :sent)
   }
 
   @now = Clock.monotonic()
@@ -127,6 +129,8 @@ fn Relay.catch_up(edit self) {
   for done, delivery in deliveries {
     invariant Udp.reply.calls.map(call => (call.args.to, call.args.bytes))
       == deliveries[..done].filter_map(each => owed_for(each, @sessions, @now))
+    invariant Tower.note_refused.calls.size
+      == Udp.reply.calls.count(call => call.result is not :sent)
 
     receiver = Caller { name: delivery.customer, role: :end(delivery.to) }
     address = @sessions.address_of(receiver, @now) else continue
