@@ -360,6 +360,8 @@ pub fn Tower.advance_to(edit self, time: Time) -> List<Delivery> {
   var deliveries = List<Delivery>()
   while @next_event() is some(event) and event <= time {
     decreases (time - @now, if @next_event() == @now { 1 } else { 0 })
+
+    // Each event ends by filling the air, which is what keeps the next from putting off a deadline.
     invariant if (old self).wastes_no_air() { @wastes_no_air() and keeps_deadlines(old self, self) }
     invariant if (old self).wastes_no_air() and (old self).is_level() { @is_level() }
 
