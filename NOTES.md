@@ -41,7 +41,7 @@
 19. No address and port gets the packets of two customers at once.
 20. More shares shorten my wait for a turn, and never get me more than my share of the air. If I
     have N, and my K neighbors have always had one each, at most K/N of their turns, rounded up,
-    plus two, pass while I have a packet waiting.
+    plus two, pass before mine while I have a packet waiting.
 
 ## Other rules that a user would notice
 - A backlog, one for each kind and direction, is full at 100 ms of that customer's airtime. It's

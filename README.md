@@ -65,10 +65,10 @@ busy customers of equal shares on an antenna, or 25 beside a busy rival antenna.
 
 **More shares shorten the wait.** Take a customer of N shares, whose K neighbors have always had one
 each. At most K/N of their turns, rounded up, plus two, pass before the customer's own, and a turn
-is 4 ms. Among 60 busy neighbors, that's at most 88 ms with 3 shares and 12 ms with 100, against 240
-ms with one. Any time that rival antennas have the air comes on top. Idle neighbors take no turns,
-so they make the wait shorter, though not always in proportion. Neighbors with more shares make it
-longer.
+is 4 ms. Among 60 busy neighbors, one share means a wait of up to 240 ms. With 3 shares it's at most
+88 ms, and with 100 it's 12 ms. Any time that rival antennas have the air comes on top. K counts
+idle neighbors too. They take no turns, so expect a wait near that for the busy ones alone, but it
+isn't promised. Neighbors with more shares make it longer.
 
 A call that needs more than its share falls behind, and then skips ahead by one rule. **When a
 packet is late with only a part of it across, its backlog keeps just the newest packets that fit in

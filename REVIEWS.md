@@ -1,4 +1,5 @@
 # Reviews
+Cases 1, 8 and 10, and the refused sends in case 11, have since been fixed.
 
 ## 2027-01-09, at 5bfd1de
 **No bug found.** Nothing that I saw breaks SPEC.md, NOTES.md or the ticket. But the cases below
