@@ -1,47 +1,41 @@
 # Notes
 
 ## Open questions about the spec
-- Does the bound on a wait (rule 20) count a neighbor who is idle? It's taken to, since the ticket's
-  antenna has only busy ones. Were K just those who are busy at the moment, no order of turns could
-  keep both that bound and rule 7 when some of them stop.
+There are none.
 
 ## Rules that must always hold
-1. While my neighbor and I are on one antenna, have the same shares and both have packets waiting,
-   neither of us gets more than one bundle of airtime ahead of the other.
-2. Two antennas that interfere are never on the air at the same moment.
-3. Every microsecond on the air, retries included, is charged to the one customer that it was for.
+1. While my neighbor and I both have packets waiting, we get the same airtime for each share, give
+   or take a bundle each and a thousandth. If our shares are equal, neither gets more than one
+   bundle ahead. If either's shares change, all that holds from that moment. Neither rushing nor a
+   shorter wait for a turn gets me more.
+2. More shares shorten my wait for a turn. If I have N, and my K neighbors have always had one each,
+   at most K/N of their turns, rounded up, plus two, pass before mine while I have a packet waiting.
+   K counts idle neighbors too.
+3. Two antennas that interfere are never on the air at the same moment.
 4. My antenna doesn't sit silent for no reason, and its rivals can't keep it off the air for more
    than one frame (8 ms) for each antenna of the tower.
-5. My packets reach only my partner: whole, in order within each kind and direction, at most once,
-   and no sooner than the air could carry them.
-   Each one arrives or is counted as dropped, unless my partner has gone.
-6. Nobody else can spend my airtime, and only an operator can change a speed or anyone's shares, or
-   read the report.
-7. While my neighbor and I both have packets waiting, we get the same airtime for each share, give
-   or take a bundle each and a thousandth. If either's shares change, that holds from that moment.
-8. No datagram can stop the relay.
-9. However fast my link is, my packet is turned away only when enough is waiting to fill my next
-   turn. If I have N times a neighbor's shares, that's my next N turns, up to 24.
-10. When my link slows, I keep the oldest packets that my backlog now has room for, and each of the
-    others is counted as dropped. No neighbor loses any.
-11. Two alike antennas that stay busy get the same airtime, to within 40 ms in any second.
-12. The pages of one reading show every customer exactly once, as of one moment.
-13. My urgent packet arrives within 204 ms of the relay taking it, or is counted as dropped, unless
-    my partner has gone.
-14. Rushing never gets me more than my share of the air.
-15. Neither kind of my packets can take the other's room. If ordinary ones wait throughout my turn,
+5. Two alike antennas that stay busy get the same airtime, to within 40 ms in any second.
+6. Every microsecond on the air, retries included, is charged to the one customer that it was for.
+   Nobody else can spend my airtime.
+7. My packets reach only my partner: whole, in order within each kind and direction, at most once,
+   and no sooner than the air could carry them. Each one arrives or is counted as dropped, unless my
+   partner has gone. No address and port gets the packets of two customers at once.
+8. For an urgent packet, that happens within 204 ms of the relay taking it. It's late before it's
+   200 ms old only when another in its backlog reaches that age.
+9. If my call needs more than my share, it loses some packets and doesn't go silent. One that sends
+   every 20 ms is heard at least every half second, if my link loses no bundles and each packet
+   could cross within 100 ms alone.
+10. However fast my link is, my packet is turned away only when enough is waiting to fill my next
+    turn. If I have N times a neighbor's shares, that's my next N turns, up to 24.
+11. Neither kind of my packets can take the other's room. If ordinary ones wait throughout my turn,
     they get at least its last millisecond.
-16. A change of shares, mine or a neighbor's, itself drops no waiting packet, ends no session and
+12. When my link slows, I keep the oldest packets that my backlog now has room for, and each of the
+    others is counted as dropped. No neighbor loses any.
+13. A change of shares, mine or a neighbor's, itself drops no waiting packet, ends no session and
     alters no bill.
-17. If my call needs more than my share, it loses some packets and doesn't go silent. One that sends
-    every 20 ms is heard at least every half second, if my link loses no bundles and each packet
-    could cross within 100 ms alone.
-18. My urgent packet is late before it's 200 ms old only when another in its backlog reaches that
-    age.
-19. No address and port gets the packets of two customers at once.
-20. More shares shorten my wait for a turn, and never get me more than my share of the air. If I
-    have N, and my K neighbors have always had one each, at most K/N of their turns, rounded up,
-    plus two, pass before mine while I have a packet waiting.
+14. Only an operator can change a speed or anyone's shares, or read the report.
+15. The pages of one reading show every customer exactly once, as of one moment.
+16. No datagram can stop the relay.
 
 ## Other rules that a user would notice
 - A backlog, one for each kind and direction, is full at 100 ms of that customer's airtime. It's
@@ -70,7 +64,7 @@
   are left, and ends within them, unpadded. Those are 3 ms of airtime, so a turn that's put on hold
   for a rival antenna loses none of them.
 - An urgent packet is dropped as late at exactly 200 ms old, before any bundle starts at that
-  moment. Its backlog's count of failures then starts again, and its airtime stays charged.
+  moment. Its backlog's count of failures then starts again.
 - A late packet takes younger ones with it only if some of its bytes got through. The one bundle's
   worth that stays is 4 ms at the link's speed then, whatever the customer's shares.
 - If a bundle of that backlog is on the air, lateness waits for its end. Then the bundle arrives or
@@ -85,8 +79,7 @@
 - An antenna that gives way to one that's alike still sends the first bundle of its own frame.
 - An antenna that was idle starts at most one bundle behind any that's alike, and keeps any lead.
 - A packet whose receiver leaves while it's waiting is still sent and charged, and then discarded.
-- A send that times out counts as one that the system refused. A refused reply to a command counts
-  nowhere.
+- A packet whose send times out counts as one that the system refused to send on.
 - A caller has one session, however many tokens. A ticket's first use ends the session of the one
   before it.
 - A good ticket is used even if its command is refused, so that too takes over an address. An unused
@@ -96,7 +89,6 @@
 - `saving_s` covers the relay's current hour and the 23 before it. It counts a failed bundle whole,
   and for one that got through, the extra time that its bytes took below the aligned speed. A
   bundle that's on the air when its dish is realigned doesn't count.
-- Lateness adds nothing to `saving_s`, and `realigned` clears neither `urgent` nor `late`.
 - Ties in the report go by name.
 - A reading belongs to an operator's name, so it's still theirs if they leave and join again. At
   exactly five minutes old, it has run out.
