@@ -1,91 +1,15 @@
 // Urgent packets beside ordinary ones, with exact times on the tower's clock.
 import random
-import ./antenna { Bundle, Delivery }
+import ./antenna { Bundle }
+import ./bench { Arrival, Bench, call, customers, download, numbered, second }
 import ./customer { Lane, Side }
-import ./plan { AntennaPlan, CustomerPlan, Plan }
-import ./radio { Kbps, Link, Time }
-import ./report { Readings }
+import ./radio { Kbps, Link }
 import ./rota { Shares }
-import ./tower { Place, Tower }
-
-const second = 1_000_000
-const download: Lane = :ordinary(:home)
-const call: Lane = :urgent(:home)
-
-// A packet is its label, padded with spaces.
-data Arrival { label: Text, to: Side, size: Int, time: Int }
-
-type Bench { tower: Tower, arrivals: List<Arrival> = [], bundles: List<Bundle> = [] }
-
-// The customers share an antenna, which interferes with that of any rivals.
-fn Bench.new(names: [Text], kbps: Kbps, rivals: [Text] = []) -> Bench {
-  north = AntennaPlan {
-    name: "north",
-    customers: names.map(name => CustomerPlan { name, aligned_kbps: kbps }),
-  }
-
-  east = AntennaPlan {
-    name: "east",
-    interferes_with: ["north"],
-    customers: rivals.map(name => CustomerPlan { name, aligned_kbps: kbps }),
-  }
-
-  Bench { tower: Tower(Plan { antennas: [north, east] }, 1) }
-}
-
-fn Bench.place(self, name: Str) -> Place { @tower.place_of(name) else panic("no {name} here") }
-
-fn Bench.send(edit self, name: Str, lane: Lane, label: Str, size: Size) {
-  @tower.accept(@place(name), lane, label.pad_end(size))
-}
-
-fn Bench.link(edit self, name: Str, link: Link) { @tower.set_link(@place(name), link) }
-
-fn Bench.run_until(edit self, time: Time) {
-  while @tower.now < time {
-    if @tower.antennas[0].on_air is some(bundle) and @bundles.last() != bundle {
-      @bundles.push(bundle)
-    }
-
-    for Delivery { to, packet, .. } in @tower.advance_to(min(@tower.next_event() else time, time)) {
-      label = packet.bytes.utf8_lossy()
-      @arrivals.push(Arrival { label: label.trim(), to, size: label.size, time: @tower.now })
-    }
-  }
-}
-
-fn Bench.heard(self, prefix: Str) -> List<Arrival> {
-  @arrivals.filter(each => each.label.starts_with(prefix))
-}
-
-fn Bench.labels(self, prefix: Str) -> List<Text> { @heard(prefix).map(each => each.label) }
-
-fn Bench.times(self, prefix: Str) -> List<Int> { @heard(prefix).map(each => each.time) }
-
-fn numbered(prefix: Str, count: Size) -> List<Text> {
-  List.filled_by(count, index => "{prefix}{(index + 1).zero_pad(2)}")
-}
-
-// The customer's cells in a new reading, under these headings.
-fn Bench.figures(self, name: Str, headings: Str) -> Text {
-  var readings = Readings(), page = 1
-  while readings.page("pat", @tower, page) is some(text) {
-    rows = text.lines().map(line => line.words().list())
-    if rows.first_where(row => row[0] == name) is some(row) {
-      return headings.words().map(heading => row[rows[1].find(heading) else never]).join(" ")
-    }
-
-    page += 1
-  }
-
-  panic("{name} isn't in the report")
-}
 
 test "an urgent packet passes a full download, in either direction" {
   to = each(Side.all)
-  var bench = Bench(["bob"], 8_000)
-  for label in numbered("d", 150) { bench.send("bob", download, label, 960) }
-
+  var bench = Bench([customers(["bob"])])
+  bench.send_all("bob", download, numbered("d", 150))
   bench.run_until(500)
   bench.send("bob", :urgent(to), "u", 160)
   bench.run_until(second)
@@ -96,7 +20,7 @@ test "an urgent packet passes a full download, in either direction" {
 }
 
 test "an urgent packet passes one that's partly sent, which then carries on" {
-  var bench = Bench(["bob"], 8_000)
+  var bench = Bench([customers(["bob"])])
   bench.send("bob", download, "d", 9_960)
   bench.run_until(1_000)
   bench.send("bob", call, "u", 160)
@@ -107,11 +31,10 @@ test "an urgent packet passes one that's partly sent, which then carries on" {
 }
 
 test "a fade trims each kind separately" {
-  var bench = Bench(["ann", "bob"], 40_000)
-  for label in numbered("a", 10) { bench.send("ann", download, label, 960) }
-  for label in numbered("d", 10) { bench.send("bob", download, label, 960) }
-  for label in numbered("u", 10) { bench.send("bob", call, label, 960) }
-
+  var bench = Bench([customers(["ann", "bob"], 40_000)])
+  bench.send_all("ann", download, numbered("a", 10))
+  bench.send_all("bob", download, numbered("d", 10))
+  bench.send_all("bob", call, numbered("u", 10))
   bench.run_until(100)
   bench.link("bob", Link { kbps: 200 })
   expect bench.figures("bob", "dropped late") == "14 0"
@@ -126,11 +49,11 @@ test "a fade trims each kind separately" {
 fn lengths(bundles: [Bundle]) -> List<Int> { bundles.map(bundle => bundle.ends - bundle.starts) }
 
 test "a flood of urgent packets leaves ordinary ones a millisecond, and takes nothing from Ann" {
-  var bench = Bench(["ann", "bob"], 8_000)
+  var bench = Bench([customers(["ann", "bob"])])
   for tick in 1..=2_000 {
-    bench.send("ann", download, "a", 960)
-    bench.send("bob", call, "u", 960)
-    bench.send("bob", :ordinary(:network), "d", 960)
+    bench.send("ann", download, "a")
+    bench.send("bob", call, "u")
+    bench.send("bob", :ordinary(:network), "d")
     bench.run_until(tick * 500)
   }
 
@@ -153,9 +76,9 @@ test "a flood of urgent packets leaves ordinary ones a millisecond, and takes no
 }
 
 test "each kind counts its own failures" {
-  var bench = Bench(["bob"], 8_000)
+  var bench = Bench([customers(["bob"])])
   bench.link("bob", Link { kbps: 8_000, loss: 100 })
-  bench.send("bob", download, "d", 960)
+  bench.send("bob", download, "d")
   bench.run_until(500)
   bench.send("bob", call, "u", 160)
   bench.run_until(4_500)
@@ -177,7 +100,7 @@ test "an urgent bundle needs 200 µs of the first 3 ms, and one kind alone has t
     (2_661, 60, [2_801, 200, 999]),  // The ordinary packet is soon sent.
     (60, 2_000, [200, 2_800, 1_000]),
   )
-  var bench = Bench(["bob"], 8_000)
+  var bench = Bench([customers(["bob"])])
   bench.send("bob", download, "d", first_size)
   bench.send("bob", download, "d", later_size)
   bench.send("bob", call, "u", 9_960)
@@ -186,7 +109,7 @@ test "an urgent bundle needs 200 µs of the first 3 ms, and one kind alone has t
 }
 
 test "an urgent bundle isn't padded to the 3 ms mark" {
-  var bench = Bench(["bob"], 8_000)
+  var bench = Bench([customers(["bob"])])
   bench.send("bob", download, "d", 60)
   bench.send("bob", download, "d", 9_960)
   bench.send("bob", call, "u", 2_610)
@@ -197,15 +120,15 @@ test "an urgent bundle isn't padded to the 3 ms mark" {
 test "a call gets through beside its own household's download, on a crowded tower" {
   names = numbered("c", 20)
   rivals: List<Text> = each([], ["rival"])
-  var bench = Bench(names, 20_000, rivals)
+  var bench = Bench([customers(names, 20_000), customers(rivals, 20_000)], rivals: [(0, 1)])
   for tick in 0..260 {
     // Each is offered twice their share.
     for name in names {
-      for _ in 0..5 { bench.send(name, download, "d", 960) }
+      for _ in 0..5 { bench.send(name, download, "d") }
     }
 
     for name in rivals {
-      for _ in 0..50 { bench.send(name, download, "d", 960) }
+      for _ in 0..50 { bench.send(name, download, "d") }
     }
 
     if tick < 250 {
@@ -230,7 +153,7 @@ test "a call gets through beside its own household's download, on a crowded towe
 
 // At 100 kbit/s a turn carries 48 bytes, so 2,360 bytes and their overhead take 50 turns.
 test "an urgent packet may arrive at exactly 200 ms" {
-  var bench = Bench(["bob"], 100)
+  var bench = Bench([customers(["bob"], 100)])
   bench.send("bob", call, "u", 2_360)
   bench.run_until(second)
   expect bench.times("u") == [200_000]
@@ -238,7 +161,7 @@ test "an urgent packet may arrive at exactly 200 ms" {
 }
 
 test "one that's a byte short of arriving then is late, and has no more airtime" {
-  var bench = Bench(["bob"], 100)
+  var bench = Bench([customers(["bob"], 100)])
   bench.send("bob", call, "u", 2_361)
   bench.run_until(300_000)
   expect bench.arrivals.is_empty()
@@ -250,7 +173,7 @@ test "one that's a byte short of arriving then is late, and has no more airtime"
 }
 
 test "lateness waits for a bundle that's on the air" {
-  var bench = Bench(["bob"], 100)
+  var bench = Bench([customers(["bob"], 100)])
   bench.send("bob", download, "d", 8)
   bench.run_until(1_000)
   bench.send("bob", call, "u", 2_360)
@@ -261,7 +184,7 @@ test "lateness waits for a bundle that's on the air" {
 
 // The last of 60 customers gets a packet at 1 ms, when all the others have much to send.
 fn behind_59_neighbors(lane: Lane) -> Bench {
-  var bench = Bench(numbered("c", 60), 8_000)
+  var bench = Bench([customers(numbered("c", 60))])
   for name in numbered("c", 59) { bench.send(name, download, "d", 9_960) }
 
   bench.run_until(1_000)
@@ -286,7 +209,7 @@ test "an ordinary packet is never late" {
 }
 
 test "a late packet makes room before its backlog is trimmed" {
-  var bench = Bench(["bob"], 100)
+  var bench = Bench([customers(["bob"], 100)])
   bench.send("bob", call, "stale", 9_960)
   bench.run_until(197_000)
 
@@ -302,11 +225,10 @@ test "a late packet makes room before its backlog is trimmed" {
 test "behind a packet that's late when partly sent, just the newest that fit in a bundle stay" {
   (size, kept, figures): (Size, List<Text>, Text) =
     each((90, ["u03", "u04", "u05"], "3 3 3"), (91, ["u04", "u05"], "4 2 4"), (351, [], "6 0 6"))
-  var bench = Bench(["bob"], 800)
+  var bench = Bench([customers(["bob"], 800)])
   bench.send("bob", call, "stale", 20_000)
   bench.run_until(190_000)
-  for label in numbered("u", 5) { bench.send("bob", call, label, size) }
-
+  bench.send_all("bob", call, numbered("u", 5), size)
   bench.run_until(199_999)
   expect bench.figures("bob", "late") == "0"
   bench.run_until(second)
@@ -317,8 +239,7 @@ test "behind a packet that's late when partly sent, just the newest that fit in 
 test "a packet that's late before any of it is sent takes no others with it" {
   var bench = behind_59_neighbors(call)
   bench.run_until(100_000)
-  for label in numbered("v", 5) { bench.send("c60", call, label, 960) }
-
+  bench.send_all("c60", call, numbered("v", 5))
   bench.run_until(236_000)
   expect bench.figures("c60", "late") == "1"
   bench.run_until(240_000)
@@ -326,7 +247,7 @@ test "a packet that's late before any of it is sent takes no others with it" {
 }
 
 test "a late packet's failures don't count against the next" {
-  var bench = Bench(["bob"], 100)
+  var bench = Bench([customers(["bob"], 100)])
   bench.send("bob", call, "stale", 9_960)
   bench.run_until(171_000)
   bench.link("bob", Link { kbps: 100, loss: 100 })
@@ -342,7 +263,7 @@ test "a late packet's failures don't count against the next" {
 }
 
 test "it makes no difference how seldom the clock is run" {
-  var prompt = Bench(["ann", "bob"], 200, rivals: ["cy"])
+  var prompt = Bench([customers(["ann", "bob"], 200), customers(["cy"], 200)], rivals: [(0, 1)])
   for tick in 1..=10 {
     for name in ["ann", "bob", "cy"] { prompt.send(name, call, "u", 220) }
 
@@ -352,7 +273,7 @@ test "it makes no difference how seldom the clock is run" {
 
   var seldom = copy prompt
   arrived = seldom.tower.advance_to(second).size + seldom.arrivals.size
-  while prompt.tower.now < second { prompt.run_until(prompt.tower.now + 100) }
+  while prompt.tower.now < second { prompt.run_for(100) }
 
   expect arrived == prompt.arrivals.size and arrived < 40
   for name in ["ann", "bob", "cy"] {
@@ -362,40 +283,25 @@ test "it makes no difference how seldom the clock is run" {
 }
 
 test "realigning a dish clears neither its urgent packets nor its late ones" {
-  var bench = Bench(["bob"], 100)
+  var bench = Bench([customers(["bob"], 100)])
   for size in [8, 9_960] { bench.send("bob", :urgent(each(Side.all)), "u", size) }
 
   bench.run_until(second)
-  bench.tower.note_realigned(bench.place("bob"))
+  bench.realign("bob")
   expect bench.figures("bob", "dropped urgent late") == "1 1 1"
 }
 
 const beat = 20_000  // the time between a call's packets
 
-// Bob is last on an antenna at 8,000 kbit/s.
-fn bob_beside(neighbors: [Text], shares: Shares = 1) -> Bench {
-  var customers = neighbors.map(name => CustomerPlan { name, aligned_kbps: 8_000 })
-  customers.push(CustomerPlan { name: "bob", aligned_kbps: 8_000, shares })
-  Bench { tower: Tower(Plan { antennas: [AntennaPlan { name: "north", customers }] }, 1) }
-}
-
-// For one beat, each neighbor is offered twice what their share could carry, or more.
-fn Bench.flood_for_a_beat(edit self, neighbors: [Text]) {
-  for name in neighbors {
-    for _ in 0..4.ceil_div(neighbors.size) { @send(name, download, "d", 9_960) }
-  }
-
-  @run_until(@tower.now + beat)
-}
-
 // How one packet of a call fared.
 data Heard { sent: Int, arrived: Int }
 
-// Bob is rushed 500 packets of 172 bytes. Each has arrived or been dropped when this returns.
+// Bob is rushed 500 packets of 172 bytes, while each neighbor is offered twice what their share
+// could carry, or more. Each packet of the call has arrived or been dropped when this returns.
 fn Bench.call_bob(edit self, neighbors: [Text]) -> List<Heard> {
   for tick in 0..511 {
     if tick < 500 { @send("bob", call, "u{@tower.now}", 172) }
-    @flood_for_a_beat(neighbors)
+    @flood(neighbors, beat, period: beat, burst: 4.ceil_div(neighbors.size), size: 9_960)
   }
 
   @heard_of_call()
@@ -412,15 +318,10 @@ fn longest_silence(heard: [Heard], start: Int, end: Int) -> Int {
   List.filled_by(times.size - 1, index => times[index + 1] - times[index]).max() else never
 }
 
-fn Bench.airtime(self, name: Str) -> Int {
-  Place { antenna, seat } = @place(name)
-  @tower.antennas[antenna].rota.seats[seat].airtime
-}
-
 test "a call that needs more than its share loses some packets, and doesn't go silent" {
   (count, kbps, fewest): (Size, Kbps, Int) = each((2, 200, 330), (9, 400, 150))
   neighbors = numbered("c", count)
-  var bench = bob_beside(neighbors)
+  var bench = Bench([customers(neighbors + ["bob"])])
   bench.link("bob", Link { kbps })
   heard = bench.call_bob(neighbors)
   expect heard.size >= fewest and heard.map(each => each.sent).is_sorted()
@@ -434,7 +335,7 @@ test "a call that needs more than its share loses some packets, and doesn't go s
 
 test "a call that just fits in its share loses nothing" {
   neighbors = numbered("c", 2)
-  var bench = bob_beside(neighbors)
+  var bench = Bench([customers(neighbors + ["bob"])])
   bench.link("bob", Link { kbps: 270 })
   expect bench.call_bob(neighbors).size == 500
   expect bench.figures("bob", "urgent dropped late") == "500 0 0"
@@ -460,12 +361,10 @@ test "a bigger plan shortens a call's wait among 60 busy neighbors" {
   (in_file, later, fewest, longest): (Shares, Shares, Int, Int) =
     each((3, 3, 500, 100_000), (1, 100, 500, 20_000), (1, 1, 400, 204_000))
   neighbors = numbered("c", 60)
-  var bench = bob_beside(neighbors, in_file)
-  for tick in 0..2 * second / beat {
-    if tick == second / beat { bench.tower.set_shares(bench.place("bob"), later) }
-    bench.flood_for_a_beat(neighbors)
-  }
-
+  var bench = Bench([customers(neighbors) + customers(["bob"], shares: in_file)])
+  bench.flood(neighbors, second, period: beat, burst: 1, size: 9_960)
+  bench.set_shares("bob", later)
+  bench.flood(neighbors, second, period: beat, burst: 1, size: 9_960)
   heard = bench.call_bob(neighbors)
   expect heard.size >= fewest
   expect heard.all(each => each.arrived - each.sent <= longest)
@@ -480,7 +379,7 @@ const call_length = 3 * second
 // Bob is sent a packet of this size at every `period`th beat. Returns those that arrive.
 fn Weather.carry(self, lane: Lane, size: Size, period: Int) -> List<Heard> {
   (neighbors, rivals) = (numbered("c", @neighbors), numbered("r", @rivals))
-  var bench = Bench(neighbors + ["bob"], 100, rivals)
+  var bench = Bench([customers(neighbors + ["bob"], 100), customers(rivals, 100)], rivals: [(0, 1)])
   bench.link("bob", Link { kbps: @kbps })
 
   // One large packet keeps a slow customer busy for over five seconds.
