@@ -4,6 +4,8 @@ import tasks
 import server/scenarios {
   checkpoint, run_command, send_sigterm, start, udp_connect_to, wait, write_bytes,
 }
+import ./bench { numbered }
+import ./pages { figure, figures, listed_in }
 
 with scenarios
 
@@ -87,12 +89,6 @@ fn join_from(socket: Str, caller: Str) -> Client {
   client = Client { name: socket, ticket: get_ticket(socket, caller) }
   expect client.say("hello\n") == "ok\n"
   client
-}
-
-// A customer's airtime in a report, in microseconds.
-fn bill_of(customer: Str, report: Str) -> Int? {
-  line = try report.lines().first_where(line => line.starts_with("{customer} "))
-  (try line.words().get(3)).replace(".", "").to_int()
 }
 
 test "a mistake in the tower's file stops the start" {
@@ -242,7 +238,7 @@ test "a packet whose receiver leaves is charged, and reaches nobody" {
     wait(2s)
     for client in [pat, home, network] { expect client.receive() == "" }
 
-    expect bill_of("ann", pat.say("report")) == 1_000_000
+    expect figure(pat.say("report"), "ann", "airtime_s") == 1_000_000
   })
 }
 
@@ -288,10 +284,6 @@ test "the report names a dish until it has been realigned" {
   })
 }
 
-fn numbered_customers(count: Size) -> List<Text> {
-  List.filled_by(count, index => "c{(index + 1).zero_pad(2)}")
-}
-
 // These antennas don't interfere. Each customer has both callers, and Pat and Sam are operators.
 fn with_antennas(antennas: [List<Text>], kbps: Int, scenario: fn()) {
   var entries = List<Text>(), names: List<Text> = ["pat/operator", "sam/operator"]
@@ -312,15 +304,13 @@ fn cross_link(operator: Client, customer: Str, kbps: Int) {
   expect home.receive() == "packet {"x".repeat(60)}"
 }
 
-fn listed_in(page: Str) -> List<Text> { page.lines()[2..].map(line => line.cut(' ').0) }
-
 // Pat reads the first page of twelve customers, and then the last of them moves to the top.
 fn after_a_change_of_order(scenario: fn(Client)) {
-  with_antennas([numbered_customers(12)], 8_000, () => {
+  with_antennas([numbered("c", 12)], 8_000, () => {
     pat = join("pat/operator")
     first = pat.say("report")
     expect first.starts_with("report page 1 of 2: no dish needs realigning\n")
-    expect listed_in(first) == numbered_customers(10)
+    expect listed_in(first) == numbered("c", 10)
     cross_link(pat, "c12", 1_000)
     scenario(pat)
   })
@@ -339,9 +329,10 @@ test "an operator's pages come from one reading, until they ask for the first ag
     expect pat.say("report 3") == "error no-such-page\n"
     expect pat.say("report 2") == second
 
-    fresh = pat.say(each("report", "report 1")).lines()
-    expect fresh[0] == "report page 1 of 2: realign c12 first"
-    expect fresh[2].words().list()[..3] == ["c12", "a0", "0.000700"]
+    fresh = pat.say(each("report", "report 1"))
+    expect fresh.lines()[0] == "report page 1 of 2: realign c12 first"
+    expect listed_in(fresh)[0] == "c12"
+      and figures(fresh, "c12", "antenna saving_s") == "a0 0.000700"
   })
 }
 
@@ -363,11 +354,6 @@ test "a reading is one operator's, and lasts five minutes" {
   })
 }
 
-fn dropped_of(customer: Str, report: Str) -> Int? {
-  line = try report.lines().first_where(line => line.starts_with("{customer} "))
-  (try line.words().get(9)).to_int()
-}
-
 test "a customer loses nothing when someone else's receiver leaves" {
   antennas: List<List<Text>> = each([["bob"], ["ann"]], [["ann"], ["bob"]])
   with_antennas(antennas, 1_000, () => {
@@ -382,14 +368,14 @@ test "a customer loses nothing when someone else's receiver leaves" {
     expect bob.receive_all().is_empty()
 
     report = join("pat/operator").say("report")
-    expect dropped_of("ann", report) == 0
-    expect bill_of("bob", report) == 80_000
+    expect figure(report, "ann", "dropped") == 0
+    expect figure(report, "bob", "airtime_s") == 80_000
   })
 }
 
 test "whoever leaves, each packet for the others arrives or is counted as dropped" (seed: u32) {
   var rng = random.new(seed)
-  names = numbered_customers(rng.between(2, 6))
+  names = numbered("c", rng.between(2, 6))
   antennas = names.chunks(rng.between(1, 2)).map(chunk => copy chunk)
   with_antennas(antennas, 1_000, () => {
     var sends = List<(Client, Text)>(), leaves = List<(Client, Text)>()
@@ -413,7 +399,7 @@ test "whoever leaves, each packet for the others arrives or is counted as droppe
     expect say_at_once(sends + leaves) == "ok\n".repeat(leaves.size)
     report = join("pat/operator").say("report")
     for (name, receiver, packets) in stayers {
-      dropped = dropped_of(name, report) else panic("{name} isn't in the report")
+      dropped = figure(report, name, "dropped")
       kept = packets[..packets.size - dropped]
       expect receiver.receive_all() == kept.map(packet => "packet {packet}")
     }
@@ -431,8 +417,8 @@ test "both ends of a call pass the household's traffic, and the report counts th
       == "packet bob/network" + "packet bob/home"
     for end in ends { expect end.receive_all() == ["packet {packet}"] }
 
-    expect join("pat/operator").say("report").lines()[2].words().list()[8..]
-      == ["10019", "0", "2", "0", "1"]
+    report = join("pat/operator").say("report")
+    expect figures(report, "bob", "bytes dropped urgent late shares") == "10019 0 2 0 1"
   })
 }
 
@@ -442,18 +428,13 @@ test "a rushed packet that's late reaches nobody, and is counted" {
 
     // Its time runs from when it's taken, however long the relay was idle before.
     wait(10s)
-    (size, figures) =
-      each((2_360, ["2360", "0", "1", "0", "1"]), (2_361, ["0", "1", "0", "1", "1"]))
+    (size, expected) = each((2_360, "2360 0 1 0 1"), (2_361, "0 1 0 1 1"))
     packet = "x".repeat(size)
     expect network.say("rush {packet}") == ""
     expect home.receive(1s) == if size == 2_360 { "packet {packet}" } else { "" }
-    expect join("pat/operator").say("report").lines()[2].words().list()[8..] == figures
+    report = join("pat/operator").say("report")
+    expect figures(report, "bob", "bytes dropped urgent late shares") == expected
   })
-}
-
-fn shares_of(customer: Str, report: Str) -> Int? {
-  line = try report.lines().first_where(line => line.starts_with("{customer} "))
-  (try line.words().last()).to_int()
 }
 
 test "only an operator's well-formed command changes a customer's shares" {
@@ -471,7 +452,7 @@ test "only an operator's well-formed command changes a customer's shares" {
       expect end.say("shares bob 0") == "error bad-command\n"
     }
 
-    expect pat.say("report") == before and shares_of("bob", before) == 1
+    expect pat.say("report") == before and figure(before, "bob", "shares") == 1
   })
 }
 
@@ -480,12 +461,12 @@ test "new shares outlast a new link and a realigned dish, but not a restart" {
     pat = join("pat/operator")
     for command in ["shares bob 100", "link bob 200 0", "realigned bob"] {
       expect pat.say(command) == "ok\n"
-      expect shares_of("bob", pat.say("report")) == 100
+      expect figure(pat.say("report"), "bob", "shares") == 100
     }
 
     send_sigterm()
     start([])
-    expect shares_of("bob", join("pat/operator").say("report")) == 1
+    expect figure(join("pat/operator").say("report"), "bob", "shares") == 1
   })
 }
 
@@ -498,7 +479,7 @@ test "a change of shares cuts off nobody, and their packet costs what it would h
     for end in [home, network] { expect end.say("hello") == "ok\n" }
 
     report = pat.say("report")
-    expect bill_of("bob", report) == 10_300 and shares_of("bob", report) == 5
+    expect figure(report, "bob", "airtime_s") == 10_300 and figure(report, "bob", "shares") == 5
   })
 }
 
@@ -517,22 +498,20 @@ test "two operators change shares at once, while packets wait, and the air follo
     expect say_at_once(sends + changes) == "ok\n".repeat(3)
     wait(2s)
     report = pat.say("report")
-    expect (shares_of("ann", report), shares_of("bob", report)) == (2, 6)
-    expect bill_of("ann", report) is some(ann)
-      and bill_of("bob", report) is some(bob)
-      and ann >= 500_000
-      and (bob - 3 * ann).abs() <= 16_000
+    expect (figure(report, "ann", "shares"), figure(report, "bob", "shares")) == (2, 6)
+    (ann, bob) = (figure(report, "ann", "airtime_s"), figure(report, "bob", "airtime_s"))
+    expect ann >= 500_000 and (bob - 3 * ann).abs() <= 16_000
   })
 }
 
 test "a reading keeps the shares that it was taken with" {
-  with_antennas([numbered_customers(11)], 8_000, () => {
+  with_antennas([numbered("c", 11)], 8_000, () => {
     pat = join("pat/operator")
     _ = pat.say("report")
     expect pat.say("shares c11 7") == "ok\n"
-    expect shares_of("c11", pat.say("report 2")) == 1
+    expect figure(pat.say("report 2"), "c11", "shares") == 1
     _ = pat.say("report")
-    expect shares_of("c11", pat.say("report 2")) == 7
+    expect figure(pat.say("report 2"), "c11", "shares") == 7
   })
 }
 
@@ -544,7 +523,7 @@ test "a customer who inherits another's address gets only their own packets" {
     expect ann.say("send for ann") == "error no-partner\n"
     expect bob.say("send for bob") == ""
     expect heir.receive_all() == ["packet for bob"]
-    expect bill_of("ann", join("pat/operator").say("report")) == 0
+    expect figure(join("pat/operator").say("report"), "ann", "airtime_s") == 0
     expect gone.say("hello") == "error bad-ticket\n"
 
     moved = join("ann/home")
@@ -561,7 +540,7 @@ test "an address changes hands at a ticket's first use, even with a packet on th
     expect network.say("send for ann") == "" and home.receive_all() == ["packet for ann"]
 
     pat = join("pat/operator")
-    before = bill_of("ann", pat.say("report")) else panic("ann isn't in the report")
+    before = figure(pat.say("report"), "ann", "airtime_s")
     replies = tasks.all(
       () => network.say("send {"x".repeat(9_960)}"),
       () => {
@@ -573,7 +552,7 @@ test "an address changes hands at a ticket's first use, even with a packet on th
     expect replies == ("", "ok\n")
     for client in [heir, network, pat] { expect client.receive_all().is_empty() }
 
-    expect bill_of("ann", pat.say("report")) == before + 10_300
+    expect figure(pat.say("report"), "ann", "airtime_s") == before + 10_300
   })
 }
 
@@ -607,8 +586,8 @@ test "a packet that the system refuses to send on is counted as dropped" {
 
     expect home.receive_all() == (packets[..2] + packets[6..]).map(packet => "packet {packet}")
     report = pat.say("report")
-    expect bill_of("bob", report) == 2_400
-    expect report.lines()[2].words().list()[8..] == ["1000", "4", urgent, "0", "1"]
+    expect figure(report, "bob", "airtime_s") == 2_400
+    expect figures(report, "bob", "bytes dropped urgent late shares") == "1000 4 {urgent} 0 1"
   })
 }
 
@@ -745,7 +724,8 @@ test "whoever tries whichever ticket, each hears and pays for only what's theirs
     // Each packet is 100 bytes on the air, in a bundle of its own.
     report = join("pat/operator").say("report")
     for (customer, price) in [("ann", 116), ("bob", 120), ("cy", 260)] {
-      expect bill_of(customer, report) == price * (village.packets_sent.get(customer) else 0)
+      expect figure(report, customer, "airtime_s")
+        == price * (village.packets_sent.get(customer) else 0)
     }
   })
 }
@@ -767,16 +747,12 @@ fn expect_page(text: Str, books: [Entry], number: Int) {
 
   expect text.lines()[0] == "report page {number} of {books.size.ceil_div(10)}: {advice}"
 
-  shown = text.lines()[2..].map(line => {
-    cells = line.words().list()
-    figure = cells.map(cell => cell.replace(".", "").to_int() else -1)
-    Entry {
-      name: cells[0],
-      saving: figure[2],
-      airtime: figure[3],
-      kbps: figure[5],
-      bytes: figure[8],
-    }
+  shown = listed_in(text).map(name => Entry {
+    name,
+    saving: figure(text, name, "saving_s"),
+    airtime: figure(text, name, "airtime_s"),
+    kbps: figure(text, name, "kbps"),
+    bytes: figure(text, name, "bytes"),
   })
 
   expect shown == ranked[(number - 1) * 10..].first_items(10)
@@ -784,7 +760,7 @@ fn expect_page(text: Str, books: [Entry], number: Int) {
 
 test "each page shows the tower as it was at that operator's reading" (seed: u32) {
   var rng = random.new(seed)
-  names = numbered_customers(rng.between(11, 35))
+  names = numbered("c", rng.between(11, 35))
   with_antennas([copy names[..5], copy names[5..]], 8_000, () => {
     var books = names.map(name => Entry { name }), copies = Map<Text, BooksCopy>()
     for _ in 0..40 {

@@ -9,3 +9,8 @@ pub fn figures(page: Str, customer: Str, headings: Str) -> Text {
   row = rows[1..].first_where(row => row[0] == customer) else panic("{customer} isn't in {page}")
   headings.words().map(heading => row[rows[0].find(heading) else panic("no {heading}")]).join(" ")
 }
+
+// One cell as a number. A time is in microseconds.
+pub fn figure(page: Str, customer: Str, heading: Str) -> Int {
+  figures(page, customer, heading).replace(".", "").to_int() else panic("{heading} isn't a number")
+}
