@@ -236,6 +236,18 @@ test "behind a packet that's late when partly sent, just the newest that fit in 
   expect bench.figures("bob", "dropped urgent late") == figures
 }
 
+test "the bundle's worth that stays goes by the link's speed at that moment" {
+  var bench = Bench([customers(["bob"], 800)])
+  bench.send("bob", call, "stale", 20_000)
+  bench.run_until(190_000)
+  bench.send_all("bob", call, numbered("u", 5), 90)
+  bench.run_until(197_000)
+  bench.link("bob", Link { kbps: 400 })
+  bench.run_until(second)
+  expect bench.labels("") == ["u05"] and bench.times("") == [202_700]
+  expect bench.figures("bob", "airtime_s bytes dropped urgent late") == "0.202700 90 5 1 5"
+}
+
 test "a packet that's late before any of it is sent takes no others with it" {
   var bench = behind_59_neighbors(call)
   bench.run_until(100_000)

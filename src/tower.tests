@@ -23,6 +23,16 @@ test "a packet arrives when its bundle ends, and no sooner" {
   expect bench.tower.next_event() is none
 }
 
+test "the first and last of the file keep their places in a round, and the rest are scattered" {
+  names = numbered("c", 5)
+  var bench = Bench([customers(names)])
+  for name in names { bench.send(name, download, name, 3_860) }
+
+  bench.run_until(second)
+  expect bench.labels("") == ["c01", "c04", "c02", "c03", "c05"]
+  expect bench.times("") == [4_000, 8_000, 12_000, 16_000, 20_000]
+}
+
 test "a customer ten times slower takes half the time, and not ten elevenths" {
   var bench = Bench([customers(["ann"], 40_000) + customers(["bob"], 4_000)])
   bench.flood(["ann", "bob"])

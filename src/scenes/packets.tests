@@ -112,6 +112,26 @@ test "a packet whose receiver leaves is charged, and reaches nobody" {
   })
 }
 
+test "a rushed packet whose receiver leaves still counts as carried" {
+  with_antennas([["bob"]], 8_000, () => {
+    (pat, home, network) = (join("pat/operator"), join("bob/home"), join("bob/network"))
+    expect pat.say("link bob 100 0") == "ok\n"
+    replies = tasks.all(
+      () => network.say("rush {"x".repeat(920)}"),
+      () => {
+        wait(10ms)
+        home.say("leave")
+      },
+    )
+
+    expect replies == ("", "ok\n")
+    for client in [pat, home, network] { expect client.receive_all().is_empty() }
+
+    expect figures(pat.say("report"), "bob", "saving_s airtime_s bytes dropped urgent late")
+      == "0.075840 0.080000 920 0 1 0"
+  })
+}
+
 test "a customer loses nothing when someone else's receiver leaves" {
   antennas: List<List<Text>> = each([["bob"], ["ann"]], [["ann"], ["bob"]])
   with_antennas(antennas, 1_000, () => {
@@ -178,6 +198,20 @@ test "a packet that the system refuses to send on is counted as dropped" {
     report = pat.say("report")
     expect figure(report, "bob", "airtime_s") == 2_400
     expect figures(report, "bob", "bytes dropped urgent late shares") == "1000 4 {urgent} 0 1"
+  })
+}
+
+test "an empty packet that the system refuses is dropped, and a neighbor's then arrives" {
+  with_antennas([["ann", "bob"]], 8_000, () => {
+    (ann, bob) = (join("ann/home"), join("bob/home"))
+    senders = [join("bob/network"), join("ann/network")]
+    Udp.reply.answer_next(:refused)
+    for sender in senders { expect sender.say("rush ") == "" }
+
+    expect ann.receive_all() == ["packet "] and bob.receive_all().is_empty()
+    report = join("pat/operator").say("report")
+    expect figures(report, "bob", "airtime_s bytes dropped urgent late") == "0.000140 0 1 1 0"
+    expect figures(report, "ann", "airtime_s bytes dropped urgent late") == "0.000140 0 0 1 0"
   })
 }
 

@@ -48,6 +48,21 @@ test "a session ends when its caller leaves, moves or is silent for five minutes
   })
 }
 
+test "a caller who only listens is cut off after five minutes, and isn't told" {
+  with_antennas([["bob"]], 8_000, () => {
+    (network, home) = (join("bob/network"), join("bob/home"))
+    greeted = Clock.monotonic()
+    for (time, reply, heard) in [
+      (150s, "", "packet hi"),
+      (298s, "", "packet hi"),
+      (302s, "error no-partner\n", ""),
+    ] {
+      wait(greeted + time - Clock.monotonic())
+      expect network.say("send hi") == reply and home.receive() == heard
+    }
+  })
+}
+
 test "a customer who inherits another's address gets only their own packets" {
   with_antennas([["ann", "bob"]], 8_000, () => {
     gone = join_from("router", "ann/home")
@@ -86,6 +101,29 @@ test "an address changes hands at a ticket's first use, even with a packet on th
     for client in [heir, network, pat] { expect client.receive_all().is_empty() }
 
     expect figure(pat.say("report"), "ann", "airtime_s") == before + 10_300
+  })
+}
+
+test "a refused command takes an address over, and an unused ticket takes it back" {
+  with_antennas([["ann", "bob"]], 8_000, () => {
+    (_, network) = (join_from("router", "ann/home"), join("ann/network"))
+    spare = Client { name: "router", ticket: get_ticket("router", "ann/home") }
+    bob = Client { name: "router", ticket: get_ticket("router", "bob/home") }
+    expect bob.say("dance") == "error bad-command\n"
+    expect network.say("send hi") == "error no-partner\n"
+
+    expect spare.say("hello") == "ok\n"
+    expect bob.say("hello") == "error bad-ticket\n"
+    expect network.say("send hi") == "" and spare.receive_all() == ["packet hi"]
+  })
+}
+
+test "a ticket that's first used to leave still ends another customer's session there" {
+  with_antennas([["ann", "bob"]], 8_000, () => {
+    ann = join_from("router", "ann/home")
+    bob = Client { name: "router", ticket: get_ticket("router", "bob/home") }
+    expect bob.say("leave") == "ok\n"
+    for home in [ann, bob] { expect home.say("hello") == "error bad-ticket\n" }
   })
 }
 
