@@ -1,8 +1,8 @@
 // One antenna, which sends one bundle at a time, for the customer whose turn it is.
-import ./backlog { Packet, Turns, is_late }
+import ./backlog { Packet, Turns, is_expired }
 import ./customer {
-  Customer, Lane, Load, Side, changes_only, has_same_packets, is_missed, is_offered, is_refused,
-  is_trimmed, keeps_within_limits, lanes, loses_only_late,
+  Customer, Lane, Load, Side, changes_only, has_same_packets, is_missed, is_offered,
+  is_send_error_counted, is_trimmed, keeps_within_limits, lanes, loses_only_late,
 }
 import ./plan { AntennaPlan }
 import ./radio { Link, Slot, Time, latest_time, longest_bundle, shortest_slot }
@@ -20,7 +20,7 @@ pub data Bundle { seat: Size, load: Load, starts: Time, ends: Int }
 // A packet that has crossed the air.
 pub data Delivery { customer: Text, to: Side, packet: Packet }
 
-// A note that an urgent packet came, to look at its backlog again when it would be late.
+// A note that an urgent packet came, to look at its backlog again when it would expire.
 data Reminder { seat: Size, to: Side, taken: Time }
 
 // A customer's seat is their index, both in `customers` and in the rota.
@@ -76,11 +76,11 @@ pub type Antenna {
   claim every seat, customer in @customers {
     every to: Side {
       every packet in customer.waiting(:urgent(to)) {
-        if is_late(packet.taken, @now) {
+        if is_expired(packet.taken, @now) {
           @on_air is some(bundle)
             and bundle.seat == seat
             and bundle.load.lane == :urgent(to)
-            and not is_late(packet.taken, bundle.starts)
+            and not is_expired(packet.taken, bundle.starts)
         } else {
           @reminders.items().has(Reminder { seat, to, taken: packet.taken })
         }
@@ -94,11 +94,11 @@ pub type Antenna {
       and every seat, customer in @customers { customer.name == (old @customers)[seat].name }
   }
 
-  claim every method except [accept, set_link, advance_to, finish_bundle, note_refused] {
+  claim every method except [accept, set_link, advance_to, finish_bundle, note_send_error] {
     every seat, customer in @customers { has_same_packets((old @customers)[seat], customer) }
   }
 
-  claim every method except [accept, finish_bundle, note_refused] {
+  claim every method except [accept, finish_bundle, note_send_error] {
     @undelivered() == (old self).undelivered()
   }
 
@@ -294,18 +294,19 @@ pub fn Antenna.note_realigned(edit self, seat: Size) {
   @customers[seat].note_realigned()
 }
 
-pub fn Antenna.note_refused(edit self, seat: Size) {
+pub fn Antenna.note_send_error(edit self, seat: Size) {
   require seat < @customers.size
   claim @undelivered() == (old self).undelivered() + 1
   claim every index, customer in @customers {
     was = (old @customers)[index]
-    if index == seat { is_refused(was, customer) } else { identical(customer, was) }
+    if index == seat { is_send_error_counted(was, customer) } else { identical(customer, was) }
   }
 
-  @customers[seat].note_refused()
+  @customers[seat].note_send_error()
 }
 
-// Drops the urgent packets that are late by then, unless a bundle of their backlog is on the air.
+// Drops the urgent packets that have expired by then, and any younger ones that are late with them.
+// A backlog whose bundle is on the air is left until `finish_bundle`.
 pub fn Antenna.advance_to(edit self, time: Time) {
   proved require time >= @now
   claim terminates
@@ -320,7 +321,7 @@ pub fn Antenna.advance_to(edit self, time: Time) {
   }
 
   @now = time
-  while @reminders.first() is some(oldest) and is_late(oldest.taken, time) {
+  while @reminders.first() is some(oldest) and is_expired(oldest.taken, time) {
     decreases @reminders.size
     invariant every later, reminder in @reminders.items() {
       reminder.seat < @customers.size
@@ -337,7 +338,7 @@ pub fn Antenna.advance_to(edit self, time: Time) {
       every side: Side {
         every packet in customer.waiting(:urgent(side)) {
           @reminders.items().has(Reminder { seat: index, to: side, taken: packet.taken })
-            or (is_late(packet.taken, time) and is_sending(@on_air, index, :urgent(side)))
+            or (is_expired(packet.taken, time) and is_sending(@on_air, index, :urgent(side)))
         }
       }
     }
@@ -457,7 +458,7 @@ pub fn Antenna.finish_bundle(edit self, is_lost: Bool) -> List<Delivery> {
           and settled.link == was.link
           and loses_only_late(settled, fresh, @now)
           and (if lane is :urgent(_) {
-            every packet in fresh.waiting(lane) { not is_late(packet.taken, @now) }
+            every packet in fresh.waiting(lane) { not is_expired(packet.taken, @now) }
           })
           and is_trimmed(fresh, now)
           and if was.is_within_limit(lane) { has_same_packets(fresh, now) }
@@ -467,9 +468,9 @@ pub fn Antenna.finish_bundle(edit self, is_lost: Bool) -> List<Delivery> {
   Bundle { seat, load, starts, ends } = @on_air.take() else never
   var packets = List<Packet>()
   if is_lost {
-    @customers[seat].lose(load, ends - starts, ends)
+    @customers[seat].miss(load, ends - starts, ends)
   } else {
-    packets = @customers[seat].unload(load, ends)
+    packets = @customers[seat].succeed(load, ends)
   }
 
   spec settled = @customers[seat]

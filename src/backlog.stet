@@ -51,8 +51,9 @@ pub fn limit_for(kbps: Kbps, turns: Turns) -> Int {
   min(kbps * max_queued_ms / 8, max(usual_queued_bytes, for_turns))
 }
 
-// Whether an urgent packet that was taken then is too old to send.
-pub fn is_late(taken: Time, now: Time) -> Bool {
+// Whether an urgent packet that was taken then is too old to send. An expired packet is dropped as
+// late, and so are any younger ones that `drop_late` skips with it.
+pub fn is_expired(taken: Time, now: Time) -> Bool {
   claim result == (now - taken >= 200_000)
 
   now - taken >= urgent_lifetime
@@ -170,24 +171,25 @@ pub fn Backlog.miss(edit self, bytes: Size) -> Size {
   dropped + 1
 }
 
-// Whether the oldest packet is late with only a part of it across.
+// Whether the oldest packet has expired with only a part of it across.
 pub spec fn Backlog.is_cut_off(self, time: Int) -> Bool {
   @sent_of_first > 0 and @packets.first() is some(oldest) and time - oldest.taken >= 200_000
 }
 
-// Drops the packets that are too old for an urgent backlog, and returns how many went.
+// Drops an urgent backlog's late packets, and returns how many went.
 //
-// If one was partly sent, those behind it are likely to be begun too late as well, and then none
-// would ever arrive. So the backlog catches up, by keeping only what one bundle can carry.
+// Those are the expired ones, and sometimes younger ones too. If an expired packet was partly sent,
+// those behind it are likely to be begun too late as well, and then none would ever arrive. So the
+// backlog catches up, by keeping only what one bundle can carry.
 pub fn Backlog.drop_late(edit self, now: Time, kbps: Kbps) -> Size {
   claim result <= (old self).waiting().size and @waiting() == (old self).waiting()[result..]
-  claim every packet in @waiting() { not is_late(packet.taken, now) }
+  claim every packet in @waiting() { not is_expired(packet.taken, now) }
   claim if (old self).is_cut_off(now) { @unsent <= radio.capacity(longest_bundle, kbps) }
 
   // No more go than that takes.
   claim if result > 0 {
     last = (old self).waiting()[result - 1]
-    is_late(last.taken, now)
+    is_expired(last.taken, now)
       or ((old self).is_cut_off(now)
         and @unsent + size_on_air(last) > radio.capacity(longest_bundle, kbps))
   }
@@ -197,7 +199,7 @@ pub fn Backlog.drop_late(edit self, now: Time, kbps: Kbps) -> Size {
 
   held = @packets.size
   was_partly_sent = @sent_of_first > 0
-  while @packets.first() is some(oldest) and is_late(oldest.taken, now) { @drop_oldest() }
+  while @packets.first() is some(oldest) and is_expired(oldest.taken, now) { @drop_oldest() }
   if was_partly_sent and @packets.size < held {
     while @unsent > radio.capacity(longest_bundle, kbps) { @drop_oldest() }
   }

@@ -1,6 +1,6 @@
 // One customer: their radio link, the packets that wait to cross it in each direction, and how it
 // has been doing.
-import ./backlog { Backlog, Packet, Turns, is_late }
+import ./backlog { Backlog, Packet, Turns, is_expired }
 import ./plan { CustomerPlan }
 import ./radio { BundleSize, Kbps, Link, Slot, Time }
 import ./recent { RecentTotal }
@@ -68,11 +68,11 @@ pub type Customer {
   claim every method except [backlog, set_turns, set_link] { @most_turns == old @most_turns }
 
   // A packet leaves a backlog, or is dropped, only by these methods, whose claims account for each.
-  claim every method except [backlog, accept, unload, lose, drop_late, trim, note_refused] {
+  claim every method except [backlog, accept, succeed, miss, drop_late, trim, note_send_error] {
     has_same_packets(old self, self)
   }
 
-  claim every method except [backlog, unload] { @delivered_urgent == old @delivered_urgent }
+  claim every method except [backlog, succeed] { @delivered_urgent == old @delivered_urgent }
   claim every method except [backlog, drop_late] { @late_packets == old @late_packets }
 
 pub fn Customer.new(plan: CustomerPlan, turns: Turns) -> Customer {
@@ -209,7 +209,7 @@ pub fn Customer.next_load(self, is_urgent: Bool, slot: Slot) -> Load {
 }
 
 // Records that a bundle got through, and returns the packets that have now arrived.
-pub fn Customer.unload(edit self, load: Load, now: Time) -> List<Packet> {
+pub fn Customer.succeed(edit self, load: Load, now: Time) -> List<Packet> {
   proved require @has_waiting(load)
   claim result + @waiting(load.lane) == (old self).waiting(load.lane)
   claim changes_only(old self, self, load.lane)
@@ -233,14 +233,14 @@ pub fn Customer.unload(edit self, load: Load, now: Time) -> List<Packet> {
 }
 
 // One more packet is counted as dropped, and nothing else has changed.
-pub spec fn is_refused(was: Customer, now: Customer) -> Bool {
+pub spec fn is_send_error_counted(was: Customer, now: Customer) -> Bool {
   now.dropped_packets == was.dropped_packets + 1
     and identical(now, Customer { ..was, dropped_packets: now.dropped_packets })
 }
 
 // Records that a packet crossed the air, and then the system wouldn't send it on.
-pub fn Customer.note_refused(edit self) {
-  claim is_refused(old self, self)
+pub fn Customer.note_send_error(edit self) {
+  claim is_send_error_counted(old self, self)
 
   @dropped_packets = totals.add(@dropped_packets, 1)
 }
@@ -254,8 +254,8 @@ pub spec fn is_missed(was: Customer, now: Customer, lane: Lane) -> Bool {
     and changes_only(was, now, lane)
 }
 
-// Records that a bundle was lost, which is put down to the dish's aim.
-pub fn Customer.lose(edit self, load: Load, duration: Total, now: Time) {
+// Records that a bundle didn't get through, which is put down to the dish's aim.
+pub fn Customer.miss(edit self, load: Load, duration: Total, now: Time) {
   proved require @has_waiting(load)
   claim @failed_airtime == old @failed_airtime + duration
   claim is_missed(old self, self, load.lane)
@@ -271,7 +271,8 @@ fn Customer.note_waste(edit self, load: Load, airtime: Total, now: Time) {
   if load.aim == @aim { @saving.add(airtime, now) }
 }
 
-// Only late urgent packets have gone, and each is counted as late and as dropped.
+// Only late urgent packets have gone, and each is counted as late and as dropped. `keeps_fresh`
+// says which those are, since not all of them have expired.
 pub spec fn loses_only_late(was: Customer, now: Customer, time: Int) -> Bool {
   identical(now.to_home, was.to_home)
     and identical(now.to_network, was.to_network)
@@ -297,10 +298,11 @@ spec fn keeps_fresh(was: Backlog, now: Backlog, time: Int, kbps: Kbps) -> Bool {
       or (was.is_cut_off(time) and now.unsent + last.bytes.size + 40 > one_bundle))
 }
 
-// Drops the urgent packets that have waited too long to go one way.
+// Drops the late packets of one urgent backlog. Those are any that have expired, and if one was
+// partly sent, all the younger ones but the newest bundle's worth.
 pub fn Customer.drop_late(edit self, to: Side, now: Time) {
   claim loses_only_late(old self, self, now) and changes_only(old self, self, :urgent(to))
-  claim every packet in @waiting(:urgent(to)) { not is_late(packet.taken, now) }
+  claim every packet in @waiting(:urgent(to)) { not is_expired(packet.taken, now) }
   claim if (old self).is_within_limit(:urgent(to)) { @is_within_limit(:urgent(to)) }
   claim identical(@saving, old @saving)
 

@@ -21,7 +21,7 @@ import ./tower { Tower }
 // There's no way around the checks that src/relay.stet claims of these functions.
 claim never uses Tower.accept except [Relay.run]
 claim never uses Tower.advance_to except [Relay.catch_up]
-claim never uses Tower.note_refused except [Relay.catch_up]
+claim never uses Tower.note_send_error except [Relay.catch_up]
 claim never uses Tower.set_link except [Relay.run]
 claim never uses Tower.set_shares except [Relay.run]
 claim never uses Tower.note_realigned except [Relay.run]

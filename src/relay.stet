@@ -113,12 +113,12 @@ fn Relay.catch_up(edit self) {
       == (old @tower).undelivered() + Udp.reply.calls.count(call => call.result is not :sent)
 
   // Each is counted at once, against the customer whom it was for.
-  claim before Tower.note_refused(_, customer) {
+  claim before Tower.note_send_error(_, customer) {
     last Udp.reply returned result_of_send
       and result_of_send is not :sent
       and last Sessions.address_of(_, receiver, _) returned _
       and receiver.name == customer
-      and Tower.note_refused.calls.size + 1
+      and Tower.note_send_error.calls.size + 1
         == Udp.reply.calls.count(call => call.result is not :sent)
   }
 
@@ -129,13 +129,13 @@ fn Relay.catch_up(edit self) {
   for done, delivery in deliveries {
     invariant Udp.reply.calls.map(call => (call.args.to, call.args.bytes))
       == deliveries[..done].filter_map(each => owed_for(each, @sessions, @now))
-    invariant Tower.note_refused.calls.size
+    invariant Tower.note_send_error.calls.size
       == Udp.reply.calls.count(call => call.result is not :sent)
 
     receiver = Caller { name: delivery.customer, role: :end(delivery.to) }
     address = @sessions.address_of(receiver, @now) else continue
     outcome = Udp.reply(@socket, address, protocol.packet_message(delivery.packet.bytes))
-    if outcome is not :sent { @tower.note_refused(delivery.customer) }
+    if outcome is not :sent { @tower.note_send_error(delivery.customer) }
   }
 }
 

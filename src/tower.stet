@@ -7,7 +7,7 @@ part alike, proofs/tower
 
 import random
 import ./antenna { Antenna, Delivery, is_reshared, least_room }
-import ./customer { Lane, Side, has_same_packets, is_offered, is_refused, is_trimmed }
+import ./customer { Lane, Side, has_same_packets, is_offered, is_send_error_counted, is_trimmed }
 import ./plan { AntennaPlan, Plan }
 import ./radio { Link, Time, longest_bundle }
 import ./rota { Shares, stride_for }
@@ -70,7 +70,7 @@ pub type Tower {
   claim every method except [advance_to, move_clock] { keeps_deadlines(old self, self) }
 
   // No packet vanishes. The methods that are left out account for each one in their own claims.
-  claim every method except [accept, advance_to, finish_if_due, note_refused] {
+  claim every method except [accept, advance_to, finish_if_due, note_send_error] {
     @undelivered() == (old self).undelivered()
   }
 
@@ -311,14 +311,14 @@ pub fn Tower.note_realigned(edit self, place: Place) {
 }
 
 // Counts one of this customer's deliveries as dropped, since the system wouldn't send it on.
-pub fn Tower.note_refused(edit self, name: Str) {
+pub fn Tower.note_send_error(edit self, name: Str) {
   proved require @has_customer(name)
   claim @undelivered() == (old self).undelivered() + 1
   claim @places.get(name) is some(place) and every index, each in @antennas {
     every seat, customer in each.customers {
       was = (old @antennas)[index].customers[seat]
       if index == place.antenna and seat == place.seat {
-        is_refused(was, customer)
+        is_send_error_counted(was, customer)
       } else {
         identical(customer, was)
       }
@@ -326,7 +326,7 @@ pub fn Tower.note_refused(edit self, name: Str) {
   }
 
   Place { antenna, seat } = @place_of(name) else never
-  @antennas[antenna].note_refused(seat)
+  @antennas[antenna].note_send_error(seat)
 }
 
 // When the next bundle ends, or none if the tower is silent.
