@@ -388,10 +388,11 @@ pub fn Antenna.start_bundle(edit self, room: Int) -> ignorable Int {
   if @rota.turn_left == 0 and @rota.start_turn() { @customers[@rota.holder].start_turn() }
   seat = @rota.holder
   slot = slot_within(room, @rota.turn_left)
+  to = @customers[seat].served_first
   load = if urgent_slot(@customers[seat], slot, @rota.turn_left) is some(allowed) {
-    @customers[seat].next_load(is_urgent: true, allowed)
+    @customers[seat].next_load(:urgent(to), allowed)
   } else {
-    @customers[seat].next_load(is_urgent: false, slot)
+    @customers[seat].next_load(:ordinary(to), slot)
   }
 
   duration = @rota.charge(radio.time_for(load.bytes, load.link.kbps))
@@ -466,6 +467,7 @@ pub fn Antenna.finish_bundle(edit self, is_lost: Bool) -> List<Delivery> {
   }
 
   Bundle { seat, load, starts, ends } = @on_air.take() else never
+  prove @rota.seats[seat].is_busy
   var packets = List<Packet>()
   if is_lost {
     @customers[seat].miss(load, ends - starts, ends)
@@ -477,12 +479,21 @@ pub fn Antenna.finish_bundle(edit self, is_lost: Bool) -> List<Delivery> {
   if load.lane is :urgent(to) { @customers[seat].drop_late(to, @now) }
   @customers[seat].trim(load.lane)
   if not @customers[seat].has_packets() { @rota.mark_idle(seat) }
+  prove @rota.seats[seat].is_busy == @customers[seat].has_packets()
+  prove @rota.turn_left == old @rota.turn_left
+    or (@rota.turn_left == 0 and not @customers[@rota.holder].has_packets())
+
+  deliveries = deliveries_of(packets, @customers[seat].name, load.lane.to())
+  prove is_settled((old @customers)[seat], settled, load.lane, is_lost, deliveries)
+  deliveries
+}
+
+fn deliveries_of(take packets: List<Packet>, customer: Str, to: Side) -> List<Delivery> {
+  claim result.map(delivery => delivery.packet) == old packets
+  claim every delivery in result { delivery.customer == customer and delivery.to == to }
 
   var deliveries = List<Delivery>()
-  for packet in take packets {
-    deliveries.push(Delivery { customer: @customers[seat].name, to: load.lane.to(), packet })
-  }
+  for packet in take packets { deliveries.push(Delivery { customer, to, packet }) }
 
-  prove is_settled((old @customers)[seat], settled, load.lane, is_lost, deliveries)
   deliveries
 }

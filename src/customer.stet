@@ -26,6 +26,21 @@ pub const lanes: [Lane; 4] = [
   :ordinary(:network),
 ]
 
+fn Lane.index(self) -> Size {
+  match self {
+    :urgent(to) => Int(to)
+    :ordinary(to) => 2 + Int(to)
+  }
+}
+
+// The same kind, in the other direction.
+fn Lane.opposite(self) -> Lane {
+  match self {
+    :urgent(to) => :urgent(to.other())
+    :ordinary(to) => :ordinary(to.other())
+  }
+}
+
 pub fn Lane.to(self) -> Side {
   claim self == :urgent(result) or self == :ordinary(result)
 
@@ -48,11 +63,8 @@ pub type Customer {
   // that it keeps what it took before a change of shares left it less room.
   pub readonly most_turns: Turns,
 
-  to_home: Backlog = Backlog(),
-  to_network: Backlog = Backlog(),
-  urgent_to_home: Backlog = Backlog(),
-  urgent_to_network: Backlog = Backlog(),
-  served_first: Side = :home,
+  backlogs: [Backlog; 4] = [Backlog(), Backlog(), Backlog(), Backlog()],  // by `Lane.index`
+  pub readonly served_first: Side = :home,  // the direction that goes first in this turn
   pub readonly delivered_bytes: Total = 0,
   pub readonly delivered_urgent: Total = 0,  // in packets
   pub readonly dropped_packets: Total = 0,
@@ -86,23 +98,15 @@ pub fn Customer.new(plan: CustomerPlan, turns: Turns) -> Customer {
   }
 }
 
-fn Customer.backlog(self, lane: Lane) -> edit Backlog {
-  match lane {
-    :urgent(:home) => @urgent_to_home
-    :urgent(:network) => @urgent_to_network
-    :ordinary(:home) => @to_home
-    :ordinary(:network) => @to_network
-  }
-}
+fn Customer.backlog(self, lane: Lane) -> edit Backlog { @backlogs[lane.index()] }
 
 // The packets that wait in one backlog, oldest first.
 pub spec fn Customer.waiting(self, lane: Lane) -> [Packet] { @backlog(lane).waiting() }
 
+pub spec fn Customer.packet_count(self) -> Int { lanes.sum(lane => @waiting(lane).size) }
+
 pub spec fn Customer.is_taken_by(self, time: Int) -> Bool {
-  @to_home.is_taken_by(time)
-    and @to_network.is_taken_by(time)
-    and @urgent_to_home.is_taken_by(time)
-    and @urgent_to_network.is_taken_by(time)
+  every lane: Lane { @backlog(lane).is_taken_by(time) }
 }
 
 // Whether the load is made of bytes that this customer has waiting.
@@ -111,19 +115,15 @@ pub spec fn Customer.has_waiting(self, load: Load) -> Bool {
 }
 
 pub spec fn has_same_packets(was: Customer, now: Customer) -> Bool {
-  identical(now.to_home, was.to_home)
-    and identical(now.to_network, was.to_network)
-    and identical(now.urgent_to_home, was.urgent_to_home)
-    and identical(now.urgent_to_network, was.urgent_to_network)
-    and now.dropped_packets == was.dropped_packets
+  identical(now.backlogs, was.backlogs) and now.dropped_packets == was.dropped_packets
 }
 
-// The other three backlogs are just as they were.
+// The other three backlogs are just as they were. This goes by index, since with `every lane` the
+// prover can't finish `Antenna.finish_bundle`.
 pub spec fn changes_only(was: Customer, now: Customer, lane: Lane) -> Bool {
-  (lane is :ordinary(:home) or identical(now.to_home, was.to_home))
-    and (lane is :ordinary(:network) or identical(now.to_network, was.to_network))
-    and (lane is :urgent(:home) or identical(now.urgent_to_home, was.urgent_to_home))
-    and (lane is :urgent(:network) or identical(now.urgent_to_network, was.urgent_to_network))
+  every index in 0..4 {
+    index == lane.index() or identical(now.backlogs[index], was.backlogs[index])
+  }
 }
 
 // A packet counts until the last of it has got through, or it has been given up on.
@@ -136,13 +136,13 @@ pub fn Customer.has_packets(self) -> Bool {
 pub fn Customer.has_ordinary(self) -> Bool {
   claim result == (@waiting(:ordinary(:home)).size + @waiting(:ordinary(:network)).size > 0)
 
-  not @to_home.is_empty() or not @to_network.is_empty()
+  not @backlog(:ordinary(:home)).is_empty() or not @backlog(:ordinary(:network)).is_empty()
 }
 
 pub fn Customer.has_urgent(self) -> Bool {
   claim result == (@waiting(:urgent(:home)).size + @waiting(:urgent(:network)).size > 0)
 
-  not @urgent_to_home.is_empty() or not @urgent_to_network.is_empty()
+  not @backlog(:urgent(:home)).is_empty() or not @backlog(:urgent(:network)).is_empty()
 }
 
 // The unsent bytes that make a backlog full, for this many turns at the link's present speed.
@@ -195,15 +195,9 @@ pub fn Customer.accept(edit self, lane: Lane, packet: [u8], now: Time) {
 // The two directions go first in alternate turns, so that a download can't stall an upload.
 pub fn Customer.start_turn(edit self) { @served_first = @served_first.other() }
 
-// As much as fits in the slot, all from one backlog.
-pub fn Customer.next_load(self, is_urgent: Bool, slot: Slot) -> Load {
-  (first, second): (Lane, Lane) = if is_urgent {
-    (:urgent(@served_first), :urgent(@served_first.other()))
-  } else {
-    (:ordinary(@served_first), :ordinary(@served_first.other()))
-  }
-
-  lane = if @backlog(first).is_empty() { second } else { first }
+// As much as fits in the slot, all from this backlog, or if that's empty, from the opposite one.
+pub fn Customer.next_load(self, first: Lane, slot: Slot) -> Load {
+  lane = if @backlog(first).is_empty() { first.opposite() } else { first }
   bytes = min(@backlog(lane).unsent, radio.capacity(slot, @link.kbps))
   Load { lane, bytes, link: @link, aim: @aim }
 }
@@ -213,6 +207,7 @@ pub fn Customer.succeed(edit self, load: Load, now: Time) -> List<Packet> {
   proved require @has_waiting(load)
   claim result + @waiting(load.lane) == (old self).waiting(load.lane)
   claim changes_only(old self, self, load.lane)
+  claim result.size + @packet_count() == (old self).packet_count()
   claim @backlog(load.lane).unsent == (old self).backlog(load.lane).unsent - load.bytes
   claim @dropped_packets == old @dropped_packets
   claim @delivered_urgent - old @delivered_urgent
@@ -259,6 +254,7 @@ pub fn Customer.miss(edit self, load: Load, duration: Total, now: Time) {
   proved require @has_waiting(load)
   claim @failed_airtime == old @failed_airtime + duration
   claim is_missed(old self, self, load.lane)
+  claim @dropped_packets - old @dropped_packets == (old self).packet_count() - @packet_count()
 
   dropped = @backlog(load.lane).miss(load.bytes)
   @dropped_packets = totals.add(@dropped_packets, dropped)
@@ -274,10 +270,10 @@ fn Customer.note_waste(edit self, load: Load, airtime: Total, now: Time) {
 // Only late urgent packets have gone, and each is counted as late and as dropped. `keeps_fresh`
 // says which those are, since not all of them have expired.
 pub spec fn loses_only_late(was: Customer, now: Customer, time: Int) -> Bool {
-  identical(now.to_home, was.to_home)
-    and identical(now.to_network, was.to_network)
-    and keeps_fresh(was.urgent_to_home, now.urgent_to_home, time, was.link.kbps)
-    and keeps_fresh(was.urgent_to_network, now.urgent_to_network, time, was.link.kbps)
+  (every to: Side {
+    identical(now.backlog(:ordinary(to)), was.backlog(:ordinary(to)))
+      and keeps_fresh(was.backlog(:urgent(to)), now.backlog(:urgent(to)), time, was.link.kbps)
+  })
     and now.link == was.link
     and now.late_packets - was.late_packets == was.packet_count() - now.packet_count()
     and now.dropped_packets - was.dropped_packets == was.packet_count() - now.packet_count()
@@ -315,10 +311,7 @@ pub fn Customer.drop_late(edit self, to: Side, now: Time) {
 // Each backlog keeps its oldest packets, and loses the others only if those make it full. Every
 // packet that's lost is counted.
 pub spec fn is_trimmed(was: Customer, now: Customer) -> Bool {
-  keeps_oldest(was, now, :ordinary(:home))
-    and keeps_oldest(was, now, :ordinary(:network))
-    and keeps_oldest(was, now, :urgent(:home))
-    and keeps_oldest(was, now, :urgent(:network))
+  (every lane: Lane { keeps_oldest(was, now, lane) })
     and now.dropped_packets - was.dropped_packets == was.packet_count() - now.packet_count()
 }
 
@@ -328,13 +321,6 @@ spec fn keeps_oldest(was: Customer, now: Customer, lane: Lane) -> Bool {
     and now.waiting(lane) == was.waiting(lane)[..kept]
     and (kept == was.waiting(lane).size
       or now.backlog(lane).unsent >= now.full_size(now.most_turns))
-}
-
-pub spec fn Customer.packet_count(self) -> Int {
-  @waiting(:ordinary(:home)).size
-    + @waiting(:ordinary(:network)).size
-    + @waiting(:urgent(:home)).size
-    + @waiting(:urgent(:network)).size
 }
 
 // Drops what the backlog has no room for since the link's speed fell, if it has.
