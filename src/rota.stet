@@ -5,6 +5,8 @@
 //
 // Neighbors' turns are spread out over a round. If they all came together, someone with more shares
 // would wait for every one of them, and then have their extra turns in a row.
+part proofs/rota
+
 import ./radio { Slot, longest_bundle, shortest_slot }
 import ./totals { Total }
 
@@ -56,154 +58,6 @@ pub type Rota {
 
 spec fn goes_before(tick: Int, seat: Int, other_tick: Int, other_seat: Int) -> Bool {
   tick < other_tick or (tick == other_tick and seat < other_seat)
-}
-
-spec fn Rota.are_busy_equals(self, a: Int, b: Int) -> Bool {
-  0 <= a < b < @seats.size
-    and @seats[a].is_busy
-    and @seats[b].is_busy
-    and @seats[a].stride == @seats[b].stride
-}
-
-// How much more airtime a has had than b.
-spec fn Rota.gap(self, a: Int, b: Int) -> Int {
-  if 0 <= a < b < @seats.size { @seats[a].airtime - @seats[b].airtime } else { 0 }
-}
-
-// Two busy equals alternate, so a's lead over b rises by one turn and then falls back to 0.
-spec fn Rota.lead(self, a: Int, b: Int) -> Int {
-  if not @are_busy_equals(a, b) { return 0 }
-  if @holder == a and @turn_left > 0 { return longest_bundle - @turn_left }
-  if @holder == b and @turn_left > 0 { return @turn_left }
-  if goes_before(@seats[a].due, a, @seats[b].due, b) { 0 } else { longest_bundle }
-}
-
-// The gap between two customers who stay busy moves only as their lead does.
-pub spec fn is_fair_step(was: Rota, now: Rota) -> Bool {
-  every a: Int, b: Int {
-    if was.are_busy_equals(a, b) and now.are_busy_equals(a, b) {
-      now.gap(a, b) - was.gap(a, b) == now.lead(a, b) - was.lead(a, b)
-    }
-  }
-}
-
-// Over any stretch of a rota's history in which two customers with equal shares stay busy, the
-// airtime that they get differs by at most one bundle.
-pub proof fn busy_equals_stay_within_a_bundle(history: [Rota], a: Int, b: Int) {
-  require history.size > 0
-  require every step in 1..history.size { is_fair_step(history[step - 1], history[step]) }
-  require every rota in history { rota.are_busy_equals(a, b) }
-  claim (history[history.size - 1].gap(a, b) - history[0].gap(a, b)).abs() <= longest_bundle
-
-  gap_follows_lead(history, history.size - 1, a, b)
-}
-
-proof fn gap_follows_lead(history: [Rota], end: Int, a: Int, b: Int) {
-  require 0 <= end < history.size
-  require every step in 1..history.size { is_fair_step(history[step - 1], history[step]) }
-  require every rota in history { rota.are_busy_equals(a, b) }
-  claim history[end].gap(a, b) - history[0].gap(a, b)
-    == history[end].lead(a, b) - history[0].lead(a, b)
-
-  if end > 0 { gap_follows_lead(history, end - 1, a, b) }
-}
-
-// A turn costs a customer a stride of ticks. This is the tick that they have paid up to, times the
-// length of a turn so that part of one counts too.
-spec fn Rota.paid_up_to(self, seat: Int) -> Int {
-  if not 0 <= seat < @seats.size { return 0 }
-  unused = if seat == @holder { @turn_left } else { 0 }
-  @seats[seat].due * longest_bundle - unused * @seats[seat].stride
-}
-
-spec fn Rota.has_shares(self, seat: Int, shares: Shares) -> Bool {
-  0 <= seat < @seats.size and @seats[seat].stride == stride_for(shares)
-}
-
-spec fn Rota.is_busy_with(self, seat: Int, shares: Shares) -> Bool {
-  @has_shares(seat, shares) and @seats[seat].is_busy
-}
-
-// An idle customer has no credit for the ticks that they let go by.
-spec fn Rota.spent_up_to(self, seat: Int) -> Int { max(@paid_up_to(seat), @clock * longest_bundle) }
-
-// While their shares stay the same, a customer who stays busy pays in ticks for just the airtime
-// that they get. One who comes and goes pays at least as much.
-pub spec fn is_paid_step(was: Rota, now: Rota) -> Bool {
-  was.seats.size == now.seats.size and every index, seat in now.seats {
-    got = seat.airtime - was.seats[index].airtime
-    got >= 0
-      and if seat.stride == was.seats[index].stride {
-        got * seat.stride <= now.spent_up_to(index) - was.spent_up_to(index)
-          and if was.seats[index].is_busy and seat.is_busy {
-            got * seat.stride == now.paid_up_to(index) - was.paid_up_to(index)
-          }
-      }
-  }
-}
-
-// Over any stretch in which b stays busy and neither's shares change, a gets no more airtime for
-// each share than b, give or take a bundle each and the thousandth that's lost in rounding a
-// stride. That holds however often a goes idle and comes back, as they may when their urgent
-// packets are late.
-pub proof fn airtime_follows_shares(
-  history: [Rota],
-  a: Int,
-  b: Int,
-  a_shares: Shares,
-  b_shares: Shares,
-) {
-  require history.size > 0
-  require every step in 1..history.size { is_paid_step(history[step - 1], history[step]) }
-  require every rota in history {
-    rota.has_shares(a, a_shares) and rota.is_busy_with(b, b_shares)
-  }
-
-  spec first = history[0]
-  spec last = history[history.size - 1]
-  spec a_got = last.seats[a].airtime - first.seats[a].airtime
-  spec b_got = last.seats[b].airtime - first.seats[b].airtime
-  claim (a_got - longest_bundle) * b_shares * 999 <= (b_got + longest_bundle) * a_shares * 1_000
-
-  airtime_is_paid_for(history, history.size - 1, a, a_shares)
-  airtime_follows_ticks(history, history.size - 1, b, b_shares)
-
-  // Nobody has paid for more than a stride past the clock.
-  prove (a_got - longest_bundle) * stride_for(a_shares)
-    <= (last.clock - first.clock) * longest_bundle
-
-  // And a busy customer has always paid up to the clock.
-  prove (last.clock - first.clock) * longest_bundle
-    <= (b_got + longest_bundle) * stride_for(b_shares)
-  strides_follow_shares(a_got - longest_bundle, b_got + longest_bundle, a_shares, b_shares)
-}
-
-proof fn airtime_follows_ticks(history: [Rota], end: Int, seat: Int, shares: Shares) {
-  require 0 <= end < history.size
-  require every step in 1..history.size { is_paid_step(history[step - 1], history[step]) }
-  require every rota in history { rota.is_busy_with(seat, shares) }
-
-  spec got = history[end].seats[seat].airtime - history[0].seats[seat].airtime
-  claim got * stride_for(shares) == history[end].paid_up_to(seat) - history[0].paid_up_to(seat)
-  claim got >= 0
-
-  if end > 0 { airtime_follows_ticks(history, end - 1, seat, shares) }
-}
-
-proof fn airtime_is_paid_for(history: [Rota], end: Int, seat: Int, shares: Shares) {
-  require 0 <= end < history.size
-  require every step in 1..history.size { is_paid_step(history[step - 1], history[step]) }
-  require every rota in history { rota.has_shares(seat, shares) }
-
-  spec got = history[end].seats[seat].airtime - history[0].seats[seat].airtime
-  claim got * stride_for(shares) <= history[end].spent_up_to(seat) - history[0].spent_up_to(seat)
-
-  if end > 0 { airtime_is_paid_for(history, end - 1, seat, shares) }
-}
-
-proof fn strides_follow_shares(a_time: Int, b_time: Int, a_shares: Shares, b_shares: Shares) {
-  require b_time >= 0 and a_time * stride_for(a_shares) <= b_time * stride_for(b_shares)
-  claim a_time * b_shares * 999 <= b_time * a_shares * 1_000
 }
 
 pub spec fn stride_for(shares: Shares) -> Int { ticks_per_round / shares }
@@ -350,4 +204,117 @@ pub fn Rota.charge(edit self, needed: Int) -> Int {
   @seats[@holder].airtime = totals.add(@seats[@holder].airtime, duration)
   @turn_left -= duration
   duration
+}
+
+// The rest of this file states the rules of fairness. The steps of their proofs are in
+// src/proofs/rota.stet.
+
+spec fn Rota.are_busy_equals(self, a: Int, b: Int) -> Bool {
+  0 <= a < b < @seats.size
+    and @seats[a].is_busy
+    and @seats[b].is_busy
+    and @seats[a].stride == @seats[b].stride
+}
+
+// How much more airtime a has had than b.
+spec fn Rota.gap(self, a: Int, b: Int) -> Int {
+  if 0 <= a < b < @seats.size { @seats[a].airtime - @seats[b].airtime } else { 0 }
+}
+
+// Two busy equals alternate, so a's lead over b rises by one turn and then falls back to 0.
+spec fn Rota.lead(self, a: Int, b: Int) -> Int {
+  if not @are_busy_equals(a, b) { return 0 }
+  if @holder == a and @turn_left > 0 { return longest_bundle - @turn_left }
+  if @holder == b and @turn_left > 0 { return @turn_left }
+  if goes_before(@seats[a].due, a, @seats[b].due, b) { 0 } else { longest_bundle }
+}
+
+// The gap between two customers who stay busy moves only as their lead does.
+pub spec fn is_fair_step(was: Rota, now: Rota) -> Bool {
+  every a: Int, b: Int {
+    if was.are_busy_equals(a, b) and now.are_busy_equals(a, b) {
+      now.gap(a, b) - was.gap(a, b) == now.lead(a, b) - was.lead(a, b)
+    }
+  }
+}
+
+// Over any stretch of a rota's history in which two customers with equal shares stay busy, the
+// airtime that they get differs by at most one bundle.
+pub proof fn busy_equals_stay_within_a_bundle(history: [Rota], a: Int, b: Int) {
+  require history.size > 0
+  require every step in 1..history.size { is_fair_step(history[step - 1], history[step]) }
+  require every rota in history { rota.are_busy_equals(a, b) }
+  claim (history[history.size - 1].gap(a, b) - history[0].gap(a, b)).abs() <= longest_bundle
+
+  gap_follows_lead(history, history.size - 1, a, b)
+}
+
+// A turn costs a customer a stride of ticks. This is the tick that they have paid up to, times the
+// length of a turn so that part of one counts too.
+spec fn Rota.paid_up_to(self, seat: Int) -> Int {
+  if not 0 <= seat < @seats.size { return 0 }
+  unused = if seat == @holder { @turn_left } else { 0 }
+  @seats[seat].due * longest_bundle - unused * @seats[seat].stride
+}
+
+spec fn Rota.has_shares(self, seat: Int, shares: Shares) -> Bool {
+  0 <= seat < @seats.size and @seats[seat].stride == stride_for(shares)
+}
+
+spec fn Rota.is_busy_with(self, seat: Int, shares: Shares) -> Bool {
+  @has_shares(seat, shares) and @seats[seat].is_busy
+}
+
+// An idle customer has no credit for the ticks that they let go by.
+spec fn Rota.spent_up_to(self, seat: Int) -> Int { max(@paid_up_to(seat), @clock * longest_bundle) }
+
+// While their shares stay the same, a customer who stays busy pays in ticks for just the airtime
+// that they get. One who comes and goes pays at least as much.
+pub spec fn is_paid_step(was: Rota, now: Rota) -> Bool {
+  was.seats.size == now.seats.size and every index, seat in now.seats {
+    got = seat.airtime - was.seats[index].airtime
+    got >= 0
+      and if seat.stride == was.seats[index].stride {
+        got * seat.stride <= now.spent_up_to(index) - was.spent_up_to(index)
+          and if was.seats[index].is_busy and seat.is_busy {
+            got * seat.stride == now.paid_up_to(index) - was.paid_up_to(index)
+          }
+      }
+  }
+}
+
+// Over any stretch in which b stays busy and neither's shares change, a gets no more airtime for
+// each share than b, give or take a bundle each and the thousandth that's lost in rounding a
+// stride. That holds however often a goes idle and comes back, as they may when their urgent
+// packets are late.
+pub proof fn airtime_follows_shares(
+  history: [Rota],
+  a: Int,
+  b: Int,
+  a_shares: Shares,
+  b_shares: Shares,
+) {
+  require history.size > 0
+  require every step in 1..history.size { is_paid_step(history[step - 1], history[step]) }
+  require every rota in history {
+    rota.has_shares(a, a_shares) and rota.is_busy_with(b, b_shares)
+  }
+
+  spec first = history[0]
+  spec last = history[history.size - 1]
+  spec a_got = last.seats[a].airtime - first.seats[a].airtime
+  spec b_got = last.seats[b].airtime - first.seats[b].airtime
+  claim (a_got - longest_bundle) * b_shares * 999 <= (b_got + longest_bundle) * a_shares * 1_000
+
+  airtime_is_paid_for(history, history.size - 1, a, a_shares)
+  airtime_follows_ticks(history, history.size - 1, b, b_shares)
+
+  // Nobody has paid for more than a stride past the clock.
+  prove (a_got - longest_bundle) * stride_for(a_shares)
+    <= (last.clock - first.clock) * longest_bundle
+
+  // And a busy customer has always paid up to the clock.
+  prove (last.clock - first.clock) * longest_bundle
+    <= (b_got + longest_bundle) * stride_for(b_shares)
+  strides_follow_shares(a_got - longest_bundle, b_got + longest_bundle, a_shares, b_shares)
 }

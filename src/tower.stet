@@ -96,6 +96,13 @@ pub spec fn Tower.has_customer(self, name: Str) -> Bool { @places.has(name) }
 // How many packets are waiting, or have been counted as dropped.
 pub spec fn Tower.undelivered(self) -> Int { @antennas.sum(each => each.undelivered()) }
 
+// No antenna that was idle has packets now.
+spec fn wakes_nobody(before: Tower, after: Tower) -> Bool {
+  before.antennas.size == after.antennas.size and every index, each in after.antennas {
+    if each.is_busy() { before.antennas[index].is_busy() }
+  }
+}
+
 spec fn keeps_shares(before: Tower, after: Tower) -> Bool {
   before.antennas.size == after.antennas.size and every index, each in after.antennas {
     was = before.antennas[index]

@@ -25,13 +25,6 @@ proof fn deadline_holds(history: [Tower], end: Int, index: Int) {
   if end > 0 { deadline_holds(history, end - 1, index) }
 }
 
-// No antenna that was idle has packets now.
-spec fn wakes_nobody(before: Tower, after: Tower) -> Bool {
-  before.antennas.size == after.antennas.size and every index, each in after.antennas {
-    if each.is_busy() { before.antennas[index].is_busy() }
-  }
-}
-
 // Each antenna that's still waiting has moved up the line by at least this many places.
 spec fn line_has_moved(before: Tower, after: Tower, places: Int) -> Bool {
   before.antennas.size == after.antennas.size and every index, each in after.antennas {
