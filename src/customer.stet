@@ -27,6 +27,9 @@ pub const lanes: [Lane; 4] = [
 ]
 
 fn Lane.index(self) -> Size {
+  // The specs find a backlog by this too. So no two lanes may share one, and `lanes` may miss none.
+  claim result < 4 and lanes[result] == self
+
   match self {
     :urgent(to) => Int(to)
     :ordinary(to) => 2 + Int(to)
