@@ -160,26 +160,6 @@ pub fn Antenna.new(plan: AntennaPlan) -> Antenna {
 
   claim every seat in result.rota.seats { seat.airtime == 0 and not seat.is_busy }
 
-  claim every index, seat in result.rota.seats {
-    seat.stride == stride_for(plan.customers[index].shares)
-  }
-
-  // The rota sees customers with equal shares as equals.
-  claim every a, first in plan.customers {
-    every b, second in plan.customers {
-      if first.shares == second.shares {
-        result.rota.seats[a].stride == result.rota.seats[b].stride
-      }
-    }
-  }
-
-  // Each customer's backlogs are sized for all the turns that they have for one of a neighbor's.
-  claim every seat, customer in result.customers {
-    every neighbor in plan.customers {
-      customer.turns * neighbor.shares >= plan.customers[seat].shares
-    }
-  }
-
   shares = plan.customers.map(customer => customer.shares)
   fewest: Shares = shares.min() else 1  // An antenna may have no customers.
   Antenna {

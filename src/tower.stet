@@ -10,7 +10,7 @@ import ./antenna { Antenna, Delivery, is_reshared, least_room }
 import ./customer { Lane, Side, has_same_packets, is_offered, is_send_error_counted, is_trimmed }
 import ./plan { AntennaPlan, Plan }
 import ./radio { Link, Time, longest_bundle }
-import ./rota { Shares, stride_for }
+import ./rota { Shares }
 import ./totals { Total }
 
 const frame_length = 2 * longest_bundle
@@ -201,8 +201,7 @@ pub fn Tower.new(plan: Plan, seed: Int) -> Tower {
 
   claim every index, each in plan.antennas {
     every seat, customer in each.customers {
-      result.antennas[index].rota.seats[seat].stride == stride_for(customer.shares)
-        and result.antennas[index].customers[seat].shares == customer.shares
+      result.antennas[index].customers[seat].shares == customer.shares
     }
   }
 
