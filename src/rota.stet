@@ -18,11 +18,15 @@ const ticks_per_round = 100_000
 // A tick of a round, counted from its start.
 type Phase = Int where 0 <= it < ticks_per_round
 
+// The ticks from one of a customer's turns to the next. No real one is under 1,000. The proof needs
+// only 2, so that someone who goes next, one tick from now, is due in less than a whole stride.
+type Stride = Int where 2 <= it <= ticks_per_round
+
 // One customer's place in the rota.
 pub data Seat {
-  phase: Phase,                                  // where in a round their turn comes, at one share
-  stride: Int where 2 <= it <= ticks_per_round,  // the ticks from one of their turns to the next
-  due: Total = 0,                                // the tick of their next turn
+  phase: Phase,  // where in a round their turn comes, at one share
+  stride: Stride,
+  due: Total = 0,  // the tick of their next turn
   is_busy: Bool = false,
   airtime: Total = 0,
 }
@@ -56,6 +60,7 @@ pub type Rota {
       and every index, seat in @seats { seat.stride == (old @seats)[index].stride }
   }
 
+// The earlier tick goes first, and a tie goes to the lower seat.
 spec fn goes_before(tick: Int, seat: Int, other_tick: Int, other_seat: Int) -> Bool {
   tick < other_tick or (tick == other_tick and seat < other_seat)
 }
@@ -77,16 +82,32 @@ pub fn Rota.new(shares: [Shares]) -> Rota {
   }
 }
 
-// The phases are evenly spaced. The first seat has the first and the last the last, and the golden
-// ratio scatters those between, so that a run of busy seats is spread out too if the rest are idle.
+// Seats are scattered by setting each one a golden angle past the one before, around a circle. That
+// angle, 1 - 1/φ of the circle, leaves any run of seats nearly evenly spread.
+const golden_angle = 381_966
+const whole_circle = 1_000_000
+
+// The phases are evenly spaced, and dealt out in a scattered order, so that a run of busy seats is
+// spread out too if the rest are idle.
+//
+// The scattering leaves the first seat first, and the last is pinned to the end. Fairness doesn't
+// need that. It keeps the file's last customer at the back of the line, as NOTES.md promises, and
+// the tests that time the longest wait rely on it.
 fn phases_for(count: Size) -> List<Phase> {
   claim result.size == count
 
   var order = List.filled_by(count, seat => seat), phases: List<Phase> = List.filled(count, 0)
-  order.sort_by(seat => (seat == count - 1, i128(seat) * 381_966 % 1_000_000))
+  order.sort_by(seat => (seat == count - 1, i128(seat) * golden_angle % whole_circle))
   for rank, seat in order { phases[seat] = Int(i128(rank) * ticks_per_round / count) }
 
   phases
+}
+
+// The fewest ticks until this seat can have a turn. A tie goes to the lower seat, so the present
+// tick is still open to those above the holder, and has gone for the rest. A busy seat is always
+// due at least this long from now, and less than a stride after that.
+fn Rota.least_wait(self, seat: Size) -> Int {
+  if seat <= @holder { 1 } else { 0 }
 }
 
 // What's left of the customer's wait for a turn is scaled to their new stride. So the change counts
@@ -112,26 +133,26 @@ pub fn Rota.set_shares(edit self, seat: Size, shares: Shares) {
   stride = ticks_per_round / shares
   wait = @seats[seat].due - @clock
   if wait > 0 {
-    // Ties go to the lower seat. So the holder and those below may be due a whole stride from now,
-    // but not now, and for those above it's the other way around.
-    scaled = if seat <= @holder {
-      (wait * stride).ceil_div(@seats[seat].stride)
-    } else {
-      wait * stride / @seats[seat].stride
-    }
-
+    // This rounds up or down, whichever keeps the wait in the range that `least_wait` allows.
+    least = @least_wait(seat)
+    scaled = least + (wait * stride - least) / @seats[seat].stride
     @seats[seat].due = totals.add(@clock, scaled)
   }
 
   @seats[seat].stride = stride
 }
 
+// Whether an idle customer's turn has come and gone. Until then, they keep their place in line.
+fn Seat.has_let_turn_go(self, clock: Total) -> Bool { @due <= clock }
+
+fn Seat.is_in_line(self, clock: Total) -> Bool { @is_busy or not @has_let_turn_go(clock) }
+
 // A customer who was idle has a turn within a stride. They bank nothing by waiting.
 pub fn Rota.mark_busy(edit self, seat: Size) {
   require seat < @seats.size
 
   if @seats[seat].is_busy { return }
-  if @seats[seat].due <= @clock { @seats[seat].due = @due_on_waking(seat) }
+  if @seats[seat].has_let_turn_go(@clock) { @seats[seat].due = @due_on_waking(seat) }
   @seats[seat].is_busy = true
 }
 
@@ -142,12 +163,13 @@ fn Rota.due_on_waking(self, seat: Size) -> Total {
 
   // It does no harm for one to go next, if they have no equals to be bunched with.
   Seat { phase, stride, .. } = @seats[seat]
-  has_equals = @seats.any(other => other.stride == stride and (other.is_busy or other.due > @clock))
+  has_equals = @seats.any(other => other.stride == stride and other.is_in_line(@clock))
   if not has_equals { return totals.add(@clock, 1) }
 
-  // Ties go to the lower seat, so one above the holder may still be due at this tick.
-  earliest = totals.add(@clock, Int(seat <= @holder))
-  totals.add(earliest, (phase * stride / ticks_per_round - earliest).floor_mod(stride))
+  // Their place is as far into each of their strides as their phase is into a round.
+  place_in_stride = phase * stride / ticks_per_round
+  earliest = totals.add(@clock, @least_wait(seat))
+  totals.add(earliest, (place_in_stride - earliest).floor_mod(stride))
 }
 
 // A customer who has nothing to send gives up the rest of their turn.
