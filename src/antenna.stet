@@ -261,6 +261,7 @@ pub fn Antenna.set_shares(edit self, seat: Size, shares: Shares) {
   @customers[seat].set_shares(shares)
   fewest = @customers.map(customer => customer.shares).min() else never
   for done, edit customer in @customers {
+    // Nobody has fewer shares than that, so those done so far have room for all their turns.
     invariant every each in @customers { each.shares >= fewest }
     invariant every each in @customers[..done] { each.turns == turns_for(each.shares, fewest) }
 
@@ -459,6 +460,8 @@ pub fn Antenna.finish_bundle(edit self, is_lost: Bool) -> List<Delivery> {
   if load.lane is :urgent(to) { @customers[seat].drop_late(to, @now) }
   @customers[seat].trim(load.lane)
   if not @customers[seat].has_packets() { @rota.mark_idle(seat) }
+
+  // The rota still agrees with the backlogs, and has ended the turn only if they're all empty.
   prove @rota.seats[seat].is_busy == @customers[seat].has_packets()
   prove @rota.turn_left == old @rota.turn_left
     or (@rota.turn_left == 0 and not @customers[@rota.holder].has_packets())
