@@ -38,57 +38,74 @@ There are none.
 16. No datagram can stop the relay.
 
 ## Other rules that a user would notice
-- A backlog, one for each kind and direction, is full at 100 ms of that customer's airtime. It's
-  full sooner if it has 256 KiB, and also a turn's worth more than the customer's turns in a row.
-  Those are their shares divided by the fewest on their antenna, rounded up, as both are now.
-- A change of shares can leave a backlog with more than it has room for, even a neighbor's. It keeps
-  all of that, and takes no more until it has room. Only a later fall in its speed trims it.
-- When a customer's shares change, so does what's left of their wait for a turn, in proportion. One
-  who was halfway through the old wait is halfway through the new one.
-- A packet that finds its backlog full is dropped with no reply. An empty one takes a packet of any
-  size.
-- A bundle's packets are passed on together, so a receiver needs room for 4 ms of its link's speed.
-- After eight failed bundles in a row of one backlog, the packets in the last one are dropped.
+**Bundles**
+- A bundle costs 100 µs, plus its bytes at the customer's speed, with 40 more for each packet. It
+  holds as much as is waiting, cuts a packet in two if it must, and is never interrupted. A new
+  speed or loss applies from the next one.
 - A bundle that would leave under 200 µs of a turn is padded to the turn's end, and the customer is
   charged for that. A bundle is charged in full as it starts.
+- A failed bundle's bytes are sent again. After eight failures in a row of one backlog, the packets
+  in the last bundle are dropped.
+
+**Backlogs**
+- A backlog is full before its 100 ms if it has 256 KiB, and also a turn's worth more than the
+  customer's turns in a row. Those are their shares divided by the fewest on their antenna, rounded
+  up, as both are now.
+- A packet that finds its backlog full is dropped with no reply. An empty backlog takes a packet of
+  any size.
+- When a speed falls, a packet stays if the unsent bytes ahead of it don't make a full backlog. The
+  rest aren't charged. A rise or a new loss drops nothing.
+- If a bundle of that backlog is on the air, it's trimmed as that bundle ends, whether or not it got
+  through, by the speed at that moment. If shares have changed since the latest fall, it's by those
+  that gave it the most room.
+- A change of shares can leave a backlog with more than it has room for, even a neighbor's. It keeps
+  all of that, and takes no more until it has room. Any later fall in its speed trims it.
+
+**Turns**
+- A turn covers both directions. Within each kind, they go first in alternate turns.
 - A customer who runs out of packets gives up the rest of their turn, and banks nothing while idle.
-- A customer who has let a turn go by waits for their own place in the round, which can take as long
-  as the time between their turns. They go next only if nobody else with the same shares is busy, or
-  has had a turn within that time.
-- The first customer of an antenna has the first place in a round, and the last the last. Those
-  between aren't in the order of the file.
-- A bundle carries bytes of just one backlog, and is never interrupted.
-- Urgent bytes go before ordinary ones, even those of a packet that's partly sent or awaits a retry.
-  Within each kind, the two directions go first in alternate turns.
+- Each customer has a fixed place in the round. The first of an antenna in the file has the first
+  place, and the last the last. Those between aren't in the order of the file.
+- A customer who has let a turn go by waits for that place. They go next only if nobody else with
+  the same shares is busy, or has had a turn within the time between two of theirs.
+- A turn that's under way outlasts a change of shares. What's left of the customer's wait changes in
+  proportion, so one who was halfway through the old wait is halfway through the new one.
+
+**Urgent packets**
+- Urgent bytes pass even an ordinary packet that's partly sent or awaits a retry.
 - While an ordinary packet waits, an urgent bundle starts only if 200 µs of the turn's first 3 ms
-  are left, and ends within them, unpadded. Those are 3 ms of airtime, so a turn that's put on hold
-  for a rival antenna loses none of them.
-- An urgent packet is dropped as late at exactly 200 ms old, before any bundle starts at that
-  moment. Its backlog's count of failures then starts again.
-- A late packet takes younger ones with it only if some of its bytes got through. The one bundle's
-  worth that stays is 4 ms at the link's speed then, whatever the customer's shares.
+  are left, and isn't padded. Those are 3 ms of airtime, so a turn that's put on hold for a rival
+  antenna loses none of them.
+- A packet that turns 200 ms old is dropped before any bundle starts at that moment, and its
+  backlog's count of failures starts again.
+- The one bundle's worth that stays behind a partly sent packet is 4 ms at the link's speed then,
+  whatever the customer's shares. It may be no packets at all.
 - If a bundle of that backlog is on the air, lateness waits for its end. Then the bundle arrives or
   fails, the late packets are dropped, and the backlog is trimmed, in that order. So an old packet
   that's lost at an eighth failure isn't counted as late.
-- A new speed or loss applies from the next bundle.
-- If a speed falls while a bundle of that backlog is on the air, the backlog is trimmed as that
-  bundle ends, whether or not it got through, by the speed at that moment. If shares have changed
-  since the latest fall, it's by those that gave it the most room.
-- The antennas that send together are a set to which no other could be added. It's packed
-  greedily, so on an irregular tower it isn't always the largest such set.
-- An antenna that gives way to one that's alike still sends the first bundle of its own frame.
+
+**Antennas**
+- Each frame goes to the antenna that has waited longest, and to each other one that interferes with
+  none already chosen. That's greedy, so on an irregular tower it isn't always the largest such set.
+  Others fill any silence.
+- An antenna that's more than 8 ms ahead of one that's alike gives way to it, but still sends the
+  first bundle of its own frame.
 - An antenna that was idle starts at most one bundle behind any that's alike, and keeps any lead.
-- A packet whose receiver leaves while it's waiting is still sent and charged, and then discarded.
-- A packet whose send times out counts as one that the system refused to send on.
+
+**Callers**
 - A caller has one session, however many tokens. A ticket's first use ends the session of the one
   before it.
 - A good ticket is used even if its command is refused, so that too takes over an address. An unused
   ticket outlasts a takeover, and its first use takes the address back.
 - A datagram that isn't of the protocol gets no reply, and nor does one that's shorter than its
   refusal would be.
+- A packet whose receiver leaves while it's waiting is still sent and charged, and then discarded.
+- If the system refuses to send a packet on, or the send times out, it isn't tried again. It adds
+  one to `dropped`, and still counts in `airtime_s`, `bytes` and `urgent`.
+
+**The report**
 - `saving_s` covers the relay's current hour and the 23 before it. It counts a failed bundle whole,
   and for one that got through, the extra time that its bytes took below the aligned speed. A
   bundle that's on the air when its dish is realigned doesn't count.
-- Ties in the report go by name.
 - A reading belongs to an operator's name, so it's still theirs if they leave and join again. At
-  exactly five minutes old, it has run out.
+  exactly five minutes old, it has run out. A refused request takes no new one.

@@ -1,15 +1,19 @@
 # Fair Shares of Airtime
 
-A UDP relay that shares a wireless tower by transmission time, so that one customer with a weak
-signal can't slow the whole village. Each customer has two callers, `home` and `network`. What one
-sends, the other receives, once it has had its time on the air. An operator feeds in radio speeds as
-they change, and reads a report of whose dish is most worth realigning.
+At a small wireless provider, a distant customer's packets can take ten times as long to send as a
+neighbor's. This UDP relay shares a tower by time on the air, so that one weak signal can't slow the
+whole village.
+
+Each customer has two callers, `home` and `network`. What one sends, the other receives, once it has
+had its airtime. An operator feeds in radio speeds as they change, and reads a report of whose dish
+is most worth realigning.
 
 ## Try it
-Build it with `stet build`, and then, in bash:
+Run this in bash, from the project's folder. It starts the relay, slows Bob's link, carries a packet
+to his home and reads the report.
 
 ```bash
-mkdir -p tmp
+stet build
 for name in bob/home bob/network pat/operator; do
   echo "$name 0 $(od -An -N16 -tx1 /dev/urandom | tr -d ' ')"
 done > tmp/tokens
@@ -17,18 +21,22 @@ tmp/main --listen 127.0.0.1:9000 --tower tower.example.json --tokens tmp/tokens 
 sleep 1
 
 exec 3<>/dev/udp/127.0.0.1/9000
-hear() { dd bs=64k count=1 status=none <&3; }
-ask() { echo "$*" >&3; hear; }
+ask() { echo "$*" >&3; dd bs=64k count=1 status=none <&3; }
 ticket() { ask join "$(grep "^$1 " tmp/tokens | cut -d' ' -f3)" | cut -d' ' -f2; }
 home=$(ticket bob/home) network=$(ticket bob/network) pat=$(ticket pat/operator)
 
-ask $home hello                   # ok
-ask $pat link bob 200 0           # ok: the wind has turned Bob's dish
-ask $network send good morning    # packet good morning
+ask $home hello
+ask $pat link bob 200 0
+ask $network send good morning
 ask $pat report
-kill %1
+kill $!
 ```
+After the build, it prints:
 ```
+listening on 127.0.0.1:9000
+ok
+ok
+packet good morning
 report page 1 of 1: realign bob first
 customer   antenna  saving_s  airtime_s  failed_s   kbps  aligned  loss  bytes  dropped  urgent  late  shares
 bob        north    0.002109   0.002220  0.000000    200    40000    0%     13        0       0     0       1
@@ -36,64 +44,24 @@ ann        north    0.000000   0.000000  0.000000  50000    50000    0%      0  
 hill-farm  south    0.000000   0.000000  0.000000   5000     5000    0%      0        0       0     0       1
 school     east     0.000000   0.000000  0.000000  50000    50000    0%      0        0       0     0       3
 ```
-`saving_s`, which ranks the rows, is the airtime that a well-aimed dish would have saved in the last
-24 hours: failed bundles, and time lost to running below the `aligned` speed. `kbps` and `loss` are
-the link as it is now, and `shares` is the customer's entitlement. The rest are totals since the
-relay started: the airtime charged, the part of it that went on failed bundles, the bytes that
-crossed the air and the packets dropped. Two show whose calls are suffering. `urgent` is the urgent
-packets that crossed the air, and `late` is those dropped as late, which `dropped` includes. A
-packet that crosses the air, and that the system then refuses to send on, isn't tried again. It adds
-one to `dropped`, and still counts in `airtime_s`, `bytes` and `urgent`.
 
-`report` or `report 1` takes a new reading of the whole tower, for that operator. For five minutes,
-their other pages come from that reading. If they have none that fresh, any page that exists takes a
-new one.
-
-## Carrying a call
-Have both ends of a phone call `rush` its packets, and `send` everything else. Before the `kill`
-above, try:
-
-```bash
-echo "$network send $(printf '%02000d' 0)" >&3   # a download, which takes 84 ms on Bob's link
-ask $network rush can you hear me                # packet can you hear me
-hear | wc -c                                     # 2008: the download comes after it
-```
-An urgent packet passes its own household's ordinary ones, but it still waits for that customer's
-turn, and is charged like any other. If it hasn't arrived in 200 ms, it's dropped as late. So **a
-call loses packets where its customer's turns are over 200 ms apart,** as they are with more than 50
-busy customers of equal shares on an antenna, or 25 beside a busy rival antenna.
-
-**More shares shorten the wait.** Take a customer of N shares, whose K neighbors have always had one
-each. At most K/N of their turns, rounded up, plus two, pass before the customer's own, and a turn
-is 4 ms. Among 60 busy neighbors, one share means a wait of up to 240 ms. With 3 shares it's at most
-88 ms, and with 100 it's 12 ms. Any time that rival antennas have the air comes on top. K counts
-idle neighbors too. They take no turns, so expect a wait near that for the busy ones alone, but it
-isn't promised. Neighbors with more shares make it longer.
-
-A call that needs more than its share falls behind, and then skips ahead by one rule. **When a
-packet is late with only a part of it across, its backlog keeps just the newest packets that fit in
-one bundle,** which may be none. The others count as late too. So a call that sends every 20 ms
-loses roughly what doesn't fit. It's never silent for half a second, so long as its link loses no
-bundles and each packet could cross within 100 ms alone.
-
-## Changing a customer's shares
-When Bob moves to a bigger plan, say:
-
-```bash
-ask $pat shares bob 3   # ok
-```
-From that moment he has three shares, as if the tower's file had said so. A turn that's under way
-finishes as it would have, and no packet, session or bill is lost. The relay doesn't write to the
-file, so **a restart goes back to the file's numbers.** To make a change last, edit the file too.
-
-## The two files
+The relay reads two files as it starts. A mistake in either stops it, with exit code 2.
 - **`--tower`** lists the antennas, which others each `interferes_with`, and their customers, as in
-  [tower.example.json](tower.example.json). `aligned_kbps` is the speed that a customer's link would
-  have with a well-aimed dish. `shares` (1 to 100, or 1 if left out) is their entitlement.
+  [tower.example.json](tower.example.json). `aligned_kbps` is a link's speed with a well-aimed dish.
+  `shares` is the customer's entitlement, from 1 to 100, and is 1 if it's left out.
 - **`--tokens`** has a line `NAME 0 TOKEN` for each caller. NAME is `CUSTOMER/home`,
   `CUSTOMER/network` or `ANYTHING/operator`. Make each token from 16 random bytes.
 
-A mistake in either stops the start, with exit code 2.
+## The report
+The rows are ranked by `saving_s`, the airtime that a well-aimed dish would have saved in the last
+24 hours, and ties go by name. `kbps`, `loss` and `shares` are as they are now, and `aligned` is
+from the file. The rest are totals since the relay started:
+- `airtime_s` is the customer's bill, and `failed_s` is the part that went on failed transmissions.
+- `bytes` counts the bytes that crossed the air, and `urgent` the rushed packets that did.
+- `dropped` counts the packets that were dropped, and `late` those of them that were late.
+
+`report` or `report 1` takes a new reading of the whole tower. For five minutes, that operator's
+other pages come from it. If they have none that fresh, any page that exists takes a new one.
 
 ## The protocol
 Each datagram is one message.
@@ -114,157 +82,140 @@ A refusal is `error` and one of `bad-token`, `try-later`, `bad-ticket` (join aga
 `not-allowed`, `no-partner`, `no-such-customer` and `no-such-page`. Nothing is encrypted, so run the
 relay on a network where callers can't read each other's datagrams.
 
+**A caller who only listens has to say `hello`** more often than every five minutes to keep their
+session. Receiving packets doesn't keep it, and they aren't told when it ends.
+
 An address and port serve one customer at a time. When a home's or a network's ticket is first used,
 any session that another customer has there ends, just as if it had said `leave`. One customer's
 home and network may share them, and an operator may share with anyone. But **whoever inherits an
 address without joining as a customer can still get its packets,** until the old session runs out.
 
 ## How the air is shared
-- **Bundles** (src/radio.stet, src/backlog.stet, src/customer.stet). A bundle costs 100 µs, plus its
-  bytes at the customer's speed, with 40 more for each packet. It holds as much as is waiting in one
-  backlog, up to 4 ms, and cuts a packet in two if it must. A failed bundle's bytes are sent, and
-  charged, again.
-- **Backlogs** (src/backlog.stet). A customer has four: urgent and ordinary, in each direction.
-  Each is full at 100 ms of its customer's airtime.
-  When a speed falls, a packet stays if the unsent bytes ahead of it don't make a full backlog. The
-  rest are counted as dropped, and aren't charged.
-- **Turns** (src/rota.stet, src/antenna.stet). An antenna's busy customers take turns of exactly
-  4 ms, which cover both directions. Someone with three shares has three times as many turns.
-  Each customer has a fixed place in the round, so neighbors' turns are spread between those.
-  Urgent bytes go first, but leave the last millisecond to any ordinary packet that's waiting.
-- **Frames** (src/tower.stet). Every 8 ms, the air goes to the antenna that has waited longest,
-  and to each other one that interferes with none already chosen. Others fill any silence.
-- **Alike antennas** (src/alike.stet) interfere with each other, and otherwise with just the same
-  antennas. One that's more than 8 ms ahead of another gives way to it. Neither banks idle time.
+Each customer has four **backlogs** of waiting packets: urgent and ordinary, in each direction. A
+**bundle** is one transmission from one backlog, and lasts up to 4 ms. An antenna's busy customers
+take **turns** of 4 ms, and someone with three shares has three times as many turns in each
+**round**. Antennas that interfere take turns too, in **frames** of 8 ms.
+
+Have both ends of a phone call `rush` its packets, and `send` everything else. An urgent packet
+passes its own household's ordinary ones, but it waits for that customer's turn and is charged like
+any other. It's dropped as **late** when it's 200 ms old. If only a part of it is across by then,
+its backlog keeps just the newest packets that fit in one bundle, and the others are late too. So a
+call that needs more than its share loses roughly what doesn't fit, and goes on being heard.
+
+More shares shorten the wait for a turn. If you have N, and your K neighbors have always had one
+each, at most K/N of their turns, rounded up, plus two, pass before yours. K counts idle neighbors
+too. Among 60 busy ones, the wait is up to 240 ms with one share, 88 ms with 3 and 12 ms with 100.
+Neighbors with more shares make it longer, and any time that rival antennas have the air comes on
+top.
+
+[NOTES.md](NOTES.md) has the finer rules.
 
 ## Limits
-- **The radio is simulated.** The relay holds each packet for as long as the air would, and draws
-  failed bundles at the loss rate that the operator reports.
-- **"One bundle" is 4 ms,** the longest that a bundle may be.
-- **Rivals take turns however many customers each has,** and those that aren't alike aren't promised
-  equal time. On an irregular tower, an antenna with a single rival can get far less than half. On
-  one tower of twelve antennas, it got a tenth.
-- **A backlog's 100 ms limit holds whatever a customer's shares.** So someone with over 24 times a
+**Waiting**
+- A call loses packets where its customer's turns are over 200 ms apart. That happens with more than
+  50 busy customers of equal shares on an antenna, or 25 beside a busy rival antenna. It also
+  happens beside one busy neighbor who has over 50 times your shares.
+- Even a lone packet can wait a whole round. A backlog is full at 100 ms of its customer's airtime,
+  which is seconds of waiting on a crowded antenna: about five, among 50 busy customers.
+- An urgent packet arrives or is dropped within 204 ms, but those are on the tower's own clock. A
+  relay that's held up delivers stale packets as it catches up, and doesn't count them as late.
+
+**Fairness**
+- The radio is simulated. The relay holds each packet for as long as the air would, and draws failed
+  bundles at the loss rate that the operator reports.
+- "One bundle" in a promise of fairness is 4 ms, the longest that a bundle may be.
+- Rival antennas take turns however many customers each has. They're promised equal time only if
+  they're **alike**, which means that they interfere with each other, and otherwise with just the
+  same antennas. On one irregular tower of twelve, an antenna with a single rival got a tenth.
+- A backlog's 100 ms limit holds whatever a customer's shares. So someone with over 24 times a
   neighbor's shares can lose packets while under their share.
-- **Nothing outlives a restart.** Bills are then 0, each link is at its aligned speed with no loss,
-  shares are the file's, readings are gone and callers have to join again. The two files are read
-  only at the start, so it takes a restart to add a customer or to withdraw a token.
+
+**Running it**
+- Nothing outlives a restart. Bills are then 0, each link is at its aligned speed with no loss,
+  shares are the file's, readings are gone and callers have to join again. So edit the tower's file
+  to make new shares last. It takes a restart to add a customer or to withdraw a token.
+- A bundle's packets are passed on together, so a receiver needs room for 4 ms of its link's speed.
+  At 1 Gbit/s that's 500 kB, which is more than a Linux socket usually has.
+- On one core, the relay kept up with 200,000 to 300,000 packets a second for 1,200 customers. But
+  many calls on many antennas overload it well below that. At 120,000 a second of two-way calls, it
+  lost 0.9% on 24 antennas, and a third on 100.
+- Many antennas cost more than many customers. A hundred busy ones took a third of a core, or over
+  half if they all interfere, and 200 were too many.
+- When the relay is overloaded, even by a stranger's flood, the system drops datagrams, commands
+  included. The report counts none of those, nor a packet that's lost after the system has sent it.
+- A customer whose ordinary backlogs are both full holds about 0.6 MB, or 2 MB for each Gbit/s of
+  their link if that's more. With more shares than a neighbor, it can be up to 25 MB for each
+  Gbit/s. Full urgent backlogs double those figures.
 
 ## What's proved
-The rules below are proved. But they rely on four things that are only tested:
-- A valid command is read correctly and carried out, and its reply goes only to whoever asked.
-- The tower's own clock, which gives every time below, follows the real one.
-- Bundles fail only as often as the link's loss says.
-- Each use of a ticket keeps its session alive for five more minutes.
+`stet prove` proves these rules for every input. Their times are on the tower's clock, and they rely
+on the first group under [What's only tested](#whats-only-tested).
 
-**Sharing the air**
-- Over any stretch in which two customers on one antenna have equal shares and both have packets
-  waiting, the airtime that they're charged differs by at most 4 ms, the longest bundle.
-- Two busy neighbors get the same airtime for each share, give or take a bundle each and a
-  thousandth, whoever else comes and goes. If either's shares change, that holds from that moment.
-  Nobody gets more than that beside a busy neighbor by rushing, or by going idle and coming back.
-- A packet is turned away only when at least two turns' worth is waiting in its own backlog. For
-  someone with N times a neighbor's shares it's N + 1 turns' worth, up to 25. That a steady sender
-  then gets their share is only tested.
-- Two antennas that the tower's file says interfere are never on the air together, and no bundle
-  leaves the air before its time is up.
-- An antenna that has packets is silent only while a rival sends, or in the last 0.4 ms of a frame
-  that another antenna is still using. It gets on the air within 8 ms for each antenna of the tower,
-  unless all its packets are late first. That it then keeps its frame to the end, unless it gives
-  way to one that's alike, is only tested.
-- Over any stretch in which two alike antennas both have packets waiting, the airtime that they're
-  charged differs by at most 32 ms, whatever other antennas send and however long either was idle.
-  A bundle is charged as it starts, so on the air that's at most 40 ms.
-
-**Who pays, and who may do what**
-- An antenna charges each bundle, whether or not it gets through, to the one customer whose bytes it
-  carries, by exactly its length. Nothing else changes a bill.
-- A ticket is given only to the owner of a token, and never passes to another caller. It's accepted
-  from the address that asked for it until its session ends, and from no other. Looking a token up
-  in the file is only tested. Tickets are random, but it isn't proved that they can't be guessed.
-- A packet can be queued only in the seat of the customer whose ticket came with it, on its way to
-  their partner.
-- No address and port gets the packets of two customers at once. The first use of a home's or a
-  network's ticket ends the sessions that another customer has there. A caller can't end another's
-  session in any other way.
-- A caller who isn't an operator can't change a link or anyone's shares, mark a dish realigned or
-  get the report.
+**The air**
+- While two neighbors with equal shares both have packets waiting, the airtime that they're charged
+  differs by at most 4 ms.
+- While two neighbors stay busy and keep their shares, they get the same airtime for each share,
+  give or take a bundle each and a thousandth. Nobody gets more than that beside a busy neighbor by
+  rushing, or by going idle and coming back.
+- Antennas that interfere are never on the air together.
+- An antenna with packets is silent only while a rival sends, or in a frame's last 0.4 ms. It gets
+  on the air within 8 ms for each antenna of the tower, unless all its packets are late first.
+- While two alike antennas both have packets waiting, the airtime that they're charged differs by at
+  most 32 ms.
+- Each bundle is charged by its exact length to the one customer whose bytes it carries, even if it
+  fails. Nothing else changes a bill.
 
 **Packets**
-- No packet vanishes. Each waits until it crosses the air, whole and in order, or is counted as
-  dropped. It's dropped only if its backlog is full, eight bundles fail in a row, its link slows,
-  it's urgent and late, or the system won't send it on.
-- The tower delivers exactly as many packets as cross the air. That it keeps them unchanged and in
-  order as it collects them from the antennas, and that none arrives too soon, is only tested.
-- When a link slows, each of its backlogs keeps just the oldest packets that it has room for, at
-  once or as its bundle on the air ends. No neighbor loses any. A rise or a new loss drops nothing.
-- Each packet that the tower delivers is sent once, unchanged and in order, to the address where its
-  receiver has used a ticket. It's left out only if its own receiver has gone.
-- If the system refuses to send a packet, that adds one to its own customer's `dropped`, and changes
-  none of their other figures. Like any datagram, a packet can still be lost once the system has
-  taken it, and the relay doesn't count that.
+- No packet vanishes. Each waits in order until it crosses the air whole, or is counted as dropped.
+  It's dropped only if its backlog is full, eight bundles fail in a row, its link slows, it's late,
+  or the system won't send it on.
+- A backlog is full only when it holds at least two turns' worth. When a link slows, each of its
+  backlogs keeps the oldest packets that it has room for, and no neighbor loses any.
+- The tower delivers as many packets as cross the air. Each that it delivers is sent once, unchanged
+  and in order, to its receiver's address, unless they have gone.
+- Within 204 ms, each urgent packet has crossed the air or been counted as dropped. Packets are late
+  only by the rule above.
+- Urgent bytes go first, except near a turn's end. While an ordinary packet waits, no urgent bundle
+  starts that would run into the turn's last millisecond.
 
-**Urgent packets**
-- Rushed packets, and no others, are queued as urgent. Within 204 ms, each has crossed the air or
-  been counted as dropped. That a call which needs more than its share goes on being heard is only
-  tested.
-- An urgent packet is dropped as late when it's 200 ms old. If a bundle of its backlog is on the air
-  then, that ends first. If it was partly sent, its backlog keeps just the newest packets that fit
-  in one bundle. Each that goes is counted as late and as dropped. No other packet is late.
-- Whether a backlog takes a packet, and what it keeps in a fade, depends on none of the other three.
-- Urgent bytes go first, unless an ordinary packet is waiting and under 200 µs of the turn's first
-  3 ms are left. While an ordinary packet waits, no urgent bundle starts that would run into the
-  turn's last millisecond, and the turn doesn't end early. That the directions alternate, and that a
-  bundle carries all that it may, are only tested.
-
-**Changing shares**
-- The customer who is named gets the new number, and their turns go by it from then on. Nothing else
-  changes anyone's shares, and a refusal changes nothing on the tower. That setting the same number
-  changes nothing is only tested.
-- The change drops no packet, ends no session and alters no bill, and leaves the bundle on the air
-  and the turn under way as they were. If it leaves a backlog too full, even a neighbor's, that
-  keeps its packets until its link next slows. Then even a slight fall drops those that don't fit.
-- Every backlog on the antenna has room for the turns in a row that the new shares give, up to 24.
-  That it gets no more room than the same numbers in the file would give is only tested.
-
-**The report**
+**Callers**
+- A ticket is given only to the owner of a token, and is accepted only from the address that asked
+  for it. A packet is queued only for the customer whose ticket came with it.
+- No address and port gets the packets of two customers at once. Taking over an address is the only
+  way to end another caller's session.
+- Only an operator can change a link or shares, mark a dish realigned or get the report. A change of
+  shares itself drops no packet, ends no session and alters no bill.
 - A reading has one row for each customer, with their own bill, saving and shares, in order of
-  saving. Each row is on exactly one page. Working out the saving, filling in the other columns,
-  breaking ties and printing the page are only tested.
-- For five minutes, an operator's pages after the first come from their own latest reading. Neither
-  a refusal nor another operator's request changes it. That the relay holds on to the readings
-  between requests is only tested.
+  saving. Each row is on exactly one page. For five minutes, an operator's later pages come from
+  their own reading.
 
 **Staying up**
-- Once the relay is listening, no datagram can make it panic, and running the tower's clock always
-  ends. Every index and sum is proved safe, apart from three assumptions that are checked at run
-  time and would stop the relay: the monotonic clock never goes back, every token's name passed the
-  check at the start, and no running total overflows, which takes over 200 years.
-- It isn't proved that the relay keeps serving. The proof doesn't cover running out of memory, or
-  the system's own calls. And a flood, even a stranger's, can cost anyone packets, uncounted.
+- Once the relay is listening, no datagram can make it panic. That assumes three things, which are
+  checked as it runs: the system's monotonic clock never goes back, every token's name passed the
+  check at the start, and no total overflows, which takes over 200 years.
 
-## How the rest is tested
-- src/rules.tests watches random towers of up to 24 antennas from outside. A plain account for each
-  customer (src/accounts.tests) says which backlog goes next, which packets must arrive or be
-  dropped, and what every cell of the report must be, through days of changing speeds and losses.
-- It also changes shares at any moment, on busy antennas and on fast links with full backlogs.
-- The same watcher times every pair of alike antennas, on towers that are drawn to have them.
-- src/tower.tests draws steady senders of any speed among slow neighbors, and counts what arrives.
-- src/rota.tests draws up to 256 neighbors who come and go, and counts the turns that pass while a
-  customer waits. That more shares shorten the wait is only tested.
-- src/rush.tests times urgent packets to the microsecond, and runs a call on a flooded antenna. It
-  also draws calls that need more than their share, and listens for silence.
-- src/main.tests runs the real main on a simulated network. Callers join, move and try each other's
-  tickets at random, and each socket has to hear exactly what a plain list of tickets says.
-  Receivers leave while packets wait, the system refuses sends, and two operators read pages while
-  the ranking changes.
-- test/run.stet tries the built relay on real sockets, with 1,200 customers and the largest packet.
+## What's only tested
+`stet test --scripts` runs random towers against a plain account of every packet, the whole relay on
+a simulated network, and the built program on real sockets with 1,200 customers.
 
-On one core it kept up with 200,000 to 300,000 packets a second for 1,200 customers. Beyond that, the
-system drops datagrams, commands included, before the relay can tell whose they are. Many antennas
-cost more than many customers: 100 busy ones took a third of a core, or over half if they all
-interfere, and 200 were too many.
+**The proofs rely on these**
+- A token is looked up correctly. A valid command is read correctly and carried out, and its reply
+  goes only to whoever asked. Each use of a ticket keeps its session for five more minutes.
+- The tower's clock follows the real one, and bundles fail only as often as the link's loss says.
+- The tower keeps packets unchanged and in order as it collects them from its antennas, and none
+  arrives too soon.
+- The relay holds on to each reading of the report between requests.
 
-A customer whose ordinary backlogs are both full holds about 0.6 MB, or 2 MB for each Gbit/s of
-their link if that's more. With more shares than a neighbor, it can be up to 25 MB for each Gbit/s.
-Full urgent backlogs double those figures.
+**Other promises**
+- More shares shorten the wait for a turn, by the bound above.
+- A call that sends every 20 ms is never silent for half a second, so long as its link loses no
+  bundles and each packet could cross within 100 ms alone.
+- A steady sender gets their share. A bundle carries all that it may, the two directions alternate,
+  and an antenna keeps its frame to the end unless it gives way to one that's alike.
+- New shares give a backlog no more room than the file's would, and setting the same number changes
+  nothing.
+- The report works out each saving, fills in its other columns, breaks ties and prints its pages
+  correctly.
+
+Nothing proves that the relay keeps serving, since the proof doesn't cover running out of memory or
+the system's own calls. Tickets are random, but it isn't proved that they can't be guessed.
