@@ -324,7 +324,14 @@ pub fn Antenna.advance_to(edit self, time: Time) {
       }
     }
 
+    spec held = @reminders.items()
     Reminder { seat, to, .. } = @reminders.remove(0)
+
+    // Every other reminder is still there.
+    prove every each: Reminder {
+      if held.has(each) { each == held[0] or @reminders.items().has(each) }
+    }
+
     if is_sending(@on_air, seat, :urgent(to)) { continue }
     @customers[seat].drop_late(to, time)
     if not @customers[seat].has_packets() { @rota.mark_idle(seat) }
@@ -458,7 +465,15 @@ pub fn Antenna.finish_bundle(edit self, is_lost: Bool) -> List<Delivery> {
 
   spec settled = @customers[seat]
   if load.lane is :urgent(to) { @customers[seat].drop_late(to, @now) }
+
+  // Each stage is stated as it ends, which saves the prover a long search for them.
+  spec fresh = @customers[seat]
+  prove loses_only_late(settled, fresh, @now)
   @customers[seat].trim(load.lane)
+  prove if (old @customers)[seat].is_within_limit(load.lane) {
+    has_same_packets(fresh, @customers[seat])
+  }
+
   if not @customers[seat].has_packets() { @rota.mark_idle(seat) }
 
   // The rota still agrees with the backlogs, and has ended the turn only if they're all empty.
