@@ -121,8 +121,8 @@ pub spec fn has_same_packets(was: Customer, now: Customer) -> Bool {
   identical(now.backlogs, was.backlogs) and now.dropped_packets == was.dropped_packets
 }
 
-// The other three backlogs are just as they were. This goes by index, since with `every lane` the
-// prover can't finish `Antenna.finish_bundle`.
+// The other three backlogs are just as they were. This goes by index, since `every lane` makes the
+// proof of `Antenna.finish_bundle` far slower.
 pub spec fn changes_only(was: Customer, now: Customer, lane: Lane) -> Bool {
   every index in 0..4 {
     index == lane.index() or identical(now.backlogs[index], was.backlogs[index])
